@@ -1,0 +1,53 @@
+// Turns text into Windows-1252, the code page that the printers are set to.
+import unicode
+
+// Returns one byte for each column. None is a control character, so the text of an order can't give
+// the printer a command. A character that the printer lacks is replaced by its plain form, as ở is
+// by o, or else spelled as its number, so that the cook sees that something was there.
+pub fn encode(text: Str) -> List<u8> {
+  claim every byte in result { byte >= ' ' and byte != 0x7f }
+
+  unicode.nfc(text).char_list().flat_map(char => encode_char(char))
+}
+
+fn encode_char(char: Char) -> List<u8> {
+  claim every byte in result { byte >= ' ' and byte != 0x7f }
+
+  if byte_for(char) is some(byte) { return [byte] }
+  if unicode.is_default_ignorable(char) { return [] }
+  plain_form(char) else spelled(char)
+}
+
+fn byte_for(char: Char) -> u8? {
+  if char.is_space() { return ' ' }
+  match char {
+    '!'..='~' | '¡'..='ÿ' => u8(Int(char))
+    '‘' | '’' => '\''
+    '“' | '”' => '"'
+    '‐'..='―' | '−' => '-'
+    '\u{2044}' => '/'
+    '€' => 0x80
+    'Œ' => 0x8c
+    'œ' => 0x9c
+    'Đ' => 'D'
+    'đ' => 'd'
+    'Ł' => 'L'
+    'ł' => 'l'
+    'ı' => 'i'
+    else => none
+  }
+}
+
+// Returns a letter without its accents, or the parts of a sign such as ⅓, if the printer has them.
+fn plain_form(char: Char) -> List<u8>? {
+  var bytes = List<u8>()
+  if unicode.category(char) is :other_number { bytes.push(' ') }  // 1⅓ mustn't read as 11/3.
+  for part in unicode.nfkd("{char}").char_list() {
+    is_accent = unicode.is_letter(char) and unicode.category(part) is :nonspacing_mark
+    if not is_accent { bytes.push(try byte_for(part)) }
+  }
+
+  if bytes.is_empty() { none } else { bytes }
+}
+
+fn spelled(char: Char) -> List<u8> { "[U+{Int(char).hex(4).upper_ascii()}]".into_bytes() }

@@ -1,0 +1,32 @@
+fn printed(text: Str) -> Text { Text.from_latin1(encode(text)) }
+
+test "Western European letters take one column each, however they were typed" {
+  expect printed("crème brûlée, jalapen\u{303}o") == "crème brûlée, jalapeño"
+  expect encode("œuf €") == [0x9c, 'u', 'f', ' ', 0x80]
+}
+
+test "other letters lose their accents, and typographic marks become plain" {
+  expect printed("phở đặc biệt") == "pho dac biet"
+  expect printed("chef’s “hot” – dip…") == "chef's \"hot\" - dip..."
+}
+
+test "a fraction doesn't run into the number before it" {
+  expect printed("1⅓ lb") == "1 1/3 lb"
+  expect printed("1½ lb") == "1½ lb"
+}
+
+test "a character that the printer lacks is spelled out, and not dropped" {
+  expect printed("no 花生") == "no [U+82B1][U+751F]"
+  expect printed("🥜") == "[U+1F95C]"
+}
+
+test "a sign isn't turned into its opposite" { expect printed("≠") == "[U+2260]" }
+
+test "an order can't give the printer a command" {
+  expect printed("a\u{1d}V\u{7f}\tb\nc") == "a[U+001D]V[U+007F] b c"
+}
+
+test "every character that can be seen leaves a mark" (char: Char) {
+  if char.is_space() or unicode.is_default_ignorable(char) { return }
+  expect encode("{char}").any(byte => byte != ' ')
+}
