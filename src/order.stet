@@ -1,0 +1,39 @@
+// An order, as a till sends it.
+import json { Json }
+import unicode
+
+// An order's id, or the name of a station or a printer. It's safe as the name of a file.
+pub type Name = Text where is_name(it), "must be 1 to 64 letters, digits, hyphens or underscores"
+
+pub type Phrase = Text where not unicode.trim(it).is_empty(), "can't be blank"
+pub type Quantity = Int where it >= 1
+pub type Dishes = List<Dish> where not it.is_empty(), "must have a dish"
+
+pub data Order { id: Name, table: Phrase? = none, dishes: Dishes }
+
+pub data Dish {
+  name: Phrase,
+  station: Name,
+  quantity: Quantity = 1,
+  allergy: Phrase? = none,
+  notes: List<Phrase> = [],
+}
+
+pub Order is Json
+
+fn is_name(text: Str) -> Bool {
+  1 <= text.size <= 64
+    and text.bytes.all(byte => byte is 'a'..='z' | 'A'..='Z' | '0'..='9' | '-' | '_')
+}
+
+// An unknown field is refused, since it may be a misspelled allergy.
+pub fn parse(text: [u8]) -> Order { json.decode_strict<Order>(text) }
+
+// The stations that have a part in this order, each once.
+pub fn Order.stations(self) -> List<Name> {
+  claim every dish in @dishes { result.has(dish.station) }
+
+  var stations = List<Name>()
+  for dish in @dishes { stations.push_unique(dish.station) }
+  stations
+}
