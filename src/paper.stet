@@ -8,7 +8,7 @@ pub type Columns = Int where 16 <= it <= 96
 // None of these changes a character's width.
 pub type Style = plain | bold | tall
 
-type Indent = Int where 0 <= it <= 8
+pub type Indent = Int where 0 <= it <= 8
 
 // The text is in the printer's code page. It has any length in a paragraph, and fits in a row.
 pub data Paragraph { text: List<u8>, style: Style, indent: Indent }

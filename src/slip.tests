@@ -1,0 +1,102 @@
+fn shown(slip: Slip, columns: paper.Columns) -> Text {
+  rows = paper.lay_out(slip.blocks(), columns)
+  rows.map(row => " ".repeat(row.indent) + Text.from_latin1(row.text)).join("\n").trim_end()
+}
+
+fn chit_of(dishes: List<Dish>) -> Chit {
+  Chit { order: "41", table: "7", time: "18:05", station: "grill", dishes, sent_before: [] }
+}
+
+fn dinner() -> Chit {
+  chit_of([
+    Dish {
+      name: "Chicken satay",
+      station: "grill",
+      allergy: "peanuts and sesame",
+      notes: ["mild"],
+    },
+    Dish { name: "Burger", station: "grill", quantity: 2 },
+  ])
+}
+
+test "a ticket" {
+  expect shown(:ticket(dinner()), 42) == """
+    GRILL
+    Order 41, table 7
+    18:05
+
+    !! 1 x Chicken satay
+       !! ALLERGY: peanuts and sesame
+       - mild
+
+    2 x Burger
+
+    -- END --
+    """
+}
+
+test "a possible repeat, on narrow paper" {
+  expect shown(:ticket(Chit { ..dinner(), table: none, sent_before: ["grill", "fry"] }), 18) == """
+    POSSIBLE REPEAT
+    Check first. Sent
+    before to: grill,
+    fry
+
+    GRILL
+    Order 41
+    18:05
+
+    !! 1 x Chicken
+    satay
+       !! ALLERGY:
+       peanuts and
+       sesame
+       - mild
+
+    2 x Burger
+
+    -- END --
+    """
+}
+
+test "a cancellation says so at both ends" {
+  text = shown(:cancellation(dinner()), 42)
+  expect text.starts_with("CANCEL GRILL\nOrder 41")
+    and text.ends_with("Burger\n\n-- DO NOT MAKE --")
+}
+
+test "the notices" {
+  expect shown(:moved_here("grill", "The grill printer is jammed."), 42)
+    == "GRILL TICKETS NOW PRINT HERE\nThe grill printer is jammed."
+  expect shown(:moved_away("grill", "expo"), 42)
+    == "GRILL TICKETS HAVE LEFT\nThey now print at the expo printer."
+}
+
+table Word | text: Str {
+  short    | "egg"
+  accented | "jalapeño"
+  long     | "mediterranean"
+}
+
+data Words { first: Word, rest: List<Word> }
+data Sample { name: Words, allergy: Words?, notes: List<Words> }
+
+fn Words.text(self) -> Text { ([@first] + @rest).map(word => word.text).join(" ") }
+
+test "at any width, each dish has all of its words, with its allergy note next" (
+  samples: List<Sample>,
+  columns: paper.Columns,
+) {
+  var dishes = List<Dish>(), expected: List<Text> = ["GRILL Order 41, table 7 18:05"]
+  for sample in samples {
+    name = sample.name.text()
+    allergy = sample.allergy.map(words => words.text())
+    notes = sample.notes.map(words => words.text())
+    dishes.push(Dish { name, station: "grill", allergy, notes: notes.map(note => Phrase(note)) })
+    opening = allergy.map(note => "!! 1 x {name} !! ALLERGY: {note}") else "1 x {name}"
+    expected.push(opening + notes.map(note => " - {note}").join(""))
+  }
+
+  blocks = shown(:ticket(chit_of(dishes)), columns).split_text("\n\n")
+  expect blocks.map(block => block.words().list().join(" ")) == expected + ["-- END --"]
+}
