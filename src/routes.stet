@@ -1,0 +1,98 @@
+// Which printer each station's work goes to.
+import json { Json }
+import ./fault { Fault }
+import ./order { Name }
+
+// `neighbors` are the printers that may stand in for the station's own, best first.
+pub data Station { printer: Name, neighbors: List<Name> = [] }
+
+pub Station is Json
+
+// A printer is working once it has passed a test print, and until it next fails.
+pub type Health = unchecked | working | failed(Fault)
+
+// A slip that tells the cooks at a neighbor that a station's work has come or gone.
+pub type Notice = moved_here(station: Name) | moved_away(station: Name, to: Name)
+
+pub type Routes {
+  pub readonly stations: Map<Name, Station>,
+  reports: Map<Name, Health> = Map(),
+  // The station and printer of each `moved_here` notice that has printed and still stands.
+  posted: List<(Name, Name)> = [],
+}
+
+pub fn Routes.new(take stations: Map<Name, Station>) -> Routes { Routes { stations } }
+
+pub fn Routes.health(self, printer: Name) -> Health { @reports.get(printer) else :unchecked }
+
+pub fn Routes.is_posted(self, station: Name, printer: Name) -> Bool {
+  @posted.has((station, printer))
+}
+
+pub fn Routes.pass_test(edit self, printer: Name) { @reports[printer] = :working }
+
+pub fn Routes.report_fault(edit self, printer: Name, fault: Fault) {
+  claim @health(printer) == :failed(fault)
+
+  @reports[printer] = :failed(fault)
+
+  // The cooks will have stopped watching it, so it needs new notices if it comes back.
+  @posted.retain(notice => notice.1 != printer)
+}
+
+// Returns where the station's work goes, or none if it has to wait.
+pub fn Routes.printer_for(self, name: Name) -> Name? {
+  claim if result is some(printer) { @health(printer) is :working and @stations.has(name) }
+  claim if @stations.get(name) is some(station) {
+    match @health(station.printer) {
+      :working => result == station.printer
+      :unchecked => result is none
+      :failed(_) => if result is some(printer) {
+        station.neighbors.has(printer)
+      } else {
+        station.neighbors.all(neighbor => @health(neighbor) is :failed(_))
+          or station.neighbors.any(neighbor => @health(neighbor) is :unchecked)
+      }
+    }
+  }
+
+  station = try @stations.get(name)
+  choice = if @has_failed(station.printer) { try @stand_in(name, station) } else { station.printer }
+
+  // At startup, the quickest printer to answer mustn't draw the work from a better one.
+  if @health(choice) is :working { choice } else { none }
+}
+
+// A neighbor that has the work keeps it, so that the cook isn't sent from one to another.
+fn Routes.stand_in(self, name: Name, station: Station) -> Name? {
+  usable = station.neighbors.filter(neighbor => not @has_failed(neighbor))
+  usable.first_where(neighbor => @is_posted(name, neighbor)) else usable.first()
+}
+
+fn Routes.has_failed(self, printer: Name) -> Bool { @health(printer) is :failed(_) }
+
+// Whether the station's tickets may print at `printer` now.
+pub fn Routes.serves(self, printer: Name, name: Name) -> Bool {
+  station = @stations.get(name) else return false
+  @printer_for(name) == printer and (station.printer == printer or @is_posted(name, printer))
+}
+
+pub fn Routes.notice_due(self, printer: Name) -> Notice? {
+  for name, station in @stations {
+    route = @printer_for(name) else continue
+    if @is_posted(name, printer) {
+      if route != printer { return :moved_away(name, route) }
+    } else if route == printer and station.printer != printer {
+      return :moved_here(name)
+    }
+  }
+
+  none
+}
+
+pub fn Routes.confirm(edit self, notice: Notice, printer: Name) {
+  match notice {
+    :moved_here(station) => @posted.push_unique((station, printer))
+    :moved_away(station, _) => @posted.retain(each => each != (station, printer))
+  }
+}
