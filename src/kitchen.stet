@@ -1,0 +1,129 @@
+// The open orders, and what each printer should print next. It does no input or output.
+import ./fault { Fault }
+import ./order { Name }
+import ./routes { Notice, Routes }
+import ./slip { Slip }
+import ./ticket { Kind }
+import ./tracked { Tracked }
+
+pub type Job = notice(Notice) | for_order(id: Name, station: Name, kind: Kind)
+
+// `orders` is oldest first. `printing` has the job of each printer that's busy.
+pub type Kitchen {
+  pub readonly routes: Routes,
+  pub readonly orders: Map<Name, Tracked> = Map(),
+  pub readonly printing: Map<Name, Job> = Map(),
+}
+
+pub fn Kitchen.new(take routes: Routes) -> Kitchen { Kitchen { routes } }
+
+pub fn Kitchen.add(edit self, take tracked: Tracked) {
+  require not @orders.has(tracked.order.id)
+
+  @orders[tracked.order.id] = tracked
+}
+
+pub fn Kitchen.cancel(edit self, id: Name) {
+  require @orders.has(id)
+
+  @orders[id].cancel()
+}
+
+// Forgets an order if it has nothing left to print, and returns whether it did.
+pub fn Kitchen.close_if_settled(edit self, id: Name) -> Bool {
+  require @orders.has(id)
+  claim every other, tracked in old @orders { @orders.has(other) or tracked.is_settled() }
+
+  if not @orders[id].is_settled() { return false }
+  @orders.retain((other, _) => other != id)
+  true
+}
+
+pub fn Kitchen.pass_test(edit self, printer: Name) { @routes.pass_test(printer) }
+
+// The printer's job is due again. It stays on record as having been sent there.
+pub fn Kitchen.report_fault(edit self, printer: Name, fault: Fault) {
+  claim identical(@orders, old @orders)
+
+  @routes.report_fault(printer, fault)
+  @printing.swap_remove(printer)
+}
+
+// Gives a free printer its next job, and returns the slip to print.
+pub fn Kitchen.start_job(edit self, printer: Name) -> (Job, Slip)? {
+  claim if result is not none { @routes.health(printer) is :working }
+
+  // A ticket only goes where its cook is looking, says where it went before, and is put on record.
+  claim if result is some((job, :ticket(chit))) {
+    job is :for_order(id, station, _)
+      and @routes.serves(printer, station)
+      and not (old @orders)[id].tickets[station].is_canceled
+      and chit.sent_before == (old @orders)[id].tickets[station].sent_to
+      and @orders[id].tickets[station].sent_to.has(printer)
+  }
+
+  // A working printer never stands idle while it owes a cancellation.
+  claim if result is none and @routes.health(printer) is :working and not @printing.has(printer) {
+    every _, tracked in @orders {
+      every _, ticket in tracked.tickets {
+        if ticket.is_canceled and ticket.sent_to.has(printer) {
+          ticket.cancellation_printed_at.has(printer)
+        }
+      }
+    }
+  }
+
+  if @routes.health(printer) is not :working or @printing.has(printer) { return none }
+  job = try @next_job(printer)
+  @printing[printer] = job
+  slip = match job {
+    :notice(:moved_here(station)) => Slip.moved_here(station, @reason_for_move(station))
+    :notice(:moved_away(station, to)) => Slip.moved_away(station, to)
+    :for_order(id, station, kind) => @orders[id].send(station, kind, printer)
+  }
+
+  (job, slip)
+}
+
+// Cancellations go ahead of tickets, since the dish may be on the stove.
+fn Kitchen.next_job(self, printer: Name) -> Job? {
+  if @routes.notice_due(printer) is some(notice) { return :notice(notice) }
+  served = @routes.stations.keys().filter(station => @routes.serves(printer, station))
+  @oldest_due(:cancellation, printer, served) else @oldest_due(:original, printer, served)
+}
+
+fn Kitchen.oldest_due(self, kind: Kind, printer: Name, served: [Name]) -> Job? {
+  for id, tracked in @orders {
+    for station, ticket in tracked.tickets {
+      if ticket.due_at(printer, served.has(station)) != kind { continue }
+      job = Job.for_order(id, station, kind)
+
+      // A neighbor may be halfway through a ticket when the station's own printer comes back.
+      if kind is :cancellation or not @printing.any((_, other) => other == job) { return job }
+    }
+  }
+
+  none
+}
+
+fn Kitchen.reason_for_move(self, station: Name) -> Text {
+  printer = @routes.stations[station].printer
+  :failed(fault) = @routes.health(printer) else panic("a station only moves if its printer fails")
+  "The {printer} printer {fault.words}."
+}
+
+// Records that the printer has confirmed its job. Returns the id of the order that this changed.
+pub fn Kitchen.finish_job(edit self, printer: Name) -> Name? {
+  match @printing.swap_remove(printer) else panic("only a busy printer confirms a job") {
+    :notice(notice) => {
+      @routes.confirm(notice, printer)
+      none
+    }
+    :for_order(id, station, kind) => {
+      // The order is gone if another printer's copy of a cancellation has settled it.
+      edit tracked = @orders.get(id) else return none
+      tracked.confirm(station, kind, printer, @routes.serves(printer, station))
+      id
+    }
+  }
+}

@@ -1,0 +1,90 @@
+import ./order { Dish, Order }
+import ./routes { Station }
+
+fn working() -> Kitchen {
+  var kitchen = Kitchen.new(Routes.new(Map.of_pairs([
+    ("grill", Station { printer: "grill", neighbors: ["fry", "expo"] }),
+    ("fry", Station { printer: "fry" }),
+  ])))
+
+  for printer in ["grill", "fry", "expo"] { kitchen.pass_test(printer) }
+  kitchen
+}
+
+fn Kitchen.place(edit self, id: Name, station: Name = "grill") {
+  @add(Tracked.new(Order { id, dishes: [Dish { name: "Burger", station }] }, @orders.size, "12:30"))
+}
+
+fn summary(slip: Slip) -> Text {
+  match slip {
+    :ticket(chit) => if chit.sent_before.is_empty() { chit.order } else { "{chit.order} again" }
+    :cancellation(chit) => "cancel {chit.order}"
+    :moved_here(station, _) => "{station} here"
+    :moved_away(station, printer) => "{station} to {printer}"
+    :test_print(_) => "test"
+  }
+}
+
+// Prints all that's due at a printer.
+fn Kitchen.drain(edit self, printer: Name) -> Text {
+  var printed = List<Text>()
+  while @start_job(printer) is some((_, slip)) {
+    printed.push(summary(slip))
+    if @finish_job(printer) is some(id) { _ = @close_if_settled(id) }
+  }
+
+  printed.join(", ")
+}
+
+test "tickets print once, oldest first, at their own stations" {
+  var kitchen = working()
+  kitchen.place("9")
+  kitchen.place("5", "fry")
+  kitchen.place("1")
+  expect kitchen.drain("grill") == "9, 1" and kitchen.drain("fry") == "5"
+  expect kitchen.drain("expo") == "" and kitchen.orders.is_empty()
+}
+
+test "only the ticket that was interrupted is a possible repeat" {
+  var kitchen = working()
+  for id in ["1", "2"] { kitchen.place(id) }
+  _ = kitchen.start_job("grill")
+  kitchen.report_fault("grill", :out_of_paper)
+  expect kitchen.drain("grill") == "" and kitchen.drain("fry") == "grill here, 1 again, 2"
+}
+
+test "a ticket that a neighbor is printing isn't sent to the printer that comes back" {
+  var kitchen = working()
+  kitchen.report_fault("grill", :jammed)
+  expect kitchen.drain("fry") == "grill here"
+  for id in ["1", "2"] { kitchen.place(id) }
+  _ = kitchen.start_job("fry")
+  kitchen.pass_test("grill")
+  expect kitchen.drain("grill") == "2"
+  expect kitchen.finish_job("fry") == "1" and kitchen.drain("fry") == "grill to grill"
+}
+
+test "a cancellation goes first, and waits for a printer that's down" {
+  var kitchen = working()
+  for id in ["1", "2"] { kitchen.place(id) }
+  _ = kitchen.start_job("grill")
+  kitchen.cancel("1")
+  kitchen.report_fault("grill", :disconnected)
+  expect kitchen.drain("fry") == "grill here, cancel 1, 2" and kitchen.orders.has("1")
+  kitchen.pass_test("grill")
+  expect kitchen.drain("grill") == "cancel 1" and kitchen.orders.is_empty()
+}
+
+test "an order can be settled while a neighbor is still printing its cancellation" {
+  var kitchen = working()
+  kitchen.place("1")
+  _ = kitchen.start_job("grill")
+  kitchen.report_fault("grill", :jammed)
+  kitchen.cancel("1")
+  _ = kitchen.start_job("fry")
+  _ = kitchen.finish_job("fry")
+  expect kitchen.start_job("fry") is some((_, :cancellation(_)))
+  kitchen.pass_test("grill")
+  expect kitchen.drain("grill") == "cancel 1" and kitchen.orders.is_empty()
+  expect kitchen.finish_job("fry") is none
+}
