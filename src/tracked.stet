@@ -13,7 +13,7 @@ pub type Tracked {
 }
   claim every dish in @order.dishes { @tickets.has(dish.station) }
 
-pub Tracked is Json
+pub Tracked is Json { is_saved = true }
 
 pub fn Tracked.new(take order: Order, number: Size, time: Str) -> Tracked {
   tickets = Map.of(order.stations(), station => (station, Ticket.new()))

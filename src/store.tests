@@ -1,0 +1,35 @@
+import system { Disks, FakeDisk }
+import ./order { Dish, Order }
+
+with Fs, Disk, Disks, FileInfo, FileControl = FakeDisk.new()
+
+fn burger(id: Name, number: Size) -> Tracked {
+  Tracked.new(Order { id, dishes: [Dish { name: "Burger", station: "grill" }] }, number, "12:30")
+}
+
+test "open orders come back in the order that they arrived" {
+  orders = [burger("9", 0), burger("10", 1), burger("2", 2)]
+  for tracked in orders { open("saved").save(tracked) }
+  expect open("saved").open_orders() == orders
+}
+
+test "a closed order can be found, and reopened" {
+  store = open("saved")
+  var tracked = burger("1", 0)
+  store.save(tracked)
+  store.close("1")
+  expect store.open_orders().is_empty()
+  expect store.closed_order("1") == tracked and store.closed_order("2") is none
+
+  tracked.cancel()
+  store.save(tracked)
+  store.close("1")
+  expect store.closed_order("1") == tracked
+}
+
+test "a damaged order isn't taken for a missing one" {
+  store = open("saved")
+  for part in ["open", "closed"] { io.save("saved/{part}/1.json", `{"number":`) }
+  expect store.open_orders() fails Damaged { id: "1" }
+  expect store.closed_order("1") fails Damaged { id: "1" }
+}
