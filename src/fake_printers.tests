@@ -1,5 +1,5 @@
-// Printers for a scene, which speak ESC/POS on the simulated network. Like real ones, they take time
-// over each row, and keep what they haven't printed until they're mended or told to clear it.
+// Printers for a scene, which speak ESC/POS on the simulated network. Like real ones, they take
+// time over each row, and keep what they haven't printed until they're mended or told to clear it.
 import net
 import tasks
 
@@ -13,7 +13,7 @@ pub type Trouble =
   | runs_out(rows_left: u8)
   | jams
   | cover_opens
-  | unplugged       // The network goes quiet, and the printer carries on with what it has.
+  | unplugged  // The network goes quiet, and the printer carries on with what it has.
   | switched_off
   | never_confirms
 
@@ -31,10 +31,20 @@ type Device {
   paper: Size? = none,  // The position of the paper that it's printing.
 }
 
-pub type Room { devices: List<Device> = [Device {}, Device {}, Device {}], papers: List<Paper> = [] }
+pub type Room {
+  devices: List<Device> = [Device {}, Device {}, Device {}],
+  papers: List<Paper> = [],
+}
 
 pub shared port Printers = Room {
-  set_trouble, papers_so_far, connections, connect, receive, has_replies, take_replies, can_print,
+  set_trouble,
+  papers_so_far,
+  connections,
+  connect,
+  receive,
+  has_replies,
+  take_replies,
+  can_print,
   print_row,
 }
 
@@ -158,7 +168,7 @@ pub fn serve() {
 
 fn run_motor(printer: Printer) {
   while changed.wait_until(forever, () => Printers.can_print(printer))
-    and tasks.sleep(row_time) is :woke {
+      and tasks.sleep(row_time) is :woke {
     Printers.print_row(printer)
   }
 }
