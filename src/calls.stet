@@ -1,19 +1,27 @@
 // How the other tasks reach the desk. It takes one call at a time, so no task can see a change that
 // isn't saved yet.
+import json { Json }
 import tasks
+import zone { Zone }
 import server/mailbox
-import ./desk { Desk }
+import ./desk { Answer, Desk }
 import ./fault { Fault }
-import ./order { Name }
+import ./order { Name, Order }
 import ./slip { Slip }
 
+// What a till can ask for.
+pub type Request = place(Order) | cancel(Name)
+
+pub Request is Json
+
 pub type Call =
+  | request(Request)
   | next_slip(printer: Name)
   | confirm(printer: Name)
   | pass_test(printer: Name)
   | report_fault(printer: Name, Fault)
 
-pub type Reply = noted | slip(Slip)
+pub type Reply = noted | slip(Slip) | answer(Answer)
 
 pub shared port Calls = mailbox.Mailbox<Call, Reply>
 
@@ -21,15 +29,16 @@ pub shared port Calls = mailbox.Mailbox<Call, Reply>
 pub const changed = tasks.Notify.new()
 
 // Takes calls until it's canceled, or a save fails.
-pub fn serve(edit desk: Desk) {
+pub fn serve(edit desk: Desk, time_zone: Zone) {
   while mailbox.receive(Calls) is some((caller, call)) {
-    Calls.reply(caller, handle(edit desk, call))
+    Calls.reply(caller, handle(edit desk, call, time_zone))
     if call is not :next_slip(_) { changed.wake_all() }
   }
 }
 
-fn handle(edit desk: Desk, call: Call) -> Reply {
+fn handle(edit desk: Desk, call: Call, time_zone: Zone) -> Reply {
   match call {
+    :request(request) => return :answer(answer(edit desk, request, time_zone))
     :next_slip(printer) => if desk.next_slip(printer) is some(slip) { return :slip(slip) }
     :confirm(printer) => desk.confirm(printer)
     :pass_test(printer) => desk.pass_test(printer)
@@ -37,6 +46,18 @@ fn handle(edit desk: Desk, call: Call) -> Reply {
   }
 
   :noted
+}
+
+fn answer(edit desk: Desk, request: Request, time_zone: Zone) -> Answer {
+  match request {
+    :place(new_order) => desk.place(new_order, time_zone.format("%a %-d %b %H:%M", Clock.now()))
+    :cancel(id) => desk.cancel(id)
+  }
+}
+
+pub fn ask(request: Request) -> Answer {
+  :answer(given) = mailbox.call(Calls, :request(request)) else panic("a request gets an answer")
+  given
 }
 
 pub fn next_slip(printer: Name) -> Slip? {

@@ -2,6 +2,7 @@
 //
 // If a save fails, so does the call, and the desk mustn't be used again: it no longer knows what's
 // on the disk.
+import json { Json }
 import ./fault { Fault }
 import ./kitchen { Kitchen }
 import ./order { Name, Order }
@@ -12,6 +13,8 @@ import ./tracked { Tracked }
 
 // What a till is told.
 pub type Answer = done(Text) | refused(Text)
+
+pub Answer is Json
 
 pub type Desk { pub readonly kitchen: Kitchen, store: Store, next_number: Size = 0 }
 

@@ -1,13 +1,18 @@
 // The command line, and the tasks that `keeper run` starts.
 import cli
 import io
+import net
 import settings
+import system
 import tasks
+import zone
 import server/mailbox
 import ./attendant
-import ./calls { Calls }
+import ./calls { Calls, Request }
 import ./config
+import ./control
 import ./desk
+import ./order { Name }
 import ./routes { Routes }
 import ./store
 
@@ -18,7 +23,9 @@ data Options {
 }
 
 type Command =
-  | run  // look after the printers until stopped
+  | run                          // look after the printers until stopped
+  | order(file: cli.FileOrDash)  // print an order, from a JSON file or - for standard input
+  | cancel(id: Name)             // cancel an order
 
 Options is cli.Cli { kitchen as "-k --kitchen FOLDER", command as "COMMAND" }
 
@@ -29,15 +36,18 @@ fn run(saved: Path) -> u8 {
     return io.report(2, "keeper: {e}")
   }
 
+  time_zone = zone.local(system.time_zone()) catch e { return io.report(2, "keeper: {e}") }
   io.make_folders(saved)
   _lock = io.lock("{saved}/", 0s) catch io.Error { reason: :busy, .. } {
     return io.report(1, "keeper: another keeper is running in this kitchen")
   }
 
   var front_desk = desk.open(store.open(saved), Routes.new(setup.stations))
+  listener = net.listen_at("{saved}/socket")
   with Calls = mailbox.new() {
     _ = tasks.all(
-      () => calls.serve(edit front_desk),
+      () => calls.serve(edit front_desk, time_zone),
+      () => control.serve(listener),
       () => tasks.each_index(setup.printers.size, at => attendant.attend(setup.printers[at])),
     )
   }
@@ -45,10 +55,34 @@ fn run(saved: Path) -> u8 {
   0
 }
 
+fn send_order(saved: Path, file: cli.FileOrDash) -> u8 {
+  new_order = order.parse(io.reader_or_stdin(file.path()).read_all()) catch e {
+    return io.report(2, "keeper: can't read the order: {e}")
+  }
+
+  send(saved, :place(new_order))
+}
+
+fn send(saved: Path, request: Request) -> u8 {
+  answer = control.ask("{saved}/socket", request) catch e {
+    return io.report(3, "keeper: no answer from the running keeper, so try again: {e}")
+  }
+
+  match answer {
+    :done(text) => {
+      Console.print(text)
+      0
+    }
+    :refused(reason) => io.report(1, "keeper: {system.unquoted_line(reason)}")
+  }
+}
+
 fn main() -> u8 {
   options = cli.read<Options>("keeper") catch e { return cli.report(e) }
   saved: Path = "{options.kitchen.path()}/saved"
   match options.command {
     :run => run(saved) catch e { io.report(1, "keeper: {e}") }
+    :order(file) => send_order(saved, file)
+    :cancel(id) => send(saved, :cancel(id))
   }
 }

@@ -1,4 +1,5 @@
 // These tests run the real main on a simulated machine, with the printers in fake_printers.tests.
+import tasks
 import server/scenarios { CommandResult, HostProcess, run_command, start_command, wait, write_file }
 import ./fake_printers { Printer, Printers }
 
@@ -30,6 +31,17 @@ fn start_keeper() -> HostProcess {
 }
 
 fn keeper(arguments: Str) -> CommandResult { run_command("-k k {arguments}") }
+
+fn place(id: Str, station: Str = "grill") -> CommandResult {
+  order_json = """
+    \{"id": "{id}", "table": "7", "dishes": [
+      \{"name": "Chicken satay", "station": "{station}", "allergy": "peanuts and sesame"},
+      \{"name": "Burger", "station": "{station}", "quantity": 2, "notes": ["no onion"]}
+    ]}
+    """
+
+  run_command("-k k order -", input: order_json)
+}
 
 // The first row of each paper that a printer has printed.
 fn titles(printer: Printer) -> Text {
@@ -106,5 +118,109 @@ test "a mistake in kitchen.json is named" {
     write_file("k/kitchen.json", kitchen_json.replace(mistake.right, mistake.wrong))
     result = keeper("run")
     expect result.exit_code == 2 and result.stderr.contains(mistake.message)
+  })
+}
+
+test "the grill runs out of paper halfway through an order" {
+  with_kitchen(() => {
+    _ = start_keeper()
+    Printers.set_trouble(:grill, :runs_out(5))
+    expect place("41") == CommandResult { stdout: "order 41 is accepted\n" }
+    wait(5s)
+    expect Printers.papers_so_far()[3..].map(each => Text(each.rows.join("\n").trim_end())) == [
+      """
+        GRILL
+        Order 41, table 7
+        Mon 1 Mar 09:00
+
+        !! 1 x Chicken satay
+        """,
+      """
+        GRILL TICKETS NOW PRINT
+        HERE
+        The grill printer is out
+        of paper.
+        """,
+      """
+        POSSIBLE REPEAT
+        Check first. Sent before
+        to: grill
+
+        GRILL
+        Order 41, table 7
+        Mon 1 Mar 09:00
+
+        !! 1 x Chicken satay
+           !! ALLERGY: peanuts
+           and sesame
+
+        2 x Burger
+           - no onion
+
+        -- END --
+        """,
+    ]
+
+    expect keeper("cancel 41") == CommandResult { stdout: "order 41 is canceled\n" }
+    wait(5s)
+    expect Printers.papers_so_far().last() is some(told)
+      and told.printer == :fry
+      and told.text().starts_with("CANCEL GRILL Order 41")
+
+    Printers.set_trouble(:grill, none)
+    wait(5s)
+    _ = place("42")
+    wait(5s)
+    expect titles(:grill) == "TEST PRINT, GRILL, TEST PRINT, POSSIBLE REPEAT, GRILL"
+    expect Printers.papers_so_far()
+      .any(each => each.printer == :grill and each.text().contains("CANCEL GRILL Order 41"))
+    expect titles(:fry).ends_with("GRILL TICKETS HAVE LEFT") and titles(:expo) == "TEST PRINT"
+  })
+}
+
+test "tickets wait while no printer will do, and aren't marked as repeats" {
+  with_kitchen(() => {
+    _ = start_keeper()
+    for printer in [Printer.grill, :fry] { Printers.set_trouble(printer, :cover_opens) }
+    _ = place("1", "fry")
+    wait(1m)
+    Printers.set_trouble(:fry, none)
+    wait(5s)
+    expect titles(:fry) == "TEST PRINT, TEST PRINT, FRY"
+  })
+}
+
+test "a silent printer doesn't hold up the others" {
+  with_kitchen(() => {
+    _ = start_keeper()
+    Printers.set_trouble(:grill, :unplugged)
+    _ = place("1")
+    _ = place("2", "fry")
+    wait(1s)
+    expect titles(:fry) == "TEST PRINT, FRY"
+  })
+}
+
+test "several tills can send the same orders at once" {
+  with_kitchen(() => {
+    _ = start_keeper()
+    results = simulate(only: [], () => tasks.map_index(4, at => place("{at % 2}")))
+    expect results.all(each => each.exit_code == 0)
+    expect results.count(each => each.stdout.contains("already")) == 2
+    wait(5s)
+    expect titles(:grill) == "TEST PRINT, GRILL, GRILL"
+  })
+}
+
+test "each way that a request can fail has its exit code" {
+  with_kitchen(() => {
+    expect place("1").exit_code == 3
+    _ = start_keeper()
+    expect place("1", "bar")
+      == CommandResult { exit_code: 1, stderr: "keeper: the kitchen has no station named bar\n" }
+    expect keeper("cancel 1")
+      == CommandResult { exit_code: 1, stderr: "keeper: there's no order 1\n" }
+    expect place("a/b").exit_code == 2 and keeper("cancel a/b").exit_code == 2
+    expect keeper("order missing.json").exit_code == 2
   })
 }
