@@ -8,9 +8,10 @@ import ./desk { Answer, Desk }
 import ./fault { Fault }
 import ./order { Name, Order }
 import ./slip { Slip }
+import ./status
 
 // What a till can ask for.
-pub type Request = place(Order) | cancel(Name)
+pub type Request = place(Order) | cancel(Name) | kitchen_status | order_status(Name)
 
 pub Request is Json
 
@@ -52,6 +53,8 @@ fn answer(edit desk: Desk, request: Request, time_zone: Zone) -> Answer {
   match request {
     :place(new_order) => desk.place(new_order, time_zone.format("%a %-d %b %H:%M", Clock.now()))
     :cancel(id) => desk.cancel(id)
+    :kitchen_status => :done(status.of_kitchen(desk.kitchen))
+    :order_status(id) => desk.status_of(id)
   }
 }
 

@@ -8,6 +8,7 @@ import ./kitchen { Kitchen }
 import ./order { Name, Order }
 import ./routes { Routes }
 import ./slip { Slip }
+import ./status
 import ./store { Store }
 import ./tracked { Tracked }
 
@@ -23,6 +24,11 @@ pub fn open(take store: Store, take routes: Routes) -> Desk {
   var desk = Desk { kitchen: Kitchen.new(routes), store }
   for tracked in desk.store.open_orders() {
     desk.next_number = tracked.number + 1
+    for name, _ in tracked.tickets {
+      if desk.kitchen.routes.stations.has(name) { continue }
+      Log.line("order {tracked.order.id} is for the {name} station, which isn't in kitchen.json")
+    }
+
     desk.kitchen.add(tracked)
     desk.close_if_settled(tracked.order.id)
   }
@@ -56,6 +62,11 @@ pub fn Desk.cancel(edit self, id: Name) -> Answer {
   @kitchen.cancel(id)
   @save(id)
   :done("order {id} is canceled")
+}
+
+pub fn Desk.status_of(self, id: Name) -> Answer {
+  known = (@find(id) catch e { return :refused("{e}") }) else return no_such_order(id)
+  :done(status.of_order(known))
 }
 
 fn Desk.find(self, id: Name) -> Tracked? { @kitchen.orders.get(id) else @store.closed_order(id) }

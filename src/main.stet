@@ -23,9 +23,10 @@ data Options {
 }
 
 type Command =
-  | run                          // look after the printers until stopped
+  | run  // look after the printers until stopped
   | order(file: cli.FileOrDash)  // print an order, from a JSON file or - for standard input
-  | cancel(id: Name)             // cancel an order
+  | cancel(id: Name)  // cancel an order
+  | status(id: Name?)  // show the printers and what's waiting, or what became of one order
 
 Options is cli.Cli { kitchen as "-k --kitchen FOLDER", command as "COMMAND" }
 
@@ -84,5 +85,6 @@ fn main() -> u8 {
     :run => run(saved) catch e { io.report(1, "keeper: {e}") }
     :order(file) => send_order(saved, file)
     :cancel(id) => send(saved, :cancel(id))
+    :status(id) => send(saved, if id is some(one) { :order_status(one) } else { :kitchen_status })
   }
 }

@@ -224,3 +224,49 @@ test "each way that a request can fail has its exit code" {
     expect keeper("order missing.json").exit_code == 2
   })
 }
+
+test "status follows an order through a failure and a cancellation" {
+  with_kitchen(() => {
+    _ = start_keeper()
+    Printers.set_trouble(:grill, :runs_out(3))
+    Printers.set_trouble(:fry, :jams)
+    _ = place("1")
+    _ = place("2", "fry")
+    wait(5s)
+    expect keeper("status 1").stdout
+      == "order 1, grill: printed at expo; may have printed at grill\n"
+
+    _ = keeper("cancel 1")
+    wait(5s)
+    expect keeper("status").stdout == """
+      printer grill is out of paper
+      printer fry is jammed or has an error
+      printer expo is working
+      station grill prints at expo
+      station fry has no printer
+      order 2, fry: waiting to print
+      order 1, grill: printed at expo; may have printed at grill; cancellation waiting for grill
+
+      """
+
+    Printers.set_trouble(:grill, none)
+    wait(5s)
+    expect keeper("status 1").stdout.ends_with("; canceled\n")
+    expect keeper("status 2").stdout == "order 2, fry: printed at grill\n"
+    expect keeper("status 3").exit_code == 1
+  })
+}
+
+test "a ticket waits for a station that has been taken out of kitchen.json" {
+  with_kitchen(() => {
+    for printer in Printer.all { Printers.set_trouble(printer, :jams) }
+    first_run = start_keeper()
+    _ = place("1", "fry")
+    first_run.signal(:term)
+
+    for printer in Printer.all { Printers.set_trouble(printer, none) }
+    write_file("k/kitchen.json", kitchen_json.replace(`"fry": {"printer"`, `"wok": {"printer"`))
+    expect start_keeper().stderr().contains("order 1 is for the fry station, which isn't in")
+    expect keeper("status").stdout.ends_with("order 1, fry: waiting to print\n")
+  })
+}
