@@ -28,6 +28,7 @@ type Device {
   replies: List<u8> = [],
   is_connection_lost: Bool = false,
   connections: Int = 0,
+  polls: Int = 0,
   paper: Size? = none,  // The position of the paper that it's printing.
 }
 
@@ -40,6 +41,7 @@ pub shared port Printers = Room {
   set_trouble,
   papers_so_far,
   connections,
+  polls,
   connect,
   receive,
   has_replies,
@@ -66,6 +68,7 @@ pub fn Room.set_trouble(edit self, printer: Printer, trouble: Trouble?) {
 pub fn Room.papers_so_far(self) -> List<Paper> { @papers }
 
 pub fn Room.connections(self, printer: Printer) -> Int { @devices[Int(printer)].connections }
+pub fn Room.polls(self, printer: Printer) -> Int { @devices[Int(printer)].polls }
 
 pub fn Room.connect(edit self, printer: Printer) {
   edit device = @devices[Int(printer)]
@@ -102,6 +105,7 @@ fn Device.obey_real_time_command(edit self) -> Bool {
     })
 
     @buffer.remove_range(at, at + 3)
+    @polls += 1
   }
 
   true

@@ -73,8 +73,10 @@ fn Link.print_piece(edit self, piece: [u8]) {
   }
 }
 
+// This needs no time limit of its own, since what's still unanswered always fits the socket's
+// buffer.
 fn Link.send(self, bytes: [u8]) {
-  tasks.limit_waits(answer_time, () => @connection.add(bytes)) catch _ { fail Fault.disconnected }
+  @connection.add(bytes) catch _ { fail Fault.disconnected }
 }
 
 // Takes in the printer's replies until `is_done`, or returns false when the time is up.
@@ -82,15 +84,17 @@ fn Link.read_until(edit self, time: Duration, is_done: fn(Link) -> Bool) -> Bool
   deadline = Clock.monotonic() + time
   while not is_done(self) {
     time_left = deadline - Clock.monotonic()
-    if time_left <= 0s { return false }
+    if time_left <= 0s { break }
     match tasks.limit_waits(time_left, () => Net.read(@connection, edit @input, 4096)) {
       :ok(_) => @take_replies()
-      :timed_out | :canceled => return false
+      :timed_out | :canceled => break
       :closed | :malformed => fail Fault.disconnected
     }
   }
 
-  true
+  // The printer may have answered in time while the keeper was held up, as by a slow disk.
+  if Net.read_some(@connection, edit @input, 4096) is :ok(_) { @take_replies() }
+  is_done(self)
 }
 
 fn Link.take_replies(edit self) {

@@ -1,7 +1,9 @@
 // These tests run the real main on a simulated machine, with the printers in fake_printers.tests.
 import tasks
-import server/scenarios { CommandResult, HostProcess, run_command, start_command, wait, write_file }
-import ./fake_printers { Printer, Printers }
+import server/scenarios {
+  CommandResult, HostProcess, main_host, run_command, start_command, wait, write_file,
+}
+import ./fake_printers { Paper, Printer, Printers, Trouble }
 
 with scenarios, Printers = fake_printers.room()
 
@@ -201,6 +203,19 @@ test "a silent printer doesn't hold up the others" {
   })
 }
 
+test "a keeper that's held up in the middle of a poll doesn't blame the printer" {
+  with_kitchen(() => {
+    process = start_keeper()
+    polls = Printers.polls(:fry)
+    while Printers.polls(:fry) == polls { _ = tasks.sleep(1ms) }
+    process.signal(:stop)
+    wait(10s)
+    process.signal(:cont)
+    wait(5s)
+    expect titles(:fry) == "TEST PRINT"
+  })
+}
+
 test "several tills can send the same orders at once" {
   with_kitchen(() => {
     _ = start_keeper()
@@ -268,5 +283,172 @@ test "a ticket waits for a station that has been taken out of kitchen.json" {
     write_file("k/kitchen.json", kitchen_json.replace(`"fry": {"printer"`, `"wok": {"printer"`))
     expect start_keeper().stderr().contains("order 1 is for the fry station, which isn't in")
     expect keeper("status").stdout.ends_with("order 1, fry: waiting to print\n")
+  })
+}
+
+// The rest of this file checks the rules in NOTES.md against nothing but the paper.
+
+table Post | title: Str | printer: Printer | neighbors: List<Printer> {
+  grill    | "GRILL"    | :grill           | [:fry, :expo]
+  fry      | "FRY"      | :fry             | [:grill]
+}
+
+// An order that the till was told is accepted.
+data Sale { id: Text, post: Post, is_canceled: Bool = false }
+
+// The positions of the papers, whole or not, that have this in them.
+fn positions(papers: [Paper], text: Str) -> List<Int> {
+  List.filled_by(papers.size, at => at).filter(at => papers[at].text().contains(text))
+}
+
+fn check_sale(sale: Sale, papers: [Paper]) {
+  heading = "{sale.post.title} Order {sale.id},"
+  cancellations = positions(papers, "CANCEL {heading}")
+  tickets = positions(papers, heading).filter(at => not cancellations.has(at))
+  expect tickets.count(at => not papers[at].text().starts_with("POSSIBLE REPEAT")) <= 1
+  expect sale.is_canceled or (cancellations.is_empty() and tickets.any(at => papers[at].is_whole))
+  for at in tickets {
+    printer = papers[at].printer
+    if papers[at].is_whole {
+      expect papers[at].text().ends_with(
+        "1 x Chicken satay !! ALLERGY: peanuts and sesame 2 x Burger - no onion -- END --"
+      )
+    }
+
+    if sale.is_canceled {
+      expect cancellations.any(later => {
+        later > at and papers[later].printer == printer and papers[later].is_whole
+      })
+    }
+
+    if printer != sale.post.printer {
+      notices = papers[..at].filter(each => {
+        each.printer == printer and each.text().starts_with("{sale.post.title} TICKETS")
+      })
+
+      expect sale.post.neighbors.has(printer)
+      expect notices.last() is some(notice) and notice.is_whole and notice.text().contains("HERE")
+    }
+  }
+}
+
+// Mends every printer, lets the keeper catch up, and checks all that has been printed.
+fn check_rules(sales: [Sale]) {
+  for printer in Printer.all { Printers.set_trouble(printer, none) }
+  settled = """
+    printer grill is working
+    printer fry is working
+    printer expo is working
+    station grill prints at grill
+    station fry prints at fry
+
+    """
+
+  for _ in 0..20 {
+    wait(5s)
+    if keeper("status").stdout == settled { break }
+  }
+
+  expect keeper("status").stdout == settled
+  papers = Printers.papers_so_far()
+  for sale in sales { check_sale(sale, papers) }
+  for at, fragment in papers {
+    if fragment.is_whole { continue }
+    expect papers[at + 1..].first_where(each => each.printer == fragment.printer) is some(next)
+      and next.rows[0] == "TEST PRINT"
+  }
+}
+
+type Event =
+  | sell(Post)
+  | cancel(which: u8)
+  | trouble(Printer, Trouble)
+  | run_out_soon(Printer, rows: u8)
+  | mend(Printer)
+  | kill_keeper
+  | cut_power
+
+// A slip takes about a third of a second, so the short pauses land in the middle of one.
+table Pause | time: Duration {
+  instant   | 0ms
+  brief     | 150ms
+  short     | 700ms
+  long      | 5s
+}
+
+type Shift = List<(Event, Pause)> where it.size <= 24
+
+fn work_shift(shift: Shift) {
+  var process = start_keeper(), sales = List<Sale>()
+  for (event, pause) in shift {
+    match event {
+      :sell(post) => {
+        sales.push(Sale { id: "{sales.size}", post })
+        expect place(sales[sales.size - 1].id, post.name).exit_code == 0
+      }
+      :cancel(which) => if not sales.is_empty() {
+        edit sale = sales[sales.size - 1 - Int(which) % sales.size]
+        expect keeper("cancel {sale.id}").exit_code == 0
+        sale.is_canceled = true
+      }
+      :trouble(printer, trouble) => Printers.set_trouble(printer, trouble)
+      :run_out_soon(printer, rows) => Printers.set_trouble(printer, :runs_out(rows % 16))
+      :mend(printer) => Printers.set_trouble(printer, none)
+      :kill_keeper => {
+        process.signal(:kill)
+        process = start_keeper()
+      }
+      :cut_power => {
+        main_host().power_loss()
+        main_host().start()
+        process = start_keeper()
+      }
+    }
+
+    wait(pause.time)
+  }
+
+  check_rules(sales)
+}
+
+test "the rules hold through any shift" (shift: Shift) {
+  set_time_limit(120s)
+  with_kitchen(() => work_shift(shift))
+}
+
+test "the rules hold wherever the paper runs out, on a printer and then on its neighbor" {
+  set_time_limit(120s)
+  first = each(0..14)
+  second = each(u8(2), 7, 12)
+  with_kitchen(() => work_shift([
+    (:trouble(:grill, :runs_out(u8(first))), :instant),
+    (:trouble(:fry, :runs_out(second)), :instant),
+    (:sell(:grill), :instant),
+    (:sell(:grill), :long),
+    (:cancel(1), :short),
+  ]))
+}
+
+test "the rules hold whenever the keeper is killed, loses power or can't save" {
+  set_time_limit(120s)
+  with_kitchen(() => {
+    process = start_keeper()
+    Printers.set_trouble(:grill, :runs_out(6))
+    (placed, canceled) = simulate(() => {
+      results = ["1", "2"].map(id => place(id).exit_code == 0)
+      wait(2s)
+      was_canceled = keeper("cancel 1").exit_code == 0
+      wait(1s)
+      (results, was_canceled)
+    })
+
+    // The till only tries again if it got no answer.
+    if process.exit_code() is not none { _ = start_keeper() }
+    for at, id in ["1", "2"] {
+      if not placed[at] and not (at == 0 and canceled) { _ = place(id) }
+    }
+
+    if not canceled { expect keeper("cancel 1").exit_code == 0 }
+    check_rules([Sale { id: "1", post: :grill, is_canceled: true }, Sale { id: "2", post: :grill }])
   })
 }
