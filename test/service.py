@@ -1,0 +1,110 @@
+#!/usr/bin/env python3
+"""Runs the built program, $PROGRAM, against the demo's printers, with real sockets and files."""
+import json
+import os
+import subprocess
+import sys
+import time
+from concurrent.futures import ThreadPoolExecutor
+from pathlib import Path
+
+sys.dont_write_bytecode = True
+sys.path.insert(0, str(Path(__file__).resolve().parent.parent / "demo"))
+from printers import Printer
+
+KEEPER = [os.environ["PROGRAM"], "--kitchen", "."]
+PORT = int(os.environ["PORT"])
+BACKLOG = int(os.environ.get("BACKLOG", 300))
+
+rows = {"grill": [], "fry": []}
+grill = Printer(PORT, rows["grill"].append)
+fry = Printer(PORT + 1, rows["fry"].append)
+Path("kitchen.json").write_text(json.dumps({
+    "printers": {
+        "grill": {"address": f"127.0.0.1:{PORT}", "columns": 42},
+        "fry": {"address": f"127.0.0.1:{PORT + 1}", "columns": 24},
+    },
+    "stations": {"grill": {"printer": "grill", "neighbors": ["fry"]}},
+}))
+
+
+def keeper(*arguments, input=None):
+    return subprocess.run([*KEEPER, *arguments], input=input, capture_output=True, text=True)
+
+
+def place(id, dishes=({"name": "Satay", "station": "grill", "allergy": "peanuts"},)):
+    return keeper("order", "-", input=json.dumps({"id": id, "dishes": dishes})).returncode
+
+
+def paper(printer):
+    return " ".join(" ".join(row or "" for row in list(rows[printer])).split())
+
+
+def wait_for_status(text, *arguments):
+    deadline = time.monotonic() + 60
+    while text not in (status := keeper("status", *arguments).stdout):
+        assert time.monotonic() < deadline, f"expected {text!r} in {status!r}"
+        time.sleep(0.1)
+
+
+def paper_runs_out():
+    grill.rows_left = 5
+    assert place("first") == 0
+    wait_for_status(": printed at fry; may have printed at grill", "first")
+    assert "out of paper. POSSIBLE REPEAT" in paper("fry")
+    assert paper("fry").endswith("!! 1 x Satay !! ALLERGY: peanuts -- END --")
+
+
+def pile_up_work():
+    fry.is_jammed = True
+    wait_for_status("station grill has no printer")
+    assert keeper("cancel", "first").returncode == 0
+    with ThreadPoolExecutor(8) as tills:
+        assert not any(tills.map(place, map(str, range(BACKLOG))))
+
+
+def catch_up():
+    grill.fix()
+    fry.fix()
+    assert place("last") == 0
+    wait_for_status(": printed at", "last")
+    wait_for_status("; canceled", "first")
+    wait_for_status("station grill prints at grill")
+    printed = paper("grill") + paper("fry")
+    assert printed.count("-- END --") == BACKLOG + 2
+    assert all("CANCEL GRILL Order first" in paper(printer) for printer in rows)
+
+
+def largest_order():
+    dishes = [
+        {"name": f"Dish {n}", "station": "grill", "quantity": 1, "allergy": f"nut {n}", "notes": []}
+        for n in range(12_500)
+    ]
+
+    # A request can have 1 MiB, which is between these two.
+    assert place("too-large", dishes) == 1
+    assert place("banquet", dishes[:12_400]) == 0
+    wait_for_status(": printed at grill", "banquet")
+    expected = " ".join(f"!! 1 x Dish {n} !! ALLERGY: nut {n}" for n in range(12_400))
+    assert paper("grill").endswith(f"{expected} -- END --")
+
+
+def run_keeper(*steps):
+    process = subprocess.Popen([*KEEPER, "run"])
+    try:
+        wait_for_status("station grill")
+        for step in steps:
+            began = time.monotonic()
+            step()
+            print(f"{step.__name__}: {time.monotonic() - began:.1f} s")
+    finally:
+        process.kill()
+        process.wait()
+
+
+def tests_pass():
+    wait_for_status("printer grill is working\nprinter fry is working")
+
+
+run_keeper(tests_pass, paper_runs_out, pile_up_work)
+run_keeper(catch_up, largest_order)
