@@ -42,9 +42,12 @@ pub fn Slip.blocks(self) -> List<Block> {
       "{station.upper_ascii()} TICKETS HAVE LEFT",
       "They now print at the {printer} printer.",
     )
+
+    // A printer that was out of reach couldn't be cleared, so it may have printed a ticket late.
     :test_print(printer) => notice(
       "TEST PRINT",
-      "This is the {printer} printer. A ticket that was cut short is printed again in full.",
+      "This is the {printer} printer. Check the last ticket above: it may be cut short, or have "
+        + "printed elsewhere too.",
     )
   }
 }

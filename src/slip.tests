@@ -72,6 +72,15 @@ test "the notices" {
     == "GRILL TICKETS HAVE LEFT\nThey now print at the expo printer."
 }
 
+test "a test print warns about the ticket before it" {
+  expect shown(:test_print("grill"), 42) == """
+    TEST PRINT
+    This is the grill printer. Check the last
+    ticket above: it may be cut short, or have
+    printed elsewhere too.
+    """
+}
+
 table Word | text: Str {
   short    | "egg"
   accented | "jalapeño"
