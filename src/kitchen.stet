@@ -62,15 +62,9 @@ pub fn Kitchen.start_job(edit self, printer: Name) -> (Job, Slip)? {
       and @orders[id].tickets[station].sent_to.has(printer)
   }
 
-  // A working printer never stands idle while it owes a cancellation.
+  // A working printer never stands idle while there's something for it to print.
   claim if result is none and @routes.health(printer) is :working and not @printing.has(printer) {
-    every _, tracked in @orders {
-      every _, ticket in tracked.tickets {
-        if ticket.is_canceled and ticket.sent_to.has(printer) {
-          ticket.cancellation_printed_at.has(printer)
-        }
-      }
-    }
+    @owes_no_cancellation(printer) and @leaves_no_ticket_waiting(printer)
   }
 
   if @routes.health(printer) is not :working or @printing.has(printer) { return none }
@@ -85,21 +79,59 @@ pub fn Kitchen.start_job(edit self, printer: Name) -> (Job, Slip)? {
   (job, slip)
 }
 
+spec fn Kitchen.owes_no_cancellation(self, printer: Name) -> Bool {
+  every _, tracked in @orders {
+    every _, ticket in tracked.tickets {
+      if ticket.is_canceled and ticket.sent_to.has(printer) {
+        ticket.cancellation_printed_at.has(printer)
+      }
+    }
+  }
+}
+
+spec fn Kitchen.leaves_no_ticket_waiting(self, printer: Name) -> Bool {
+  every id, tracked in @orders {
+    every station, ticket in tracked.tickets {
+      if @routes.serves(printer, station) and not ticket.is_canceled and ticket.printed_at is none {
+        @is_printing(:for_order(id, station, :original))
+      }
+    }
+  }
+}
+
+fn Kitchen.is_printing(self, job: Job) -> Bool { @printing.any((_, other) => other == job) }
+
 // Cancellations go ahead of tickets, since the dish may be on the stove.
 fn Kitchen.next_job(self, printer: Name) -> Job? {
+  claim if result is some(:for_order(_, station, :original)) { @routes.serves(printer, station) }
+  claim if result is none {
+    @owes_no_cancellation(printer) and @leaves_no_ticket_waiting(printer)
+  }
+
   if @routes.notice_due(printer) is some(notice) { return :notice(notice) }
   served = @routes.stations.keys().filter(station => @routes.serves(printer, station))
   @oldest_due(:cancellation, printer, served) else @oldest_due(:original, printer, served)
 }
 
 fn Kitchen.oldest_due(self, kind: Kind, printer: Name, served: [Name]) -> Job? {
+  claim if result is some(:for_order(_, station, :original)) { served.has(station) }
+  claim if result is none {
+    every id, tracked in @orders {
+      every station, ticket in tracked.tickets {
+        if ticket.due_at(printer, served.has(station)) == kind {
+          kind is :original and @is_printing(:for_order(id, station, kind))
+        }
+      }
+    }
+  }
+
   for id, tracked in @orders {
     for station, ticket in tracked.tickets {
       if ticket.due_at(printer, served.has(station)) != kind { continue }
       job = Job.for_order(id, station, kind)
 
       // A neighbor may be halfway through a ticket when the station's own printer comes back.
-      if kind is :cancellation or not @printing.any((_, other) => other == job) { return job }
+      if kind is :cancellation or not @is_printing(job) { return job }
     }
   }
 

@@ -73,6 +73,15 @@ fn Routes.has_failed(self, printer: Name) -> Bool { @health(printer) is :failed(
 
 // Whether the station's tickets may print at `printer` now.
 pub fn Routes.serves(self, printer: Name, name: Name) -> Bool {
+  claim if result { @health(printer) is :working and @stations.has(name) }
+  claim if @stations.get(name) is some(station) {
+    if @health(station.printer) is :working {
+      result == (printer == station.printer)
+    } else {
+      not result or (station.neighbors.has(printer) and @is_posted(name, printer))
+    }
+  }
+
   station = @stations.get(name) else return false
   @printer_for(name) == printer and (station.printer == printer or @is_posted(name, printer))
 }
