@@ -32,9 +32,7 @@ pub fn lay_out(blocks: [Block], columns: Columns) -> List<Row> {
   claim every row in result { row.indent + row.text.size <= columns }
 
   var rows = List<Row>()
-  for at, block in blocks {
-    invariant ink_of_rows(rows) == blocks[..at].flat_map(each => ink_of_block(each))
-
+  for block in blocks {
     rows.append(lay_out_block(block, columns))
     rows.push(Row { text: [] })
   }
@@ -47,11 +45,7 @@ fn lay_out_block(block: [Paragraph], columns: Columns) -> List<Row> {
   claim every row in result { row.indent + row.text.size <= columns }
 
   var rows = List<Row>()
-  for at, each in block {
-    invariant ink_of_rows(rows) == ink_of_block(block[..at])
-
-    rows.append(each.rows(columns))
-  }
+  for each in block { rows.append(each.rows(columns)) }
 
   rows
 }

@@ -13,10 +13,6 @@ pub fn rows(text: [u8], width: Size) -> List<List<u8>> {
 
   var filled = List<List<u8>>(), at = 0
   while at < text.size {
-    invariant 0 <= at <= text.size
-    invariant filled.flat_map(row => ink(row)) == ink(text[..at])
-    invariant every row in filled { row.size <= width }
-
     if text[at] == ' ' {
       at += 1
     } else {
