@@ -1,7 +1,8 @@
 // These tests run the real main on a simulated machine, with the printers in fake_printers.tests.
 import tasks
 import server/scenarios {
-  CommandResult, HostProcess, main_host, run_command, start_command, wait, write_file,
+  CommandResult, HostProcess, main_host, run_command, set_disk_fault, start_command, wait,
+  write_file,
 }
 import ./fake_printers { Paper, Printer, Printers, Trouble }
 
@@ -237,6 +238,21 @@ test "each way that a request can fail has its exit code" {
       == CommandResult { exit_code: 1, stderr: "keeper: there's no order 1\n" }
     expect place("a/b").exit_code == 2 and keeper("cancel a/b").exit_code == 2
     expect keeper("order missing.json").exit_code == 2
+  })
+}
+
+test "a keeper that can't save stops, and prints nothing that it has no record of" {
+  with_kitchen(() => {
+    process = start_keeper()
+    set_disk_fault(:full)
+    expect place("1").exit_code == 3 and process.wait_for_exit(5s) == 1
+    expect process.stderr().contains("1.json") and titles(:grill) == "TEST PRINT"
+
+    set_disk_fault(:ok)
+    _ = start_keeper()
+    expect place("1").exit_code == 0
+    wait(2s)
+    expect titles(:grill) == "TEST PRINT, TEST PRINT, GRILL"
   })
 }
 
