@@ -24,6 +24,8 @@ type Attendant {
 
 // Runs until it's canceled.
 pub fn attend(printer: Printer) {
+  claim never uses calls.next_slip except [Attendant.work]
+
   var attendant = Attendant { printer, next_test: Clock.monotonic() }
   loop {
     attendant.stay_connected() catch Fault(fault) { calls.report_fault(printer.name, fault) }
@@ -58,7 +60,7 @@ fn Attendant.work(edit self, edit connection: Link) {
     any Attendant.print(_, _, slip) returned _ { slip is :test_print(_) }
   }
 
-  claim before Attendant.wait_for_slip(_, _) { calls.pass_test returned _ }
+  claim before calls.next_slip(_) { calls.pass_test returned _ }
   claim before calls.confirm(_) { last Attendant.print returned _ }
 
   @poll(edit connection)

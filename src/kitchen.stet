@@ -62,6 +62,11 @@ pub fn Kitchen.start_job(edit self, printer: Name) -> (Job, Slip)? {
       and @orders[id].tickets[station].sent_to.has(printer)
   }
 
+  // It has all of the station's dishes.
+  claim if result is some((:for_order(id, station, _), :ticket(chit))) {
+    chit.dishes == (old @orders)[id].order.dishes.filter(dish => dish.station == station)
+  }
+
   // A working printer never stands idle while there's something for it to print.
   claim if result is none and @routes.health(printer) is :working and not @printing.has(printer) {
     @owes_no_cancellation(printer) and @leaves_no_ticket_waiting(printer)
