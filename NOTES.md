@@ -7,7 +7,16 @@ The spec is a short brief, so these were decided here, and the owner may want th
   command that clears the buffer.
 - **What is a suitable neighbor?** One that the kitchen's file lists for that station, and that's
   working. If there's none, tickets wait, and don't go to a printer that the cook doesn't watch.
-- **How do orders arrive?** By a command on the keeper's machine.
+- **How do orders arrive?** By a command on the keeper's machine. Anyone who may write to
+  saved/socket can send one.
+- **Can an original print late?** Yes, in one case that no keeper can prevent: a printer that's
+  stopped with a ticket in its buffer, and is mended while it can't be reached. The copy at the
+  neighbor is marked, but the original then comes out second, unmarked. The test print that follows
+  tells the cook to check it.
+- **What about text that the printers lack, such as Chinese?** It prints as `[U+82B1]`. Refusing the
+  order would keep it from the cooks, and dropping the text could hide an allergy.
+- **Should it print on when it can't save?** It stops with exit code 1, since it could no longer
+  mark repeats after a restart.
 
 ## Rules that must always hold
 1. An order that was accepted reaches a cook, unless it's canceled, whatever printers fail and
@@ -19,3 +28,28 @@ The spec is a short brief, so these were decided here, and the owner may want th
 6. A station's tickets only print at its own printer, or at a neighbor that has printed a notice.
 7. A printer that failed gets no ticket until it passes a test print, and then it gets its own
    stations' tickets back.
+
+## Other rules
+- An id or a name has 1 to 64 letters, digits, hyphens or underscores. An order can be up to 1 MiB.
+- An id stays in use while its file is in saved/. Nothing removes the files in saved/closed/, and
+  removing one by hand frees its id. So a till that restarts its numbers should add the date.
+- The same order can be sent again, and prints once. A different order with that id is refused, and
+  so is one that has been canceled.
+- An order is refused whole for an unknown station, an unknown or repeated field, or a blank text.
+- Only a whole order can be canceled. If a ticket was never sent, its cancellation prints nothing.
+- A cancellation waits for a printer that's down, and meanwhile also prints wherever the station's
+  work now goes. Every copy after the first is marked as a possible repeat.
+- A printer prints notices first, then cancellations, and then tickets, oldest first.
+- A dish with an allergy note begins with `!!`, in case the paper runs out just after it. A whole
+  ticket ends with `-- END --`.
+- A word that's wider than the paper goes on in the next row.
+- Letters outside Western Europe's lose their accents.
+- Every printer makes a test print when the keeper starts, and a station waits for the result.
+- A printer is polled every second, and before each slip. It has failed if it reports a fault, takes
+  3 s to answer, or takes 15 s to confirm 24 rows. Low paper is only logged.
+- A printer that keeps failing is tested less often, down to once a minute.
+- A neighbor keeps a station's work until it fails too, or the station's own printer is back. If
+  it's working, it prints a second notice when the work leaves. A restart forgets notices, so those
+  that still apply print again, and the others aren't withdrawn.
+- kitchen.json is only read at startup. Work for a station or a printer that has been taken out of
+  it waits, and shows in `status`, until that's put back.
