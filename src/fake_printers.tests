@@ -14,11 +14,16 @@ pub type Trouble =
   | jams
   | cover_opens
   | unplugged  // The network goes quiet, and the printer carries on with what it has.
+  | jams_while_unplugged
   | switched_off
   | never_confirms
 
+// How a slip reached its printer. `number` counts the slips that all the printers have been sent.
+// It `was_stranded` if it waited in a stopped printer that the keeper had lost touch with.
+pub data Arrival { number: Int = 0, was_stranded: Bool = false }
+
 // A piece of paper. It's `is_whole` if it was printed as far as the cut.
-pub data Paper { printer: Printer, rows: List<Text> = [], is_whole: Bool = false }
+pub data Paper { printer: Printer, arrival: Arrival, rows: List<Text> = [], is_whole: Bool = false }
 
 pub fn Paper.text(self) -> Text { @rows.join(" ").words().list().join(" ") }
 
@@ -29,12 +34,27 @@ type Device {
   is_connection_lost: Bool = false,
   connections: Int = 0,
   polls: Int = 0,
+  waiting: List<Arrival> = [],  // The slips that begin in the buffer.
+  current: Arrival = Arrival {},
   paper: Size? = none,  // The position of the paper that it's printing.
+}
+
+fn Device.is_stopped(self) -> Bool {
+  @trouble is some(:runs_out(0) | :jams | :jams_while_unplugged | :cover_opens)
+}
+
+fn Device.is_unplugged(self) -> Bool { @trouble is some(:unplugged | :jams_while_unplugged) }
+fn Device.is_unreachable(self) -> Bool { @is_unplugged() or @trouble == :switched_off }
+
+fn Device.discard(edit self, size: Size) {
+  @buffer.remove_range(0, size)
+  @waiting.clear()
 }
 
 pub type Room {
   devices: List<Device> = [Device {}, Device {}, Device {}],
   papers: List<Paper> = [],
+  slips_sent: Int = 0,
 }
 
 pub shared port Printers = Room {
@@ -42,6 +62,7 @@ pub shared port Printers = Room {
   papers_so_far,
   connections,
   polls,
+  has_slip_waiting,
   connect,
   receive,
   has_replies,
@@ -59,8 +80,12 @@ const clear_command: List<u8> = [0x10, 0x14, 8, 1, 3, 20, 1, 6, 2, 8]
 pub fn Room.set_trouble(edit self, printer: Printer, trouble: Trouble?) {
   edit device = @devices[Int(printer)]
   device.trouble = trouble
-  if trouble is some(:unplugged | :switched_off) { device.is_connection_lost = true }
-  if trouble == :switched_off { device.buffer.clear() }
+  if device.is_unreachable() { device.is_connection_lost = true }
+  if trouble == :switched_off { device.discard(device.buffer.size) }
+  if device.is_stopped() and device.is_connection_lost {
+    for edit arrival in device.waiting { arrival.was_stranded = true }
+  }
+
   changed.wake_all()
 }
 
@@ -70,19 +95,28 @@ pub fn Room.papers_so_far(self) -> List<Paper> { @papers }
 pub fn Room.connections(self, printer: Printer) -> Int { @devices[Int(printer)].connections }
 pub fn Room.polls(self, printer: Printer) -> Int { @devices[Int(printer)].polls }
 
+pub fn Room.has_slip_waiting(self, printer: Printer) -> Bool {
+  not @devices[Int(printer)].waiting.is_empty()
+}
+
 pub fn Room.connect(edit self, printer: Printer) {
   edit device = @devices[Int(printer)]
   device.connections += 1
-  device.is_connection_lost = device.trouble is some(:unplugged | :switched_off)
+  device.is_connection_lost = device.is_unreachable()
 }
 
 // Returns false if the printer resets the connection.
 pub fn Room.receive(edit self, printer: Printer, bytes: [u8]) -> Bool {
   edit device = @devices[Int(printer)]
-  if device.is_connection_lost { return device.trouble == :unplugged }
+  if device.is_connection_lost { return device.is_unplugged() }
   device.buffer.extend(bytes)
   while device.obey_real_time_command() {}
   expect device.buffer.size <= 4096
+  while device.waiting.size < Text.from_latin1(device.buffer).count("\u{1b}@") {
+    @slips_sent += 1
+    device.waiting.push(Arrival { number: @slips_sent })
+  }
+
   changed.wake_all()
   true
 }
@@ -91,7 +125,7 @@ fn Device.obey_real_time_command(edit self) -> Bool {
   found = [@buffer.find_bytes([0x10, 4]), @buffer.find_bytes(clear_command)]
   at = found.filter_map(each => each).min() else return false
   if @buffer[at..].starts_with(clear_command) {
-    @buffer.remove_range(0, at + clear_command.size)
+    @discard(at + clear_command.size)
     @replies.extend([0x37, 0x25, 0])
   } else {
     [_, 4, question, ..] = @buffer[at..] else return false
@@ -123,7 +157,7 @@ pub fn Room.take_replies(edit self, printer: Printer) -> List<u8> {
 
 pub fn Room.can_print(self, printer: Printer) -> Bool {
   device = @devices[Int(printer)]
-  not device.buffer.is_empty() and device.trouble is not some(:runs_out(0) | :jams | :cover_opens)
+  not device.buffer.is_empty() and not device.is_stopped()
 }
 
 // Obeys the commands in the buffer, as far as the end of a row.
@@ -134,6 +168,7 @@ pub fn Room.print_row(edit self, printer: Printer) {
   loop {
     size = match device.buffer[..] {
       [0x1b, '@', 0x1b, 't', 16, ..] => {
+        device.current = device.waiting.remove(0)
         device.paper = none
         5
       }
@@ -155,7 +190,7 @@ pub fn Room.print_row(edit self, printer: Printer) {
   end = device.buffer.find('\n') else return
   expect end - 3 <= printer.columns and device.buffer[3..end].all(byte => byte >= ' ')
   at = device.paper else @papers.size
-  if at == @papers.size { @papers.push(Paper { printer }) }
+  if at == @papers.size { @papers.push(Paper { printer, arrival: device.current }) }
   @papers[at].rows.push(Text.from_latin1(device.buffer[3..end]))
   device.paper = at
   device.buffer.remove_range(0, end + 1)

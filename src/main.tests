@@ -317,11 +317,29 @@ fn positions(papers: [Paper], text: Str) -> List<Int> {
   List.filled_by(papers.size, at => at).filter(at => papers[at].text().contains(text))
 }
 
+fn is_followed_by_test_print(papers: [Paper], at: Int) -> Bool {
+  next = papers[at + 1..].first_where(each => each.printer == papers[at].printer)
+  next is some(test_print) and test_print.rows[0] == "TEST PRINT"
+}
+
+// Only the copy that the keeper sent first may be unmarked. It's also the first to print, except in
+// the one case that NOTES.md allows.
+fn check_repeats(copies: [Int], papers: [Paper]) {
+  for at in copies {
+    if papers[at].text().starts_with("POSSIBLE REPEAT") { continue }
+    expect copies.all(other => papers[at].arrival.number <= papers[other].arrival.number)
+    expect at == copies[0]
+      or (papers[at].arrival.was_stranded and is_followed_by_test_print(papers, at))
+  }
+}
+
 fn check_sale(sale: Sale, papers: [Paper]) {
   heading = "{sale.post.title} Order {sale.id},"
   cancellations = positions(papers, "CANCEL {heading}")
   tickets = positions(papers, heading).filter(at => not cancellations.has(at))
   expect tickets.count(at => not papers[at].text().starts_with("POSSIBLE REPEAT")) <= 1
+  check_repeats(tickets, papers)
+  check_repeats(cancellations, papers)
   expect sale.is_canceled or (cancellations.is_empty() and tickets.any(at => papers[at].is_whole))
   for at in tickets {
     printer = papers[at].printer
@@ -366,12 +384,13 @@ fn check_rules(sales: [Sale]) {
   }
 
   expect keeper("status").stdout == settled
+
+  // The status doesn't show notices, and one that's still coming out would look cut short.
+  while Printer.all.any(printer => Printers.can_print(printer)) { wait(10ms) }
   papers = Printers.papers_so_far()
   for sale in sales { check_sale(sale, papers) }
-  for at, fragment in papers {
-    if fragment.is_whole { continue }
-    expect papers[at + 1..].first_where(each => each.printer == fragment.printer) is some(next)
-      and next.rows[0] == "TEST PRINT"
+  for at, paper in papers {
+    expect paper.is_whole or is_followed_by_test_print(papers, at)
   }
 }
 
@@ -443,6 +462,48 @@ test "the rules hold wherever the paper runs out, on a printer and then on its n
     (:sell(:grill), :long),
     (:cancel(1), :short),
   ]))
+}
+
+test "the rules hold when a shift ends with a notice still printing" {
+  with_kitchen(() => work_shift([
+    (:trouble(:grill, :never_confirms), :instant),
+    (:cut_power, :short),
+    (:sell(:fry), :short),
+    (:trouble(:grill, :runs_out(1)), :short),
+    (:trouble(:grill, :runs_out(1)), :short),
+    (:sell(:grill), :short),
+    (:mend(:expo), :short),
+  ]))
+}
+
+// The grill stops just after it's sent a ticket, and is mended once the fryer has printed a copy.
+fn stop_grill_before_it_prints(trouble: Trouble) {
+  _ = start_keeper()
+  _ = tasks.all(
+    () => place("1"),
+    () => {
+      while not Printers.has_slip_waiting(:grill) { _ = tasks.sleep(1ms) }
+      Printers.set_trouble(:grill, trouble)
+    },
+  )
+
+  wait(10s)
+  expect titles(:fry) == "TEST PRINT, GRILL TICKETS NOW PRINT, POSSIBLE REPEAT"
+  check_rules([Sale { id: "1", post: :grill }])
+}
+
+test "an original doesn't print late at a printer that could be reached" {
+  with_kitchen(() => {
+    stop_grill_before_it_prints(each(:runs_out(0), :jams, :cover_opens))
+    expect titles(:grill) == "TEST PRINT, TEST PRINT"
+  })
+}
+
+test "an original that was stranded prints late, and a test print warns of it" {
+  with_kitchen(() => {
+    stop_grill_before_it_prints(:jams_while_unplugged)
+    expect titles(:grill) == "TEST PRINT, GRILL, TEST PRINT"
+  })
 }
 
 test "the rules hold whenever the keeper is killed, loses power or can't save" {
