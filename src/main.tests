@@ -304,13 +304,58 @@ test "a ticket waits for a station that has been taken out of kitchen.json" {
 
 // The rest of this file checks the rules in NOTES.md against nothing but the paper.
 
+// Here the fryer's printer has two stations of its own.
 table Post | title: Str | printer: Printer | neighbors: List<Printer> {
   grill    | "GRILL"    | :grill           | [:fry, :expo]
   fry      | "FRY"      | :fry             | [:grill]
+  salad    | "SALAD"    | :fry             | [:expo, :grill]
+}
+
+fn with_three_stations(story: fn()) {
+  salad = `, "salad": {"printer": "fry", "neighbors": ["expo", "grill"]}`
+  with_kitchen(() => {
+    write_file("k/kitchen.json", kitchen_json.replace(`["grill"]}`, `["grill"]}` + salad))
+    story()
+  })
+}
+
+// Each of a meal's stations gets two dishes, and that many sides. A banquet's tickets have more
+// than 48 rows, so each is sent in three pieces.
+table Meal | posts: List<Post>      | sides: Int {
+  grill    | [:grill]               | 0
+  fry      | [:fry]                 | 0
+  salad    | [:salad]               | 0
+  mixed    | [:fry, :grill, :salad] | 1
+  banquet  | [:grill, :salad]       | 13
 }
 
 // An order that the till was told is accepted.
-data Sale { id: Text, post: Post, is_canceled: Bool = false }
+data Sale { id: Text, meal: Meal, is_canceled: Bool = false }
+
+// The stations' dishes are mixed together, and each side names its station.
+fn Sale.place(self) -> CommandResult {
+  var courses: List<Text> = [
+    `"name": "Chicken satay", "allergy": "peanuts and sesame"`,
+    `"name": "Burger", "quantity": 2, "notes": ["no onion"]`,
+  ]
+
+  for n in 0..@meal.sides {
+    courses.push("\"name\": \"POST side {n}\", \"allergy\": \"nut {n}\"")
+  }
+
+  dishes = courses.flat_map(course => @meal.posts.map(post => {
+    "\{\"station\": \"POST\", {course}}".replace("POST", post.name)
+  }))
+
+  order_json = "\{\"id\": \"{@id}\", \"table\": \"7\", \"dishes\": [{dishes.join(", ")}]}"
+  run_command("-k k order -", input: order_json)
+}
+
+// What a station's cook should read between the heading and the last line.
+fn Meal.words_for(self, post: Post) -> Text {
+  sides = List.filled_by(@sides, n => " !! 1 x {post.name} side {n} !! ALLERGY: nut {n}")
+  "!! 1 x Chicken satay !! ALLERGY: peanuts and sesame 2 x Burger - no onion{sides.join("")}"
+}
 
 // The positions of the papers, whole or not, that have this in them.
 fn positions(papers: [Paper], text: Str) -> List<Int> {
@@ -333,41 +378,49 @@ fn check_repeats(copies: [Int], papers: [Paper]) {
   }
 }
 
-fn check_sale(sale: Sale, papers: [Paper]) {
-  heading = "{sale.post.title} Order {sale.id},"
+// All that follows the time is as expected, or if the slip was cut short, as far as it goes.
+fn check_words(slip: Paper, expected: Str) {
+  text = slip.text()
+  words = text.cut_text("Mon 1 Mar ").1.map(rest => rest["09:00".size..].trim()) else ""
+  expect if slip.is_whole { words == expected } else { expected.starts_with(words) }
+}
+
+fn check_sale(sale: Sale, post: Post, papers: [Paper]) {
+  heading = "{post.title} Order {sale.id},"
   cancellations = positions(papers, "CANCEL {heading}")
   tickets = positions(papers, heading).filter(at => not cancellations.has(at))
+  if not sale.meal.posts.has(post) {
+    expect tickets.is_empty() and cancellations.is_empty()
+    return
+  }
+
   expect tickets.count(at => not papers[at].text().starts_with("POSSIBLE REPEAT")) <= 1
   check_repeats(tickets, papers)
   check_repeats(cancellations, papers)
   expect sale.is_canceled or (cancellations.is_empty() and tickets.any(at => papers[at].is_whole))
+  dishes = sale.meal.words_for(post)
+  for at in cancellations { check_words(papers[at], "{dishes} -- DO NOT MAKE --") }
   for at in tickets {
     printer = papers[at].printer
-    if papers[at].is_whole {
-      expect papers[at].text().ends_with(
-        "1 x Chicken satay !! ALLERGY: peanuts and sesame 2 x Burger - no onion -- END --"
-      )
-    }
-
+    check_words(papers[at], "{dishes} -- END --")
     if sale.is_canceled {
       expect cancellations.any(later => {
         later > at and papers[later].printer == printer and papers[later].is_whole
       })
     }
 
-    if printer != sale.post.printer {
+    if printer != post.printer {
       notices = papers[..at].filter(each => {
-        each.printer == printer and each.text().starts_with("{sale.post.title} TICKETS")
+        each.printer == printer and each.text().starts_with("{post.title} TICKETS")
       })
 
-      expect sale.post.neighbors.has(printer)
+      expect post.neighbors.has(printer)
       expect notices.last() is some(notice) and notice.is_whole and notice.text().contains("HERE")
     }
   }
 }
 
-// Mends every printer, lets the keeper catch up, and checks all that has been printed.
-fn check_rules(sales: [Sale]) {
+fn mend_and_catch_up() {
   for printer in Printer.all { Printers.set_trouble(printer, none) }
   settled = """
     printer grill is working
@@ -375,6 +428,7 @@ fn check_rules(sales: [Sale]) {
     printer expo is working
     station grill prints at grill
     station fry prints at fry
+    station salad prints at fry
 
     """
 
@@ -387,18 +441,27 @@ fn check_rules(sales: [Sale]) {
 
   // The status doesn't show notices, and one that's still coming out would look cut short.
   while Printer.all.any(printer => Printers.can_print(printer)) { wait(10ms) }
+}
+
+// Mends every printer, lets the keeper catch up, and checks all that has been printed.
+fn check_rules(sales: [Sale]) {
+  mend_and_catch_up()
   papers = Printers.papers_so_far()
-  for sale in sales { check_sale(sale, papers) }
+  for sale in sales {
+    for post in Post.all { check_sale(sale, post, papers) }
+  }
+
   for at, paper in papers {
     expect paper.is_whole or is_followed_by_test_print(papers, at)
   }
 }
 
 type Event =
-  | sell(Post)
+  | sell(Meal)
   | cancel(which: u8)
   | trouble(Printer, Trouble)
   | run_out_soon(Printer, rows: u8)
+  | run_out_in_later_piece(Printer, rows: u8)
   | mend(Printer)
   | kill_keeper
   | cut_power
@@ -417,9 +480,9 @@ fn work_shift(shift: Shift) {
   var process = start_keeper(), sales = List<Sale>()
   for (event, pause) in shift {
     match event {
-      :sell(post) => {
-        sales.push(Sale { id: "{sales.size}", post })
-        expect place(sales[sales.size - 1].id, post.name).exit_code == 0
+      :sell(meal) => {
+        sales.push(Sale { id: "{sales.size}", meal })
+        expect sales[sales.size - 1].place().exit_code == 0
       }
       :cancel(which) => if not sales.is_empty() {
         edit sale = sales[sales.size - 1 - Int(which) % sales.size]
@@ -428,6 +491,9 @@ fn work_shift(shift: Shift) {
       }
       :trouble(printer, trouble) => Printers.set_trouble(printer, trouble)
       :run_out_soon(printer, rows) => Printers.set_trouble(printer, :runs_out(rows % 16))
+      :run_out_in_later_piece(printer, rows) => {
+        Printers.set_trouble(printer, :runs_out(24 + rows % 32))
+      }
       :mend(printer) => Printers.set_trouble(printer, none)
       :kill_keeper => {
         process.signal(:kill)
@@ -444,18 +510,31 @@ fn work_shift(shift: Shift) {
   }
 
   check_rules(sales)
+
+  // A printer that lost a notice's confirmation takes this long to fail, and then needs a test.
+  wait(15s)
+  mend_and_catch_up()
+
+  // Whatever has happened, each printer has its own stations back.
+  printed_before = Printers.papers_so_far().size
+  expect Sale { id: "last", meal: :mixed }.place().exit_code == 0
+  wait(2s)
+  papers = Printers.papers_so_far()[printed_before..]
+  for post in Post.all {
+    expect papers.any(each => each.printer == post.printer and each.rows[0] == post.title)
+  }
 }
 
 test "the rules hold through any shift" (shift: Shift) {
   set_time_limit(120s)
-  with_kitchen(() => work_shift(shift))
+  with_three_stations(() => work_shift(shift))
 }
 
 test "the rules hold wherever the paper runs out, on a printer and then on its neighbor" {
   set_time_limit(120s)
   first = each(0..14)
   second = each(u8(2), 7, 12)
-  with_kitchen(() => work_shift([
+  with_three_stations(() => work_shift([
     (:trouble(:grill, :runs_out(u8(first))), :instant),
     (:trouble(:fry, :runs_out(second)), :instant),
     (:sell(:grill), :instant),
@@ -464,8 +543,48 @@ test "the rules hold wherever the paper runs out, on a printer and then on its n
   ]))
 }
 
+test "the rules hold wherever the paper runs out in a later piece of a ticket" {
+  set_time_limit(120s)
+  first = each(23..=51)  // The grill's ticket has 51 rows.
+  endings: List<Shift> = [[], [(:cancel(0), :short)]]
+  ending = each(endings)
+  with_three_stations(() => {
+    beginning: Shift = [
+      (:trouble(:grill, :runs_out(u8(first))), :instant),
+      (:trouble(:fry, :runs_out(30)), :instant),
+      (:sell(:banquet), :long),
+    ]
+
+    work_shift(beginning + ending)
+
+    expect Printers.papers_so_far().first_where(each => each.rows[0] == "GRILL") is some(cut_short)
+      and cut_short.rows.size == first
+      and not cut_short.is_whole
+  })
+}
+
+// A short pause after a banquet is sold, both of its printers are in their second piece.
+const mishaps: List<Event> = [
+  :trouble(:grill, :jams),
+  :trouble(:grill, :unplugged),
+  :trouble(:grill, :jams_while_unplugged),
+  :trouble(:fry, :switched_off),
+  :trouble(:fry, :never_confirms),
+  :cancel(0),
+  :kill_keeper,
+  :cut_power,
+]
+
+test "the rules hold when two other things go wrong in a later piece" {
+  set_time_limit(120s)
+  (first, second) = (each(mishaps), each(mishaps))
+  with_three_stations(() => {
+    work_shift([(:sell(:banquet), :short), (first, :instant), (second, :long)])
+  })
+}
+
 test "the rules hold when a shift ends with a notice still printing" {
-  with_kitchen(() => work_shift([
+  with_three_stations(() => work_shift([
     (:trouble(:grill, :never_confirms), :instant),
     (:cut_power, :short),
     (:sell(:fry), :short),
@@ -473,6 +592,14 @@ test "the rules hold when a shift ends with a notice still printing" {
     (:trouble(:grill, :runs_out(1)), :short),
     (:sell(:grill), :short),
     (:mend(:expo), :short),
+  ]))
+}
+
+test "a printer gets its stations back after it loses a notice's confirmation" {
+  with_three_stations(() => work_shift([
+    (:trouble(:grill, :never_confirms), :instant),
+    (:run_out_soon(:fry, 0), :instant),
+    (:run_out_soon(:expo, 0), :short),
   ]))
 }
 
@@ -489,43 +616,52 @@ fn stop_grill_before_it_prints(trouble: Trouble) {
 
   wait(10s)
   expect titles(:fry) == "TEST PRINT, GRILL TICKETS NOW PRINT, POSSIBLE REPEAT"
-  check_rules([Sale { id: "1", post: :grill }])
+  check_rules([Sale { id: "1", meal: :grill }])
 }
 
 test "an original doesn't print late at a printer that could be reached" {
-  with_kitchen(() => {
+  with_three_stations(() => {
     stop_grill_before_it_prints(each(:runs_out(0), :jams, :cover_opens))
     expect titles(:grill) == "TEST PRINT, TEST PRINT"
   })
 }
 
 test "an original that was stranded prints late, and a test print warns of it" {
-  with_kitchen(() => {
+  with_three_stations(() => {
     stop_grill_before_it_prints(:jams_while_unplugged)
     expect titles(:grill) == "TEST PRINT, GRILL, TEST PRINT"
   })
 }
 
+// Stet tries a fault at each step of two orders, and of the first one's cancellation.
+fn sell_through_faults(meals: [Meal; 2], rows_left: u8) {
+  process = start_keeper()
+  Printers.set_trouble(:grill, :runs_out(rows_left))
+  sales = [Sale { id: "1", meal: meals[0], is_canceled: true }, Sale { id: "2", meal: meals[1] }]
+  (placed, canceled) = simulate(() => {
+    results = sales.map(sale => sale.place().exit_code == 0)
+    wait(2s)
+    was_canceled = keeper("cancel 1").exit_code == 0
+    wait(1s)
+    (results, was_canceled)
+  })
+
+  // The till only tries again if it got no answer.
+  if process.exit_code() is not none { _ = start_keeper() }
+  for at, sale in sales {
+    if not placed[at] and not (at == 0 and canceled) { _ = sale.place() }
+  }
+
+  if not canceled { expect keeper("cancel 1").exit_code == 0 }
+  check_rules(sales)
+}
+
 test "the rules hold whenever the keeper is killed, loses power or can't save" {
   set_time_limit(120s)
-  with_kitchen(() => {
-    process = start_keeper()
-    Printers.set_trouble(:grill, :runs_out(6))
-    (placed, canceled) = simulate(() => {
-      results = ["1", "2"].map(id => place(id).exit_code == 0)
-      wait(2s)
-      was_canceled = keeper("cancel 1").exit_code == 0
-      wait(1s)
-      (results, was_canceled)
-    })
+  with_three_stations(() => sell_through_faults([:grill, :grill], 6))
+}
 
-    // The till only tries again if it got no answer.
-    if process.exit_code() is not none { _ = start_keeper() }
-    for at, id in ["1", "2"] {
-      if not placed[at] and not (at == 0 and canceled) { _ = place(id) }
-    }
-
-    if not canceled { expect keeper("cancel 1").exit_code == 0 }
-    check_rules([Sale { id: "1", post: :grill, is_canceled: true }, Sale { id: "2", post: :grill }])
-  })
+test "they also hold through those faults for long orders with several stations" {
+  set_time_limit(300s)
+  with_three_stations(() => sell_through_faults([:mixed, :banquet], 45))
 }
