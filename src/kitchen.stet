@@ -157,8 +157,10 @@ pub fn Kitchen.finish_job(edit self, printer: Name) -> Name? {
       none
     }
     :for_order(id, station, kind) => {
-      // The order is gone if another printer's copy of a cancellation has settled it.
+      // The order is gone if another printer's copy of a cancellation has settled it. Its id
+      // may even belong to a new order by now, which this slip says nothing about.
       edit tracked = @orders.get(id) else return none
+      if not tracked.was_sent(station, kind, printer) { return none }
       tracked.confirm(station, kind, printer, @routes.serves(printer, station))
       id
     }

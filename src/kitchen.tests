@@ -75,7 +75,8 @@ test "a cancellation goes first, and waits for a printer that's down" {
   expect kitchen.drain("grill") == "cancel 1" and kitchen.orders.is_empty()
 }
 
-test "an order can be settled while a neighbor is still printing its cancellation" {
+// Order 1 is put away while the fryer is still printing its copy of the cancellation.
+fn settled_while_fry_prints() -> Kitchen {
   var kitchen = working()
   kitchen.place("1")
   _ = kitchen.start_job("grill")
@@ -86,5 +87,23 @@ test "an order can be settled while a neighbor is still printing its cancellatio
   expect kitchen.start_job("fry") is some((_, :cancellation(_)))
   kitchen.pass_test("grill")
   expect kitchen.drain("grill") == "cancel 1" and kitchen.orders.is_empty()
+  kitchen
+}
+
+test "an order can be settled while a neighbor is still printing its cancellation" {
+  var kitchen = settled_while_fry_prints()
   expect kitchen.finish_job("fry") is none
+}
+
+test "that copy isn't put down to a new order with the same id" {
+  var kitchen = settled_while_fry_prints()
+  kitchen.place("1", each("grill", "fry"))
+  new_order = kitchen.orders["1"]
+  expect kitchen.finish_job("fry") is none and kitchen.orders["1"] == new_order
+
+  kitchen.report_fault("grill", :jammed)
+  expect kitchen.start_job("fry") is some((_, :ticket(_)))
+  kitchen.cancel("1")
+  _ = kitchen.finish_job("fry")
+  expect kitchen.drain("fry") == "cancel 1"
 }

@@ -44,6 +44,10 @@ pub fn Tracked.send(edit self, station: Name, kind: Kind, printer: Name) -> Slip
   }
 }
 
+pub fn Tracked.was_sent(self, station: Name, kind: Kind, printer: Name) -> Bool {
+  @tickets.get(station) is some(ticket) and ticket.recipients(kind).has(printer)
+}
+
 pub fn Tracked.confirm(edit self, station: Name, kind: Kind, printer: Name, has_station: Bool) {
   require @tickets.has(station)
 
