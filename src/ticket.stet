@@ -21,10 +21,72 @@ pub type Ticket {
   }
 
   claim every method { @is_canceled or not (old self).is_canceled }
+  claim every method except [confirm] { @has_confirmations_of(old self) }
 
 pub Ticket is Json
 
-pub fn Ticket.new() -> Ticket { Ticket {} }
+pub fn Ticket.new() -> Ticket {
+  claim result.is_new()
+
+  Ticket {}
+}
+
+pub spec fn Ticket.is_new(self) -> Bool {
+  @sent_to.is_empty()
+    and @printed_at is none
+    and not @is_canceled
+    and @cancellation_sent_to.is_empty()
+    and @cancellation_printed_at.is_empty()
+    and not @cook_was_told
+}
+
+pub spec fn Ticket.has_confirmations_of(self, was: Ticket) -> Bool {
+  @printed_at == was.printed_at
+    and @cancellation_printed_at == was.cancellation_printed_at
+    and @cook_was_told == was.cook_was_told
+}
+
+pub spec fn Ticket.has_sends_of(self, was: Ticket) -> Bool {
+  @sent_to == was.sent_to and @cancellation_sent_to == was.cancellation_sent_to
+}
+
+// Whether this is `was` with one more send on record, and no other change.
+pub spec fn Ticket.adds_send(self, was: Ticket, kind: Kind, printer: Name) -> Bool {
+  @has_confirmations_of(was) and @is_canceled == was.is_canceled and match kind {
+    :original => {
+      adds(@sent_to, was.sent_to, printer) and @cancellation_sent_to == was.cancellation_sent_to
+    }
+    :cancellation => {
+      adds(@cancellation_sent_to, was.cancellation_sent_to, printer) and @sent_to == was.sent_to
+    }
+  }
+}
+
+// Whether this is `was` with one more confirmation on record, and no other change.
+pub spec fn Ticket.adds_confirmation(
+  self,
+  was: Ticket,
+  kind: Kind,
+  printer: Name,
+  has_station: Bool,
+) -> Bool {
+  @has_sends_of(was) and @is_canceled == was.is_canceled and match kind {
+    :original => {
+      @printed_at == printer
+        and @cancellation_printed_at == was.cancellation_printed_at
+        and @cook_was_told == was.cook_was_told
+    }
+    :cancellation => {
+      @printed_at == was.printed_at
+        and adds(@cancellation_printed_at, was.cancellation_printed_at, printer)
+        and @cook_was_told == (was.cook_was_told or has_station)
+    }
+  }
+}
+
+spec fn adds(now: [Name], was: [Name], printer: Name) -> Bool {
+  if was.has(printer) { now == was } else { now == was + [printer] }
+}
 
 // Returns the slip that `printer` still has to print. `has_station` is whether the station's work
 // goes there now.
@@ -51,6 +113,7 @@ fn Ticket.cook_needs_telling(self) -> Bool { not @sent_to.is_empty() and not @co
 pub fn Ticket.send(edit self, kind: Kind, printer: Name) -> List<Name> {
   claim result == (old self).recipients(kind)
   claim @recipients(kind).has(printer)
+  claim @adds_send(old self, kind, printer)
 
   before = @recipients(kind)
   match kind {
@@ -70,6 +133,10 @@ pub fn Ticket.recipients(self, kind: Kind) -> List<Name> {
 
 // Records that `printer` says it has printed the whole slip.
 pub fn Ticket.confirm(edit self, kind: Kind, printer: Name, has_station: Bool) {
+  // A slip only counts as printed at a printer that it was sent to.
+  proved require @recipients(kind).has(printer)
+  claim @adds_confirmation(old self, kind, printer, has_station)
+
   match kind {
     :original => @printed_at = printer
     :cancellation => {
@@ -80,7 +147,7 @@ pub fn Ticket.confirm(edit self, kind: Kind, printer: Name, has_station: Bool) {
 }
 
 pub fn Ticket.cancel(edit self) {
-  claim @is_canceled
+  claim @is_canceled and @has_sends_of(old self)
 
   @is_canceled = true
 }

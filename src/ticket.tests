@@ -4,6 +4,11 @@ fn sent_to(printers: [Name]) -> Ticket {
   ticket
 }
 
+fn Ticket.print_cancellation(edit self, printer: Name, has_station: Bool) {
+  _ = @send(:cancellation, printer)
+  @confirm(:cancellation, printer, has_station)
+}
+
 test "a ticket is due where its station is, until it's confirmed" {
   var ticket = sent_to(["grill"])
   expect ticket.due_at("fry", true) == :original and ticket.due_at("grill", false) is none
@@ -29,17 +34,17 @@ test "a cancellation is owed to each printer that was sent the ticket, and to no
   var ticket = sent_to(["grill", "fry"])
   ticket.cancel()
   expect ticket.due_at("expo", false) is none
-  ticket.confirm(:cancellation, "fry", true)
+  ticket.print_cancellation("fry", true)
   expect not ticket.is_settled() and ticket.due_at("grill", false) == :cancellation
-  ticket.confirm(:cancellation, "grill", false)
+  ticket.print_cancellation("grill", false)
   expect ticket.is_settled()
 }
 
 test "a cancellation also follows the cook to the station's new printer" {
   var ticket = sent_to(["grill"])
   ticket.cancel()
-  ticket.confirm(:cancellation, "grill", false)
+  ticket.print_cancellation("grill", false)
   expect not ticket.is_settled() and ticket.due_at("fry", true) == :cancellation
-  ticket.confirm(:cancellation, "fry", true)
+  ticket.print_cancellation("fry", true)
   expect ticket.is_settled()
 }

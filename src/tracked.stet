@@ -13,21 +13,52 @@ pub type Tracked {
 }
   claim every dish in @order.dishes { @tickets.has(dish.station) }
 
+  // An order is canceled whole, or not at all.
+  claim (every _, ticket in @tickets { ticket.is_canceled })
+    or (every _, ticket in @tickets { not ticket.is_canceled })
+
+  claim every method { identical(@order, old @order) and @time == old @time }
+
 pub Tracked is Json { is_saved = true }
 
 pub fn Tracked.new(take order: Order, number: Size, time: Str) -> Tracked {
+  claim identical(result.order, old order)
+  claim every _, ticket in result.tickets { ticket.is_new() }
+
   tickets = Map.of(order.stations(), station => (station, Ticket.new()))
   Tracked { number, time, order, tickets }
+}
+
+// Whether the other stations' tickets are as they were.
+pub spec fn Tracked.differs_only_at(self, was: Tracked, station: Name) -> Bool {
+  identical(@order, was.order)
+    and @tickets.has(station)
+    and was.tickets.has(station)
+    and every other: Name {
+      other == station or @tickets.get(other) == was.tickets.get(other)
+    }
+}
+
+// Whether `slip` is the station's ticket or cancellation, with all of its dishes, and names the
+// printers that it has been sent to so far.
+pub spec fn Tracked.is_shown_by(self, slip: Slip, station: Name, kind: Kind) -> Bool {
+  (slip is :ticket(_)) == (kind is :original)
+    and slip is :ticket(chit) | :cancellation(chit)
+    and chit.order == @order.id
+    and chit.table == @order.table
+    and chit.station == station
+    and chit.dishes == @order.dishes.filter(dish => dish.station == station)
+    and @tickets.get(station) is some(ticket)
+    and chit.sent_before == ticket.recipients(kind)
 }
 
 // Records that a slip is about to go to `printer`, and returns it.
 pub fn Tracked.send(edit self, station: Name, kind: Kind, printer: Name) -> Slip {
   require @tickets.has(station)
   claim @tickets.get(station) is some(ticket) and ticket.recipients(kind).has(printer)
-  claim (result is :ticket(_)) == (kind is :original)
-  claim result is :ticket(chit) | :cancellation(chit)
-    and chit.sent_before == (old @tickets)[station].recipients(kind)
-    and chit.dishes == @order.dishes.filter(dish => dish.station == station)
+  claim (old self).is_shown_by(result, station, kind)
+  claim @differs_only_at(old self, station)
+    and @tickets[station].adds_send((old @tickets)[station], kind, printer)
 
   chit = Chit {
     order: @order.id,
@@ -50,17 +81,39 @@ pub fn Tracked.was_sent(self, station: Name, kind: Kind, printer: Name) -> Bool 
 
 pub fn Tracked.confirm(edit self, station: Name, kind: Kind, printer: Name, has_station: Bool) {
   require @tickets.has(station)
+  proved require @was_sent(station, kind, printer)
+  claim @differs_only_at(old self, station)
+    and @tickets[station].adds_confirmation((old @tickets)[station], kind, printer, has_station)
 
   @tickets[station].confirm(kind, printer, has_station)
 }
 
+// Whether this is `was` with every ticket canceled, and no other change to them.
+pub spec fn Tracked.cancels(self, was: Tracked) -> Bool {
+  identical(@order, was.order) and every station: Name {
+    if was.tickets.get(station) is some(before) {
+      @tickets.get(station) is some(ticket)
+        and ticket.is_canceled
+        and ticket.has_sends_of(before)
+        and ticket.has_confirmations_of(before)
+    } else {
+      not @tickets.has(station)
+    }
+  }
+}
+
 pub fn Tracked.cancel(edit self) {
   claim every _, ticket in @tickets { ticket.is_canceled }
+  claim @cancels(old self)
 
   for _, edit ticket in @tickets { ticket.cancel() }
 }
 
-pub fn Tracked.is_canceled(self) -> Bool { @tickets.any((_, ticket) => ticket.is_canceled) }
+pub fn Tracked.is_canceled(self) -> Bool {
+  claim every _, ticket in @tickets { ticket.is_canceled == result }
+
+  @tickets.any((_, ticket) => ticket.is_canceled)
+}
 
 pub fn Tracked.is_settled(self) -> Bool {
   claim result == every _, ticket in @tickets { ticket.is_settled() }
