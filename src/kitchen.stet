@@ -14,17 +14,53 @@ pub type Kitchen {
   pub readonly orders: Map<Name, Tracked> = Map(),
   pub readonly printing: Map<Name, Job> = Map(),
 }
+  claim every id, tracked in @orders { tracked.order.id == id }
+
+  // A ticket stays unconfirmed until its printer confirms it.
+  claim every method except [finish_job] { @has_confirmations_of(old self) }
+  claim every method except [close_if_settled] {
+    every id, _ in old @orders { @orders.has(id) }
+  }
+
+  claim every method except [start_job, finish_job, report_fault] {
+    identical(@printing, old @printing)
+  }
+
+spec fn Kitchen.has_confirmations_of(self, was: Kitchen) -> Bool {
+  every id, before in was.orders {
+    if @orders.get(id) is some(now) {
+      every station, ticket in before.tickets {
+        now.tickets.has(station) and now.tickets[station].has_confirmations_of(ticket)
+      }
+    }
+  }
+}
+
+pub spec fn Kitchen.keeps_other_orders(self, was: Kitchen, id: Name) -> Bool {
+  every other: Name {
+    other == id or identical(@orders.get(other), was.orders.get(other))
+  }
+}
+
+spec fn Kitchen.keeps_other_jobs(self, was: Kitchen, printer: Name) -> Bool {
+  every other: Name {
+    other == printer or @printing.get(other) == was.printing.get(other)
+  }
+}
 
 pub fn Kitchen.new(take routes: Routes) -> Kitchen { Kitchen { routes } }
 
 pub fn Kitchen.add(edit self, take tracked: Tracked) {
   require not @orders.has(tracked.order.id)
+  claim identical(@orders.get((old tracked).order.id), some(old tracked))
+  claim @keeps_other_orders(old self, (old tracked).order.id)
 
   @orders[tracked.order.id] = tracked
 }
 
 pub fn Kitchen.cancel(edit self, id: Name) {
   require @orders.has(id)
+  claim @orders[id].cancels((old @orders)[id]) and @keeps_other_orders(old self, id)
 
   @orders[id].cancel()
 }
@@ -33,6 +69,11 @@ pub fn Kitchen.cancel(edit self, id: Name) {
 pub fn Kitchen.close_if_settled(edit self, id: Name) -> Bool {
   require @orders.has(id)
   claim every other, tracked in old @orders { @orders.has(other) or tracked.is_settled() }
+  claim if result {
+    not @orders.has(id) and @keeps_other_orders(old self, id)
+  } else {
+    identical(self, old self)
+  }
 
   if not @orders[id].is_settled() { return false }
   @orders.retain((other, _) => other != id)
@@ -44,6 +85,7 @@ pub fn Kitchen.pass_test(edit self, printer: Name) { @routes.pass_test(printer) 
 // The printer's job is due again. It stays on record as having been sent there.
 pub fn Kitchen.report_fault(edit self, printer: Name, fault: Fault) {
   claim identical(@orders, old @orders)
+  claim not @printing.has(printer) and @keeps_other_jobs(old self, printer)
 
   @routes.report_fault(printer, fault)
   @printing.swap_remove(printer)
@@ -52,6 +94,15 @@ pub fn Kitchen.report_fault(edit self, printer: Name, fault: Fault) {
 // Gives a free printer its next job, and returns the slip to print.
 pub fn Kitchen.start_job(edit self, printer: Name) -> (Job, Slip)? {
   claim if result is not none { @routes.health(printer) is :working }
+
+  // The job that a printer will confirm is the one that it was given.
+  claim if result is some((job, _)) {
+    not (old @printing).has(printer)
+      and @printing.get(printer) == job
+      and @keeps_other_jobs(old self, printer)
+  } else {
+    identical(self, old self)
+  }
 
   // A ticket only goes where its cook is looking, says where it went before, and is put on record.
   claim if result is some((job, :ticket(chit))) {
@@ -62,10 +113,17 @@ pub fn Kitchen.start_job(edit self, printer: Name) -> (Job, Slip)? {
       and @orders[id].tickets[station].sent_to.has(printer)
   }
 
-  // It has all of the station's dishes.
-  claim if result is some((:for_order(id, station, _), :ticket(chit))) {
-    chit.dishes == (old @orders)[id].order.dishes.filter(dish => dish.station == station)
+  // A ticket or a cancellation has all of the station's dishes, and only its send is put on record.
+  claim if result is some((:for_order(id, station, kind), slip)) {
+    (old @orders)[id].is_shown_by(slip, station, kind)
+      and @keeps_other_orders(old self, id)
+      and @orders[id].differs_only_at((old @orders)[id], station)
+      and @orders[id].tickets[station].adds_send((old @orders)[id].tickets[station], kind, printer)
+  } else {
+    identical(@orders, old @orders) and result is not some((_, :ticket(_) | :cancellation(_)))
   }
+
+  claim if result is some((job, _)) { (old self).is_needed(job) }
 
   // A working printer never stands idle while there's something for it to print.
   claim if result is none and @routes.health(printer) is :working and not @printing.has(printer) {
@@ -82,6 +140,16 @@ pub fn Kitchen.start_job(edit self, printer: Name) -> (Job, Slip)? {
   }
 
   (job, slip)
+}
+
+// Nobody is told to stop a dish that's wanted, or to cook one that has printed or is printing.
+spec fn Kitchen.is_needed(self, job: Job) -> Bool {
+  if job is :for_order(id, station, kind) {
+    @orders.get(id) is some(tracked)
+      and tracked.tickets.get(station) is some(ticket)
+      and ticket.is_canceled == (kind is :cancellation)
+      and (ticket.is_canceled or (ticket.printed_at is none and not @is_printing(job)))
+  }
 }
 
 spec fn Kitchen.owes_no_cancellation(self, printer: Name) -> Bool {
@@ -109,6 +177,7 @@ fn Kitchen.is_printing(self, job: Job) -> Bool { @printing.any((_, other) => oth
 // Cancellations go ahead of tickets, since the dish may be on the stove.
 fn Kitchen.next_job(self, printer: Name) -> Job? {
   claim if result is some(:for_order(_, station, :original)) { @routes.serves(printer, station) }
+  claim if result is some(job) { @is_needed(job) }
   claim if result is none {
     @owes_no_cancellation(printer) and @leaves_no_ticket_waiting(printer)
   }
@@ -120,6 +189,7 @@ fn Kitchen.next_job(self, printer: Name) -> Job? {
 
 fn Kitchen.oldest_due(self, kind: Kind, printer: Name, served: [Name]) -> Job? {
   claim if result is some(:for_order(_, station, :original)) { served.has(station) }
+  claim if result is some(job) { job is :for_order(_, _, _) and @is_needed(job) }
   claim if result is none {
     every id, tracked in @orders {
       every station, ticket in tracked.tickets {
@@ -151,6 +221,25 @@ fn Kitchen.reason_for_move(self, station: Name) -> Text {
 
 // Records that the printer has confirmed its job. Returns the id of the order that this changed.
 pub fn Kitchen.finish_job(edit self, printer: Name) -> Name? {
+  claim not @printing.has(printer) and @keeps_other_jobs(old self, printer)
+
+  // The confirmation goes to the slip that this printer was sent, and to no other.
+  claim if (old @printing).get(printer) is some(:for_order(id, station, kind))
+      and (old @orders).get(id) is some(before)
+      and before.was_sent(station, kind, printer) {
+    result == id
+      and @keeps_other_orders(old self, id)
+      and @orders[id].differs_only_at(before, station)
+      and @orders[id].tickets[station].adds_confirmation(
+        before.tickets[station],
+        kind,
+        printer,
+        @routes.serves(printer, station),
+      )
+  } else {
+    result is none and identical(@orders, old @orders)
+  }
+
   match @printing.swap_remove(printer) else panic("only a busy printer confirms a job") {
     :notice(notice) => {
       @routes.confirm(notice, printer)
