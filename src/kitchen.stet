@@ -26,6 +26,10 @@ pub type Kitchen {
     identical(@printing, old @printing)
   }
 
+  // Only a test print puts a printer to work, and only a confirmed notice opens it to a station.
+  claim every method except [pass_test] { @routes.trusts_no_more_than(old @routes) }
+  claim every method except [finish_job] { @routes.posts_no_more_than(old @routes) }
+
 spec fn Kitchen.has_confirmations_of(self, was: Kitchen) -> Bool {
   every id, before in was.orders {
     if @orders.get(id) is some(now) {
@@ -80,11 +84,19 @@ pub fn Kitchen.close_if_settled(edit self, id: Name) -> Bool {
   true
 }
 
-pub fn Kitchen.pass_test(edit self, printer: Name) { @routes.pass_test(printer) }
+pub fn Kitchen.pass_test(edit self, printer: Name) {
+  claim identical(@orders, old @orders)
+  claim every other: Name {
+    @routes.health(other) == if other == printer { :working } else { (old @routes).health(other) }
+  }
+
+  @routes.pass_test(printer)
+}
 
 // The printer's job is due again. It stays on record as having been sent there.
 pub fn Kitchen.report_fault(edit self, printer: Name, fault: Fault) {
   claim identical(@orders, old @orders)
+  claim @routes.health(printer) == :failed(fault)
   claim not @printing.has(printer) and @keeps_other_jobs(old self, printer)
 
   @routes.report_fault(printer, fault)
@@ -125,9 +137,19 @@ pub fn Kitchen.start_job(edit self, printer: Name) -> (Job, Slip)? {
 
   claim if result is some((job, _)) { (old self).is_needed(job) }
 
+  // The notice that will go on record is the one on the paper.
+  claim if result is some((:notice(notice), slip)) {
+    match notice {
+      :moved_here(station) => slip is :moved_here(named, _) and named == station
+      :moved_away(station, to) => slip == :moved_away(station, to)
+    }
+  }
+
   // A working printer never stands idle while there's something for it to print.
   claim if result is none and @routes.health(printer) is :working and not @printing.has(printer) {
-    @owes_no_cancellation(printer) and @leaves_no_ticket_waiting(printer)
+    @owes_no_cancellation(printer)
+      and @routes.serves_all_routed_to(printer)
+      and @leaves_no_ticket_waiting(printer)
   }
 
   if @routes.health(printer) is not :working or @printing.has(printer) { return none }
@@ -179,7 +201,9 @@ fn Kitchen.next_job(self, printer: Name) -> Job? {
   claim if result is some(:for_order(_, station, :original)) { @routes.serves(printer, station) }
   claim if result is some(job) { @is_needed(job) }
   claim if result is none {
-    @owes_no_cancellation(printer) and @leaves_no_ticket_waiting(printer)
+    @owes_no_cancellation(printer)
+      and @routes.serves_all_routed_to(printer)
+      and @leaves_no_ticket_waiting(printer)
   }
 
   if @routes.notice_due(printer) is some(notice) { return :notice(notice) }
@@ -238,6 +262,12 @@ pub fn Kitchen.finish_job(edit self, printer: Name) -> Name? {
       )
   } else {
     result is none and identical(@orders, old @orders)
+  }
+
+  claim if (old @printing).get(printer) is some(:notice(notice)) {
+    @routes.adds_notice(old @routes, notice, printer)
+  } else {
+    identical(@routes, old @routes)
   }
 
   match @printing.swap_remove(printer) else panic("only a busy printer confirms a job") {

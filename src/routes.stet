@@ -20,8 +20,36 @@ pub type Routes {
   // The station and printer of each `moved_here` notice that has printed and still stands.
   posted: List<(Name, Name)> = [],
 }
+  claim every method except [pass_test] { @trusts_no_more_than(old self) }
+  claim every method except [confirm] { @posts_no_more_than(old self) }
 
-pub fn Routes.new(take stations: Map<Name, Station>) -> Routes { Routes { stations } }
+pub spec fn Routes.trusts_no_more_than(self, was: Routes) -> Bool {
+  every printer: Name {
+    if @health(printer) is :working { was.health(printer) is :working }
+  }
+}
+
+pub spec fn Routes.posts_no_more_than(self, was: Routes) -> Bool {
+  every notice in @posted { was.posted.has(notice) }
+}
+
+// Whether the only change to the notices on record is that `printer` has printed this one.
+pub spec fn Routes.adds_notice(self, was: Routes, notice: Notice, printer: Name) -> Bool {
+  station = match notice {
+    :moved_here(name) | :moved_away(name, _) => name
+  }
+
+  @is_posted(station, printer) == (notice is :moved_here(_))
+    and every other in @posted + was.posted {
+      other == (station, printer) or @posted.has(other) == was.posted.has(other)
+    }
+}
+
+pub fn Routes.new(take stations: Map<Name, Station>) -> Routes {
+  claim result.posted.is_empty() and every printer: Name { result.health(printer) is :unchecked }
+
+  Routes { stations }
+}
 
 pub fn Routes.health(self, printer: Name) -> Health { @reports.get(printer) else :unchecked }
 
@@ -29,10 +57,17 @@ pub fn Routes.is_posted(self, station: Name, printer: Name) -> Bool {
   @posted.has((station, printer))
 }
 
-pub fn Routes.pass_test(edit self, printer: Name) { @reports[printer] = :working }
+pub fn Routes.pass_test(edit self, printer: Name) {
+  claim every other: Name {
+    @health(other) == if other == printer { :working } else { (old self).health(other) }
+  }
+
+  @reports[printer] = :working
+}
 
 pub fn Routes.report_fault(edit self, printer: Name, fault: Fault) {
   claim @health(printer) == :failed(fault)
+  claim every station: Name { not @is_posted(station, printer) }
 
   @reports[printer] = :failed(fault)
 
@@ -87,6 +122,12 @@ pub fn Routes.serves(self, printer: Name, name: Name) -> Bool {
 }
 
 pub fn Routes.notice_due(self, printer: Name) -> Notice? {
+  claim if result is some(:moved_here(name)) { @printer_for(name) == printer }
+  claim if result is some(:moved_away(name, to)) { @printer_for(name) == to and to != printer }
+
+  // A station that has a printer isn't kept waiting for a notice that never comes.
+  claim if result is none { @serves_all_routed_to(printer) }
+
   for name, station in @stations {
     route = @printer_for(name) else continue
     if @is_posted(name, printer) {
@@ -99,7 +140,15 @@ pub fn Routes.notice_due(self, printer: Name) -> Notice? {
   none
 }
 
+pub spec fn Routes.serves_all_routed_to(self, printer: Name) -> Bool {
+  every name, _ in @stations {
+    if @printer_for(name) == printer { @serves(printer, name) }
+  }
+}
+
 pub fn Routes.confirm(edit self, notice: Notice, printer: Name) {
+  claim @adds_notice(old self, notice, printer)
+
   match notice {
     :moved_here(station) => @posted.push_unique((station, printer))
     :moved_away(station, _) => @posted.retain(each => each != (station, printer))
