@@ -10,6 +10,7 @@ import ./routes { Routes }
 import ./slip { Slip }
 import ./status
 import ./store { Store }
+import ./ticket { Kind }
 import ./tracked { Tracked }
 
 // What a till is told.
@@ -18,11 +19,41 @@ pub type Answer = done(Text) | refused(Text)
 pub Answer is Json
 
 pub type Desk { pub readonly kitchen: Kitchen, store: Store, next_number: Size = 0 }
+  // No call returns with a change to an order that's only in memory. An order that leaves memory
+  // was saved with nothing left to print.
+  claim every method except [save, close_if_settled] {
+    if succeeds {
+      every id, tracked in @kitchen.orders {
+        identical((old @kitchen).orders.get(id), some(tracked)) or has_saved(tracked)
+      }
+    }
+  }
+
+  claim every method except [save, close_if_settled] {
+    if succeeds {
+      every id, _ in (old @kitchen).orders { @kitchen.orders.has(id) or has_saved_as_settled(id) }
+    }
+  }
+
+spec fn has_saved(tracked: Tracked) -> Bool {
+  last Store.save(_, saved) returned _ and identical(saved, tracked)
+}
+
+spec fn has_saved_as_settled(id: Name) -> Bool {
+  last Store.save(_, saved) returned _ and saved.order.id == id and saved.is_settled()
+}
 
 // Takes up the work that the last run left.
 pub fn open(take store: Store, take routes: Routes) -> Desk {
+  claim if succeeds {
+    last Store.open_orders returned saved and result.kitchen.holds_unsettled(saved)
+  }
+
   var desk = Desk { kitchen: Kitchen.new(routes), store }
-  for tracked in desk.store.open_orders() {
+  found = desk.store.open_orders()
+  for at, tracked in found {
+    invariant desk.kitchen.holds_unsettled(found[..at])
+
     desk.next_number = tracked.number + 1
     for name, _ in tracked.tickets {
       if desk.kitchen.routes.stations.has(name) { continue }
@@ -38,6 +69,22 @@ pub fn open(take store: Store, take routes: Routes) -> Desk {
 
 // A till that got no answer can send the same order again, and it only prints once.
 pub fn Desk.place(edit self, order: Order, time: Str) -> Answer {
+  // An order is only accepted if it's on record already, or has just been saved and is waiting.
+  claim if succeeds and result is :done(_) {
+    (last Desk.find returned some(known) and known.order == order and not known.is_canceled())
+      or (@kitchen.orders.get(order.id) is some(added)
+        and has_saved(added)
+        and added.order == order
+        and every _, ticket in added.tickets { ticket.is_new() })
+  }
+
+  // A new order is only refused for a station that the kitchen doesn't have.
+  claim if succeeds and Desk.find(id: order.id) returned none {
+    (result is :done(_)) == order.dishes.all(dish => @kitchen.routes.stations.has(dish.station))
+  }
+
+  claim if succeeds and result is :refused(_) { identical(@kitchen, old @kitchen) }
+
   id = order.id
   if (@find(id) catch e { return :refused("{e}") }) is some(known) {
     if known.order != order { return :refused("a different order already has the id {id}") }
@@ -56,6 +103,15 @@ pub fn Desk.place(edit self, order: Order, time: Str) -> Answer {
 }
 
 pub fn Desk.cancel(edit self, id: Name) -> Answer {
+  // An order that's on record can always be canceled, and the answer waits until that's saved.
+  claim if succeeds { (result is :done(_)) == (Desk.find(id: id) returned some(_)) }
+  claim if succeeds and result is :done(_) {
+    last Desk.find returned some(known)
+      and (known.is_canceled() or (last Store.save(_, saved) returned _ and saved.cancels(known)))
+  }
+
+  claim @kitchen.keeps_other_orders(old @kitchen, id)
+
   known = (@find(id) catch e { return :refused("{e}") }) else return no_such_order(id)
   if known.is_canceled() { return :done("order {id} was already canceled") }
   if not @kitchen.orders.has(id) { @kitchen.add(known) }
@@ -69,7 +125,16 @@ pub fn Desk.status_of(self, id: Name) -> Answer {
   :done(status.of_order(known))
 }
 
-fn Desk.find(self, id: Name) -> Tracked? { @kitchen.orders.get(id) else @store.closed_order(id) }
+fn Desk.find(self, id: Name) -> Tracked? {
+  claim if succeeds and result is some(known) { known.order.id == id }
+  claim if @kitchen.orders.has(id) {
+    succeeds and identical(result, @kitchen.orders.get(id))
+  } else {
+    fails or (last Store.closed_order(_, id) returned found and identical(found, result))
+  }
+
+  @kitchen.orders.get(id) else @store.closed_order(id)
+}
 
 fn no_such_order(id: Name) -> Answer { :refused("there's no order {id}") }
 
@@ -77,6 +142,16 @@ fn no_such_order(id: Name) -> Answer { :refused("there's no order {id}") }
 pub fn Desk.next_slip(edit self, printer: Name) -> Slip? {
   // Even after a power cut, the keeper knows of every ticket that may have printed.
   claim if succeeds and result is some(:ticket(_) | :cancellation(_)) { Store.save returned _ }
+  claim if succeeds and result is some(:ticket(chit) | :cancellation(chit)) {
+    kind: Kind = if result is some(:ticket(_)) { :original } else { :cancellation }
+    last Store.save(_, saved) returned _
+      and saved.order.id == chit.order
+      and saved.was_sent(chit.station, kind, printer)
+  }
+
+  claim if succeeds {
+    last Kitchen.start_job(_, printer) returned started and result == started.map(pair => pair.1)
+  }
 
   (job, slip) = try @kitchen.start_job(printer)
   if job is :for_order(id, _, _) { @save(id) }
@@ -84,15 +159,21 @@ pub fn Desk.next_slip(edit self, printer: Name) -> Slip? {
 }
 
 pub fn Desk.confirm(edit self, printer: Name) {
+  claim Kitchen.finish_job(printer: printer) called and Kitchen.finish_job.calls.size == 1
+
   if @kitchen.finish_job(printer) is some(id) { @save(id) }
 }
 
 pub fn Desk.pass_test(edit self, printer: Name) {
+  claim Kitchen.pass_test(printer: printer) called and Kitchen.pass_test.calls.size == 1
+
   Log.line("the {printer} printer passed its test print")
   @kitchen.pass_test(printer)
 }
 
 pub fn Desk.report_fault(edit self, printer: Name, fault: Fault) {
+  claim @kitchen.routes.health(printer) == :failed(fault) and not @kitchen.printing.has(printer)
+
   if @kitchen.routes.health(printer) != :failed(fault) {
     Log.line("the {printer} printer {fault.words}")
   }
@@ -106,5 +187,10 @@ fn Desk.save(edit self, id: Name) {
 }
 
 fn Desk.close_if_settled(edit self, id: Name) {
+  require @kitchen.orders.has(id)
+  claim @kitchen.keeps_other_orders(old @kitchen, id)
+  claim (old @kitchen).orders[id].is_settled() or identical(@kitchen, old @kitchen)
+  claim before Store.close(_, closed) { closed == id and (old @kitchen).orders[id].is_settled() }
+
   if @kitchen.close_if_settled(id) { @store.close(id) }
 }

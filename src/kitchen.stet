@@ -46,6 +46,12 @@ pub spec fn Kitchen.keeps_other_orders(self, was: Kitchen, id: Name) -> Bool {
   }
 }
 
+pub spec fn Kitchen.holds_unsettled(self, saved: [Tracked]) -> Bool {
+  every tracked in saved {
+    tracked.is_settled() or identical(@orders.get(tracked.order.id), some(tracked))
+  }
+}
+
 spec fn Kitchen.keeps_other_jobs(self, was: Kitchen, printer: Name) -> Bool {
   every other: Name {
     other == printer or @printing.get(other) == was.printing.get(other)

@@ -32,6 +32,7 @@ pub fn parse(text: [u8]) -> Order { json.decode_strict<Order>(text) }
 // The stations that have a part in this order, each once.
 pub fn Order.stations(self) -> List<Name> {
   claim every dish in @dishes { result.has(dish.station) }
+  claim every station in result { @dishes.any(dish => dish.station == station) }
 
   var stations = List<Name>()
   for dish in @dishes { stations.push_unique(dish.station) }

@@ -25,6 +25,10 @@ pub fn open(folder: Path) -> Store {
 }
 
 pub fn Store.save(self, tracked: Tracked) {
+  claim if succeeds {
+    last io.save(_, contents, durable) returned _ and durable and contents == json.encode(tracked)
+  }
+
   io.save("{@folder}/open/{tracked.order.id}.json", json.encode(tracked))
 }
 
