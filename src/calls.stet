@@ -31,6 +31,9 @@ pub const changed = tasks.Notify.new()
 
 // Takes calls until it's canceled, or a save fails.
 pub fn serve(edit desk: Desk, time_zone: Zone) {
+  // A desk that has failed to save is never used again.
+  claim before handle(_, _, _) { handle never failed }
+
   while mailbox.receive(Calls) is some((caller, call)) {
     Calls.reply(caller, handle(edit desk, call, time_zone))
     if call is not :next_slip(_) { changed.wake_all() }
@@ -38,6 +41,17 @@ pub fn serve(edit desk: Desk, time_zone: Zone) {
 }
 
 fn handle(edit desk: Desk, call: Call, time_zone: Zone) -> Reply {
+  // What a printer's task says is put down to that printer, and to no other.
+  claim before Desk.confirm(_, printer) { call == :confirm(printer) }
+  claim before Desk.pass_test(_, printer) { call == :pass_test(printer) }
+  claim if succeeds and result is :slip(slip) {
+    call is :next_slip(printer) and Desk.next_slip(printer: printer) returned some(slip)
+  }
+
+  claim if succeeds and call is :request(asked) {
+    result is :answer(given) and answers(given, asked)
+  }
+
   match call {
     :request(request) => return :answer(answer(edit desk, request, time_zone))
     :next_slip(printer) => if desk.next_slip(printer) is some(slip) { return :slip(slip) }
@@ -47,6 +61,15 @@ fn handle(edit desk: Desk, call: Call, time_zone: Zone) -> Reply {
   }
 
   :noted
+}
+
+// A till hears about an order or a cancellation only from the call that saves it.
+spec fn answers(given: Answer, request: Request) -> Bool {
+  match request {
+    :place(placed) => Desk.place(order: placed) returned given
+    :cancel(id) => Desk.cancel(id: id) returned given
+    :kitchen_status | :order_status(_) => true
+  }
 }
 
 fn answer(edit desk: Desk, request: Request, time_zone: Zone) -> Answer {

@@ -65,6 +65,8 @@ fn send_order(saved: Path, file: cli.FileOrDash) -> u8 {
 }
 
 fn send(saved: Path, request: Request) -> u8 {
+  claim if result == 0 { control.ask(request: request) returned :done(_) }
+
   answer = control.ask("{saved}/socket", request) catch e {
     return io.report(3, "keeper: no answer from the running keeper, so try again: {e}")
   }
