@@ -28,10 +28,14 @@ pub fn Slip.blocks(self) -> List<Block> {
     result.size > 0 and result[0].size > 0 and says(result[0][0], repeat_warning)
   }
 
-  claim if self is :ticket(chit) | :cancellation(chit) {
-    every dish in chit.dishes {
-      any block in result { shows_dish(block, dish) }
-    }
+  // Then come the heading, a block for each dish, and a last line. Both ends of a cancellation say
+  // that it is one.
+  claim if self is :ticket(chit) {
+    shows_chit(result, chit, chit.station.upper_ascii(), "-- END --")
+  }
+
+  claim if self is :cancellation(chit) {
+    shows_chit(result, chit, "CANCEL {chit.station.upper_ascii()}", "-- DO NOT MAKE --")
   }
 
   match self {
@@ -52,13 +56,41 @@ pub fn Slip.blocks(self) -> List<Block> {
   }
 }
 
-spec fn says(line: Paragraph, text: Str) -> Bool { line.text.ends_with(code_page.encode(text)) }
+spec fn says(line: Paragraph, text: Str) -> Bool { line.text == code_page.encode(text) }
 
-// The block opens with the dish, and any allergy note comes straight after it.
+spec fn says_after(line: Paragraph, label: Str, text: Str) -> Bool {
+  line.text == code_page.encode(label) + code_page.encode(text)
+}
+
+spec fn shows_chit(blocks: [Block], chit: Chit, title: Str, last_line: Str) -> Bool {
+  heading = if chit.sent_before.is_empty() { 0 } else { 1 }
+  blocks.size == heading + chit.dishes.size + 2
+    and (blocks[heading] is [first, second, ..]
+      and says(first, title)
+      and names_order(second, chit))
+    and (every at, dish in chit.dishes { shows_dish(blocks[heading + 1 + at], dish) })
+    and (blocks[blocks.size - 1] is [last] and says(last, last_line))
+}
+
+spec fn names_order(line: Paragraph, chit: Chit) -> Bool {
+  if chit.table is some(table) {
+    says(line, "Order {chit.order}, table {table}")
+  } else {
+    says(line, "Order {chit.order}")
+  }
+}
+
+// The block has the quantity and the dish, then any allergy note, then each note, and nothing else.
 spec fn shows_dish(block: Block, dish: Dish) -> Bool {
-  block.size > 0
-    and says(block[0], dish.name)
-    and if dish.allergy is some(allergy) { block.size > 1 and says(block[1], allergy) }
+  first_note = if dish.allergy is none { 1 } else { 2 }
+  block.size == first_note + dish.notes.size
+    and (every at, note in dish.notes { says_after(block[first_note + at], "- ", note) })
+    and if dish.allergy is some(allergy) {
+      says_after(block[0], "!! {dish.quantity} x ", dish.name)
+        and says_after(block[1], "!! ALLERGY: ", allergy)
+    } else {
+      says_after(block[0], "{dish.quantity} x ", dish.name)
+    }
 }
 
 fn Chit.blocks(self, title: Str, last_line: Str) -> List<Block> {
