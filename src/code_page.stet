@@ -12,6 +12,9 @@ pub fn encode(text: Str) -> List<u8> {
 
 fn encode_char(char: Char) -> List<u8> {
   claim every byte in result { byte >= ' ' and byte != 0x7f }
+  claim if char.is_space() { result == [' '] }
+  claim if char is '!'..='~' { result.size == 1 and Int(result[0]) == Int(char) }
+  claim not result.is_empty() or unicode.is_default_ignorable(char)
 
   if byte_for(char) is some(byte) { return [byte] }
   if unicode.is_default_ignorable(char) { return [] }

@@ -30,3 +30,7 @@ test "every character that can be seen leaves a mark" (char: Char) {
   if char.is_space() or unicode.is_default_ignorable(char) { return }
   expect encode("{char}").any(byte => byte != ' ')
 }
+
+test "a space still parts two words, whatever they are" (first: Text, second: Text) {
+  expect encode("{first} {second}") == encode(first) + [' '] + encode(second)
+}

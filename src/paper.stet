@@ -1,6 +1,6 @@
 // Lays text out for a printer's paper.
 import ./code_page
-import ./wrap { ink }
+import ./wrap { ink, words }
 
 // The characters in a row. Receipt printers have from about 30 to 64.
 pub type Columns = Int where 16 <= it <= 96
@@ -24,11 +24,20 @@ pub fn paragraph(text: Str, style: Style = :plain, indent: Indent = 0) -> Paragr
 pub spec fn ink_of_block(block: [Paragraph]) -> [u8] { block.flat_map(each => ink(each.text)) }
 pub spec fn ink_of_rows(rows: [Row]) -> [u8] { rows.flat_map(row => ink(row.text)) }
 
+pub spec fn words_of_block(block: [Paragraph], columns: Int) -> [[u8]] {
+  block.flat_map(each => words(each.text, columns - each.indent))
+}
+
+pub spec fn words_of_rows(rows: [Row], columns: Int) -> [[u8]] {
+  rows.flat_map(row => words(row.text, columns - row.indent))
+}
+
 // Wraps each paragraph, and leaves a blank row after each block.
 pub fn lay_out(blocks: [Block], columns: Columns) -> List<Row> {
   // Whatever the width, the paper shows the same characters in the same order. So nothing is lost,
   // and nothing comes between the paragraphs of a block.
   claim ink_of_rows(result) == blocks.flat_map(block => ink_of_block(block))
+  claim words_of_rows(result, columns) == blocks.flat_map(block => words_of_block(block, columns))
   claim every row in result { row.indent + row.text.size <= columns }
 
   var rows = List<Row>()
@@ -42,6 +51,7 @@ pub fn lay_out(blocks: [Block], columns: Columns) -> List<Row> {
 
 fn lay_out_block(block: [Paragraph], columns: Columns) -> List<Row> {
   claim ink_of_rows(result) == ink_of_block(block)
+  claim words_of_rows(result, columns) == words_of_block(block, columns)
   claim every row in result { row.indent + row.text.size <= columns }
 
   var rows = List<Row>()
@@ -52,6 +62,7 @@ fn lay_out_block(block: [Paragraph], columns: Columns) -> List<Row> {
 
 fn Paragraph.rows(self, columns: Columns) -> List<Row> {
   claim ink_of_rows(result) == ink(@text)
+  claim words_of_rows(result, columns) == words(@text, columns - @indent)
   claim every row in result { row.indent + row.text.size <= columns }
 
   texts = wrap.rows(@text, columns - @indent)
@@ -59,5 +70,11 @@ fn Paragraph.rows(self, columns: Columns) -> List<Row> {
 
   // Without this step, the proof takes a long search.
   proof flat_map_same(rows, row => ink(row.text), texts, text => ink(text))
+  proof flat_map_same(
+    rows,
+    row => words(row.text, columns - row.indent),
+    texts,
+    text => words(text, columns - @indent),
+  )
   rows
 }
