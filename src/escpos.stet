@@ -20,6 +20,9 @@ pub const begin_slip: List<u8> = [esc, '@', esc, 't', 16]
 pub const end_slip: List<u8> = [gs, 'V', 66, 0]
 
 pub fn row(line: Row) -> List<u8> {
+  claim result.size == 3 + line.indent + line.text.size + 1
+    and result[3 + line.indent..] == line.text + ['\n']
+
   select_mode: List<u8> = [esc, '!', print_mode(line.style)]
   concat([select_mode, " ".repeat(line.indent), line.text, "\n"])
 }

@@ -21,6 +21,8 @@ pub type Link {
   statuses: List<u8> = [],
   is_confirmed: Bool = false,
   is_cleared: Bool = false,
+  // Every piece that the printer has been sent and has confirmed, end to end.
+  confirmed: ProofOnly<List<u8>> = proof_only([]),
 }
 
 pub fn connect(host: net.Host, port: net.Port) -> Link {
@@ -49,7 +51,18 @@ pub fn Link.poll(edit self) -> Condition {
 
 // Returns once the printer has confirmed every row. If it fails, any of them may have printed.
 pub fn Link.print(edit self, rows: [Row]) {
+  // However many pieces it takes, every row goes once and in order, and the paper is cut once.
+  claim if succeeds and not rows.is_empty() {
+    @confirmed == old @confirmed + escpos.begin_slip + bytes_of(rows) + escpos.end_slip
+  }
+
+  claim before Link.print_piece(_, _) { Link.print_piece never failed }
+  claim never uses network except [Link.print_piece]
+
   for start in 0..rows.size by rows_in_piece {
+    invariant @confirmed
+      == old @confirmed + if start == 0 { [] } else { escpos.begin_slip + bytes_of(rows[..start]) }
+
     end = min(start + rows_in_piece, rows.size)
     var piece = rows[start..end].flat_map(row => escpos.row(row))
     if start == 0 { piece = escpos.begin_slip + piece }
@@ -58,8 +71,25 @@ pub fn Link.print(edit self, rows: [Row]) {
   }
 }
 
+spec fn bytes_of(rows: [Row]) -> [u8] { rows.flat_map(row => escpos.row(row)) }
+
+spec fn has_answered(marker: Int) -> Bool {
+  any escpos.take_reply(_) returned some(:printed(answered)) { answered == marker }
+}
+
 fn Link.print_piece(edit self, piece: [u8]) {
   claim if succeeds { @is_confirmed }
+  claim if succeeds {
+    Link.send returned _ and @confirmed == old @confirmed + piece
+  }
+
+  // The piece is sent once, with a new marker, and only polls follow it.
+  spec marker = (old @marker + 1) % 10_000
+  claim before Link.send(_, bytes) {
+    bytes == if Link.send called { escpos.poll } else { piece + escpos.ask_to_confirm(marker) }
+  }
+
+  claim if succeeds { has_answered(marker) }
 
   @marker = (@marker + 1) % 10_000
   @is_confirmed = false
@@ -67,20 +97,27 @@ fn Link.print_piece(edit self, piece: [u8]) {
   deadline = Clock.monotonic() + piece_time
   while not @read_until(poll_interval_while_printing, link => link.is_confirmed) {
     condition = @poll()
-    if @is_confirmed { return }
+    if @is_confirmed { break }
     if condition is :stopped(fault) { fail fault }
     if Clock.monotonic() >= deadline { fail Fault.unconfirmed }
   }
+
+  @confirmed = proof_only(@confirmed + piece)
 }
 
 // This needs no time limit of its own, since what's still unanswered always fits the socket's
 // buffer.
 fn Link.send(self, bytes: [u8]) {
+  claim if succeeds { net.Conn.add(bytes: bytes) returned _ }
+
   @connection.add(bytes) catch _ { fail Fault.disconnected }
 }
 
 // Takes in the printer's replies until `is_done`, or returns false when the time is up.
 fn Link.read_until(edit self, time: Duration, is_done: fn(Link) -> Bool) -> Bool {
+  claim @marker == old @marker
+  claim if @is_confirmed and not old @is_confirmed { has_answered(@marker) }
+
   deadline = Clock.monotonic() + time
   while not is_done(self) {
     time_left = deadline - Clock.monotonic()
@@ -98,6 +135,9 @@ fn Link.read_until(edit self, time: Duration, is_done: fn(Link) -> Bool) -> Bool
 }
 
 fn Link.take_replies(edit self) {
+  claim @marker == old @marker
+  claim if @is_confirmed and not old @is_confirmed { has_answered(@marker) }
+
   while escpos.take_reply(edit @input) is some(reply) {
     match reply {
       :status(status) => @statuses.push(status)
