@@ -21,10 +21,15 @@ type Attendant {
   gap_between_tests: Duration = first_gap_between_tests,
   is_low_on_paper: Bool = false,
 }
+  claim every method { identical(@printer, old @printer) }
 
 // Runs until it's canceled.
 pub fn attend(printer: Printer) {
   claim never uses calls.next_slip except [Attendant.work]
+  claim never uses calls.confirm except [Attendant.work]
+  claim never uses calls.pass_test except [Attendant.work]
+  claim never uses Link.print except [Attendant.print]
+  claim before Attendant.stay_connected(attendant) { identical(attendant.printer, printer) }
 
   var attendant = Attendant { printer, next_test: Clock.monotonic() }
   loop {
@@ -39,6 +44,16 @@ fn pause() {
 
 // Fails when the connection is lost.
 fn Attendant.stay_connected(edit self) {
+  claim before link.connect(host, port) {
+    host == (old @printer).address.host and port == (old @printer).address.port
+  }
+
+  // A printer that can be reached is cleared before it's tested, and before its ticket moves on.
+  claim before Attendant.work(_, _) { Link.clear.calls.size > Attendant.work.calls.size }
+  claim before calls.report_fault(_, _) {
+    last Link.clear returned _ and Link.clear.calls.size > Attendant.work.calls.size
+  }
+
   var connection = link.connect(@printer.address.host, @printer.address.port)
   connection.clear()
   loop {
@@ -63,6 +78,20 @@ fn Attendant.work(edit self, edit connection: Link) {
   claim before calls.next_slip(_) { calls.pass_test returned _ }
   claim before calls.confirm(_) { last Attendant.print returned _ }
 
+  // After the test print, each slip from the desk is printed once, and only then confirmed.
+  claim before Attendant.print(_, _, slip) {
+    Attendant.print.calls.size == Attendant.wait_for_slip.calls.size
+      and if Attendant.wait_for_slip called { last Attendant.wait_for_slip returned slip }
+  }
+
+  claim before calls.confirm(name) {
+    name == (old @printer).name
+      and Attendant.wait_for_slip.calls.size == calls.confirm.calls.size + 1
+      and Attendant.print.calls.size == calls.confirm.calls.size + 2
+  }
+
+  claim before calls.pass_test(name) { name == (old @printer).name }
+
   @poll(edit connection)
   while Clock.monotonic() < @next_test {
     pause()
@@ -82,6 +111,8 @@ fn Attendant.work(edit self, edit connection: Link) {
 }
 
 fn Attendant.wait_for_slip(edit self, edit connection: Link) -> Slip {
+  claim if succeeds { last calls.next_slip(@printer.name) returned some(result) }
+
   loop {
     // A ticket that's sent to a printer that has stopped would be marked as a repeat for nothing.
     @poll(edit connection)
@@ -107,5 +138,13 @@ fn Attendant.poll(edit self, edit connection: Link) {
 }
 
 fn Attendant.print(self, edit connection: Link, slip: Slip) {
+  claim before Link.print(_, rows) {
+    Link.print never called
+      and rows == paper.lay_out(slip.blocks(), @printer.columns)
+      and not rows.is_empty()
+  }
+
+  claim if succeeds { Link.print returned _ }
+
   connection.print(paper.lay_out(slip.blocks(), @printer.columns))
 }

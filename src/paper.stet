@@ -38,6 +38,7 @@ pub fn lay_out(blocks: [Block], columns: Columns) -> List<Row> {
   // and nothing comes between the paragraphs of a block.
   claim ink_of_rows(result) == blocks.flat_map(block => ink_of_block(block))
   claim words_of_rows(result, columns) == blocks.flat_map(block => words_of_block(block, columns))
+  claim result.size >= blocks.size
   claim every row in result { row.indent + row.text.size <= columns }
 
   var rows = List<Row>()
