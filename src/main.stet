@@ -11,10 +11,20 @@ import ./attendant
 import ./calls { Calls, Request }
 import ./config
 import ./control
-import ./desk
+import ./desk { Desk }
+import ./kitchen { Kitchen }
 import ./order { Name }
 import ./routes { Routes }
 import ./store
+
+// There's one way for a slip to be handed out or confirmed, and for a printer to be put to work.
+claim never uses Kitchen.start_job except [Desk.next_slip]
+claim never uses Kitchen.finish_job except [Desk.confirm]
+claim never uses Kitchen.pass_test except [Desk.pass_test]
+claim never uses Desk.confirm except [calls.handle]
+claim never uses Desk.pass_test except [calls.handle]
+claim never uses calls.confirm except [attendant.attend]
+claim never uses calls.pass_test except [attendant.attend]
 
 // Keeps order tickets reaching cooks when kitchen printers fail.
 data Options {
