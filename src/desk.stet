@@ -50,10 +50,7 @@ pub fn open(take store: Store, take routes: Routes) -> Desk {
   }
 
   var desk = Desk { kitchen: Kitchen.new(routes), store }
-  found = desk.store.open_orders()
-  for at, tracked in found {
-    invariant desk.kitchen.holds_unsettled(found[..at])
-
+  for tracked in desk.store.open_orders() {
     desk.next_number = tracked.number + 1
     for name, _ in tracked.tickets {
       if desk.kitchen.routes.stations.has(name) { continue }

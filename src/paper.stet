@@ -71,11 +71,5 @@ fn Paragraph.rows(self, columns: Columns) -> List<Row> {
 
   // Without this step, the proof takes a long search.
   proof flat_map_same(rows, row => ink(row.text), texts, text => ink(text))
-  proof flat_map_same(
-    rows,
-    row => words(row.text, columns - row.indent),
-    texts,
-    text => words(text, columns - @indent),
-  )
   rows
 }

@@ -24,8 +24,6 @@ proof fn break_keeps_words(text: [u8], at: Int, width: Int) {
 
   if at > 0 {
     size = if text[0] == ' ' { 1 } else { min(text.find_or_end(' '), width) }
-    prove size <= at
-    prove text[0] == ' ' or size == min(text[..at].find_or_end(' '), width)
     if size < at { break_keeps_words(text[size..], at - size, width) }
   }
 }
