@@ -48,11 +48,9 @@ fn Attendant.stay_connected(edit self) {
     host == (old @printer).address.host and port == (old @printer).address.port
   }
 
-  // A printer that can be reached is cleared before it's tested, and before its ticket moves on.
-  claim before Attendant.work(_, _) { Link.clear.calls.size > Attendant.work.calls.size }
-  claim before calls.report_fault(_, _) {
-    last Link.clear returned _ and Link.clear.calls.size > Attendant.work.calls.size
-  }
+  // A printer is cleared before it's tested, and before a fault is reported on a live connection.
+  claim before Attendant.work(_, _) { is_cleared_since_work() }
+  claim before calls.report_fault(_, _) { is_cleared_since_work() }
 
   var connection = link.connect(@printer.address.host, @printer.address.port)
   connection.clear()
@@ -67,6 +65,10 @@ fn Attendant.stay_connected(edit self) {
 
     pause()
   }
+}
+
+spec fn is_cleared_since_work() -> Bool {
+  last Link.clear returned _ and Link.clear.calls.size == Attendant.work.calls.size + 1
 }
 
 // Tests the printer, and then prints on it until it fails.

@@ -18,6 +18,9 @@ pub type Kitchen {
 
   // A ticket stays unconfirmed until its printer confirms it.
   claim every method except [finish_job] { @has_confirmations_of(old self) }
+
+  // No send is forgotten, and no order is dropped with something left to print.
+  claim every method { @remembers_sends_of(old self) }
   claim every method except [close_if_settled] {
     every id, _ in old @orders { @orders.has(id) }
   }
@@ -35,6 +38,19 @@ spec fn Kitchen.has_confirmations_of(self, was: Kitchen) -> Bool {
     if @orders.get(id) is some(now) {
       every station, ticket in before.tickets {
         now.tickets.has(station) and now.tickets[station].has_confirmations_of(ticket)
+      }
+    }
+  }
+}
+
+spec fn Kitchen.remembers_sends_of(self, was: Kitchen) -> Bool {
+  every id, before in was.orders {
+    if @orders.get(id) is some(now) {
+      every station, ticket in before.tickets {
+        (every printer in ticket.sent_to { now.was_sent(station, :original, printer) })
+          and every printer in ticket.cancellation_sent_to {
+            now.was_sent(station, :cancellation, printer)
+          }
       }
     }
   }
@@ -103,6 +119,7 @@ pub fn Kitchen.pass_test(edit self, printer: Name) {
 pub fn Kitchen.report_fault(edit self, printer: Name, fault: Fault) {
   claim identical(@orders, old @orders)
   claim @routes.health(printer) == :failed(fault)
+  claim every station: Name { not @routes.is_posted(station, printer) }
   claim not @printing.has(printer) and @keeps_other_jobs(old self, printer)
 
   @routes.report_fault(printer, fault)
