@@ -43,7 +43,8 @@ The spec is a short brief, so these were decided here, and the owner may want th
 - A dish with an allergy note begins with `!!`, in case the paper runs out just after it. A whole
   ticket ends with `-- END --`.
 - A word that's wider than the paper goes on in the next row.
-- Letters outside Western Europe's lose their accents.
+- Letters outside Western Europe's lose their accents. Invisible characters, such as a zero-width
+  space, print as nothing.
 - Every printer makes a test print when the keeper starts, and a station waits for the result.
 - A printer is polled every second, and before each slip. It has failed if it reports a fault, takes
   3 s to answer, or takes 15 s to confirm 24 rows. Low paper is only logged.
