@@ -74,3 +74,13 @@ test "a damaged record only holds up its own order" {
   expect desk.place(one("Burger"), "12:30") is :refused(_) and desk.cancel("1") is :refused(_)
   expect desk.place(Order { ..one("Burger"), id: "2" }, "12:30") is :done(_)
 }
+
+test "an order isn't saved over one whose id differs only in case" {
+  Fs.ignores_case = true
+  var desk = start()
+  expect desk.place(Order { ..one("Burger"), id: "a1" }, "12:30") is :done(_)
+  _ = desk.place(Order { ..one("Steak"), id: "A1" }, "12:31")
+
+  desk = start()
+  expect desk.print_next() is some(:ticket(chit)) and chit.dishes[0].name == "Burger"
+}
