@@ -84,3 +84,44 @@ test "an order isn't saved over one whose id differs only in case" {
   desk = start()
   expect desk.print_next() is some(:ticket(chit)) and chit.dishes[0].name == "Burger"
 }
+
+// Ids that a disk, or a slip in naming their files, could confuse.
+const similar_ids: List<Name> = ["ab-1", "Ab-1", "AB-1", "ab_1", "ab-01", "ab-10"]
+
+type Step = place(which: u8) | cancel(which: u8) | print | restart
+
+test "on any disk, an accepted order keeps its own record, and prints unless it's canceled" (
+  steps: List<Step>,
+  ignores_case: Bool,
+) {
+  Fs.ignores_case = ignores_case
+  var desk = start(), accepted = Set<Name>(), canceled = Set<Name>(), slips = List<Slip>()
+  for step in steps {
+    match step {
+      :place(which) => {
+        id = similar_ids[Int(which) % similar_ids.size]
+        is_taken =
+          ignores_case and accepted.any(other => other != id and other.equals_no_case_ascii(id))
+        is_done = desk.place(Order { ..one("Burger"), id }, "12:30") is :done(_)
+        expect is_done == not (is_taken or canceled.has(id))
+        if is_done { accepted.add(id) }
+      }
+      :cancel(which) => {
+        id = similar_ids[Int(which) % similar_ids.size]
+        expect (desk.cancel(id) is :done(_)) == accepted.has(id)
+        if accepted.has(id) { canceled.add(id) }
+      }
+      :print => if desk.print_next() is some(slip) { slips.push(slip) }
+      :restart => desk = start()
+    }
+  }
+
+  desk = start()
+  while desk.print_next() is some(slip) { slips.push(slip) }
+  for id in accepted {
+    expect desk.find(id) is some(known) and known.is_canceled() == canceled.has(id)
+    tickets = slips.count(slip => slip is :ticket(chit) and chit.order == id)
+    cancellations = slips.count(slip => slip is :cancellation(chit) and chit.order == id)
+    expect if canceled.has(id) { cancellations == tickets } else { tickets == 1 }
+  }
+}
