@@ -33,6 +33,8 @@ The spec is a short brief, so these were decided here, and the owner may want th
 - An id or a name has 1 to 64 letters, digits, hyphens or underscores. An order can be up to 1 MiB.
 - An id stays in use while its file is in saved/. Nothing removes the files in saved/closed/, and
   removing one by hand frees its id. So a till that restarts its numbers should add the date.
+- On a disk that ignores case, as a Mac's does, an id is refused if it differs only in case from one
+  that's in use.
 - The same order can be sent again, and prints once. A different order with that id is refused, and
   so is one that has been canceled.
 - An order is refused whole for an unknown station, an unknown or repeated field, or a blank text.

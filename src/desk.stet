@@ -127,10 +127,10 @@ fn Desk.find(self, id: Name) -> Tracked? {
   claim if @kitchen.orders.has(id) {
     succeeds and identical(result, @kitchen.orders.get(id))
   } else {
-    fails or (last Store.closed_order(_, id) returned found and identical(found, result))
+    fails or (last Store.find(_, id) returned found and identical(found, result))
   }
 
-  @kitchen.orders.get(id) else @store.closed_order(id)
+  @kitchen.orders.get(id) else @store.find(id)
 }
 
 fn no_such_order(id: Name) -> Answer { :refused("there's no order {id}") }

@@ -79,7 +79,8 @@ test "an order isn't saved over one whose id differs only in case" {
   Fs.ignores_case = true
   var desk = start()
   expect desk.place(Order { ..one("Burger"), id: "a1" }, "12:30") is :done(_)
-  _ = desk.place(Order { ..one("Steak"), id: "A1" }, "12:31")
+  expect desk.place(Order { ..one("Steak"), id: "A1" }, "12:31")
+    == :refused("this disk can't tell the id A1 from that of order a1")
 
   desk = start()
   expect desk.print_next() is some(:ticket(chit)) and chit.dishes[0].name == "Burger"

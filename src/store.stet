@@ -13,6 +13,15 @@ pub Damaged is Shown {
   fn text(self) -> LogLine { "the saved file of order {@id} is damaged" }
 }
 
+// The disk ignores case, so `id` names the file of the order `other`.
+pub data Taken { id: Text, other: Name }
+
+pub Taken is Shown {
+  fn text(self) -> LogLine {
+    "this disk can't tell the id {@id} from that of order {@other}"
+  }
+}
+
 pub fn open(folder: Path) -> Store {
   for part in ["open", "closed"] {
     io.make_folders("{folder}/{part}")
@@ -49,13 +58,16 @@ pub fn Store.open_orders(self) -> List<Tracked> {
   orders.sorted_by(tracked => tracked.number)
 }
 
-pub fn Store.closed_order(self, id: Name) -> Tracked? {
-  read("{@folder}/closed/{id}.json", id) catch io.Error { reason: :missing, .. } { return none }
+// Returns none only if a save under this id would replace no file, in either folder.
+pub fn Store.find(self, id: Name) -> Tracked? { @find_in("open", id) else @find_in("closed", id) }
+
+fn Store.find_in(self, part: Str, id: Name) -> Tracked? {
+  read("{@folder}/{part}/{id}.json", id) catch io.Error { reason: :missing, .. } { return none }
 }
 
-// The id is compared because a disk that ignores case could return another order.
 fn read(file: Path, id: Str) -> Tracked {
   tracked = json.decode<Tracked>(io.read(file)) catch json.Error(_) { fail Damaged { id } }
-  if tracked.order.id != id { fail Damaged { id } }
+  if not tracked.order.id.equals_no_case_ascii(id) { fail Damaged { id } }
+  if tracked.order.id != id { fail Taken { id, other: tracked.order.id } }
   tracked
 }

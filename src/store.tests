@@ -19,17 +19,20 @@ test "a closed order can be found, and reopened" {
   store.save(tracked)
   store.close("1")
   expect store.open_orders().is_empty()
-  expect store.closed_order("1") == tracked and store.closed_order("2") is none
+  expect store.find("1") == tracked and store.find("2") is none
 
   tracked.cancel()
   store.save(tracked)
   store.close("1")
-  expect store.closed_order("1") == tracked
+  expect store.find("1") == tracked
 }
 
 test "a damaged order isn't taken for a missing one" {
   store = open("saved")
-  for part in ["open", "closed"] { io.save("saved/{part}/1.json", `{"number":`) }
+  for part in ["closed", "open"] {
+    io.save("saved/{part}/1.json", `{"number":`)
+    expect store.find("1") fails Damaged { id: "1" }
+  }
+
   expect store.open_orders() fails Damaged { id: "1" }
-  expect store.closed_order("1") fails Damaged { id: "1" }
 }
