@@ -6,6 +6,7 @@ import subprocess
 import sys
 import time
 from concurrent.futures import ThreadPoolExecutor
+from contextlib import suppress
 from pathlib import Path
 
 sys.dont_write_bytecode = True
@@ -89,8 +90,26 @@ def largest_order():
     assert paper("grill").endswith(f"{expected} -- END --")
 
 
-def run_keeper(*steps):
-    process = subprocess.Popen([*KEEPER, "run"])
+def stalled_pipe():
+    """Returns the writing end of a pipe that's full, and that nobody reads."""
+    _, end = os.pipe()
+    os.set_blocking(end, False)
+    with suppress(BlockingIOError):
+        while True:
+            os.write(end, b"\n")
+    os.set_blocking(end, True)
+    return end
+
+
+def fail_over_with_log_unread():
+    grill.is_jammed = True
+    wait_for_status("station grill prints at fry")
+    assert place("unlogged") == 0
+    wait_for_status(": printed at fry", "unlogged")
+
+
+def run_keeper(*steps, log=None):
+    process = subprocess.Popen([*KEEPER, "run"], stderr=log)
     try:
         wait_for_status("station grill")
         for step in steps:
@@ -108,3 +127,4 @@ def tests_pass():
 
 run_keeper(tests_pass, paper_runs_out, pile_up_work)
 run_keeper(catch_up, largest_order)
+run_keeper(tests_pass, fail_over_with_log_unread, log=stalled_pipe())
