@@ -54,5 +54,6 @@ The spec is a short brief, so these were decided here, and the owner may want th
 - A neighbor keeps a station's work until it fails too, or the station's own printer is back. If
   it's working, it prints a second notice when the work leaves. A restart forgets notices, so those
   that still apply print again, and the others aren't withdrawn.
+- If nobody reads the log, lines are dropped, and tickets go on printing.
 - kitchen.json is only read at startup. Work for a station or a printer that has been taken out of
   it waits, and shows in `status`, until that's put back.

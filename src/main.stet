@@ -2,6 +2,7 @@
 import cli
 import io
 import net
+import serving
 import settings
 import system
 import tasks
@@ -94,7 +95,11 @@ fn main() -> u8 {
   options = cli.read<Options>("keeper") catch e { return cli.report(e) }
   saved: Path = "{options.kitchen.path()}/saved"
   match options.command {
-    :run => run(saved) catch e { io.report(1, "keeper: {e}") }
+    :run => {
+      // A log that nobody reads then loses lines, and holds up neither the printers nor an exit.
+      _serving = serving.begin()
+      run(saved) catch e { io.report(1, "keeper: {e}") }
+    }
     :order(file) => send_order(saved, file)
     :cancel(id) => send(saved, :cancel(id))
     :status(id) => send(saved, if id is some(one) { :order_status(one) } else { :kitchen_status })

@@ -108,7 +108,12 @@ def fail_over_with_log_unread():
     wait_for_status(": printed at fry", "unlogged")
 
 
-def run_keeper(*steps, log=None):
+def fail_to_save():
+    Path("saved/open").rename("saved/gone")
+    assert place("unsaved") == 3
+
+
+def run_keeper(*steps, log=None, exit_code=None):
     process = subprocess.Popen([*KEEPER, "run"], stderr=log)
     try:
         wait_for_status("station grill")
@@ -116,6 +121,7 @@ def run_keeper(*steps, log=None):
             began = time.monotonic()
             step()
             print(f"{step.__name__}: {time.monotonic() - began:.1f} s")
+        assert exit_code is None or process.wait(60) == exit_code
     finally:
         process.kill()
         process.wait()
@@ -127,4 +133,4 @@ def tests_pass():
 
 run_keeper(tests_pass, paper_runs_out, pile_up_work)
 run_keeper(catch_up, largest_order)
-run_keeper(tests_pass, fail_over_with_log_unread, log=stalled_pipe())
+run_keeper(tests_pass, fail_over_with_log_unread, fail_to_save, log=stalled_pipe(), exit_code=1)
