@@ -36,3 +36,10 @@ test "a damaged order isn't taken for a missing one" {
 
   expect store.open_orders() fails Damaged { id: "1" }
 }
+
+test "the companion file that a Mac leaves beside an order isn't taken for a damaged one" {
+  store = open("saved")
+  store.save(burger("1", 0))
+  io.save("saved/open/._1.json", [0, 5, 0x16, 7])
+  expect store.open_orders() == [burger("1", 0)]
+}
