@@ -43,3 +43,24 @@ test "the companion file that a Mac leaves beside an order isn't taken for a dam
   io.save("saved/open/._1.json", [0, 5, 0x16, 7])
   expect store.open_orders() == [burger("1", 0)]
 }
+
+table Affix | text: Str {
+  nothing   | ""
+  dot       | "."
+  companion | "._"
+  spaced    | " copy"
+  tilde     | "~"
+  hash      | "#"
+  json      | ".json"
+}
+
+test "only a file that the keeper could have named is read as an order" (
+  before: Affix,
+  middle: Affix,
+  after: Affix,
+) {
+  store = open("saved")
+  io.save("saved/open/{before.text}1{middle.text}.json{after.text}", "stray")
+  store.save(burger("1", 0))
+  expect store.open_orders() == [burger("1", 0)]
+}
