@@ -7,14 +7,14 @@ import ./tracked { Tracked }
 
 pub type Store { folder: Path }
 
-pub data Damaged { id: Text }
+pub data Damaged { id: Name }
 
 pub Damaged is Shown {
   fn text(self) -> LogLine { "the saved file of order {@id} is damaged" }
 }
 
 // The disk ignores case, so `id` names the file of the order `other`.
-pub data Taken { id: Text, other: Name }
+pub data Taken { id: Name, other: Name }
 
 pub Taken is Shown {
   fn text(self) -> LogLine {
@@ -50,8 +50,9 @@ pub fn Store.close(self, id: Name) {
 pub fn Store.open_orders(self) -> List<Tracked> {
   var orders = List<Tracked>()
   for name in io.list_names("{@folder}/open") {
-    // Anything else is left from a save that was interrupted.
-    id = name.strip_suffix(".json") else continue
+    // Anything else is another program's, or is left from a save that was interrupted.
+    stem = name.strip_suffix(".json") else continue
+    id = Name.of(stem) else continue
     orders.push(read("{@folder}/open/{name}", id))
   }
 
@@ -65,7 +66,7 @@ fn Store.find_in(self, part: Str, id: Name) -> Tracked? {
   read("{@folder}/{part}/{id}.json", id) catch io.Error { reason: :missing, .. } { return none }
 }
 
-fn read(file: Path, id: Str) -> Tracked {
+fn read(file: Path, id: Name) -> Tracked {
   tracked = json.decode<Tracked>(io.read(file)) catch json.Error(_) { fail Damaged { id } }
   if not tracked.order.id.equals_no_case_ascii(id) { fail Damaged { id } }
   if tracked.order.id != id { fail Taken { id, other: tracked.order.id } }
