@@ -33,3 +33,7 @@ test "each station is listed once" {
   dishes = ["grill", "fry", "grill"].map(station => Dish { name: "Dish", station })
   expect Order { id: "1", dishes }.stations() == ["grill", "fry"]
 }
+
+test "an allergy note that can't be seen is blank" {
+  expect refusal(with_dish(`"allergy":"\u200b"`)).contains("can't be blank")
+}
