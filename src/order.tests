@@ -1,3 +1,5 @@
+import ./code_page
+
 fn refusal(text: Str) -> Text {
   _ = parse(text) catch e { return "{e}" }
   "accepted"
@@ -36,4 +38,36 @@ test "each station is listed once" {
 
 test "an allergy note that can't be seen is blank" {
   expect refusal(with_dish(`"allergy":"\u200b"`)).contains("can't be blank")
+}
+
+table Field | json: Str {
+  table     | `"table":TEXT,"dishes":[{"station":"grill","name":"Satay"}]`
+  name      | `"dishes":[{"station":"fry","name":"Fries"},{"station":"grill","name":TEXT}]`
+  allergy   | `"dishes":[{"station":"grill","name":"Satay","allergy":TEXT}]`
+  note      | `"dishes":[{"station":"grill","name":"Satay","notes":["mild",TEXT]}]`
+}
+
+type Piece = space | zero_width_space | joiner | byte_order_mark | variation | other(Char)
+
+test "a text is accepted just if the cook will see something of it" (
+  field: Field,
+  pieces: List<Piece>,
+) {
+  text = pieces
+    .map(piece => match piece {
+      :space => " "
+      :zero_width_space => "\u{200b}"
+      :joiner => "\u{200d}"
+      :byte_order_mark => "\u{feff}"
+      :variation => "\u{fe0f}"
+      :other(char) => "{char}"
+    })
+    .join("")
+
+  answer = refusal(`{"id":"1",` + field.json.replace("TEXT", json.encode(text)) + "}")
+  if code_page.encode(text).any(byte => byte != ' ') {
+    expect answer == "accepted"
+  } else {
+    expect answer.contains("can't be blank")
+  }
 }
