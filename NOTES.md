@@ -38,6 +38,7 @@ The spec is a short brief, so these were decided here, and the owner may want th
 - The same order can be sent again, and prints once. A different order with that id is refused, and
   so is one that has been canceled.
 - An order is refused whole for an unknown station, an unknown or repeated field, or a blank text.
+  A text that would print as nothing is blank.
 - Only a whole order can be canceled. If a ticket was never sent, its cancellation prints nothing.
 - A cancellation waits for a printer that's down, and meanwhile also prints wherever the station's
   work now goes. Every copy after the first is marked as a possible repeat.

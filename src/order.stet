@@ -1,6 +1,8 @@
 // An order, as a till sends it.
+import error
 import json { Json }
 import unicode
+import ./code_page
 
 // An order's id, or the name of a station or a printer. It's safe as the name of a file.
 pub type Name = Text where is_name(it), "must be 1 to 64 letters, digits, hyphens or underscores"
@@ -27,7 +29,24 @@ fn is_name(text: Str) -> Bool {
 }
 
 // An unknown field is refused, since it may be a misspelled allergy.
-pub fn parse(text: [u8]) -> Order { json.decode_strict<Order>(text) }
+pub fn parse(text: [u8]) -> Order {
+  order = json.decode_strict<Order>(text)
+  if order.table is some(table) { check_visible(table, "table") }
+  for at, dish in order.dishes {
+    check_visible(dish.name, "dishes[{at}].name")
+    if dish.allergy is some(allergy) { check_visible(allergy, "dishes[{at}].allergy") }
+    for note in dish.notes { check_visible(note, "dishes[{at}].notes") }
+  }
+
+  order
+}
+
+// This isn't a rule of Phrase, since a saved order that broke it could no longer be read.
+fn check_visible(phrase: Phrase, field: Str) {
+  if code_page.encode(phrase).all(byte => byte == ' ') {
+    fail error.other("{field}: can't be blank, and has only invisible characters")
+  }
+}
 
 // The stations that have a part in this order, each once.
 pub fn Order.stations(self) -> List<Name> {

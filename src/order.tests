@@ -1,5 +1,3 @@
-import ./code_page
-
 fn refusal(text: Str) -> Text {
   _ = parse(text) catch e { return "{e}" }
   "accepted"
