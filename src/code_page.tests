@@ -34,3 +34,13 @@ test "every character that can be seen leaves a mark" (char: Char) {
 test "a space still parts two words, whatever they are" (first: Text, second: Text) {
   expect encode("{first} {second}") == encode(first) + [' '] + encode(second)
 }
+
+test "a soft hyphen is invisible" { expect printed("Erd\u{ad}nuss") == "Erdnuss" }
+
+test "a bullet and a German quote, which the printer can show, aren't spelled out" {
+  expect encode("• „hot“") == [0x95, ' ', '"', 'h', 'o', 't', '"']
+}
+
+test "a letter that's only an accent doesn't turn into a space" {
+  expect printed("\u{37a}") == "[U+037A]"
+}
