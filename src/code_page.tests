@@ -26,9 +26,24 @@ test "an order can't give the printer a command" {
   expect printed("a\u{1d}V\u{7f}\tb\nc") == "a[U+001D]V[U+007F] b c"
 }
 
-test "every character that can be seen leaves a mark" (char: Char) {
-  if char.is_space() or unicode.is_default_ignorable(char) { return }
-  expect encode("{char}").any(byte => byte != ' ')
+test "every character that can be seen leaves a mark, and no other does" {
+  set_time_limit(120s)
+  for number in 0..=0x10ffff {
+    char = Char.of(u32(number)) else continue
+    is_visible = not char.is_space() and not unicode.is_default_ignorable(char)
+    expect encode("{char}").any(byte => byte != ' ') == is_visible
+  }
+}
+
+// Bytes 0x80 to 0x9f of Windows-1252, with a space for each that's unused. The rest is Latin-1.
+const beyond_latin1 = "€ ‚ƒ„…†‡ˆ‰Š‹Œ Ž  ‘’“”•–—˜™š›œ žŸ"
+
+test "a character that the printer has prints as itself or in plain signs, and is never spelled" {
+  byte = each(0x80..=0xff)
+  char = if byte < 0xa0 { beyond_latin1.char_list()[byte - 0x80] } else { Char(u8(byte)) }
+  bytes = encode("{char}")
+  expect bytes == [u8(byte)] or (bytes.is_ascii() and not bytes.contains("[U+"))
+  if unicode.is_letter(char) { expect bytes == [u8(byte)] }
 }
 
 test "a space still parts two words, whatever they are" (first: Text, second: Text) {
