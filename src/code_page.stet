@@ -24,14 +24,29 @@ fn encode_char(char: Char) -> List<u8> {
 fn byte_for(char: Char) -> u8? {
   if char.is_space() { return ' ' }
   match char {
+    '\u{ad}' => none  // A soft hyphen is invisible, but a printer would show it.
     '!'..='~' | '¡'..='ÿ' => u8(Int(char))
-    '‘' | '’' => '\''
-    '“' | '”' => '"'
+    '‘' | '’' | '‚' => '\''
+    '“' | '”' | '„' => '"'
     '‐'..='―' | '−' => '-'
     '\u{2044}' => '/'
     '€' => 0x80
+    'ƒ' => 0x83
+    '†' => 0x86
+    '‡' => 0x87
+    'ˆ' => 0x88
+    '‰' => 0x89
+    'Š' => 0x8a
+    '‹' => 0x8b
     'Œ' => 0x8c
+    'Ž' => 0x8e
+    '•' => 0x95
+    '˜' => 0x98
+    'š' => 0x9a
+    '›' => 0x9b
     'œ' => 0x9c
+    'ž' => 0x9e
+    'Ÿ' => 0x9f
     'Đ' => 'D'
     'đ' => 'd'
     'Ł' => 'L'
@@ -50,7 +65,7 @@ fn plain_form(char: Char) -> List<u8>? {
     if not is_accent { bytes.push(try byte_for(part)) }
   }
 
-  if bytes.is_empty() { none } else { bytes }
+  if bytes.all(byte => byte == ' ') { none } else { bytes }
 }
 
 fn spelled(char: Char) -> List<u8> { "[U+{Int(char).hex(4).upper_ascii()}]".into_bytes() }
