@@ -90,6 +90,12 @@ def largest_order():
     assert paper("grill").endswith(f"{expected} -- END --")
 
 
+def order_with_no_optional_fields():
+    dishes = [{"name": f"Dish {n}", "station": "grill"} for n in range(20_000)]  # 849 KiB
+    assert place("plain", dishes) == 0
+    wait_for_status(": printed at grill", "plain")
+
+
 def stalled_pipe():
     """Returns the writing end of a pipe that's full, and that nobody reads."""
     _, end = os.pipe()
@@ -132,5 +138,5 @@ def tests_pass():
 
 
 run_keeper(tests_pass, paper_runs_out, pile_up_work)
-run_keeper(catch_up, largest_order)
+run_keeper(catch_up, largest_order, order_with_no_optional_fields)
 run_keeper(tests_pass, fail_over_with_log_unread, fail_to_save, log=stalled_pipe(), exit_code=1)
