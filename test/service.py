@@ -30,7 +30,7 @@ Path("kitchen.json").write_text(json.dumps({
 
 
 def keeper(*arguments, input=None):
-    return subprocess.run([*KEEPER, *arguments], input=input, capture_output=True, text=True)
+    return subprocess.run([*KEEPER, *arguments], input=input, capture_output=True, encoding="utf-8")
 
 
 def place(id, dishes=({"name": "Satay", "station": "grill", "allergy": "peanuts"},)):
@@ -96,6 +96,25 @@ def order_with_no_optional_fields():
     wait_for_status(": printed at grill", "plain")
 
 
+def limit_however_it_is_written():
+    fillings = {
+        "dishes": ("", '{"name":"a","station":"grill"},', '{"name":"a","station":"grill"}'),
+        "notes": ('{"name":"a","station":"grill","notes":[', '"a",', '"a"]}'),
+        "letters": ('{"station":"grill","name":"', "é", '"}'),
+        "controls": ('{"station":"grill","name":"', "\x7f", '"}'),
+        "separators": ('{"station":"grill","name":"a', "\u2028", '"}'),
+        "spaces": ('{"name":"a","station":"grill"}', " ", ""),
+    }
+
+    for id, (opening, filling, closing) in fillings.items():
+        start, end = f'{{"id":"{id}","dishes":[{opening}', closing + "]}"
+        count, spare = divmod((1 << 20) - len(start + end), len(filling.encode()))
+        text = start + filling * count + end + " " * spare
+        assert keeper("order", "-", input=text + " ").stderr == "keeper: the order is over 1 MiB\n"
+        assert keeper("order", "-", input=text).returncode == 0, id
+        wait_for_status(": printed at grill", id)
+
+
 def stalled_pipe():
     """Returns the writing end of a pipe that's full, and that nobody reads."""
     _, end = os.pipe()
@@ -138,5 +157,5 @@ def tests_pass():
 
 
 run_keeper(tests_pass, paper_runs_out, pile_up_work)
-run_keeper(catch_up, largest_order, order_with_no_optional_fields)
+run_keeper(catch_up, largest_order, limit_however_it_is_written, order_with_no_optional_fields)
 run_keeper(tests_pass, fail_over_with_log_unread, fail_to_save, log=stalled_pipe(), exit_code=1)
