@@ -30,7 +30,8 @@ The spec is a short brief, so these were decided here, and the owner may want th
    stations' tickets back.
 
 ## Other rules
-- An id or a name has 1 to 64 letters, digits, hyphens or underscores. An order can be up to 1 MiB.
+- An id or a name has 1 to 64 letters, digits, hyphens or underscores. An order can be up to 1 MiB,
+  as the till wrote it.
 - An id stays in use while its file is in saved/. Nothing removes the files in saved/closed/, and
   removing one by hand frees its id. So a till that restarts its numbers should add the date.
 - On a disk that ignores case, as a Mac's does, an id is refused if it differs only in case from one

@@ -8,8 +8,11 @@ import system
 import tasks
 import ./calls { Request }
 import ./desk { Answer }
+import ./order
 
-const max_request_bytes = 1 << 20
+// An order grows when it's written again: defaults are filled in, and an escape can take six bytes
+// for one.
+const max_request_bytes = 8 * order.max_bytes
 const request_time = 10s
 const answer_time = 30s
 
@@ -31,10 +34,8 @@ fn serve_client(client: net.Conn) {
 
 // If this fails, the keeper may or may not have acted on the request.
 pub fn ask(socket: Path, request: Request) -> Answer {
-  line = json.encode(request)
-  if line.size > max_request_bytes { return :refused("the order is over 1 MiB") }
   keeper = tasks.limit_waits(answer_time, () => net.connect_at(socket))
-  keeper.add("{line}\n")
+  keeper.add("{json.encode(request)}\n")
   receive<Answer>(keeper, system.no_limit, answer_time)
 }
 

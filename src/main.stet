@@ -68,7 +68,11 @@ fn run(saved: Path) -> u8 {
 }
 
 fn send_order(saved: Path, file: cli.FileOrDash) -> u8 {
-  new_order = order.parse(io.reader_or_stdin(file.path()).read_all()) catch e {
+  new_order = order.parse(io.reader_or_stdin(file.path()).read_all(order.max_bytes)) catch e {
+    if e is io.Error { reason: :too_large, .. } {
+      return io.report(1, "keeper: the order is over 1 MiB")
+    }
+
     return io.report(2, "keeper: can't read the order: {e}")
   }
 

@@ -23,6 +23,9 @@ pub data Dish {
 
 pub Order is Json
 
+// The limit on an order's JSON, as the till wrote it.
+pub const max_bytes = 1 << 20
+
 fn is_name(text: Str) -> Bool {
   1 <= text.size <= 64
     and text.bytes.all(byte => byte is 'a'..='z' | 'A'..='Z' | '0'..='9' | '-' | '_')

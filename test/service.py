@@ -34,7 +34,8 @@ def keeper(*arguments, input=None):
 
 
 def place(id, dishes=({"name": "Satay", "station": "grill", "allergy": "peanuts"},)):
-    return keeper("order", "-", input=json.dumps({"id": id, "dishes": dishes})).returncode
+    text = json.dumps({"id": id, "dishes": dishes}, separators=(",", ":"))
+    return keeper("order", "-", input=text).returncode
 
 
 def paper(printer):
@@ -82,7 +83,7 @@ def largest_order():
         for n in range(12_500)
     ]
 
-    # A request can have 1 MiB, which is between these two.
+    # An order can have 1 MiB, which is between these two.
     assert place("too-large", dishes) == 1
     assert place("banquet", dishes[:12_400]) == 0
     wait_for_status(": printed at grill", "banquet")
@@ -91,7 +92,7 @@ def largest_order():
 
 
 def order_with_no_optional_fields():
-    dishes = [{"name": f"Dish {n}", "station": "grill"} for n in range(20_000)]  # 849 KiB
+    dishes = [{"name": f"Dish {n}", "station": "grill"} for n in range(20_000)]  # 770 KiB
     assert place("plain", dishes) == 0
     wait_for_status(": printed at grill", "plain")
 
