@@ -16,7 +16,7 @@ import ./desk { Desk }
 import ./kitchen { Kitchen }
 import ./order { Name }
 import ./routes { Routes }
-import ./store
+import ./store { Store }
 
 // There's one way for a slip to be handed out or confirmed, and for a printer to be put to work.
 claim never uses Kitchen.start_job except [Desk.next_slip]
@@ -26,6 +26,9 @@ claim never uses Desk.confirm except [calls.handle]
 claim never uses Desk.pass_test except [calls.handle]
 claim never uses calls.confirm except [attendant.attend]
 claim never uses calls.pass_test except [attendant.attend]
+
+// Only the call that's proved to wait until an order is settled can put its file away.
+claim never uses Store.close except [Desk.close_if_settled]
 
 // Keeps order tickets reaching cooks when kitchen printers fail.
 data Options {
