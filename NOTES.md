@@ -14,9 +14,25 @@ The spec is a short brief, so these were decided here, and the owner may want th
   neighbor is marked, but the original then comes out second, unmarked. The test print that follows
   tells the cook to check it.
 - **What about text that the printers lack, such as Chinese?** It prints as `[U+82B1]`. Refusing the
-  order would keep it from the cooks, and dropping the text could hide an allergy.
+  order would keep it from the cooks, and dropping the text could hide an allergy. But a cook can't
+  read an allergy note that's all numbers, so a kitchen that writes them needs another code page.
+- **May a letter lose its accent?** It does if the printers lack it, with no warning. That can make
+  two words alike: Vietnamese sữa (milk) and sứa (jellyfish) both print as `sua`. Spelling the letter
+  as a number would keep them apart, but make the rest of the menu hard to read.
+- **Is a zero-width space a gap?** It prints as nothing, as it looks at the till, so two words or
+  numbers with only that between them run together. Printing a space would split a long word where
+  it's just a hint for wrapping.
 - **Should it print on when it can't save?** It stops with exit code 1, since it could no longer
-  mark repeats after a restart.
+  mark repeats after a restart. While the disk stays full, each restart uses paper on test prints.
+- **Should it start if an unfinished order's file is damaged?** It names the order and exits with 1,
+  so nothing prints until the file is removed. Starting without that order would keep the kitchen
+  going, but leave just a log line to say that a table's food is missing.
+- **Should an id ever be free again?** It isn't, unless its file is removed. If a till starts its
+  numbers again and the dishes and table happen to match, it's told "already accepted", with exit
+  code 0, and nothing prints. Freeing ids after a day would end that, and also late cancellations.
+- **Should a notice be withdrawn after a restart?** It isn't, so a second neighbor may still show
+  "NOW PRINT HERE" when the tickets have moved to the first. The same goes for a neighbor that
+  failed. Withdrawing them would mean saving notices.
 
 ## Rules that must always hold
 1. An order that was accepted reaches a cook, unless it's canceled, whatever printers fail and
@@ -57,5 +73,7 @@ The spec is a short brief, so these were decided here, and the owner may want th
   it's working, it prints a second notice when the work leaves. A restart forgets notices, so those
   that still apply print again, and the others aren't withdrawn.
 - If nobody reads the log, lines are dropped, and tickets go on printing.
+- Two printers can't have the same address, but only the spelling is compared. A name and a number
+  for one printer aren't noticed.
 - kitchen.json is only read at startup. Work for a station or a printer that has been taken out of
   it waits, and shows in `status`, until that's put back.
