@@ -28,6 +28,7 @@ pub data Paper { printer: Printer, arrival: Arrival, rows: List<Text> = [], is_w
 pub fn Paper.text(self) -> Text { @rows.join(" ").words().list().join(" ") }
 
 type Device {
+  columns: Int,
   trouble: Trouble? = none,
   buffer: List<u8> = [],
   replies: List<u8> = [],
@@ -51,13 +52,10 @@ fn Device.discard(edit self, size: Size) {
   @waiting.clear()
 }
 
-pub type Room {
-  devices: List<Device> = [Device {}, Device {}, Device {}],
-  papers: List<Paper> = [],
-  slips_sent: Int = 0,
-}
+pub type Room { devices: List<Device>, papers: List<Paper> = [], slips_sent: Int = 0 }
 
 pub shared port Printers = Room {
+  set_columns,
   set_trouble,
   papers_so_far,
   connections,
@@ -71,11 +69,17 @@ pub shared port Printers = Room {
   print_row,
 }
 
-pub fn room() -> Room { Room {} }
+pub fn room() -> Room {
+  Room { devices: Printer.all.map(printer => Device { columns: printer.columns }) }
+}
 
 const changed = tasks.Notify.new()
 const row_time = 20ms
 const clear_command: List<u8> = [0x10, 0x14, 8, 1, 3, 20, 1, 6, 2, 8]
+
+pub fn Room.set_columns(edit self, printer: Printer, columns: Int) {
+  @devices[Int(printer)].columns = columns
+}
 
 pub fn Room.set_trouble(edit self, printer: Printer, trouble: Trouble?) {
   edit device = @devices[Int(printer)]
@@ -188,7 +192,7 @@ pub fn Room.print_row(edit self, printer: Printer) {
   }
 
   end = device.buffer.find('\n') else return
-  expect end - 3 <= printer.columns and device.buffer[3..end].all(byte => byte >= ' ')
+  expect end - 3 <= device.columns and device.buffer[3..end].all(byte => byte >= ' ')
   at = device.paper else @papers.size
   if at == @papers.size { @papers.push(Paper { printer, arrival: device.current }) }
   @papers[at].rows.push(Text.from_latin1(device.buffer[3..end]))

@@ -46,11 +46,12 @@ fn place(id: Str, station: Str = "grill") -> CommandResult {
   run_command("-k k order -", input: order_json)
 }
 
-// The first row of each paper that a printer has printed.
-fn titles(printer: Printer) -> Text {
-  papers = Printers.papers_so_far().filter(each => each.printer == printer)
-  papers.map(each => each.rows[0]).join(", ")
+fn papers_at(printer: Printer) -> List<Paper> {
+  Printers.papers_so_far().filter(each => each.printer == printer)
 }
+
+// The first row of each paper that a printer has printed.
+fn titles(printer: Printer) -> Text { papers_at(printer).map(each => each.rows[0]).join(", ") }
 
 test "each printer is tested once, and keeps its connection" {
   with_kitchen(() => {
@@ -299,6 +300,77 @@ test "a ticket waits for a station that has been taken out of kitchen.json" {
     write_file("k/kitchen.json", kitchen_json.replace(`"fry": {"printer"`, `"wok": {"printer"`))
     expect start_keeper().stderr().contains("order 1 is for the fry station, which isn't in")
     expect keeper("status").stdout.ends_with("order 1, fry: waiting to print\n")
+  })
+}
+
+// Here each printer has a station of its name, and expo has the narrowest paper that's allowed.
+fn with_narrow_expo(story: fn()) {
+  expo = `, "expo": {"printer": "expo"}`
+  with_kitchen(() => {
+    Printers.set_columns(:fry, 30)
+    Printers.set_columns(:expo, 16)
+    resized = kitchen_json.replace(": 24", ": 30").replace(": 32", ": 16")
+    write_file("k/kitchen.json", resized.replace(`["grill"]}`, `["grill"]}` + expo))
+    story()
+  })
+}
+
+// The rows of a printer's last slip that follow its heading, without the blank ones.
+fn last_dishes(printer: Printer) -> Text {
+  slip = papers_at(printer).last() else return ""
+  slip.rows[3..].filter(row => not row.is_blank()).join("\n")
+}
+
+test "the till and the cook are both warned of an allergy note that won't print exactly" {
+  order_json = """
+    \{"id": "61", "dishes": [
+      \{"name": "Tart", "station": "grill", "allergy": "crème – ‘all’"},
+      \{"name": "Salad", "station": "grill", "allergy": "sữa", "notes": ["no ice"]},
+      \{"name": "Phở", "station": "grill"},
+      \{"name": "Rice", "station": "grill", "allergy": "花生"}
+    ]}
+    """
+
+  warnings = """
+    tell the cook: the allergy note of dish 2 won't print exactly
+    tell the cook: the allergy note of dish 4 won't print exactly
+
+    """
+
+  dishes = """
+    !! 1 x Tart
+       !! ALLERGY: crème - 'all'
+    !! 1 x Salad
+       !! ALLERGY: sua
+       !! NOT EXACT: ASK SERVER
+       - no ice
+    1 x Pho
+    !! 1 x Rice
+       !! ALLERGY: [U+82B1][U+751F]
+       !! NOT EXACT: ASK SERVER
+    """
+
+  with_narrow_expo(() => {
+    _ = start_keeper()
+    for answer in ["is accepted", "was already accepted"] {
+      expect run_command("-k k order -", input: order_json)
+        == CommandResult { stdout: "order 61 {answer}\n{warnings}" }
+      wait(2s)
+    }
+
+    expect last_dishes(:grill) == "{dishes}\n-- END --"
+    _ = keeper("cancel 61")
+    wait(2s)
+    expect last_dishes(:grill) == "{dishes}\n-- DO NOT MAKE --"
+  })
+}
+
+test "a till hears no such warning about an order that wasn't accepted" {
+  order_json = `{"id": "61", "dishes": [{"name": "Salad", "station": "grill", "allergy": "NOTE"}]}`
+  (note, exit_code, message) = each(("sữa 花生", 3, "answer"), (`\u200b\u00ad`, 2, "blank"))
+  with_kitchen(() => {
+    result = run_command("-k k order -", input: order_json.replace("NOTE", note))
+    expect result.exit_code == exit_code and result.stdout == "" and result.stderr.contains(message)
   })
 }
 
