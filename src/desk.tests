@@ -1,6 +1,7 @@
 import io
 import system { Disks, FakeDisk, FakeLog }
-import ./order { Dish }
+import ./order { Dish, Phrase }
+import ./paper
 import ./routes { Station }
 
 with Fs, Disk, Disks, FileInfo, FileControl = FakeDisk.new(), Log = FakeLog.new()
@@ -124,5 +125,76 @@ test "on any disk, an accepted order keeps its own record, and prints unless it'
     tickets = slips.count(slip => slip is :ticket(chit) and chit.order == id)
     cancellations = slips.count(slip => slip is :cancellation(chit) and chit.order == id)
     expect if canceled.has(id) { cancellations == tickets } else { tickets == 1 }
+  }
+}
+
+table Allergen  | text: Str             | is_exact: Bool {
+  plain         | "egg"                 | true
+  western       | "crème, œuf"          | true
+  typed_apart   | "cre\u{300}me"        | true
+  typographic   | "‘all’ – “no”…"       | true
+  spaced        | "a\u{a0}b\u{3000}c\n" | true
+  fraction      | "1⅓ ½"                | true
+  invisible     | "nu\u{ad}\u{3164}t"   | true
+  like_a_number | "[U+82B1]"            | true
+  accented      | "sữa"                 | false
+  lacking_apart | "z\u{307}urek"        | false
+  stroked       | "masło"               | false
+  stray_accent  | "q\u{301}"            | false
+  chinese       | "花生"                | false
+  picture       | "🥜"                  | false
+}
+
+// `allergy` has the words of its note, if any. `other` goes in the texts that get no warning.
+data Course { allergy: List<Allergen>, other: Allergen, is_fried: Bool }
+
+fn Course.dish(self) -> Dish {
+  words = @allergy.map(word => word.text)
+  Dish {
+    name: Phrase(@other.text),
+    station: if @is_fried { "fry" } else { "grill" },
+    allergy: if words.is_empty() { none } else { Phrase(words.join(" ")) },
+    notes: [Phrase(@other.text)],
+  }
+}
+
+fn Course.is_exact(self) -> Bool { @allergy.all(word => word.is_exact) }
+
+test "the till and every slip warn of just the allergy notes that are inexact" (
+  first: Course,
+  rest: List<Course>,
+) {
+  courses = [first] + rest
+  stations = Map<Name, Station>.of(["grill", "fry"], name => (name, Station { printer: "grill" }))
+  var desk = open(store.open("saved"), Routes.new(stations)), warnings = ""
+  for at, course in courses {
+    if course.is_exact() { continue }
+    warnings.add("\ntell the cook: the allergy note of dish {at + 1} won't print exactly")
+  }
+
+  placed = Order { id: "1", table: "Phở", dishes: courses.map(course => course.dish()) }
+  expect desk.place(placed, "12:30") == :done("order 1 is accepted{warnings}")
+  expect desk.place(placed, "12:30") == :done("order 1 was already accepted{warnings}")
+
+  // A ticket is cut short by a restart, and then comes its repeat, and the cancellations.
+  desk.pass_test("grill")
+  var slips: List<Slip> = [desk.next_slip("grill") else panic("a ticket is waiting")]
+  desk = open(store.open("saved"), Routes.new(stations))
+  desk.pass_test("grill")
+  while desk.print_next() is some(slip) { slips.push(slip) }
+  _ = desk.cancel("1")
+  while desk.print_next() is some(slip) { slips.push(slip) }
+  expect slips.size == 1 + 2 * placed.stations().size
+
+  warning = paper.paragraph("!! NOT EXACT: ASK SERVER", :tall, 3)
+  for slip in slips {
+    :ticket(chit) | :cancellation(chit) = slip else panic("nothing else is due")
+    lines = slip.blocks().flat_map(block => block)
+    inexact = courses.filter(each => each.dish().station == chit.station and not each.is_exact())
+    expect List
+        .filled_by(lines.size, at => at)
+        .filter(at => lines[at] == warning)
+        .map(at => lines[at - 1])
+      == inexact.map(each => paper.paragraph("!! ALLERGY: {each.dish().allergy else ""}", :tall, 3))
   }
 }

@@ -1,3 +1,5 @@
+import unicode
+
 fn shown(slip: Slip, columns: paper.Columns) -> Text {
   rows = paper.lay_out(slip.blocks(), columns)
   rows.map(row => " ".repeat(row.indent) + Text.from_latin1(row.text)).join("\n").trim_end()
@@ -108,4 +110,23 @@ test "at any width, each dish has all of its words, with its allergy note next" 
 
   blocks = shown(:ticket(chit_of(dishes)), columns).split_text("\n\n")
   expect blocks.map(block => block.words().list().join(" ")) == expected + ["-- END --"]
+}
+
+// The letters of Windows-1252 are those of Latin-1, and these.
+fn is_in_code_page(letter: Char) -> Bool { Int(letter) <= 0xff or "ƒˆŠŒŽšœžŸ".contains("{letter}") }
+
+test "any character gets a warning just if it's a letter that the printers lack, or is spelled" {
+  set_time_limit(120s)
+  for number in 0..=0x10ffff {
+    char = Char.of(u32(number)) else continue
+    note = "a {char}"
+    block = dish_block(Dish { name: "A", station: "grill", allergy: Phrase(note) })
+    is_inexact = block[1].text.contains("[U+") or unicode.nfc(note).char_list().any(each => {
+      unicode.is_letter(each)
+        and not unicode.is_default_ignorable(each)
+        and not is_in_code_page(each)
+    })
+
+    expect block.size == if is_inexact { 3 } else { 2 }
+  }
 }
