@@ -13,12 +13,6 @@ The spec is a short brief, so these were decided here, and the owner may want th
   stopped with a ticket in its buffer, and is mended while it can't be reached. The copy at the
   neighbor is marked, but the original then comes out second, unmarked. The test print that follows
   tells the cook to check it.
-- **What about text that the printers lack, such as Chinese?** It prints as `[U+82B1]`. Refusing the
-  order would keep it from the cooks, and dropping the text could hide an allergy. But a cook can't
-  read an allergy note that's all numbers, so a kitchen that writes them needs another code page.
-- **May a letter lose its accent?** It does if the printers lack it, with no warning. That can make
-  two words alike: Vietnamese sữa (milk) and sứa (jellyfish) both print as `sua`. Spelling the letter
-  as a number would keep them apart, but make the rest of the menu hard to read.
 - **Is a zero-width space a gap?** It prints as nothing, as it looks at the till, so two words or
   numbers with only that between them run together. Printing a space would split a long word where
   it's just a hint for wrapping.
@@ -44,6 +38,7 @@ The spec is a short brief, so these were decided here, and the owner may want th
 6. A station's tickets only print at its own printer, or at a neighbor that has printed a notice.
 7. A printer that failed gets no ticket until it passes a test print, and then it gets its own
    stations' tickets back.
+8. No allergy note prints inexactly without the warning under it.
 
 ## Other rules
 - An id or a name has 1 to 64 letters, digits, hyphens or underscores. An order can be up to 1 MiB,
@@ -63,8 +58,13 @@ The spec is a short brief, so these were decided here, and the owner may want th
 - A dish with an allergy note begins with `!!`, in case the paper runs out just after it. A whole
   ticket ends with `-- END --`.
 - A word that's wider than the paper goes on in the next row.
-- Letters outside Western Europe's lose their accents. Invisible characters, such as a zero-width
+- Letters outside Western Europe's lose their accents. Other text that the printers lack, such as
+  Chinese, is spelled as numbers, as in `[U+82B1]`. Invisible characters, such as a zero-width
   space, print as nothing.
+- An allergy note is inexact if it has a letter that the printers lack, or any character that's
+  spelled as a number, even a rare dash or quote. Other curly quotes, dashes, spaces and fractions
+  don't make it so. Nor do invisible characters, or an accent that's typed apart if the printers have
+  the joined letter. Dish names, tables and other notes get no warning.
 - Every printer makes a test print when the keeper starts, and a station waits for the result.
 - A printer is polled every second, and before each slip. It has failed if it reports a fault, takes
   3 s to answer, or takes 15 s to confirm 24 rows. Low paper is only logged.

@@ -10,6 +10,16 @@ pub fn encode(text: Str) -> List<u8> {
   unicode.nfc(text).char_list().flat_map(char => encode_char(char))
 }
 
+// Whether the printers have every letter of the text, and need to spell nothing as a number.
+pub fn is_exact(text: Str) -> Bool {
+  unicode.nfc(text).char_list().all(char => is_exact_char(char))
+}
+
+fn is_exact_char(char: Char) -> Bool {
+  if byte_for(char) is not none or unicode.is_default_ignorable(char) { return true }
+  not unicode.is_letter(char) and plain_form(char) is not none
+}
+
 fn encode_char(char: Char) -> List<u8> {
   claim every byte in result { byte >= ' ' and byte != 0x7f }
   claim if char.is_space() { result == [' '] }
@@ -21,6 +31,7 @@ fn encode_char(char: Char) -> List<u8> {
   plain_form(char) else spelled(char)
 }
 
+// A letter only has a byte if the printers have that very letter.
 fn byte_for(char: Char) -> u8? {
   if char.is_space() { return ' ' }
   match char {
@@ -47,11 +58,6 @@ fn byte_for(char: Char) -> u8? {
     'œ' => 0x9c
     'ž' => 0x9e
     'Ÿ' => 0x9f
-    'Đ' => 'D'
-    'đ' => 'd'
-    'Ł' => 'L'
-    'ł' => 'l'
-    'ı' => 'i'
     else => none
   }
 }
@@ -62,10 +68,22 @@ fn plain_form(char: Char) -> List<u8>? {
   if unicode.category(char) is :other_number { bytes.push(' ') }  // 1⅓ mustn't read as 11/3.
   for part in unicode.nfkd("{char}").char_list() {
     is_accent = unicode.is_letter(char) and unicode.category(part) is :nonspacing_mark
-    if not is_accent { bytes.push(try byte_for(part)) }
+    if not is_accent { bytes.push(try byte_for(base_letter(part))) }
   }
 
   if bytes.all(byte => byte == ' ') { none } else { bytes }
+}
+
+// Unicode doesn't take these apart into a letter and an accent.
+fn base_letter(char: Char) -> Char {
+  match char {
+    'Đ' => 'D'
+    'đ' => 'd'
+    'Ł' => 'L'
+    'ł' => 'l'
+    'ı' => 'i'
+    else => char
+  }
 }
 
 fn spelled(char: Char) -> List<u8> { "[U+{Int(char).hex(4).upper_ascii()}]".into_bytes() }

@@ -7,6 +7,7 @@ test "Western European letters take one column each, however they were typed" {
 
 test "other letters lose their accents, and typographic marks become plain" {
   expect printed("phở đặc biệt") == "pho dac biet"
+  expect printed("Đđ Łł ı") == "Dd Ll i"
   expect printed("chef’s “hot” – dip…") == "chef's \"hot\" - dip..."
 }
 

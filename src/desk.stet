@@ -86,7 +86,7 @@ pub fn Desk.place(edit self, order: Order, time: Str) -> Answer {
   if (@find(id) catch e { return :refused("{e}") }) is some(known) {
     if known.order != order { return :refused("a different order already has the id {id}") }
     if known.is_canceled() { return :refused("order {id} has been canceled") }
-    return :done("order {id} was already accepted")
+    return :done("order {id} was already accepted{allergy_warnings(order)}")
   }
 
   if order.stations().first_where(name => not @kitchen.routes.stations.has(name)) is some(name) {
@@ -96,7 +96,19 @@ pub fn Desk.place(edit self, order: Order, time: Str) -> Answer {
   @kitchen.add(Tracked.new(order, @next_number, time))
   @next_number += 1
   @save(id)
-  :done("order {id} is accepted")
+  :done("order {id} is accepted{allergy_warnings(order)}")
+}
+
+// The lines that follow an order's acceptance.
+fn allergy_warnings(order: Order) -> Text {
+  var lines = ""
+  for at, dish in order.dishes {
+    if dish.has_inexact_allergy() {
+      lines.add("\ntell the cook: the allergy note of dish {at + 1} won't print exactly")
+    }
+  }
+
+  lines
 }
 
 pub fn Desk.cancel(edit self, id: Name) -> Answer {

@@ -21,6 +21,7 @@ pub data Chit {
 }
 
 const repeat_warning = "POSSIBLE REPEAT"
+const inexact_warning = "!! NOT EXACT: ASK SERVER"
 
 pub fn Slip.blocks(self) -> List<Block> {
   // The warning comes first, so that even a slip that's cut short has it.
@@ -80,14 +81,21 @@ spec fn names_order(line: Paragraph, chit: Chit) -> Bool {
   }
 }
 
-// The block has the quantity and the dish, then any allergy note, then each note, and nothing else.
+// The block has the quantity and the dish, then any allergy note, with a warning if it's inexact,
+// then each note, and nothing else.
 spec fn shows_dish(block: Block, dish: Dish) -> Bool {
-  first_note = if dish.allergy is none { 1 } else { 2 }
+  is_inexact = dish.allergy is some(text) and not code_page.is_exact(text)
+  first_note = if dish.allergy is none { 1 } else if is_inexact { 3 } else { 2 }
   block.size == first_note + dish.notes.size
     and (every at, note in dish.notes { says_after(block[first_note + at], "- ", note) })
     and if dish.allergy is some(allergy) {
       says_after(block[0], "!! {dish.quantity} x ", dish.name)
         and says_after(block[1], "!! ALLERGY: ", allergy)
+        and if is_inexact {
+          says(block[2], inexact_warning)
+            and block[2].style == block[1].style
+            and block[2].indent == block[1].indent
+        }
     } else {
       says_after(block[0], "{dish.quantity} x ", dish.name)
     }
@@ -120,6 +128,7 @@ fn dish_block(dish: Dish) -> Block {
   flag = if dish.allergy is none { "" } else { "!! " }
   var block: Block = [labeled("{flag}{dish.quantity} x ", dish.name, :tall, 0)]
   if dish.allergy is some(allergy) { block.push(labeled("!! ALLERGY: ", allergy, :tall, 3)) }
+  if dish.has_inexact_allergy() { block.push(paragraph(inexact_warning, :tall, 3)) }
   block + dish.notes.map(note => labeled("- ", note, :plain, 3))
 }
 
