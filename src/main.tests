@@ -1,8 +1,8 @@
 // These tests run the real main on a simulated machine, with the printers in fake_printers.tests.
 import tasks
 import server/scenarios {
-  CommandResult, HostProcess, main_host, run_command, set_disk_fault, start_command, wait,
-  write_file,
+  CommandResult, HostProcess, main_host, read_file_bytes, remove_file, run_command, set_disk_fault,
+  start_command, wait, write_file,
 }
 import ./fake_printers { Paper, Printer, Printers, Trouble }
 
@@ -371,6 +371,70 @@ test "a till hears no such warning about an order that wasn't accepted" {
   with_kitchen(() => {
     result = run_command("-k k order -", input: order_json.replace("NOTE", note))
     expect result.exit_code == exit_code and result.stdout == "" and result.stderr.contains(message)
+  })
+}
+
+fn saved_file(id: Str) -> Text { "k/saved/open/{id}.json" }
+
+// Kills a keeper that has these orders waiting, and leaves every printer out of paper.
+fn leave_waiting(ids: [Str]) {
+  for printer in Printer.all { Printers.set_trouble(printer, :runs_out(0)) }
+  process = start_keeper()
+  for id in ids { expect place(id).exit_code == 0 }
+  process.signal(:kill)
+}
+
+fn texts(printer: Printer) -> List<Text> { papers_at(printer).map(each => each.text()) }
+
+fn missing_orders(ids: Str) -> Text {
+  "ORDERS MAY BE MISSING Ask the server about: {ids}. They may not have printed, or may have been "
+    + "canceled."
+}
+
+test "the kitchen prints on past damaged orders, and is told of them" {
+  with_narrow_expo(() => {
+    leave_waiting(["51", "52", "53", "100"])
+    whole = read_file_bytes(saved_file("52")) else panic("the order was saved")
+    half = whole[..whole.size / 2]
+    write_file(saved_file("52"), half)
+    write_file(saved_file("100"), "")
+    for printer in [Printer.grill, :fry] { Printers.set_trouble(printer, none) }
+    process = start_keeper()
+    wait(2s)
+    expect process.exit_code() is none
+    expect titles(:grill) == "TEST PRINT, ORDERS MAY BE MISSING, GRILL, GRILL"
+    expect texts(:grill)[1] == missing_orders("100, 52")
+    expect texts(:grill)[2].contains("Order 51,") and texts(:grill)[3].contains("Order 53,")
+    expect texts(:fry)[1..] == [missing_orders("100, 52")]
+    expect keeper("status").stdout.ends_with("\norder 100 is damaged\norder 52 is damaged\n")
+    for id in ["52", "100"] {
+      message = "the saved file of order {id} is damaged\n"
+      refusal = CommandResult { exit_code: 1, stderr: "keeper: {message}" }
+      expect process.stderr().count(message) == 1
+      expect [place(id), keeper("cancel {id}"), keeper("status {id}")].all(each => each == refusal)
+    }
+
+    Printers.set_trouble(:expo, none)
+    wait(5s)
+    expect texts(:expo)[1..] == [missing_orders("100, 52")]
+    expect read_file_bytes(saved_file("52")) is some(left) and left == half
+    expect read_file_bytes(saved_file("100")) is some(left) and left.is_empty()
+
+    remove_file(saved_file("52"))
+    expect keeper("status").stdout.ends_with("prints at expo\norder 100 is damaged\n")
+    expect place("52") == CommandResult { stdout: "order 52 is accepted\n" }
+    wait(2s)
+    expect texts(:grill)[4..] is [ticket] and ticket.starts_with("GRILL Order 52,")
+    expect keeper("status").stdout.ends_with("prints at expo\norder 100 is damaged\n")
+  })
+}
+
+test "a damaged order doesn't hide a mistake in kitchen.json" {
+  with_kitchen(() => {
+    write_file("k/kitchen.json", kitchen_json.replace("42", "15"))
+    write_file(saved_file("52"), `{"number":1,`)
+    result = keeper("run")
+    expect result.exit_code == 2 and result.stdout == "" and result.stderr.contains("columns")
   })
 }
 
