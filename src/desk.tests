@@ -1,4 +1,5 @@
 import io
+import json
 import system { Disks, FakeDisk, FakeLog }
 import ./order { Dish, Phrase }
 import ./paper
@@ -197,4 +198,153 @@ test "the till and every slip warn of just the allergy notes that are inexact" (
         .map(at => lines[at - 1])
       == inexact.map(each => paper.paragraph("!! ALLERGY: {each.dish().allergy else ""}", :tall, 3))
   }
+}
+
+type Harm = emptied | cut_short(u8) | garbled(u8) | another_order | same_id_in_capitals
+
+fn Harm.apply(self, id: Name, whole: [u8]) -> List<u8> {
+  other_id = match self {
+    :emptied => return []
+    :cut_short(at) => return copy whole[..Int(at) % whole.size]
+    :garbled(at) => return whole[..Int(at) % whole.size] + [0xff] + whole[Int(at) % whole.size..]
+    :another_order => "ab-10"
+    :same_id_in_capitals => id.upper_ascii()
+  }
+
+  json.encode(Tracked.new(Order { ..one("Steak"), id: Name(other_id) }, 0, "12:30")).into_bytes()
+}
+
+// As ids, the first sorts before the second, and as the names of files it sorts after.
+table Victim | id: Name {
+  short      | "ab"
+  long       | "ab-1"
+  capitals   | "AB-1"
+}
+
+type Machine = grill | spare
+
+type Mishap =
+  | place(Victim)
+  | cancel(Victim)
+  | print(Machine)
+  | jam(Machine)
+  | restart
+  | damage(Victim, Harm)
+  | restore(Victim)
+  | remove(Victim)
+
+// A keeper, and what its owner knows of it.
+type Trial {
+  desk: Desk,
+  ruined: Map<Name, List<u8>> = Map(),  // What the damaged files hold, until they're removed.
+  backups: Map<Name, List<u8>> = Map(),
+  to_name: List<Name> = [],
+  told: Set<Machine> = Set(),
+  owed: Set<Name> = Set(),  // The orders that still have to print.
+}
+
+fn file_of(id: Name) -> Path { "saved/open/{id}.json" }
+
+fn Trial.restart(edit self) {
+  @ruined.retain((id, contents) => @backups.get(id) != contents)
+  @to_name = @ruined.keys().sorted()
+  @told.clear()
+  @desk = start()
+  @desk.pass_test("spare")
+}
+
+// Returns whether the printer had anything to print.
+fn Trial.print(edit self, printer: Machine, jams: Bool = false) -> Bool {
+  name = Name(printer.name)
+  slip = @desk.next_slip(name)
+  words = slip.map(each => each.blocks()[0].map(line => Text.from_latin1(line.text))) else []
+  if @to_name.is_empty() or @told.has(printer) {
+    expect not words.has("ORDERS MAY BE MISSING")
+  } else {
+    expect words is ["ORDERS MAY BE MISSING", text]
+      and text.starts_with("Ask the server about: {@to_name.join(", ")}. They")
+  }
+
+  if jams {
+    @desk.report_fault(name, :jammed)
+    @desk.pass_test(name)
+  } else if slip is not none {
+    @desk.confirm(name)
+    @told.add(printer)
+    if slip is some(:ticket(chit)) { @owed.swap_remove(chit.order) }
+  }
+
+  slip is not none
+}
+
+fn Trial.suffer(edit self, mishap: Mishap) {
+  match mishap {
+    :place(victim) => {
+      is_free = not io.exists(file_of(victim.id)) and not io.exists("saved/closed/{victim.id}.json")
+      answer = @desk.place(Order { ..one("Burger"), id: victim.id }, "12:30")
+      expect (answer == :done("order {victim.id} is accepted")) == is_free
+      if is_free { @owed.add(victim.id) }
+    }
+    :cancel(victim) => if @desk.cancel(victim.id) is :done(_) { @owed.swap_remove(victim.id) }
+    :print(printer) => _ = @print(printer)
+    :jam(printer) => _ = @print(printer, jams: true)
+    :restart => @restart()
+    :damage(victim, harm) => {
+      id = victim.id
+      @suffer(:place(victim))
+      if @ruined.has(id) or not io.list_names("saved/open").has("{id}.json") { return }
+      if harm is :same_id_in_capitals and victim is :capitals { return }
+      @backups[id] = io.read(file_of(id))
+      @overwrite(id, harm.apply(id, @backups[id]))
+      @owed.swap_remove(id)
+      @restart()
+    }
+    :restore(victim) => if @ruined.has(victim.id) { @overwrite(victim.id, @backups[victim.id]) }
+    :remove(victim) => if @ruined.swap_remove(victim.id) is not none {
+      io.remove(file_of(victim.id))
+    }
+  }
+}
+
+fn Trial.overwrite(edit self, id: Name, contents: [u8]) {
+  io.save(file_of(id), contents)
+  @ruined[id] = contents
+}
+
+fn Trial.check_damaged_orders(edit self) {
+  for id, contents in @ruined {
+    refusal = Answer.refused("the saved file of order {id} is damaged")
+    expect @desk.place(Order { ..one("Burger"), id }, "12:30") == refusal
+    expect @desk.cancel(id) == refusal and @desk.status_of(id) == refusal
+    expect io.read(file_of(id)) == contents
+  }
+}
+
+fn run_trial(mishaps: [Mishap]) {
+  var trial = Trial { desk: start() }
+  trial.restart()
+  for mishap in mishaps {
+    trial.suffer(mishap)
+    trial.check_damaged_orders()
+  }
+
+  for printer in Machine.all {
+    while trial.print(printer) {}
+  }
+
+  trial.check_damaged_orders()
+  expect trial.owed.is_empty()
+}
+
+test "damaged orders are named first at each printer, are left alone, and hold up no other" (
+  mishaps: List<Mishap>,
+  ignores_case: Bool,
+) {
+  Fs.ignores_case = ignores_case
+  run_trial(mishaps)
+}
+
+test "a damaged file isn't replaced by way of the id that it holds" {
+  Fs.ignores_case = each(true, false)
+  run_trial([:damage(:long, :same_id_in_capitals), :cancel(:capitals), :place(:capitals)])
 }

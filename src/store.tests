@@ -64,3 +64,19 @@ test "only a file that the keeper could have named is read as an order" (
   store.save(burger("1", 0))
   expect store.open_orders() == [burger("1", 0)]
 }
+
+test "a file that's cut or garbled anywhere is damaged, unless the keeper could have written it" {
+  store = open("saved")
+  dish = Dish { name: "Satay", station: "grill", allergy: "peanuts", notes: ["mild"] }
+  var tracked = Tracked.new(Order { id: "1", table: "7", dishes: [dish] }, 0, "12:30")
+  _ = tracked.send("grill", :original, "grill")
+  whole = json.encode(tracked).into_bytes()
+  for at in 0..whole.size {
+    for ending in [List<u8>(), concat(["x", whole[at + 1..]]), [u8(0xff)] + whole[at + 1..]] {
+      contents = whole[..at] + ending
+      io.save("saved/open/1.json", contents)
+      found = store.find("1") catch Damaged(_) { continue }
+      expect found is some(record) and json.encode(record).bytes == contents
+    }
+  }
+}
