@@ -3,6 +3,9 @@
 ## Open questions
 The spec is a short brief, so these were decided here, and the owner may want them otherwise.
 
+- **What if a file is damaged while the keeper runs?** Damage is only looked for at startup. Until
+  then the keeper has the whole order in memory, prints it, and writes the file anew at its next save.
+  Leaving the file alone would keep a send or a cancellation off the disk, against rules 2 and 3.
 - **Which printers?** It assumes Epson's ESC/POS over TCP, with status polls, process ids and the
   command that clears the buffer.
 - **What is a suitable neighbor?** One that the kitchen's file lists for that station, and that's
@@ -18,9 +21,6 @@ The spec is a short brief, so these were decided here, and the owner may want th
   it's just a hint for wrapping.
 - **Should it print on when it can't save?** It stops with exit code 1, since it could no longer
   mark repeats after a restart. While the disk stays full, each restart uses paper on test prints.
-- **Should it start if an unfinished order's file is damaged?** It names the order and exits with 1,
-  so nothing prints until the file is removed. Starting without that order would keep the kitchen
-  going, but leave just a log line to say that a table's food is missing.
 - **Should an id ever be free again?** It isn't, unless its file is removed. If a till starts its
   numbers again and the dishes and table happen to match, it's told "already accepted", with exit
   code 0, and nothing prints. Freeing ids after a day would end that, and also late cancellations.
@@ -39,6 +39,9 @@ The spec is a short brief, so these were decided here, and the owner may want th
 7. A printer that failed gets no ticket until it passes a test print, and then it gets its own
    stations' tickets back.
 8. No allergy note prints inexactly without the warning under it.
+9. A damaged order never keeps another from printing, and every working printer names it before
+   printing a ticket. For that order alone, this takes the place of rules 1 and 3.
+10. Nothing that the keeper does changes or replaces a damaged order's file.
 
 ## Other rules
 - An id or a name has 1 to 64 letters, digits, hyphens or underscores. An order can be up to 1 MiB,
@@ -54,7 +57,15 @@ The spec is a short brief, so these were decided here, and the owner may want th
 - Only a whole order can be canceled. If a ticket was never sent, its cancellation prints nothing.
 - A cancellation waits for a printer that's down, and meanwhile also prints wherever the station's
   work now goes. Every copy after the first is marked as a possible repeat.
-- A printer prints notices first, then cancellations, and then tickets, oldest first.
+- A printer names any damaged orders first. Then it prints notices, then cancellations, and then
+  tickets, oldest first.
+- An unfinished order is damaged if, at startup, its file is empty, cut short, garbled or holds
+  another order. A field that the keeper doesn't know counts as garbled. A change that leaves a valid
+  record, such as one letter of a dish, isn't noticed. A file that the system can't read at all
+  stops `run` with exit code 1.
+- Each printer names the damaged orders once for each start, sorted as text, even those whose files
+  have been removed since. It only prints that slip again if it failed during it.
+- A damaged file that's mended by hand counts as damaged until the next start.
 - A dish with an allergy note begins with `!!`, in case the paper runs out just after it. A whole
   ticket ends with `-- END --`.
 - A word that's wider than the paper goes on in the next row.

@@ -8,7 +8,6 @@ import ./desk { Answer, Desk }
 import ./fault { Fault }
 import ./order { Name, Order }
 import ./slip { Slip }
-import ./status
 
 // What a till can ask for.
 pub type Request = place(Order) | cancel(Name) | kitchen_status | order_status(Name)
@@ -76,7 +75,7 @@ fn answer(edit desk: Desk, request: Request, time_zone: Zone) -> Answer {
   match request {
     :place(new_order) => desk.place(new_order, time_zone.format("%a %-d %b %H:%M", Clock.now()))
     :cancel(id) => desk.cancel(id)
-    :kitchen_status => :done(status.of_kitchen(desk.kitchen))
+    :kitchen_status => desk.kitchen_status()
     :order_status(id) => desk.status_of(id)
   }
 }

@@ -9,7 +9,7 @@ import ./order { Name, Order }
 import ./routes { Routes }
 import ./slip { Slip }
 import ./status
-import ./store { Store }
+import ./store { Damaged, Store }
 import ./ticket { Kind }
 import ./tracked { Tracked }
 
@@ -46,11 +46,16 @@ spec fn has_saved_as_settled(id: Name) -> Bool {
 // Takes up the work that the last run left.
 pub fn open(take store: Store, take routes: Routes) -> Desk {
   claim if succeeds {
-    last Store.open_orders returned saved and result.kitchen.holds_unsettled(saved)
+    last Store.open_orders returned saved
+      and result.kitchen.holds_unsettled(saved.whole)
+      and result.kitchen.damaged == saved.damaged
+      and result.kitchen.warned.is_empty()
   }
 
-  var desk = Desk { kitchen: Kitchen.new(routes), store }
-  for tracked in desk.store.open_orders() {
+  found = store.open_orders()
+  for id in found.damaged { Log.line("{Damaged { id }}") }
+  var desk = Desk { kitchen: Kitchen.new(routes, found.damaged), store }
+  for tracked in found.whole {
     desk.next_number = tracked.number + 1
     for name, _ in tracked.tickets {
       if desk.kitchen.routes.stations.has(name) { continue }
@@ -129,6 +134,17 @@ pub fn Desk.cancel(edit self, id: Name) -> Answer {
   :done("order {id} is canceled")
 }
 
+pub fn Desk.kitchen_status(self) -> Answer {
+  :done(status.of_kitchen(@kitchen, @still_damaged() catch e { return :refused("{e}") }))
+}
+
+// Once a damaged file is removed, a new order may take its id.
+fn Desk.still_damaged(self) -> List<Name> {
+  if @kitchen.damaged.is_empty() { return [] }
+  on_disk = Set.of(@store.open_ids())
+  @kitchen.damaged.filter(id => on_disk.has(id) and not @kitchen.orders.has(id))
+}
+
 pub fn Desk.status_of(self, id: Name) -> Answer {
   known = (@find(id) catch e { return :refused("{e}") }) else return no_such_order(id)
   :done(status.of_order(known))
@@ -142,7 +158,15 @@ fn Desk.find(self, id: Name) -> Tracked? {
     fails or (last Store.find(_, id) returned found and identical(found, result))
   }
 
-  @kitchen.orders.get(id) else @store.find(id)
+  if @kitchen.orders.get(id) is some(known) { return known }
+
+  // A damaged file may read well by now, or under another spelling on a disk that ignores case. But
+  // its order wasn't taken up, so it wouldn't print, and a cancellation would replace the file.
+  if @kitchen.damaged.any(other => other.equals_no_case_ascii(id)) and @store.has_open(id) {
+    fail Damaged { id }
+  }
+
+  @store.find(id)
 }
 
 fn no_such_order(id: Name) -> Answer { :refused("there's no order {id}") }

@@ -318,6 +318,10 @@ fn Trial.check_damaged_orders(edit self) {
     expect @desk.cancel(id) == refusal and @desk.status_of(id) == refusal
     expect io.read(file_of(id)) == contents
   }
+
+  expect @desk.kitchen_status() is :done(text)
+    and text.lines().filter(line => line.contains("damaged")).join("\n")
+      == @ruined.keys().sorted().map(id => "order {id} is damaged").join("\n")
 }
 
 fn run_trial(mishaps: [Mishap]) {

@@ -6,13 +6,16 @@ import ./slip { Slip }
 import ./ticket { Kind }
 import ./tracked { Tracked }
 
-pub type Job = notice(Notice) | for_order(id: Name, station: Name, kind: Kind)
+pub type Job = missing_orders | notice(Notice) | for_order(id: Name, station: Name, kind: Kind)
 
-// `orders` is oldest first. `printing` has the job of each printer that's busy.
+// `orders` is oldest first. `printing` has the job of each printer that's busy. `damaged` has the
+// orders that couldn't be read at startup, and `warned` the printers that have named them since.
 pub type Kitchen {
   pub readonly routes: Routes,
   pub readonly orders: Map<Name, Tracked> = Map(),
   pub readonly printing: Map<Name, Job> = Map(),
+  pub readonly damaged: List<Name>,
+  pub readonly warned: List<Name> = [],
 }
   claim every id, tracked in @orders { tracked.order.id == id }
 
@@ -32,6 +35,10 @@ pub type Kitchen {
   // Only a test print puts a printer to work, and only a confirmed notice opens it to a station.
   claim every method except [pass_test] { @routes.trusts_no_more_than(old @routes) }
   claim every method except [finish_job] { @routes.posts_no_more_than(old @routes) }
+
+  // No damaged order is forgotten, and a printer has only named them once it confirms that.
+  claim every method { @damaged == old @damaged }
+  claim every method except [finish_job] { @warned == old @warned }
 
 spec fn Kitchen.has_confirmations_of(self, was: Kitchen) -> Bool {
   every id, before in was.orders {
@@ -74,7 +81,9 @@ spec fn Kitchen.keeps_other_jobs(self, was: Kitchen, printer: Name) -> Bool {
   }
 }
 
-pub fn Kitchen.new(take routes: Routes) -> Kitchen { Kitchen { routes } }
+pub fn Kitchen.new(take routes: Routes, take damaged: List<Name>) -> Kitchen {
+  Kitchen { routes, damaged }
+}
 
 pub fn Kitchen.add(edit self, take tracked: Tracked) {
   require not @orders.has(tracked.order.id)
@@ -168,9 +177,17 @@ pub fn Kitchen.start_job(edit self, printer: Name) -> (Job, Slip)? {
     }
   }
 
+  // Until a printer has named the damaged orders, it's given that slip and no other.
+  claim if result is some((job, slip)) {
+    (job is :missing_orders) == not (@damaged.is_empty() or @warned.has(printer))
+      and (job is :missing_orders) == (slip is :missing_orders(_))
+      and if slip is :missing_orders(ids) { ids == @damaged }
+  }
+
   // A working printer never stands idle while there's something for it to print.
   claim if result is none and @routes.health(printer) is :working and not @printing.has(printer) {
-    @owes_no_cancellation(printer)
+    (@damaged.is_empty() or @warned.has(printer))
+      and @owes_no_cancellation(printer)
       and @routes.serves_all_routed_to(printer)
       and @leaves_no_ticket_waiting(printer)
   }
@@ -179,6 +196,7 @@ pub fn Kitchen.start_job(edit self, printer: Name) -> (Job, Slip)? {
   job = try @next_job(printer)
   @printing[printer] = job
   slip = match job {
+    :missing_orders => Slip.missing_orders(@damaged)
     :notice(:moved_here(station)) => Slip.moved_here(station, @reason_for_move(station))
     :notice(:moved_away(station, to)) => Slip.moved_away(station, to)
     :for_order(id, station, kind) => @orders[id].send(station, kind, printer)
@@ -223,12 +241,14 @@ fn Kitchen.is_printing(self, job: Job) -> Bool { @printing.any((_, other) => oth
 fn Kitchen.next_job(self, printer: Name) -> Job? {
   claim if result is some(:for_order(_, station, :original)) { @routes.serves(printer, station) }
   claim if result is some(job) { @is_needed(job) }
+  claim (result == :missing_orders) == not (@damaged.is_empty() or @warned.has(printer))
   claim if result is none {
     @owes_no_cancellation(printer)
       and @routes.serves_all_routed_to(printer)
       and @leaves_no_ticket_waiting(printer)
   }
 
+  if not @damaged.is_empty() and not @warned.has(printer) { return :missing_orders }
   if @routes.notice_due(printer) is some(notice) { return :notice(notice) }
   served = @routes.stations.keys().filter(station => @routes.serves(printer, station))
   @oldest_due(:cancellation, printer, served) else @oldest_due(:original, printer, served)
@@ -293,7 +313,18 @@ pub fn Kitchen.finish_job(edit self, printer: Name) -> Name? {
     identical(@routes, old @routes)
   }
 
+  claim @warned
+    == if (old @printing).get(printer) == :missing_orders {
+      old @warned + [printer]
+    } else {
+      old @warned
+    }
+
   match @printing.swap_remove(printer) else panic("only a busy printer confirms a job") {
+    :missing_orders => {
+      @warned.push(printer)
+      none
+    }
     :notice(notice) => {
       @routes.confirm(notice, printer)
       none

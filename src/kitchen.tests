@@ -2,10 +2,13 @@ import ./order { Dish, Order }
 import ./routes { Station }
 
 fn working() -> Kitchen {
-  var kitchen = Kitchen.new(Routes.new(Map.of_pairs([
-    ("grill", Station { printer: "grill", neighbors: ["fry", "expo"] }),
-    ("fry", Station { printer: "fry" }),
-  ])))
+  var kitchen = Kitchen.new(
+    Routes.new(Map.of_pairs([
+      ("grill", Station { printer: "grill", neighbors: ["fry", "expo"] }),
+      ("fry", Station { printer: "fry" }),
+    ])),
+    damaged: [],
+  )
 
   for printer in ["grill", "fry", "expo"] { kitchen.pass_test(printer) }
   kitchen
@@ -21,6 +24,7 @@ fn summary(slip: Slip) -> Text {
     :cancellation(chit) => "cancel {chit.order}"
     :moved_here(station, _) => "{station} here"
     :moved_away(station, printer) => "{station} to {printer}"
+    :missing_orders(_) => "missing"
     :test_print(_) => "test"
   }
 }

@@ -429,6 +429,29 @@ test "the kitchen prints on past damaged orders, and is told of them" {
   })
 }
 
+test "a printer that fails as it names the damaged orders starts again, and names them only once" {
+  with_kitchen(() => {
+    leave_waiting(["51", "52"])
+    write_file(saved_file("52"), "")
+    Printers.set_trouble(:grill, none)
+    _ = start_command("-k k run")
+    while not titles(:grill).contains("MISSING") { _ = tasks.sleep(1ms) }
+    for trouble in [each(Trouble.runs_out(0), :switched_off), :jams] {
+      Printers.set_trouble(:grill, trouble)
+      wait(10s)
+      Printers.set_trouble(:grill, none)
+      wait(10s)
+    }
+
+    // The fryer is still out of paper, so its notice follows each test print that the grill passes.
+    expect titles(:grill)
+      == "TEST PRINT, ORDERS MAY BE MISSING, "
+        + "TEST PRINT, ORDERS MAY BE MISSING, FRY TICKETS NOW PRINT HERE, GRILL, "
+        + "TEST PRINT, FRY TICKETS NOW PRINT HERE"
+    expect not papers_at(:grill)[1].is_whole and texts(:grill)[3] == missing_orders("52")
+  })
+}
+
 test "a damaged order doesn't hide a mistake in kitchen.json" {
   with_kitchen(() => {
     write_file("k/kitchen.json", kitchen_json.replace("42", "15"))

@@ -8,6 +8,7 @@ pub type Slip =
   | cancellation(Chit)
   | moved_here(station: Name, reason: Text)
   | moved_away(station: Name, printer: Name)
+  | missing_orders(ids: List<Name>)
   | test_print(printer: Name)
 
 // One station's part of an order. `sent_before` has the printers that may have printed this slip.
@@ -46,6 +47,10 @@ pub fn Slip.blocks(self) -> List<Block> {
     :moved_away(station, printer) => notice(
       "{station.upper_ascii()} TICKETS HAVE LEFT",
       "They now print at the {printer} printer.",
+    )
+    :missing_orders(ids) => notice(
+      "ORDERS MAY BE MISSING",
+      "Ask the server about: {ids.join(", ")}. They may not have printed, or may have been canceled.",
     )
 
     // A printer that was out of reach couldn't be cleared, so it may have printed a ticket late.

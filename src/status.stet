@@ -5,8 +5,8 @@ import ./routes { Routes }
 import ./ticket { Ticket }
 import ./tracked { Tracked }
 
-// Each printer, each station, and each ticket that has something left to print.
-pub fn of_kitchen(kitchen: Kitchen) -> Text {
+// Each printer, each station, each ticket that has something left to print, and each damaged order.
+pub fn of_kitchen(kitchen: Kitchen, damaged: [Name]) -> Text {
   var printers = Set<Name>()
   for _, station in kitchen.routes.stations {
     printers.extend([station.printer] + station.neighbors)
@@ -20,6 +20,7 @@ pub fn of_kitchen(kitchen: Kitchen) -> Text {
     }
   }
 
+  for id in damaged { lines.push("order {id} is damaged") }
   lines.join("\n")
 }
 

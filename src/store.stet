@@ -46,18 +46,31 @@ pub fn Store.close(self, id: Name) {
   io.rename("{@folder}/open/{id}.json", "{@folder}/closed/{id}.json")
 }
 
-// Oldest first.
-pub fn Store.open_orders(self) -> List<Tracked> {
-  var orders = List<Tracked>()
-  for name in io.list_names("{@folder}/open") {
-    // Anything else is another program's, or is left from a save that was interrupted.
-    stem = name.strip_suffix(".json") else continue
-    id = Name.of(stem) else continue
-    orders.push(read("{@folder}/open/{name}", id))
+// The whole ones are oldest first, and the ids of the damaged ones are sorted.
+pub data OpenOrders { whole: List<Tracked>, damaged: List<Name> }
+
+pub fn Store.open_orders(self) -> OpenOrders {
+  var whole = List<Tracked>(), damaged = List<Name>()
+  for id in @open_ids() {
+    // The id is spelled as the file's name is, so even one that's Taken is the file's own fault.
+    tracked = read("{@folder}/open/{id}.json", id) catch Damaged(_) | Taken(_) {
+      damaged.push(id)
+      continue
+    }
+
+    whole.push(tracked)
   }
 
-  orders.sorted_by(tracked => tracked.number)
+  OpenOrders { whole: whole.sorted_by(tracked => tracked.number), damaged: damaged.sorted() }
 }
+
+// Any other name is another program's, or is left from a save that was interrupted.
+pub fn Store.open_ids(self) -> List<Name> {
+  io.list_names("{@folder}/open").filter_map(name => Name.of(try name.strip_suffix(".json")))
+}
+
+// Whether a save under this id would replace a file.
+pub fn Store.has_open(self, id: Name) -> Bool { io.exists("{@folder}/open/{id}.json") }
 
 // Returns none only if a save under this id would replace no file, in either folder.
 pub fn Store.find(self, id: Name) -> Tracked? { @find_in("open", id) else @find_in("closed", id) }
@@ -66,8 +79,9 @@ fn Store.find_in(self, part: Str, id: Name) -> Tracked? {
   read("{@folder}/{part}/{id}.json", id) catch io.Error { reason: :missing, .. } { return none }
 }
 
+// An unknown field is damage, since it may be what's left of an allergy note.
 fn read(file: Path, id: Name) -> Tracked {
-  tracked = json.decode<Tracked>(io.read(file)) catch json.Error(_) { fail Damaged { id } }
+  tracked = json.decode_strict<Tracked>(io.read(file)) catch json.Error(_) { fail Damaged { id } }
   if not tracked.order.id.equals_no_case_ascii(id) { fail Damaged { id } }
   if tracked.order.id != id { fail Taken { id, other: tracked.order.id } }
   tracked

@@ -10,7 +10,7 @@ fn burger(id: Name, number: Size) -> Tracked {
 test "open orders come back in the order that they arrived" {
   orders = [burger("9", 0), burger("10", 1), burger("2", 2)]
   for tracked in orders { open("saved").save(tracked) }
-  expect open("saved").open_orders() == orders
+  expect open("saved").open_orders() == OpenOrders { whole: orders, damaged: [] }
 }
 
 test "a closed order can be found, and reopened" {
@@ -18,7 +18,7 @@ test "a closed order can be found, and reopened" {
   var tracked = burger("1", 0)
   store.save(tracked)
   store.close("1")
-  expect store.open_orders().is_empty()
+  expect store.open_orders() == OpenOrders { whole: [], damaged: [] }
   expect store.find("1") == tracked and store.find("2") is none
 
   tracked.cancel()
@@ -34,14 +34,14 @@ test "a damaged order isn't taken for a missing one" {
     expect store.find("1") fails Damaged { id: "1" }
   }
 
-  expect store.open_orders() fails Damaged { id: "1" }
+  expect store.open_orders() == OpenOrders { whole: [], damaged: ["1"] }
 }
 
 test "the companion file that a Mac leaves beside an order isn't taken for a damaged one" {
   store = open("saved")
   store.save(burger("1", 0))
   io.save("saved/open/._1.json", [0, 5, 0x16, 7])
-  expect store.open_orders() == [burger("1", 0)]
+  expect store.open_orders() == OpenOrders { whole: [burger("1", 0)], damaged: [] }
 }
 
 table Affix | text: Str {
@@ -62,7 +62,7 @@ test "only a file that the keeper could have named is read as an order" (
   store = open("saved")
   io.save("saved/open/{before.text}1{middle.text}.json{after.text}", "stray")
   store.save(burger("1", 0))
-  expect store.open_orders() == [burger("1", 0)]
+  expect store.open_orders() == OpenOrders { whole: [burger("1", 0)], damaged: [] }
 }
 
 test "a file that's cut or garbled anywhere is damaged, unless the keeper could have written it" {
