@@ -461,6 +461,25 @@ test "a damaged order doesn't hide a mistake in kitchen.json" {
   })
 }
 
+const withdrawal = "Notices printed here earlier no longer apply."
+
+test "after a restart, an old notice doesn't send the cook to the wrong printer" {
+  with_narrow_expo(() => {
+    for printer in [Printer.grill, :fry] { Printers.set_trouble(printer, :runs_out(0)) }
+    process = start_keeper()
+    expect texts(:expo).last() is some(notice)
+      and notice.starts_with("GRILL TICKETS NOW PRINT HERE")
+    process.signal(:kill)
+    Printers.set_trouble(:fry, none)
+    _ = start_keeper()
+    wait(5s)
+    expect texts(:expo).last() is some(last)
+      and last.starts_with("TEST PRINT")
+      and last.ends_with(withdrawal)
+    expect titles(:fry) == "TEST PRINT, GRILL TICKETS NOW PRINT HERE"
+  })
+}
+
 // The rest of this file checks the rules in NOTES.md against nothing but the paper.
 
 // Here the fryer's printer has two stations of its own.
