@@ -563,6 +563,16 @@ fn check_words(slip: Paper, expected: Str) {
   expect if slip.is_whole { words == expected } else { expected.starts_with(words) }
 }
 
+// The notice, whole or not, that tells a cook who reads this printer's paper to watch it.
+fn standing_notice(post: Post, printer: Printer, papers: [Paper]) -> Paper? {
+  last = try papers.last_where(each => {
+    each.printer == printer
+      and (each.text().starts_with("{post.title} TICKETS") or each.text().ends_with(withdrawal))
+  })
+
+  if last.text().starts_with("{post.title} TICKETS NOW") { last } else { none }
+}
+
 fn check_sale(sale: Sale, post: Post, papers: [Paper]) {
   heading = "{post.title} Order {sale.id},"
   cancellations = positions(papers, "CANCEL {heading}")
@@ -588,12 +598,8 @@ fn check_sale(sale: Sale, post: Post, papers: [Paper]) {
     }
 
     if printer != post.printer {
-      notices = papers[..at].filter(each => {
-        each.printer == printer and each.text().starts_with("{post.title} TICKETS")
-      })
-
       expect post.neighbors.has(printer)
-      expect notices.last() is some(notice) and notice.is_whole and notice.text().contains("HERE")
+      expect standing_notice(post, printer, papers[..at]) is some(notice) and notice.is_whole
     }
   }
 }
@@ -700,6 +706,11 @@ fn work_shift(shift: Shift) {
   papers = Printers.papers_so_far()[printed_before..]
   for post in Post.all {
     expect papers.any(each => each.printer == post.printer and each.rows[0] == post.title)
+
+    // And no notice still sends a cook anywhere else.
+    for printer in Printer.all {
+      expect standing_notice(post, printer, Printers.papers_so_far()) is none
+    }
   }
 }
 
