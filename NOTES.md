@@ -6,6 +6,8 @@ The spec is a short brief, so these were decided here, and the owner may want th
 - **What if a file is damaged while the keeper runs?** Damage is only looked for at startup. Until
   then the keeper has the whole order in memory, prints it, and writes the file anew at its next save.
   Leaving the file alone would keep a send or a cancellation off the disk, against rules 2 and 3.
+- **Is ORDERS MAY BE MISSING a notice?** No, since the ticket asks for one slip. So it isn't printed
+  again after a later test print, though a cook could take that test print to withdraw it.
 - **Which printers?** It assumes Epson's ESC/POS over TCP, with status polls, process ids and the
   command that clears the buffer.
 - **What is a suitable neighbor?** One that the kitchen's file lists for that station, and that's
@@ -24,9 +26,6 @@ The spec is a short brief, so these were decided here, and the owner may want th
 - **Should an id ever be free again?** It isn't, unless its file is removed. If a till starts its
   numbers again and the dishes and table happen to match, it's told "already accepted", with exit
   code 0, and nothing prints. Freeing ids after a day would end that, and also late cancellations.
-- **Should a notice be withdrawn after a restart?** It isn't, so a second neighbor may still show
-  "NOW PRINT HERE" when the tickets have moved to the first. The same goes for a neighbor that
-  failed. Withdrawing them would mean saving notices.
 
 ## Rules that must always hold
 1. An order that was accepted reaches a cook, unless it's canceled, whatever printers fail and
@@ -81,8 +80,9 @@ The spec is a short brief, so these were decided here, and the owner may want th
   3 s to answer, or takes 15 s to confirm 24 rows. Low paper is only logged.
 - A printer that keeps failing is tested less often, down to once a minute.
 - A neighbor keeps a station's work until it fails too, or the station's own printer is back. If
-  it's working, it prints a second notice when the work leaves. A restart forgets notices, so those
-  that still apply print again, and the others aren't withdrawn.
+  it's working, it prints a second notice when the work leaves.
+- Every test print ends with `Notices printed here earlier no longer apply.` Those that still apply
+  print again after it.
 - If nobody reads the log, lines are dropped, and tickets go on printing.
 - Two printers can't have the same address, but only the spelling is compared. A name and a number
   for one printer aren't noticed.

@@ -54,10 +54,11 @@ pub fn Slip.blocks(self) -> List<Block> {
     )
 
     // A printer that was out of reach couldn't be cleared, so it may have printed a ticket late.
+    // A fault or a restart makes the keeper forget a printer's notices, and this follows both.
     :test_print(printer) => notice(
       "TEST PRINT",
       "This is the {printer} printer. Check the last ticket above: it may be cut short, or have "
-        + "printed elsewhere too.",
+        + "printed elsewhere too. Notices printed here earlier no longer apply.",
     )
   }
 }

@@ -74,12 +74,13 @@ test "the notices" {
     == "GRILL TICKETS HAVE LEFT\nThey now print at the expo printer."
 }
 
-test "a test print warns about the ticket before it" {
+test "a test print warns about the ticket before it, and withdraws the notices" {
   expect shown(:test_print("grill"), 42) == """
     TEST PRINT
     This is the grill printer. Check the last
     ticket above: it may be cut short, or have
-    printed elsewhere too.
+    printed elsewhere too. Notices printed
+    here earlier no longer apply.
     """
 }
 
