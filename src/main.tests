@@ -1,4 +1,5 @@
 // These tests run the real main on a simulated machine, with the printers in fake_printers.tests.
+import io
 import tasks
 import server/scenarios {
   CommandResult, HostProcess, main_host, read_file_bytes, remove_file, run_command, set_disk_fault,
@@ -477,6 +478,42 @@ test "after a restart, an old notice doesn't send the cook to the wrong printer"
       and last.starts_with("TEST PRINT")
       and last.ends_with(withdrawal)
     expect titles(:fry) == "TEST PRINT, GRILL TICKETS NOW PRINT HERE"
+  })
+}
+
+fn clear_out_finished_orders() {
+  main_host().run_function(() => io.remove_tree("k/saved/closed") catch e { panic("{e}") })
+}
+
+test "the finished orders can be cleared out while the keeper runs" {
+  with_narrow_expo(() => {
+    process = start_keeper()
+    _ = place("70")
+    wait(2s)
+    clear_out_finished_orders()
+    for id in ["71", "72"] {
+      expect place(id).exit_code == 0
+      wait(2s)
+      expect process.exit_code() is none
+    }
+
+    expect titles(:grill) == "TEST PRINT, GRILL, GRILL, GRILL"
+    expect keeper("status 71").stdout == "order 71, grill: printed at grill\n"
+    expect keeper("status 70").exit_code == 1
+  })
+}
+
+test "a keeper that can't make the folder for finished orders stops, and won't start" {
+  with_kitchen(() => {
+    for printer in Printer.all { Printers.set_trouble(printer, :jams) }
+    process = start_keeper()
+    _ = place("71")
+    clear_out_finished_orders()
+    write_file("k/saved/closed", "a file, where the folder should be\n")
+    Printers.set_trouble(:grill, none)
+    expect process.wait_for_exit(10s) == 1
+    result = keeper("run")
+    expect result.exit_code == 1 and result.stdout == "" and result.stderr.contains("closed")
   })
 }
 
