@@ -200,6 +200,43 @@ test "the till and every slip warn of just the allergy notes that are inexact" (
   }
 }
 
+type Chore = place | cancel | send | confirm | restart | clear_out
+
+test "the finished orders can be cleared out at any point, and that only frees their ids" (
+  chores: List<Chore>,
+) {
+  var desk = start(), is_known = false, is_canceled = false
+  for chore in chores {
+    match chore {
+      :place => {
+        expect desk.place(one("Burger"), "12:30")
+          == if is_canceled {
+            :refused("order 1 has been canceled")
+          } else if is_known {
+            :done("order 1 was already accepted")
+          } else {
+            :done("order 1 is accepted")
+          }
+
+        is_known = true
+      }
+      :cancel => {
+        expect (desk.cancel("1") is :done(_)) == is_known
+        is_canceled = is_known
+      }
+      :send => _ = desk.next_slip("grill")
+      :confirm => if desk.kitchen.printing.has("grill") { desk.confirm("grill") }
+      :restart => desk = start()
+      :clear_out => {
+        io.remove_tree("saved/closed")
+        if not desk.kitchen.orders.has("1") { (is_known, is_canceled) = (false, false) }
+      }
+    }
+
+    expect (desk.status_of("1") is :done(_)) == is_known
+  }
+}
+
 type Harm = emptied | cut_short(u8) | garbled(u8) | another_order | same_id_in_capitals
 
 fn Harm.apply(self, id: Name, whole: [u8]) -> List<u8> {
