@@ -47,6 +47,8 @@ The spec is a short brief, so these were decided here, and the owner may want th
   as the till wrote it.
 - An id stays in use while its file is in saved/. Nothing removes the files in saved/closed/, and
   removing one by hand frees its id. So a till that restarts its numbers should add the date.
+- The whole of saved/closed/ can be removed while the keeper runs. It makes the folder again when it
+  next finishes an order. If it can't, then or at startup, it stops with exit code 1.
 - On a disk that ignores case, as a Mac's does, an id is refused if it differs only in case from one
   that's in use.
 - The same order can be sent again, and prints once. A different order with that id is refused, and

@@ -43,7 +43,15 @@ pub fn Store.save(self, tracked: Tracked) {
 
 // An order that was reopened by a cancellation replaces its earlier record.
 pub fn Store.close(self, id: Name) {
-  io.rename("{@folder}/open/{id}.json", "{@folder}/closed/{id}.json")
+  loop {
+    return io.rename("{@folder}/open/{id}.json", "{@folder}/closed/{id}.json") catch e {
+      if e.reason is not :missing or not @has_open(id) { fail e }
+
+      // The owner may remove the folder at any moment, to free its ids.
+      io.make_folders("{@folder}/closed")
+      continue
+    }
+  }
 }
 
 // The whole ones are oldest first, and the ids of the damaged ones are sorted.

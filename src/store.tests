@@ -80,3 +80,12 @@ test "a file that's cut or garbled anywhere is damaged, unless the keeper could 
     }
   }
 }
+
+test "an order is put away even if the folder goes again as soon as it's made" {
+  store = open("saved")
+  store.save(burger("1", 0))
+  for _ in 0..3 { Fs.rename.answer_next(:failed(:missing)) }
+  store.close("1")
+  expect store.open_ids().is_empty() and store.find("1") == burger("1", 0)
+  expect store.close("1") fails io.Error { reason: :missing, .. }
+}
