@@ -2,6 +2,7 @@
 """Runs the built program, $PROGRAM, against the demo's printers, with real sockets and files."""
 import json
 import os
+import shutil
 import subprocess
 import sys
 import time
@@ -16,6 +17,7 @@ from printers import Printer
 KEEPER = [os.environ["PROGRAM"], "--kitchen", "."]
 PORT = int(os.environ["PORT"])
 BACKLOG = int(os.environ.get("BACKLOG", 300))
+DAMAGED = [Path(f"saved/open/lost-{n}.json") for n in range(BACKLOG)]
 
 rows = {"grill": [], "fry": []}
 grill = Printer(PORT, rows["grill"].append)
@@ -116,6 +118,32 @@ def limit_however_it_is_written():
         wait_for_status(": printed at grill", id)
 
 
+def largest_order_of_inexact_notes():
+    dishes = [{"name": "a", "station": "grill", "allergy": "ữ"}] * 22_300  # Just under 1 MiB.
+    text = json.dumps({"id": "inexact", "dishes": dishes}, separators=(",", ":"), ensure_ascii=False)
+    assert keeper("order", "-", input=text).stdout.splitlines() == ["order inexact is accepted"] + [
+        f"tell the cook: the allergy note of dish {n + 1} won't print exactly" for n in range(22_300)
+    ]
+
+    wait_for_status(": printed at grill", "inexact")
+    assert paper("grill").count("!! ALLERGY: u !! NOT EXACT: ASK SERVER") == 22_300
+
+
+def clear_out_finished_orders():
+    shutil.rmtree("saved/closed")
+    assert place("first") == 0
+    wait_for_status("order first, grill: printed at grill\n", "first")
+
+
+def damaged_orders_are_named():
+    ids = sorted(file.stem for file in DAMAGED)
+    assert place("whole") == 0
+    wait_for_status(": printed at grill", "whole")
+    assert f"about: {', '.join(ids)}. They" in paper("grill").partition("Order whole")[0]
+    assert keeper("status").stdout.endswith("".join(f"order {id} is damaged\n" for id in ids))
+    assert all(file.read_text() == '{"number":' for file in DAMAGED)
+
+
 def stalled_pipe():
     """Returns the writing end of a pipe that's full, and that nobody reads."""
     _, end = os.pipe()
@@ -159,4 +187,8 @@ def tests_pass():
 
 run_keeper(tests_pass, paper_runs_out, pile_up_work)
 run_keeper(catch_up, largest_order, limit_however_it_is_written, order_with_no_optional_fields)
+run_keeper(tests_pass, largest_order_of_inexact_notes, clear_out_finished_orders)
+for file in DAMAGED:
+    file.write_text('{"number":')
+run_keeper(tests_pass, damaged_orders_are_named, log=subprocess.DEVNULL)
 run_keeper(tests_pass, fail_over_with_log_unread, fail_to_save, log=stalled_pipe(), exit_code=1)
