@@ -50,7 +50,8 @@ pub fn Slip.blocks(self) -> List<Block> {
     )
     :missing_orders(ids) => notice(
       "ORDERS MAY BE MISSING",
-      "Ask the server about: {ids.join(", ")}. They may not have printed, or may have been canceled.",
+      "Ask the server about: {ids.join(", ")}. They may not have printed, or may have been "
+        + "canceled.",
     )
 
     // A printer that was out of reach couldn't be cleared, so it may have printed a ticket late.

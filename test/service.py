@@ -120,11 +120,11 @@ def limit_however_it_is_written():
 
 def largest_order_of_inexact_notes():
     dishes = [{"name": "a", "station": "grill", "allergy": "ữ"}] * 22_300  # Just under 1 MiB.
-    text = json.dumps({"id": "inexact", "dishes": dishes}, separators=(",", ":"), ensure_ascii=False)
-    assert keeper("order", "-", input=text).stdout.splitlines() == ["order inexact is accepted"] + [
-        f"tell the cook: the allergy note of dish {n + 1} won't print exactly" for n in range(22_300)
-    ]
-
+    order = {"id": "inexact", "dishes": dishes}
+    text = json.dumps(order, separators=(",", ":"), ensure_ascii=False)
+    warning = "tell the cook: the allergy note of dish {} won't print exactly\n"
+    warnings = "".join(warning.format(n + 1) for n in range(22_300))
+    assert keeper("order", "-", input=text).stdout == f"order inexact is accepted\n{warnings}"
     wait_for_status(": printed at grill", "inexact")
     assert paper("grill").count("!! ALLERGY: u !! NOT EXACT: ASK SERVER") == 22_300
 
