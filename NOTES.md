@@ -3,28 +3,34 @@
 ## Open questions
 These were decided here, and the owner may want them otherwise.
 
-- **What if a file is damaged while the keeper runs?** Damage is only looked for at startup. A
-  running keeper has the whole order in memory, prints it, and writes the file anew at its next
-  save. Leaving the file alone would keep a send or a cancellation off the disk, against rules 2 and
-  3.
-- **Is ORDERS MAY BE MISSING a notice?** No, each printer prints just one for each start. So it
-  isn't printed again after a later test print, though a cook could take that test print to withdraw
-  it.
+- **When does an emptied ticket print, if a later change gives it dishes again?** It has never been
+  sent, so it's still an ordinary ticket, with the order's time and the order's turn. But if the
+  order had finished in between, its turn is from the change that reopened it.
+- **What does `status` say where the cases don't show it?** An emptied ticket has
+  `nothing to print`. A void that hasn't printed is `waiting for` the printers that are owed it so
+  far. Once the order is canceled, an add that was sent has the cancellation's state, as a ticket
+  does, and a void or an add that was dropped has `canceled`.
 
 ## Rules that must always hold
-1. An order that was accepted reaches a cook, unless it's canceled, whatever printers fail and
-   even if the keeper is killed.
-2. A ticket that may have printed before says that it's a possible repeat.
-3. A cancellation reaches every printer that may have printed the ticket.
+1. An order that was accepted reaches a cook as it was last changed, unless it's canceled, whatever
+   printers fail and even if the keeper is killed.
+2. A ticket, a void or an add that may have printed before says that it's a possible repeat.
+3. A cancellation reaches every printer that may have printed the ticket, or one of its adds.
 4. No word is dropped, however narrow the paper.
 5. An allergy note stays with its dish.
-6. A station's tickets only print at its own printer, or at a neighbor that has printed a notice.
-7. A printer that failed gets no ticket until it passes a test print, and then it gets its own
-   stations' tickets back.
+6. A station's tickets and adds only print at its own printer, or at a neighbor that has printed a
+   notice.
+7. A printer that failed gets no ticket or add until it passes a test print, and then it gets its
+   own stations' work back.
 8. No allergy note prints inexactly without the warning under it.
 9. A damaged order never keeps another from printing, and every working printer names it before
-   printing a ticket. For that order alone, this takes the place of rules 1 and 3.
+   printing a ticket. For that order alone, this takes the place of rules 1, 3, 11 and 12.
 10. Nothing that the keeper does changes or replaces a damaged order's file.
+11. Once everything has printed, a station's ticket and adds, less its voids, each counted once,
+    come to exactly its part of the uncanceled order, whatever printers fail and even if the keeper
+    is killed.
+12. A void, or else the order's cancellation, reaches every printer that may have printed what it
+    takes off, after that slip.
 
 ## Other rules
 - Printers speak Epson's ESC/POS over TCP, with status polls, process ids and the command that
@@ -44,17 +50,39 @@ These were decided here, and the owner may want them otherwise.
   it's told "already accepted", with exit code 0, and nothing prints.
 - An order is refused whole for an unknown station, an unknown or repeated field, or a blank text.
   A text that would print as nothing is blank.
-- Only a whole order can be canceled. If a ticket was never sent, its cancellation prints nothing.
+- A change has an order's checks and limit, and can be made to a finished order. It's refused for an
+  unknown, canceled or damaged order, then for any number but the next, and then for a different
+  table or an unknown station. Leaving the table out makes it different. A refusal changes nothing.
+- The latest change can be sent again, and prints once. `order` still compares with the order as it
+  was first sent.
+- Dishes are alike if their station, name, allergy and notes are exactly equal. A change voids a
+  fall in the total of like dishes, and adds a rise. Each is listed once, by its first appearance
+  before the change for a void, and after it for an add.
+- A ticket that has never been sent takes a change in, and lists the dishes as that file does, or
+  doesn't print if none are left. Any other station that's affected, even a new one, gets a void, an
+  add or both. Those are never rewritten or merged, and nor is a ticket that has been sent.
+- An add is routed, repeated and marked as a ticket is, and a void as a cancellation is. A void is
+  owed to every printer that may have printed the station's ticket or an earlier add.
+- A station's slips for an order keep their sequence: ticket, void 1, add 1, void 2. Each waits
+  until the one before is confirmed, which for a void means at a printer with the station's work.
+- Only a whole order can be canceled, which drops the voids and adds that are still to print. A
+  station's cancellation lists its ticket and then each add, if they were sent, voided or not. If
+  none was sent, it prints nothing.
 - A cancellation waits for a printer that's down, and meanwhile also prints wherever the station's
   work now goes. Every copy after the first is marked as a possible repeat.
-- A printer names any damaged orders first. Then it prints notices, then cancellations, and then
-  tickets, oldest first.
+- A printer names any damaged orders first. Then it prints notices, then cancellations and voids,
+  and then tickets and adds, oldest first. An add is as old as its change, and a void as its order.
 - An unfinished order is damaged if, at startup, its file is empty, cut short, garbled or holds
   another order. A field that the keeper doesn't know counts as garbled. A change that leaves a
   valid record, such as one letter of a dish, isn't noticed. A file that the system can't read at
   all stops `run` with exit code 1.
+- Damage is only looked for at startup. If a file is damaged later, the keeper prints the order from
+  memory, and writes the file anew at its next save.
 - Each printer names the damaged orders once for each start, sorted as text, even those whose files
-  have been removed since. It only prints that slip again if it failed during it.
+  have been removed since. It only prints that slip again if it failed during it. It isn't a notice,
+  so a later test print neither withdraws it nor repeats it.
+- If a damaged order had finished before, removing its file brings back the record from then, which
+  lacks the changes since.
 - A damaged file that's mended by hand counts as damaged until the next start.
 - A dish with an allergy note begins with `!!`, in case the paper runs out just after it. A whole
   ticket ends with `-- END --`. One that's cut short may lack a note or its warning, and prints
