@@ -1,4 +1,4 @@
-// An order, as a till sends it.
+// An order, or a change to one, as a till sends it.
 import error
 import json { Json }
 import unicode
@@ -23,7 +23,16 @@ pub data Dish {
 
 pub Order is Json
 
-// The limit on an order's JSON, as the till wrote it.
+pub type ChangeNumber = Int where it >= 1
+
+// The whole order as it should now be. `change` counts the order's changes.
+pub data Change { id: Name, change: ChangeNumber, table: Phrase? = none, dishes: Dishes }
+
+pub Change is Json
+
+pub fn Change.order(self) -> Order { Order { id: @id, table: @table, dishes: @dishes } }
+
+// The limit on an order's or a change's JSON, as the till wrote it.
 pub const max_bytes = 1 << 20
 
 fn is_name(text: Str) -> Bool {
@@ -34,14 +43,23 @@ fn is_name(text: Str) -> Bool {
 // An unknown field is refused, since it may be a misspelled allergy.
 pub fn parse(text: [u8]) -> Order {
   order = json.decode_strict<Order>(text)
+  check_texts(order)
+  order
+}
+
+pub fn parse_change(text: [u8]) -> Change {
+  change = json.decode_strict<Change>(text)
+  check_texts(change.order())
+  change
+}
+
+fn check_texts(order: Order) {
   if order.table is some(table) { check_visible(table, "table") }
   for at, dish in order.dishes {
     check_visible(dish.name, "dishes[{at}].name")
     if dish.allergy is some(allergy) { check_visible(allergy, "dishes[{at}].allergy") }
     for note in dish.notes { check_visible(note, "dishes[{at}].notes") }
   }
-
-  order
 }
 
 // This isn't a rule of Phrase, since a saved order that broke it could no longer be read.

@@ -69,3 +69,24 @@ test "a text is accepted just if the cook will see something of it" (
     expect answer.contains("can't be blank")
   }
 }
+
+fn change_refusal(text: Str) -> Text {
+  _ = parse_change(text) catch e { return "{e}" }
+  "accepted"
+}
+
+fn numbered(text: Str, number: Str) -> Text { text.replace(`"1",`, "\"1\",\"change\":{number},") }
+
+test "a change is an order with a number, which starts at 1" {
+  text = with_dish(`"quantity":2`)
+  change = parse_change(numbered(text, "1"))
+  expect change.change == 1 and change.order() == parse(text)
+  expect change_refusal(text).contains("change")
+  expect change_refusal(numbered(text, each("0", "-1", "null", "1.5", `"1"`))).contains("change")
+  expect refusal(numbered(text, "1")).contains("isn't allowed")
+}
+
+test "a change has an order's checks" {
+  text = with_dish(each(`"alergy":"egg"`, `"allergy":"\u200b"`, `"notes":[" "]`, `"quantity":0`))
+  expect refusal(text) != "accepted" and change_refusal(numbered(text, "1")) == refusal(text)
+}
