@@ -4,6 +4,7 @@
 // on the disk.
 import json { Json }
 import ./fault { Fault }
+import ./items
 import ./kitchen { Kitchen }
 import ./order { Name, Order }
 import ./routes { Routes }
@@ -108,7 +109,7 @@ pub fn Desk.place(edit self, order: Order, time: Str) -> Answer {
 fn allergy_warnings(order: Order) -> Text {
   var lines = ""
   for at, dish in order.dishes {
-    if dish.has_inexact_allergy() {
+    if items.of_dish(dish).recipe.has_inexact_allergy() {
       lines.add("\ntell the cook: the allergy note of dish {at + 1} won't print exactly")
     }
   }

@@ -85,7 +85,7 @@ test "an order isn't saved over one whose id differs only in case" {
     == :refused("this disk can't tell the id A1 from that of order a1")
 
   desk = start()
-  expect desk.print_next() is some(:ticket(chit)) and chit.dishes[0].name == "Burger"
+  expect desk.print_next() is some(:ticket(chit)) and chit.dishes[0].recipe.name == "Burger"
 }
 
 // Ids that a disk, or a slip in naming their files, could confuse.

@@ -69,10 +69,6 @@ fn check_visible(phrase: Phrase, field: Str) {
   }
 }
 
-pub fn Dish.has_inexact_allergy(self) -> Bool {
-  @allergy is some(note) and not code_page.is_exact(note)
-}
-
 // The stations that have a part in this order, each once.
 pub fn Order.stations(self) -> List<Name> {
   claim every dish in @dishes { result.has(dish.station) }

@@ -1,6 +1,7 @@
 // What each piece of paper says.
 import ./code_page
-import ./order { Dish, Name, Phrase }
+import ./items { Item }
+import ./order { Name, Phrase }
 import ./paper { Block, Paragraph, Style, paragraph }
 
 pub type Slip =
@@ -17,7 +18,7 @@ pub data Chit {
   table: Phrase?,
   time: Text,
   station: Name,
-  dishes: List<Dish>,
+  dishes: List<Item>,
   sent_before: List<Name>,
 }
 
@@ -90,13 +91,14 @@ spec fn names_order(line: Paragraph, chit: Chit) -> Bool {
 
 // The block has the quantity and the dish, then any allergy note, with a warning if it's inexact,
 // then each note, and nothing else.
-spec fn shows_dish(block: Block, dish: Dish) -> Bool {
+spec fn shows_dish(block: Block, item: Item) -> Bool {
+  dish = item.recipe
   is_inexact = dish.allergy is some(text) and not code_page.is_exact(text)
   first_note = if dish.allergy is none { 1 } else if is_inexact { 3 } else { 2 }
   block.size == first_note + dish.notes.size
     and (every at, note in dish.notes { says_after(block[first_note + at], "- ", note) })
     and if dish.allergy is some(allergy) {
-      says_after(block[0], "!! {dish.quantity} x ", dish.name)
+      says_after(block[0], "!! {item.quantity} x ", dish.name)
         and says_after(block[1], "!! ALLERGY: ", allergy)
         and if is_inexact {
           says(block[2], inexact_warning)
@@ -104,7 +106,7 @@ spec fn shows_dish(block: Block, dish: Dish) -> Bool {
             and block[2].indent == block[1].indent
         }
     } else {
-      says_after(block[0], "{dish.quantity} x ", dish.name)
+      says_after(block[0], "{item.quantity} x ", dish.name)
     }
 }
 
@@ -128,12 +130,14 @@ fn Chit.blocks(self, title: Str, last_line: Str) -> List<Block> {
   blocks
 }
 
-fn dish_block(dish: Dish) -> Block {
-  claim shows_dish(result, dish)
+fn dish_block(item: Item) -> Block {
+  claim shows_dish(result, item)
+
+  dish = item.recipe
 
   // The dish is flagged too, in case the paper runs out between it and its allergy note.
   flag = if dish.allergy is none { "" } else { "!! " }
-  var block: Block = [labeled("{flag}{dish.quantity} x ", dish.name, :tall, 0)]
+  var block: Block = [labeled("{flag}{item.quantity} x ", dish.name, :tall, 0)]
   if dish.allergy is some(allergy) { block.push(labeled("!! ALLERGY: ", allergy, :tall, 3)) }
   if dish.has_inexact_allergy() { block.push(paragraph(inexact_warning, :tall, 3)) }
   block + dish.notes.map(note => labeled("- ", note, :plain, 3))

@@ -1,11 +1,13 @@
 import unicode
+import ./order { Dish }
 
 fn shown(slip: Slip, columns: paper.Columns) -> Text {
   rows = paper.lay_out(slip.blocks(), columns)
   rows.map(row => " ".repeat(row.indent) + Text.from_latin1(row.text)).join("\n").trim_end()
 }
 
-fn chit_of(dishes: List<Dish>) -> Chit {
+fn chit_of(ordered: List<Dish>) -> Chit {
+  dishes = items.of_station(ordered, "grill")
   Chit { order: "41", table: "7", time: "18:05", station: "grill", dishes, sent_before: [] }
 }
 
@@ -121,7 +123,7 @@ test "any character gets a warning just if it's a letter that the printers lack,
   for number in 0..=0x10ffff {
     char = Char.of(u32(number)) else continue
     note = "a {char}"
-    block = dish_block(Dish { name: "A", station: "grill", allergy: Phrase(note) })
+    block = dish_block(items.of_dish(Dish { name: "A", station: "grill", allergy: Phrase(note) }))
     is_inexact = block[1].text.contains("[U+") or unicode.nfc(note).char_list().any(each => {
       unicode.is_letter(each)
         and not unicode.is_default_ignorable(each)

@@ -1,5 +1,6 @@
 // An order that has been accepted, with a ticket for each of its stations.
 import json { Json }
+import ./items
 import ./order { Name, Order }
 import ./slip { Chit, Slip }
 import ./ticket { Kind, Ticket }
@@ -47,7 +48,7 @@ pub spec fn Tracked.is_shown_by(self, slip: Slip, station: Name, kind: Kind) -> 
     and chit.order == @order.id
     and chit.table == @order.table
     and chit.station == station
-    and chit.dishes == @order.dishes.filter(dish => dish.station == station)
+    and chit.dishes == items.of_station(@order.dishes, station)
     and @tickets.get(station) is some(ticket)
     and chit.sent_before == ticket.recipients(kind)
 }
@@ -65,7 +66,7 @@ pub fn Tracked.send(edit self, station: Name, kind: Kind, printer: Name) -> Slip
     table: @order.table,
     time: @time,
     station,
-    dishes: @order.dishes.filter(dish => dish.station == station),
+    dishes: items.of_station(@order.dishes, station),
     sent_before: @tickets[station].send(kind, printer),
   }
 

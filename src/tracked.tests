@@ -13,7 +13,7 @@ fn lunch() -> Tracked {
 test "a station's ticket has just its own dishes" {
   var tracked = lunch()
   expect tracked.send("grill", :original, "expo") is :ticket(chit)
-    and chit.dishes.map(dish => dish.name) == ["Burger", "Steak"]
+    and chit.dishes.map(dish => dish.recipe.name) == ["Burger", "Steak"]
 }
 
 test "an order is settled once every station's ticket has printed" {
