@@ -22,6 +22,8 @@ fn summary(slip: Slip) -> Text {
   match slip {
     :ticket(chit) => if chit.sent_before.is_empty() { chit.order } else { "{chit.order} again" }
     :cancellation(chit) => "cancel {chit.order}"
+    :void(chit) => "void {chit.order}.{chit.change else 0}"
+    :add(chit) => "add {chit.order}.{chit.change else 0}"
     :moved_here(station, _) => "{station} here"
     :moved_away(station, printer) => "{station} to {printer}"
     :missing_orders(_) => "missing"

@@ -1,21 +1,25 @@
 // What each piece of paper says.
 import ./code_page
 import ./items { Item }
-import ./order { Name, Phrase }
+import ./order { ChangeNumber, Name, Phrase }
 import ./paper { Block, Paragraph, Style, paragraph }
 
 pub type Slip =
   | ticket(Chit)
   | cancellation(Chit)
+  | void(Chit)
+  | add(Chit)
   | moved_here(station: Name, reason: Text)
   | moved_away(station: Name, printer: Name)
   | missing_orders(ids: List<Name>)
   | test_print(printer: Name)
 
 // One station's part of an order. `sent_before` has the printers that may have printed this slip.
+// Only a void or an add has a `change`.
 pub data Chit {
   order: Name,
   table: Phrase?,
+  change: ChangeNumber? = none,
   time: Text,
   station: Name,
   dishes: List<Item>,
@@ -25,14 +29,18 @@ pub data Chit {
 const repeat_warning = "POSSIBLE REPEAT"
 const inexact_warning = "!! NOT EXACT: ASK SERVER"
 
+pub spec fn Slip.chit(self) -> Chit? {
+  if self is :ticket(chit) | :cancellation(chit) | :void(chit) | :add(chit) { chit } else { none }
+}
+
 pub fn Slip.blocks(self) -> List<Block> {
   // The warning comes first, so that even a slip that's cut short has it.
-  claim if self is :ticket(chit) | :cancellation(chit) and not chit.sent_before.is_empty() {
+  claim if @chit() is some(chit) and not chit.sent_before.is_empty() {
     result.size > 0 and result[0].size > 0 and says(result[0][0], repeat_warning)
   }
 
-  // Then come the heading, a block for each dish, and a last line. Both ends of a cancellation say
-  // that it is one.
+  // Then come the heading, a block for each dish, and a last line. Both ends of a cancellation or a
+  // void say that it is one.
   claim if self is :ticket(chit) {
     shows_chit(result, chit, chit.station.upper_ascii(), "-- END --")
   }
@@ -41,9 +49,19 @@ pub fn Slip.blocks(self) -> List<Block> {
     shows_chit(result, chit, "CANCEL {chit.station.upper_ascii()}", "-- DO NOT MAKE --")
   }
 
+  claim if self is :void(chit) {
+    shows_chit(result, chit, "VOID {chit.station.upper_ascii()}", "-- TAKE THESE OFF --")
+  }
+
+  claim if self is :add(chit) {
+    shows_chit(result, chit, "ADD {chit.station.upper_ascii()}", "-- END --")
+  }
+
   match self {
     :ticket(chit) => chit.blocks(chit.station.upper_ascii(), "-- END --")
     :cancellation(chit) => chit.blocks("CANCEL {chit.station.upper_ascii()}", "-- DO NOT MAKE --")
+    :void(chit) => chit.blocks("VOID {chit.station.upper_ascii()}", "-- TAKE THESE OFF --")
+    :add(chit) => chit.blocks("ADD {chit.station.upper_ascii()}", "-- END --")
     :moved_here(station, reason) => notice("{station.upper_ascii()} TICKETS NOW PRINT HERE", reason)
     :moved_away(station, printer) => notice(
       "{station.upper_ascii()} TICKETS HAVE LEFT",
@@ -82,10 +100,11 @@ spec fn shows_chit(blocks: [Block], chit: Chit, title: Str, last_line: Str) -> B
 }
 
 spec fn names_order(line: Paragraph, chit: Chit) -> Bool {
-  if chit.table is some(table) {
-    says(line, "Order {chit.order}, table {table}")
-  } else {
-    says(line, "Order {chit.order}")
+  match (chit.table, chit.change) {
+    (none, none) => says(line, "Order {chit.order}")
+    (some(table), none) => says(line, "Order {chit.order}, table {table}")
+    (none, some(change)) => says(line, "Order {chit.order}, change {change}")
+    (some(table), some(change)) => says(line, "Order {chit.order}, table {table}, change {change}")
   }
 }
 
@@ -120,9 +139,10 @@ fn Chit.blocks(self, title: Str, last_line: Str) -> List<Block> {
   }
 
   table = @table.map(name => ", table {name}") else ""
+  change = @change.map(number => ", change {number}") else ""
   blocks.push([
     paragraph(title, :tall),
-    paragraph("Order {@order}{table}", :bold),
+    paragraph("Order {@order}{table}{change}", :bold),
     paragraph(@time),
   ])
   blocks.append(@dishes.map(dish => dish_block(dish)))

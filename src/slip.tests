@@ -69,6 +69,19 @@ test "a cancellation says so at both ends" {
     and text.ends_with("Burger\n\n-- DO NOT MAKE --")
 }
 
+test "a void and an add name their change, and are laid out as a ticket is" {
+  chit = Chit { ..dinner(), change: 2 }
+  dishes = "!! 1 x Chicken satay\n   !! ALLERGY: peanuts and sesame\n   - mild\n\n2 x Burger"
+  expect shown(:void(chit), 42)
+    == "VOID GRILL\nOrder 41, table 7, change 2\n18:05\n\n{dishes}\n\n-- TAKE THESE OFF --"
+  expect shown(:add(Chit { ..chit, table: none }), 42)
+    == "ADD GRILL\nOrder 41, change 2\n18:05\n\n{dishes}\n\n-- END --"
+
+  again = Chit { ..chit, sent_before: ["fry"] }
+  expect shown(each(Slip.void(again), :add(again)), 42)
+    .starts_with("POSSIBLE REPEAT\nCheck first. Sent before to: fry\n")
+}
+
 test "the notices" {
   expect shown(:moved_here("grill", "The grill printer is jammed."), 42)
     == "GRILL TICKETS NOW PRINT HERE\nThe grill printer is jammed."
