@@ -89,3 +89,26 @@ test "an order is put away even if the folder goes again as soon as it's made" {
   expect store.open_ids().is_empty() and store.find("1") == burger("1", 0)
   expect store.close("1") fails io.Error { reason: :missing, .. }
 }
+
+// As the last release wrote it.
+const record_from_before_changes = `{"number":1,"time":"Thu 7 Jan 14:45","order":{"id":"42",`
+  + `"dishes":[{"name":"Steak","station":"grill","quantity":1,"notes":[]}]},"tickets":{"grill":`
+  + `{"sent_to":["grill"],"printed_at":"grill","is_canceled":false,"cancellation_sent_to":[],`
+  + `"cancellation_printed_at":[],"cook_was_told":false}}}`
+
+test "an order that was saved before there were changes reads as it did" {
+  placed = Order { id: "42", dishes: [Dish { name: "Steak", station: "grill" }] }
+  var tracked = Tracked.new(placed, 1, "Thu 7 Jan 14:45")
+  _ = tracked.send("grill", :original, "grill")
+  tracked.confirm("grill", :original, "grill", true)
+  is_canceled = each(false, true)
+  if is_canceled { tracked.cancel() }
+
+  store = open("saved")
+  io.save(
+    "saved/closed/42.json",
+    record_from_before_changes.replace(`canceled":false`, "canceled\":{is_canceled}"),
+  )
+
+  expect store.find("42") == tracked
+}

@@ -1,27 +1,38 @@
-// Where one station's ticket may have printed, and who has been told that it's canceled.
+// One station's ticket, and the voids and adds that follow it: where each may have printed, and who
+// has been told that they're canceled.
 //
 // A slip may print as soon as it's sent, whatever the printer says later. So each send is recorded
 // before it's made, and is never forgotten.
 import json { Json }
+import ./amendment { Amendment, Stamp }
+import ./items { Item, Recipe }
 import ./order { Name }
 
-pub type Kind = original | cancellation
+pub type Kind = original | amendment(at: Size) | cancellation
+
+// What the ticket itself lists. It's `absent` if only a change brought the station into the order.
+pub type Original = as_ordered | rewritten(List<Item>) | absent
 
 pub type Ticket {
+  pub readonly original: Original = :as_ordered,
   pub readonly sent_to: List<Name> = [],
   pub readonly printed_at: Name? = none,
+  // In the sequence that they print in.
+  pub readonly amendments: List<Amendment> = [],
   pub readonly is_canceled: Bool = false,
   pub readonly cancellation_sent_to: List<Name> = [],
   pub readonly cancellation_printed_at: List<Name> = [],
   // Whether the cancellation has printed where the station's cook was looking.
   pub readonly cook_was_told: Bool = false,
 }
-  claim every method {
-    every printer in (old self).sent_to { @sent_to.has(printer) }
-  }
-
+  claim @amendments.is_empty() or not @takes_changes_in()
+  claim every method { @remembers_sends_of(old self) }
   claim every method { @is_canceled or not (old self).is_canceled }
   claim every method except [confirm] { @has_confirmations_of(old self) }
+
+  // A void or an add is never rewritten or merged, and nor is a ticket that has been sent.
+  claim every method { @keeps_slips_of(old self) }
+  claim every method except [change] { @has_slips_of(old self) }
 
 pub Ticket is Json
 
@@ -31,35 +42,69 @@ pub fn Ticket.new() -> Ticket {
   Ticket {}
 }
 
+pub fn Ticket.absent() -> Ticket { Ticket { original: :absent } }
+
 pub spec fn Ticket.is_new(self) -> Bool {
-  @sent_to.is_empty()
+  @original is :as_ordered
+    and @sent_to.is_empty()
     and @printed_at is none
+    and @amendments.is_empty()
     and not @is_canceled
     and @cancellation_sent_to.is_empty()
     and @cancellation_printed_at.is_empty()
     and not @cook_was_told
 }
 
+pub spec fn Ticket.keeps_slips_of(self, was: Ticket) -> Bool {
+  (@original == was.original or was.takes_changes_in())
+    and @amendments.size >= was.amendments.size
+    and every at, before in was.amendments { @amendments[at].reads_as(before) }
+}
+
+pub spec fn Ticket.has_slips_of(self, was: Ticket) -> Bool {
+  @original == was.original and @amendments.size == was.amendments.size and @keeps_slips_of(was)
+}
+
 pub spec fn Ticket.has_confirmations_of(self, was: Ticket) -> Bool {
   @printed_at == was.printed_at
     and @cancellation_printed_at == was.cancellation_printed_at
     and @cook_was_told == was.cook_was_told
+    and @amendments.size >= was.amendments.size
+    and every at, now in @amendments {
+      if at < was.amendments.size {
+        now.has_confirmations_of(was.amendments[at])
+      } else {
+        now.is_new()
+      }
+    }
 }
 
 pub spec fn Ticket.has_sends_of(self, was: Ticket) -> Bool {
-  @sent_to == was.sent_to and @cancellation_sent_to == was.cancellation_sent_to
+  @sent_to == was.sent_to
+    and @cancellation_sent_to == was.cancellation_sent_to
+    and @amendments.size == was.amendments.size
+    and every at, before in was.amendments { @amendments[at].sent_to == before.sent_to }
+}
+
+pub spec fn Ticket.remembers_sends_of(self, was: Ticket) -> Bool {
+  (every printer in was.sent_to { @sent_to.has(printer) })
+    and (every printer in was.cancellation_sent_to { @cancellation_sent_to.has(printer) })
+    and @amendments.size >= was.amendments.size
+    and every at, before in was.amendments {
+      every printer in before.sent_to { @amendments[at].sent_to.has(printer) }
+    }
 }
 
 // Whether this is `was` with one more send on record, and no other change.
 pub spec fn Ticket.adds_send(self, was: Ticket, kind: Kind, printer: Name) -> Bool {
-  @has_confirmations_of(was) and @is_canceled == was.is_canceled and match kind {
-    :original => {
-      adds(@sent_to, was.sent_to, printer) and @cancellation_sent_to == was.cancellation_sent_to
+  @has_slips_of(was)
+    and @has_confirmations_of(was)
+    and @is_canceled == was.is_canceled
+    and adds_if(kind is :original, @sent_to, was.sent_to, printer)
+    and adds_if(kind is :cancellation, @cancellation_sent_to, was.cancellation_sent_to, printer)
+    and every at, before in was.amendments {
+      adds_if(kind == :amendment(at), @amendments[at].sent_to, before.sent_to, printer)
     }
-    :cancellation => {
-      adds(@cancellation_sent_to, was.cancellation_sent_to, printer) and @sent_to == was.sent_to
-    }
-  }
 }
 
 // Whether this is `was` with one more confirmation on record, and no other change.
@@ -70,47 +115,163 @@ pub spec fn Ticket.adds_confirmation(
   printer: Name,
   has_station: Bool,
 ) -> Bool {
-  @has_sends_of(was) and @is_canceled == was.is_canceled and match kind {
-    :original => {
-      @printed_at == printer
-        and @cancellation_printed_at == was.cancellation_printed_at
-        and @cook_was_told == was.cook_was_told
+  @has_slips_of(was)
+    and @has_sends_of(was)
+    and @is_canceled == was.is_canceled
+    and (if kind is :original { @printed_at == printer } else { @printed_at == was.printed_at })
+    and adds_if(
+      kind is :cancellation,
+      @cancellation_printed_at,
+      was.cancellation_printed_at,
+      printer,
+    )
+    and @cook_was_told == (was.cook_was_told or (kind is :cancellation and has_station))
+    and every at, before in was.amendments {
+      is_confirmed = kind == :amendment(at)
+      adds_if(is_confirmed, @amendments[at].printed_at, before.printed_at, printer)
+        and @amendments[at].cook_was_told
+          == (before.cook_was_told or (is_confirmed and (has_station or before.effect is :add)))
     }
-    :cancellation => {
-      @printed_at == was.printed_at
-        and adds(@cancellation_printed_at, was.cancellation_printed_at, printer)
-        and @cook_was_told == (was.cook_was_told or has_station)
-    }
+}
+
+spec fn adds_if(is_added: Bool, now: [Name], was: [Name], printer: Name) -> Bool {
+  if is_added and not was.has(printer) { now == was + [printer] } else { now == was }
+}
+
+// How many of a dish the ticket and its adds come to, less its voids. `ordered` is the station's
+// part of the order as it was first sent.
+pub spec fn Ticket.net(self, ordered: [Item], recipe: Recipe) -> Int {
+  on_ticket = match @original {
+    :as_ordered => items.total(ordered, recipe)
+    :rewritten(listed) => items.total(listed, recipe)
+    :absent => 0
+  }
+
+  on_ticket + @amendments.sum(each => each.net(recipe))
+}
+
+pub fn Ticket.takes_changes_in(self) -> Bool { @original is not :absent and @sent_to.is_empty() }
+
+// Takes the station from one list of dishes to another.
+pub fn Ticket.change(edit self, before: [Item], after: [Item], stamp: Stamp) {
+  claim @is_canceled == old @is_canceled
+  claim if (old self).takes_changes_in() {
+    @original is :rewritten(listed) and listed == after and @amendments.is_empty()
+  }
+
+  if @takes_changes_in() {
+    @original = :rewritten(after)
+    return
+  }
+
+  voided = items.excess(before, after)
+  added = items.excess(after, before)
+  if not voided.is_empty() {
+    @amendments.push(Amendment { effect: :void, stamp, items: voided })
+  }
+
+  if not added.is_empty() {
+    @amendments.push(Amendment { effect: :add, stamp, items: added })
   }
 }
 
-spec fn adds(now: [Name], was: [Name], printer: Name) -> Bool {
-  if was.has(printer) { now == was } else { now == was + [printer] }
+// Whether the ticket itself has dishes, and no printer has confirmed it.
+pub fn Ticket.is_waiting(self) -> Bool {
+  @printed_at is none and match @original {
+    :as_ordered => true
+    :rewritten(listed) => not listed.is_empty()
+    :absent => false
+  }
 }
 
-// Returns the slip that `printer` still has to print. `has_station` is whether the station's work
+// Whether `printer` may have printed the ticket, or an add among the first `count` amendments.
+pub spec fn Ticket.may_have_printed(self, printer: Name, count: Int) -> Bool {
+  @sent_to.has(printer) or any at, each in @amendments {
+    at < count and each.effect is :add and each.sent_to.has(printer)
+  }
+}
+
+pub spec fn Ticket.owes_cancellation(self, printer: Name) -> Bool {
+  @is_canceled
+    and @may_have_printed(printer, @amendments.size)
+    and not @cancellation_printed_at.has(printer)
+}
+
+pub spec fn Ticket.owes_void(self, at: Int, printer: Name) -> Bool {
+  @amendments.get(at) is some(void)
+    and void.effect is :void
+    and @may_have_printed(printer, at)
+    and not void.printed_at.has(printer)
+}
+
+// Whether a void or an add has had its turn come, and is still needed at `printer`.
+pub spec fn Ticket.is_due(self, at: Int, printer: Name, has_station: Bool) -> Bool {
+  not @is_canceled
+    and not @is_waiting()
+    and (every earlier, each in @amendments { earlier >= at or each.cook_was_told })
+    and @amendments.get(at) is some(each)
+    and (@owes_void(at, printer) or (has_station and not each.cook_was_told))
+}
+
+// Returns the next slip that `printer` has to print. `has_station` is whether the station's work
 // goes there now.
 pub fn Ticket.due_at(self, printer: Name, has_station: Bool) -> Kind? {
-  claim (result == :original) == (has_station and @printed_at is none and not @is_canceled)
+  claim (result == :original) == (has_station and @is_waiting() and not @is_canceled)
   claim if result == :cancellation { @is_canceled }
-  claim if @is_canceled and @sent_to.has(printer) and not @cancellation_printed_at.has(printer) {
-    result == :cancellation
+  claim if @owes_cancellation(printer) { result == :cancellation }
+  claim if result is some(:amendment(at)) { @is_due(at, printer, has_station) }
+  claim every at in 0..@amendments.size {
+    if @is_due(at, printer, has_station) { result is some(:amendment(first)) and first <= at }
   }
 
-  if not @is_canceled {
-    return if has_station and @printed_at is none { :original } else { none }
+  if @is_canceled {
+    is_owed = (@sent_to.has(printer) or @amendments.any(each => each.is_add_sent_to(printer)))
+      and not @cancellation_printed_at.has(printer)
+    return if is_owed or (has_station and @cook_needs_telling()) { :cancellation } else { none }
   }
 
-  is_owed = @sent_to.has(printer) and not @cancellation_printed_at.has(printer)
-  if is_owed or (has_station and @cook_needs_telling()) { :cancellation } else { none }
+  if @is_waiting() {
+    return if has_station { :original } else { none }
+  }
+
+  var may_have_printed = @sent_to.has(printer)
+  for at, each in @amendments {
+    is_owed = each.effect is :void and may_have_printed and not each.printed_at.has(printer)
+    if is_owed or (has_station and not each.cook_was_told) { return :amendment(at) }
+    if not each.cook_was_told { return none }
+    if each.is_add_sent_to(printer) { may_have_printed = true }
+  }
+
+  none
 }
 
 // The cook may have taken the ticket from a printer that has since failed, or been left.
-fn Ticket.cook_needs_telling(self) -> Bool { not @sent_to.is_empty() and not @cook_was_told }
+fn Ticket.cook_needs_telling(self) -> Bool {
+  not @cook_was_told and (not @sent_to.is_empty() or @amendments.any(each => each.is_sent_add()))
+}
+
+// The printers that may have printed the ticket, or an add among the first `count` amendments.
+pub fn Ticket.holders(self, count: Size) -> List<Name> {
+  require count <= @amendments.size
+  claim every printer: Name { result.has(printer) == @may_have_printed(printer, count) }
+
+  var printers = copy @sent_to
+  for each in @amendments[..count] {
+    if each.effect is :void { continue }
+    for printer in each.sent_to { printers.push_unique(printer) }
+  }
+
+  printers
+}
+
+pub fn Ticket.has_slip(self, kind: Kind) -> Bool {
+  if kind is :amendment(at) { at < @amendments.size } else { true }
+}
 
 // Records that a slip is about to be sent, and returns the printers that may have printed it
 // before.
 pub fn Ticket.send(edit self, kind: Kind, printer: Name) -> List<Name> {
+  require @has_slip(kind)
   claim result == (old self).recipients(kind)
   claim @recipients(kind).has(printer)
   claim @adds_send(old self, kind, printer)
@@ -118,6 +279,7 @@ pub fn Ticket.send(edit self, kind: Kind, printer: Name) -> List<Name> {
   before = @recipients(kind)
   match kind {
     :original => @sent_to.push_unique(printer)
+    :amendment(at) => @amendments[at].sent_to.push_unique(printer)
     :cancellation => @cancellation_sent_to.push_unique(printer)
   }
 
@@ -127,6 +289,7 @@ pub fn Ticket.send(edit self, kind: Kind, printer: Name) -> List<Name> {
 pub fn Ticket.recipients(self, kind: Kind) -> List<Name> {
   match kind {
     :original => @sent_to
+    :amendment(at) => if @has_slip(kind) { @amendments[at].sent_to } else { [] }
     :cancellation => @cancellation_sent_to
   }
 }
@@ -139,6 +302,7 @@ pub fn Ticket.confirm(edit self, kind: Kind, printer: Name, has_station: Bool) {
 
   match kind {
     :original => @printed_at = printer
+    :amendment(at) => @amendments[at].confirm(printer, has_station)
     :cancellation => {
       @cancellation_printed_at.push_unique(printer)
       if has_station { @cook_was_told = true }
@@ -154,14 +318,26 @@ pub fn Ticket.cancel(edit self) {
 
 // Whether nothing is left to print.
 pub fn Ticket.is_settled(self) -> Bool {
-  // A ticket isn't put away while a cook could be missing it, or be cooking it after a cancel.
-  claim if result and not @is_canceled { @printed_at is not none }
-  claim if result and @is_canceled {
-    every printer in @sent_to { @cancellation_printed_at.has(printer) }
+  // A ticket isn't put away while a cook could be missing a slip, or be cooking what's not wanted.
+  claim if result and not @is_canceled {
+    not @is_waiting()
+      and (every each in @amendments { each.cook_was_told })
+      and every at in 0..@amendments.size {
+        every printer: Name { not @owes_void(at, printer) }
+      }
   }
 
-  if not @is_canceled { return @printed_at is not none }
-  @sent_to.all(printer => @cancellation_printed_at.has(printer)) and not @cook_needs_telling()
+  claim if result {
+    every printer: Name { not @owes_cancellation(printer) }
+  }
+
+  cook_knows = if @is_canceled {
+    not @cook_needs_telling()
+  } else {
+    not @is_waiting() and @amendments.all(each => each.cook_was_told)
+  }
+
+  cook_knows and @holders(@amendments.size).all(printer => @due_at(printer, false) is none)
 }
 
 pub proof fn settled_tickets_print_nothing(ticket: Ticket, printer: Name, has_station: Bool) {

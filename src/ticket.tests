@@ -1,3 +1,5 @@
+import ./order
+
 fn sent_to(printers: [Name]) -> Ticket {
   var ticket = Ticket.new()
   for printer in printers { _ = ticket.send(:original, printer) }
@@ -47,4 +49,79 @@ test "a cancellation also follows the cook to the station's new printer" {
   expect not ticket.is_settled() and ticket.due_at("fry", true) == :cancellation
   ticket.print_cancellation("fry", true)
   expect ticket.is_settled()
+}
+
+fn burgers(quantity: items.Total, name: order.Phrase = "Burger") -> List<Item> {
+  [Item { recipe: Recipe { name, station: "grill" }, quantity }]
+}
+
+const stamp = Stamp { change: 1, turn: 0, time: "12:40" }
+
+fn Ticket.print(edit self, printer: Name, has_station: Bool = true) -> Kind? {
+  kind = try @due_at(printer, has_station)
+  _ = @send(kind, printer)
+  @confirm(kind, printer, has_station)
+  kind
+}
+
+test "a ticket that has never been sent takes each change in, even once it's empty" {
+  var ticket = Ticket.new()
+  ticket.change(burgers(3), [], stamp)
+  expect ticket.is_settled() and ticket.due_at("grill", true) is none
+  ticket.change([], burgers(2), stamp)
+  expect ticket.original == :rewritten(burgers(2)) and ticket.amendments.is_empty()
+  expect ticket.print("grill") == :original and ticket.is_settled()
+}
+
+test "an add that has never been sent still prints, and is then voided" {
+  var ticket = Ticket.absent()
+  ticket.change([], burgers(1), stamp)
+  ticket.change(burgers(1), [], stamp)
+  expect ticket.amendments.map(each => each.effect) == [:add, :void]
+  expect ticket.print("grill") == :amendment(0) and ticket.print("grill") == :amendment(1)
+  expect ticket.is_settled()
+}
+
+test "each slip waits for the one before, but not for a void's copy at a printer without the work" {
+  var ticket = sent_to(["grill"])
+  ticket.change(burgers(1), burgers(1, "Steak"), stamp)
+  expect ticket.due_at("grill", false) is none and ticket.print("fry") == :original
+  expect ticket.print("fry") == :amendment(0) and ticket.print("fry") == :amendment(1)
+  expect not ticket.is_settled() and ticket.print("grill", false) == :amendment(0)
+  expect ticket.is_settled()
+}
+
+test "a void follows the cook, and the add waits for that" {
+  var ticket = Ticket.new()
+  _ = ticket.print("grill")
+  ticket.change(burgers(1), burgers(1, "Steak"), stamp)
+  expect ticket.print("grill", false) == :amendment(0) and ticket.due_at("grill", false) is none
+  expect ticket.print("fry") == :amendment(0) and ticket.print("fry") == :amendment(1)
+}
+
+test "a void is owed for an earlier add, and not for a later one" {
+  var ticket = Ticket.new()
+  _ = ticket.print("grill")
+  ticket.change(burgers(1), burgers(1, "Steak"), stamp)
+  _ = ticket.print("grill")
+  expect ticket.print("fry") == :amendment(1) and ticket.is_settled()
+  ticket.change(burgers(1, "Steak"), [], stamp)
+  expect ticket.print("grill") == :amendment(2) and not ticket.is_settled()
+  expect ticket.due_at("expo", false) is none and ticket.print("fry", false) == :amendment(2)
+  expect ticket.is_settled()
+}
+
+test "a cancellation drops what's still to print, and is owed wherever an add was sent" {
+  var ticket = Ticket.absent()
+  ticket.change([], burgers(1), stamp)
+  was_sent = each(true, false)
+  if was_sent { _ = ticket.send(:amendment(0), "fry") }
+  ticket.change(burgers(1), burgers(1, "Steak"), stamp)
+  ticket.cancel()
+  if was_sent {
+    expect ticket.print("grill") == :cancellation and not ticket.is_settled()
+    expect ticket.print("fry", false) == :cancellation
+  }
+
+  expect ticket.is_settled() and ticket.due_at("grill", true) is none
 }

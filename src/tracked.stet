@@ -1,6 +1,6 @@
 // An order that has been accepted, with a ticket for each of its stations.
 import json { Json }
-import ./items
+import ./items { Item }
 import ./order { Name, Order }
 import ./slip { Chit, Slip }
 import ./ticket { Kind, Ticket }
@@ -40,39 +40,94 @@ pub spec fn Tracked.differs_only_at(self, was: Tracked, station: Name) -> Bool {
     }
 }
 
-// Whether `slip` is the station's ticket or cancellation, with all of its dishes, and names the
-// printers that it has been sent to so far.
+// Whether `slip` is the one that `kind` names, with all of its dishes, and names the printers that
+// it has been sent to so far.
 pub spec fn Tracked.is_shown_by(self, slip: Slip, station: Name, kind: Kind) -> Bool {
-  (slip is :ticket(_)) == (kind is :original)
-    and slip is :ticket(chit) | :cancellation(chit)
+  slip.chit() is some(chit)
     and chit.order == @order.id
     and chit.table == @order.table
     and chit.station == station
-    and chit.dishes == items.of_station(@order.dishes, station)
     and @tickets.get(station) is some(ticket)
     and chit.sent_before == ticket.recipients(kind)
+    and match kind {
+      :original => slip is :ticket(_) and chit.dishes == @on_ticket(station, ticket)
+      :amendment(at) => {
+        ticket.amendments.get(at) is some(each)
+          and (if each.effect is :void { slip is :void(_) } else { slip is :add(_) })
+          and chit.dishes == each.items
+          and chit.change == each.stamp.change
+          and chit.time == each.stamp.time
+      }
+      :cancellation => {
+        adds = ticket.amendments
+          .filter(each => each.effect is :add and not each.sent_to.is_empty())
+          .flat_map(each => each.items)
+        slip is :cancellation(_)
+          and chit.dishes
+            == if ticket.sent_to.is_empty() { adds } else { @on_ticket(station, ticket) + adds }
+      }
+    }
+}
+
+fn Tracked.on_ticket(self, station: Name, ticket: Ticket) -> List<Item> {
+  claim match ticket.original {
+    :as_ordered => result == items.of_station(@order.dishes, station)
+    :rewritten(listed) => result == listed
+    :absent => result.is_empty()
+  }
+
+  match ticket.original {
+    :as_ordered => items.of_station(@order.dishes, station)
+    :rewritten(listed) => listed
+    :absent => []
+  }
 }
 
 // Records that a slip is about to go to `printer`, and returns it.
 pub fn Tracked.send(edit self, station: Name, kind: Kind, printer: Name) -> Slip {
-  require @tickets.has(station)
+  require @tickets.has(station) and @tickets[station].has_slip(kind)
   claim @tickets.get(station) is some(ticket) and ticket.recipients(kind).has(printer)
   claim (old self).is_shown_by(result, station, kind)
   claim @differs_only_at(old self, station)
     and @tickets[station].adds_send((old @tickets)[station], kind, printer)
 
-  chit = Chit {
+  slip = @slip_for(station, kind)
+  _ = @tickets[station].send(kind, printer)
+  slip
+}
+
+fn Tracked.slip_for(self, station: Name, kind: Kind) -> Slip {
+  require @tickets.has(station) and @tickets[station].has_slip(kind)
+  claim @is_shown_by(result, station, kind)
+
+  ticket = @tickets[station]
+  heading = Chit {
     order: @order.id,
     table: @order.table,
     time: @time,
     station,
-    dishes: items.of_station(@order.dishes, station),
-    sent_before: @tickets[station].send(kind, printer),
+    dishes: [],
+    sent_before: ticket.recipients(kind),
   }
 
   match kind {
-    :original => :ticket(chit)
-    :cancellation => :cancellation(chit)
+    :original => :ticket(Chit { ..heading, dishes: @on_ticket(station, ticket) })
+    :amendment(at) => {
+      each = ticket.amendments[at]
+      chit = Chit {
+        ..heading,
+        change: each.stamp.change,
+        time: each.stamp.time,
+        dishes: each.items,
+      }
+
+      if each.effect is :void { :void(chit) } else { :add(chit) }
+    }
+    :cancellation => {
+      adds = ticket.amendments.filter(each => each.is_sent_add()).flat_map(each => each.items)
+      dishes = if ticket.sent_to.is_empty() { adds } else { @on_ticket(station, ticket) + adds }
+      :cancellation(Chit { ..heading, dishes })
+    }
   }
 }
 
