@@ -1,6 +1,6 @@
 // The open orders, and what each printer should print next. It does no input or output.
 import ./fault { Fault }
-import ./order { Name }
+import ./order { Change, Name }
 import ./routes { Notice, Routes }
 import ./slip { Slip }
 import ./ticket { Kind }
@@ -54,10 +54,7 @@ spec fn Kitchen.remembers_sends_of(self, was: Kitchen) -> Bool {
   every id, before in was.orders {
     if @orders.get(id) is some(now) {
       every station, ticket in before.tickets {
-        (every printer in ticket.sent_to { now.was_sent(station, :original, printer) })
-          and every printer in ticket.cancellation_sent_to {
-            now.was_sent(station, :cancellation, printer)
-          }
+        now.tickets.has(station) and now.tickets[station].remembers_sends_of(ticket)
       }
     }
   }
@@ -98,6 +95,13 @@ pub fn Kitchen.cancel(edit self, id: Name) {
   claim @orders[id].cancels((old @orders)[id]) and @keeps_other_orders(old self, id)
 
   @orders[id].cancel()
+}
+
+pub fn Kitchen.change(edit self, change: Change, turn: Size, time: Str) {
+  require @orders.has(change.id) and not @orders[change.id].is_canceled()
+  claim @orders[change.id].last_change == change and @keeps_other_orders(old self, change.id)
+
+  @orders[change.id].change(change, turn, time)
 }
 
 // Forgets an order if it has nothing left to print, and returns whether it did.
@@ -157,17 +161,22 @@ pub fn Kitchen.start_job(edit self, printer: Name) -> (Job, Slip)? {
       and @orders[id].tickets[station].sent_to.has(printer)
   }
 
-  // A ticket or a cancellation has all of the station's dishes, and only its send is put on record.
+  // So does an add.
+  claim if result is some((job, :add(_))) {
+    job is :for_order(_, station, _) and @routes.serves(printer, station)
+  }
+
+  // An order's slip has all of its dishes, and only its send is put on record.
   claim if result is some((:for_order(id, station, kind), slip)) {
     (old @orders)[id].is_shown_by(slip, station, kind)
       and @keeps_other_orders(old self, id)
       and @orders[id].differs_only_at((old @orders)[id], station)
       and @orders[id].tickets[station].adds_send((old @orders)[id].tickets[station], kind, printer)
   } else {
-    identical(@orders, old @orders) and result is not some((_, :ticket(_) | :cancellation(_)))
+    identical(@orders, old @orders) and if result is some((_, slip)) { slip.chit() is none }
   }
 
-  claim if result is some((job, _)) { (old self).is_needed(job) }
+  claim if result is some((job, _)) { (old self).is_needed(job, printer) }
 
   // The notice that will go on record is the one on the paper.
   claim if result is some((:notice(notice), slip)) {
@@ -190,6 +199,7 @@ pub fn Kitchen.start_job(edit self, printer: Name) -> (Job, Slip)? {
       and @owes_no_cancellation(printer)
       and @routes.serves_all_routed_to(printer)
       and @leaves_no_ticket_waiting(printer)
+      and @leaves_no_amendment_waiting(printer)
   }
 
   if @routes.health(printer) is not :working or @printing.has(printer) { return none }
@@ -205,31 +215,45 @@ pub fn Kitchen.start_job(edit self, printer: Name) -> (Job, Slip)? {
   (job, slip)
 }
 
-// Nobody is told to stop a dish that's wanted, or to cook one that has printed or is printing.
-spec fn Kitchen.is_needed(self, job: Job) -> Bool {
+// Nobody is told to stop a dish that's wanted, or to cook one that has printed or is printing. A
+// void or an add waits for the slips before it, and none is sent once the order is canceled.
+spec fn Kitchen.is_needed(self, job: Job, printer: Name) -> Bool {
   if job is :for_order(id, station, kind) {
     @orders.get(id) is some(tracked)
       and tracked.tickets.get(station) is some(ticket)
       and ticket.is_canceled == (kind is :cancellation)
-      and (ticket.is_canceled or (ticket.printed_at is none and not @is_printing(job)))
+      and (ticket.is_stop(kind) or (@routes.serves(printer, station) and not @is_printing(job)))
+      and match kind {
+        :original => ticket.is_waiting()
+        :amendment(at) => ticket.is_next(at, printer, @routes.serves(printer, station))
+        :cancellation => true
+      }
   }
 }
 
 spec fn Kitchen.owes_no_cancellation(self, printer: Name) -> Bool {
   every _, tracked in @orders {
-    every _, ticket in tracked.tickets {
-      if ticket.is_canceled and ticket.sent_to.has(printer) {
-        ticket.cancellation_printed_at.has(printer)
-      }
-    }
+    every _, ticket in tracked.tickets { not ticket.owes_cancellation(printer) }
   }
 }
 
 spec fn Kitchen.leaves_no_ticket_waiting(self, printer: Name) -> Bool {
   every id, tracked in @orders {
     every station, ticket in tracked.tickets {
-      if @routes.serves(printer, station) and not ticket.is_canceled and ticket.printed_at is none {
+      if @routes.serves(printer, station) and not ticket.is_canceled and ticket.is_waiting() {
         @is_printing(:for_order(id, station, :original))
+      }
+    }
+  }
+}
+
+spec fn Kitchen.leaves_no_amendment_waiting(self, printer: Name) -> Bool {
+  every id, tracked in @orders {
+    every station, ticket in tracked.tickets {
+      every at, each in ticket.amendments {
+        if ticket.is_due(at, printer, @routes.serves(printer, station)) {
+          each.effect is :add and @is_printing(:for_order(id, station, :amendment(at)))
+        }
       }
     }
   }
@@ -237,47 +261,51 @@ spec fn Kitchen.leaves_no_ticket_waiting(self, printer: Name) -> Bool {
 
 fn Kitchen.is_printing(self, job: Job) -> Bool { @printing.any((_, other) => other == job) }
 
-// Cancellations go ahead of tickets, since the dish may be on the stove.
 fn Kitchen.next_job(self, printer: Name) -> Job? {
-  claim if result is some(:for_order(_, station, :original)) { @routes.serves(printer, station) }
-  claim if result is some(job) { @is_needed(job) }
+  claim if result is some(job) { @is_needed(job, printer) }
   claim (result == :missing_orders) == not (@damaged.is_empty() or @warned.has(printer))
   claim if result is none {
     @owes_no_cancellation(printer)
       and @routes.serves_all_routed_to(printer)
       and @leaves_no_ticket_waiting(printer)
+      and @leaves_no_amendment_waiting(printer)
   }
 
   if not @damaged.is_empty() and not @warned.has(printer) { return :missing_orders }
   if @routes.notice_due(printer) is some(notice) { return :notice(notice) }
   served = @routes.stations.keys().filter(station => @routes.serves(printer, station))
-  @oldest_due(:cancellation, printer, served) else @oldest_due(:original, printer, served)
+  @most_urgent(printer, served)
 }
 
-fn Kitchen.oldest_due(self, kind: Kind, printer: Name, served: [Name]) -> Job? {
-  claim if result is some(:for_order(_, station, :original)) { served.has(station) }
-  claim if result is some(job) { job is :for_order(_, _, _) and @is_needed(job) }
+// Cancellations and voids go ahead of tickets and adds, since the dish may be on the stove.
+fn Kitchen.most_urgent(self, printer: Name, served: [Name]) -> Job? {
+  proved require every station: Name { served.has(station) == @routes.serves(printer, station) }
+  claim if result is some(job) { job is :for_order(_, _, _) and @is_needed(job, printer) }
   claim if result is none {
     every id, tracked in @orders {
       every station, ticket in tracked.tickets {
-        if ticket.due_at(printer, served.has(station)) == kind {
-          kind is :original and @is_printing(:for_order(id, station, kind))
+        if ticket.due_at(printer, served.has(station)) is some(kind) {
+          not ticket.is_stop(kind) and @is_printing(:for_order(id, station, kind))
         }
       }
     }
   }
 
+  var oldest: Job? = none, oldest_turn = 0
   for id, tracked in @orders {
     for station, ticket in tracked.tickets {
-      if ticket.due_at(printer, served.has(station)) != kind { continue }
+      kind = ticket.due_at(printer, served.has(station)) else continue
+      if ticket.is_stop(kind) { return :for_order(id, station, kind) }
+      turn = tracked.turn_of(ticket, kind)
+      if oldest is not none and oldest_turn <= turn { continue }
       job = Job.for_order(id, station, kind)
 
       // A neighbor may be halfway through a ticket when the station's own printer comes back.
-      if kind is :cancellation or not @is_printing(job) { return job }
+      if not @is_printing(job) { (oldest, oldest_turn) = (job, turn) }
     }
   }
 
-  none
+  oldest
 }
 
 fn Kitchen.reason_for_move(self, station: Name) -> Text {
@@ -330,8 +358,8 @@ pub fn Kitchen.finish_job(edit self, printer: Name) -> Name? {
       none
     }
     :for_order(id, station, kind) => {
-      // The order is gone if another printer's copy of a cancellation has settled it. Its id
-      // may even belong to a new order by now, which this slip says nothing about.
+      // The order is gone if another printer's copy of a cancellation or a void has settled it. Its
+      // id may even belong to a new order by now, which this slip says nothing about.
       edit tracked = @orders.get(id) else return none
       if not tracked.was_sent(station, kind, printer) { return none }
       tracked.confirm(station, kind, printer, @routes.serves(printer, station))

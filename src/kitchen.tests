@@ -1,4 +1,4 @@
-import ./order { Dish, Order }
+import ./order { Dish, Order, Phrase }
 import ./routes { Station }
 
 fn working() -> Kitchen {
@@ -14,8 +14,20 @@ fn working() -> Kitchen {
   kitchen
 }
 
+fn Kitchen.next_turn(self) -> Size { @orders.map((_, each) => each.last_turn() + 1).max() else 0 }
+
 fn Kitchen.place(edit self, id: Name, station: Name = "grill") {
-  @add(Tracked.new(Order { id, dishes: [Dish { name: "Burger", station }] }, @orders.size, "12:30"))
+  @add(Tracked.new(Order { id, dishes: [Dish { name: "Burger", station }] }, @next_turn(), "12:30"))
+}
+
+fn Kitchen.change_to(edit self, id: Name, name: Phrase) {
+  change = Change {
+    id,
+    change: @orders[id].next_change(),
+    dishes: [Dish { name, station: "grill" }],
+  }
+
+  @change(change, @next_turn(), "12:40")
 }
 
 fn summary(slip: Slip) -> Text {
@@ -112,4 +124,47 @@ test "that copy isn't put down to a new order with the same id" {
   kitchen.cancel("1")
   _ = kitchen.finish_job("fry")
   expect kitchen.drain("fry") == "cancel 1"
+}
+
+fn Kitchen.print_one(edit self, printer: Name) {
+  _ = @start_job(printer)
+  _ = @finish_job(printer)
+}
+
+test "a void goes first, an add waits from its change, and an unsent ticket keeps its turn" {
+  var kitchen = working()
+  for id in ["1", "2", "3"] { kitchen.place(id) }
+  kitchen.print_one("grill")
+  kitchen.change_to("1", "Steak")
+  kitchen.place("4")
+  kitchen.change_to("2", "Steak")
+  kitchen.change_to("1", "Wings")
+  expect kitchen.drain("grill") == "void 1.1, 2, 3, add 1.1, void 1.2, 4, add 1.2"
+}
+
+test "a void waits for the ticket that a neighbor is printing, and then goes there too" {
+  var kitchen = working()
+  kitchen.report_fault("grill", :jammed)
+  expect kitchen.drain("fry") == "grill here"
+  kitchen.place("1")
+  _ = kitchen.start_job("fry")
+  kitchen.pass_test("grill")
+  kitchen.change_to("1", "Steak")
+  expect kitchen.drain("grill") == "" and kitchen.finish_job("fry") == "1"
+  expect kitchen.drain("grill") == "void 1.1, add 1.1"
+  expect kitchen.drain("fry") == "grill to grill, void 1.1" and kitchen.orders.is_empty()
+}
+
+test "an add that a neighbor is printing isn't sent to the printer that comes back" {
+  var kitchen = working()
+  kitchen.place("1")
+  kitchen.print_one("grill")
+  kitchen.change_to("1", "Steak")
+  kitchen.print_one("grill")
+  kitchen.report_fault("grill", :jammed)
+  kitchen.print_one("fry")
+  expect kitchen.start_job("fry") is some((_, :add(_)))
+  kitchen.pass_test("grill")
+  expect kitchen.drain("grill") == "" and kitchen.finish_job("fry") == "1"
+  expect kitchen.drain("grill") == "" and kitchen.close_if_settled("1")
 }

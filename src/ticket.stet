@@ -213,13 +213,17 @@ pub spec fn Ticket.is_due(self, at: Int, printer: Name, has_station: Bool) -> Bo
     and (@owes_void(at, printer) or (has_station and not each.cook_was_told))
 }
 
+pub spec fn Ticket.is_next(self, at: Int, printer: Name, has_station: Bool) -> Bool {
+  @is_due(at, printer, has_station) and every earlier in 0..at { not @owes_void(earlier, printer) }
+}
+
 // Returns the next slip that `printer` has to print. `has_station` is whether the station's work
 // goes there now.
 pub fn Ticket.due_at(self, printer: Name, has_station: Bool) -> Kind? {
   claim (result == :original) == (has_station and @is_waiting() and not @is_canceled)
   claim if result == :cancellation { @is_canceled }
   claim if @owes_cancellation(printer) { result == :cancellation }
-  claim if result is some(:amendment(at)) { @is_due(at, printer, has_station) }
+  claim if result is some(:amendment(at)) { @is_next(at, printer, has_station) }
   claim every at in 0..@amendments.size {
     if @is_due(at, printer, has_station) { result is some(:amendment(first)) and first <= at }
   }
@@ -266,6 +270,15 @@ pub fn Ticket.holders(self, count: Size) -> List<Name> {
 
 pub fn Ticket.has_slip(self, kind: Kind) -> Bool {
   if kind is :amendment(at) { at < @amendments.size } else { true }
+}
+
+// Whether a slip tells the cook to stop, as a cancellation or a void does.
+pub fn Ticket.is_stop(self, kind: Kind) -> Bool {
+  match kind {
+    :original => false
+    :amendment(at) => @amendments.get(at) is some(each) and each.effect is :void
+    :cancellation => true
+  }
 }
 
 // Records that a slip is about to be sent, and returns the printers that may have printed it

@@ -1,33 +1,104 @@
 // An order that has been accepted, with a ticket for each of its stations.
 import json { Json }
-import ./items { Item }
-import ./order { Name, Order }
+import ./amendment { Stamp }
+import ./items { Item, Recipe }
+import ./order { Change, Dish, Name, Order }
 import ./slip { Chit, Slip }
 import ./ticket { Kind, Ticket }
 
 // `number` puts the open orders in sequence, and `time` is when this one came, as it's printed.
+// `order` stays as it was first sent.
 pub type Tracked {
   pub readonly number: Size,
   pub readonly time: Text,
   pub readonly order: Order,
   pub readonly tickets: Map<Name, Ticket>,
+  pub readonly last_change: Change? = none,
 }
   claim every dish in @order.dishes { @tickets.has(dish.station) }
+  claim if @last_change is some(change) {
+    every dish in change.dishes { @tickets.has(dish.station) }
+  }
 
   // An order is canceled whole, or not at all.
   claim (every _, ticket in @tickets { ticket.is_canceled })
     or (every _, ticket in @tickets { not ticket.is_canceled })
 
   claim every method { identical(@order, old @order) and @time == old @time }
+  claim every method except [change] { @last_change == old @last_change and @number == old @number }
+
+  // The slips come to exactly what the guests want now.
+  claim every method {
+    if (old self).adds_up() { @adds_up() }
+  }
 
 pub Tracked is Json { is_saved = true }
 
 pub fn Tracked.new(take order: Order, number: Size, time: Str) -> Tracked {
   claim identical(result.order, old order)
   claim every _, ticket in result.tickets { ticket.is_new() }
+  claim result.last_change is none and result.adds_up()
 
   tickets = Map.of(order.stations(), station => (station, Ticket.new()))
   Tracked { number, time, order, tickets }
+}
+
+// The dishes of the order as it was last changed.
+fn Tracked.dishes(self) -> [Dish] {
+  if @last_change is some(change) { change.dishes } else { @order.dishes }
+}
+
+pub fn Tracked.next_change(self) -> Int { (@last_change?.change else 0) + 1 }
+
+// Whether each station's ticket and adds, less its voids, come to its part of the order.
+pub spec fn Tracked.adds_up(self) -> Bool {
+  every station, ticket in @tickets {
+    every recipe: Recipe {
+      ticket.net(items.of_station(@order.dishes, station), recipe)
+        == items.total(items.of_station(@dishes(), station), recipe)
+    }
+  }
+}
+
+// `turn` comes after that of every open order and change.
+pub fn Tracked.change(edit self, change: Change, turn: Size, time: Str) {
+  require not @is_canceled()
+  claim @last_change == change and @dishes() == change.dishes
+
+  // Numbers start again when the keeper does, so a finished order's may no longer be in sequence.
+  if @is_settled() { @number = turn }
+
+  before = copy @dishes()
+  stamp = Stamp { change: change.change, turn, time }
+  for station in change.order().stations() {
+    if not @tickets.has(station) { @tickets[station] = Ticket.absent() }
+  }
+
+  for station, edit ticket in @tickets {
+    ticket.change(
+      items.of_station(before, station),
+      items.of_station(change.dishes, station),
+      stamp,
+    )
+  }
+
+  @last_change = change
+}
+
+// The place of a ticket or an add among those that are waiting to print.
+pub fn Tracked.turn_of(self, ticket: Ticket, kind: Kind) -> Size {
+  require ticket.has_slip(kind)
+
+  if kind is :amendment(at) { ticket.amendments[at].stamp.turn } else { @number }
+}
+
+pub fn Tracked.last_turn(self) -> Size {
+  var last = @number
+  for _, ticket in @tickets {
+    for each in ticket.amendments { last = max(last, each.stamp.turn) }
+  }
+
+  last
 }
 
 // Whether the other stations' tickets are as they were.

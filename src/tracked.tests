@@ -1,5 +1,3 @@
-import ./order { Dish }
-
 fn lunch() -> Tracked {
   dishes: List<Dish> = [
     Dish { name: "Burger", station: "grill" },
@@ -27,4 +25,38 @@ test "an order is settled once every station's ticket has printed" {
   expect tracked.is_settled()
   tracked.cancel()
   expect tracked.is_canceled() and not tracked.is_settled()
+}
+
+fn Tracked.change_to(edit self, dishes: order.Dishes) {
+  @change(Change { id: "41", change: @next_change(), dishes }, 0, "12:40")
+}
+
+fn names(slip: Slip) -> Text {
+  :ticket(chit) | :void(chit) | :add(chit) | :cancellation(chit) = slip else return ""
+  chit.dishes.map(dish => "{dish.quantity} {dish.recipe.name}").join(", ")
+}
+
+test "an unsent ticket lists its dishes as the change does, even if nothing differs" {
+  var tracked = lunch()
+  tracked.change_to(tracked.order.dishes.reversed())
+  expect names(tracked.send("grill", :original, "grill")) == "1 Steak, 1 Burger"
+}
+
+test "a void follows the order as it was last changed, and has its change's time" {
+  var tracked = lunch()
+  _ = tracked.send("grill", :original, "grill")
+  tracked.change_to(tracked.order.dishes.reversed())
+  tracked.change_to([Dish { name: "Fries", station: "fry" }])
+  void = tracked.send("grill", :amendment(0), "grill")
+  expect void is :void(chit) and chit.change == 2 and chit.time == "12:40"
+  expect names(void) == "1 Steak, 1 Burger"
+  expect names(tracked.send("grill", :original, "fry")) == "1 Burger, 1 Steak"
+}
+
+test "a station that's new to the order is canceled with just the adds that were sent" {
+  var tracked = lunch()
+  for name in ["Salad", "Soup"] { tracked.change_to([Dish { name, station: "expo" }]) }
+  expect tracked.send("expo", :amendment(0), "expo") is :add(_)
+  tracked.cancel()
+  expect names(tracked.send("expo", :cancellation, "expo")) == "1 Salad"
 }
