@@ -108,7 +108,7 @@ fn Attendant.work(edit self, edit connection: Link) {
     slip = @wait_for_slip(edit connection)
     @print(edit connection, slip)
     calls.confirm(@printer.name)
-    if slip is :ticket(_) { @gap_between_tests = first_gap_between_tests }
+    if slip is :ticket(_) | :add(_) { @gap_between_tests = first_gap_between_tests }
   }
 }
 

@@ -6,11 +6,16 @@ import zone { Zone }
 import server/mailbox
 import ./desk { Answer, Desk }
 import ./fault { Fault }
-import ./order { Name, Order }
+import ./order { Change, Name, Order }
 import ./slip { Slip }
 
 // What a till can ask for.
-pub type Request = place(Order) | cancel(Name) | kitchen_status | order_status(Name)
+pub type Request =
+  | place(Order)
+  | change(Change)
+  | cancel(Name)
+  | kitchen_status
+  | order_status(Name)
 
 pub Request is Json
 
@@ -62,10 +67,11 @@ fn handle(edit desk: Desk, call: Call, time_zone: Zone) -> Reply {
   :noted
 }
 
-// A till hears about an order or a cancellation only from the call that saves it.
+// A till hears about an order, a change or a cancellation only from the call that saves it.
 spec fn answers(given: Answer, request: Request) -> Bool {
   match request {
     :place(placed) => Desk.place(order: placed) returned given
+    :change(asked) => Desk.change(change: asked) returned given
     :cancel(id) => Desk.cancel(id: id) returned given
     :kitchen_status | :order_status(_) => true
   }
@@ -73,12 +79,15 @@ spec fn answers(given: Answer, request: Request) -> Bool {
 
 fn answer(edit desk: Desk, request: Request, time_zone: Zone) -> Answer {
   match request {
-    :place(new_order) => desk.place(new_order, time_zone.format("%a %-d %b %H:%M", Clock.now()))
+    :place(new_order) => desk.place(new_order, time_now(time_zone))
+    :change(change) => desk.change(change, time_now(time_zone))
     :cancel(id) => desk.cancel(id)
     :kitchen_status => desk.kitchen_status()
     :order_status(id) => desk.status_of(id)
   }
 }
+
+fn time_now(time_zone: Zone) -> Text { time_zone.format("%a %-d %b %H:%M", Clock.now()) }
 
 pub fn ask(request: Request) -> Answer {
   :answer(given) = mailbox.call(Calls, :request(request)) else panic("a request gets an answer")

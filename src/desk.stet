@@ -6,7 +6,7 @@ import json { Json }
 import ./fault { Fault }
 import ./items
 import ./kitchen { Kitchen }
-import ./order { Name, Order }
+import ./order { Change, Name, Order }
 import ./routes { Routes }
 import ./slip { Slip }
 import ./status
@@ -57,7 +57,7 @@ pub fn open(take store: Store, take routes: Routes) -> Desk {
   for id in found.damaged { Log.line("{Damaged { id }}") }
   var desk = Desk { kitchen: Kitchen.new(routes, found.damaged), store }
   for tracked in found.whole {
-    desk.next_number = tracked.number + 1
+    desk.next_number = max(desk.next_number, tracked.last_turn() + 1)
     for name, _ in tracked.tickets {
       if desk.kitchen.routes.stations.has(name) { continue }
       Log.line("order {tracked.order.id} is for the {name} station, which isn't in kitchen.json")
@@ -95,17 +95,76 @@ pub fn Desk.place(edit self, order: Order, time: Str) -> Answer {
     return :done("order {id} was already accepted{allergy_warnings(order)}")
   }
 
-  if order.stations().first_where(name => not @kitchen.routes.stations.has(name)) is some(name) {
-    return :refused("the kitchen has no station named {name}")
-  }
-
+  if @unknown_station(order) is some(name) { return no_such_station(name) }
   @kitchen.add(Tracked.new(order, @next_number, time))
   @next_number += 1
   @save(id)
   :done("order {id} is accepted{allergy_warnings(order)}")
 }
 
-// The lines that follow an order's acceptance.
+// The latest change can be sent again too.
+pub fn Desk.change(edit self, change: Change, time: Str) -> Answer {
+  // A change is only accepted if it's the latest on record, or has just been saved as that.
+  claim if succeeds and result is :done(_) {
+    last Desk.find returned some(known)
+      and not known.is_canceled()
+      and if known.last_change == change {
+        identical(@kitchen, old @kitchen)
+      } else {
+        last Store.save(_, saved) returned _
+          and saved.order == known.order
+          and saved.last_change == change
+          and if known.adds_up() { saved.adds_up() }
+      }
+  }
+
+  // Any other has to be the next, for the same table and for stations that the kitchen has.
+  claim if succeeds and last Desk.find returned some(known) and not known.is_canceled() {
+    (result is :done(_))
+      == (known.last_change == change
+        or (change.change == (known.last_change?.change else 0) + 1
+          and change.table == known.order.table
+          and change.dishes.all(dish => (old @kitchen).routes.stations.has(dish.station))))
+  }
+
+  claim Desk.find(id: change.id) called and Desk.find.calls.size == 1
+  claim @kitchen.keeps_other_orders(old @kitchen, change.id)
+  claim if succeeds and result is :refused(_) {
+    identical(@kitchen, old @kitchen) and Store.save never called
+  }
+
+  id = change.id
+  known = (@find(id) catch e { return :refused("{e}") }) else return no_such_order(id)
+  if known.is_canceled() { return :refused("order {id} has been canceled") }
+  subject = "change {change.change} to order {id}"
+  wanted = change.order()
+  if known.last_change == change {
+    return :done("{subject} was already accepted{allergy_warnings(wanted)}")
+  }
+
+  if change.change != known.next_change() {
+    return :refused("order {id} expects change {known.next_change()}")
+  }
+
+  if change.table != known.order.table {
+    return :refused("a change can't alter order {id}'s table")
+  }
+
+  if @unknown_station(wanted) is some(name) { return no_such_station(name) }
+  if not @kitchen.orders.has(id) { @kitchen.add(known) }
+  @kitchen.change(change, @next_number, time)
+  @next_number += 1
+  @save(id)
+  :done("{subject} is accepted{allergy_warnings(wanted)}")
+}
+
+fn Desk.unknown_station(self, order: Order) -> Name? {
+  order.stations().first_where(name => not @kitchen.routes.stations.has(name))
+}
+
+fn no_such_station(name: Name) -> Answer { :refused("the kitchen has no station named {name}") }
+
+// The lines that follow the acceptance of an order or a change.
 fn allergy_warnings(order: Order) -> Text {
   var lines = ""
   for at, dish in order.dishes {
@@ -179,6 +238,14 @@ pub fn Desk.next_slip(edit self, printer: Name) -> Slip? {
   claim if succeeds and result is some(:ticket(chit) | :cancellation(chit)) {
     kind: Kind = if result is some(:ticket(_)) { :original } else { :cancellation }
     last Store.save(_, saved) returned _
+      and saved.order.id == chit.order
+      and saved.was_sent(chit.station, kind, printer)
+  }
+
+  // And of every void and add.
+  claim if succeeds and result is some(:void(chit) | :add(chit)) {
+    last Kitchen.start_job returned some((:for_order(_, _, kind), _))
+      and last Store.save(_, saved) returned _
       and saved.order.id == chit.order
       and saved.was_sent(chit.station, kind, printer)
   }

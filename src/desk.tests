@@ -70,10 +70,71 @@ test "a closed order is reopened to cancel it, once" {
   expect desk.cancel("1") == :done("order 1 was already canceled") and desk.print_next() is none
 }
 
+fn to(number: order.ChangeNumber, name: Str, station: Name = "grill") -> Change {
+  Change { id: "1", change: number, dishes: one(name, station).dishes }
+}
+
+test "a change that makes no sense is refused, and changes nothing" {
+  var desk = start()
+  expect desk.change(to(1, "Steak"), "12:40") == :refused("there's no order 1")
+  _ = desk.place(one("Burger"), "12:30")
+  _ = desk.change(to(1, "Steak"), "12:40")
+  expect desk.change(to(2, "Wings"), "12:40") == :done("change 2 to order 1 is accepted")
+  if each(true, false) { _ = desk.print_next() }
+
+  (files, kitchen) = (copy Fs.files, copy desk.kitchen)
+  for (change, reason) in [
+    (to(1, "Steak"), "order 1 expects change 3"),
+    (to(2, "Steak"), "order 1 expects change 3"),
+    (Change { ..to(2, "Wings"), table: "8" }, "order 1 expects change 3"),
+    (to(4, "Wings"), "order 1 expects change 3"),
+    (to(Int.max_value(), "Wings"), "order 1 expects change 3"),
+    (Change { ..to(3, "Wings"), table: "8" }, "a change can't alter order 1's table"),
+    (to(3, "Tart", "pastry"), "the kitchen has no station named pastry"),
+  ] {
+    expect desk.change(change, "12:50") == :refused(reason)
+    expect Fs.files == files and desk.kitchen.orders == kitchen.orders
+  }
+
+  _ = desk.cancel("1")
+  expect desk.change(to(each(2, 3), "Wings"), "12:50") == :refused("order 1 has been canceled")
+}
+
+test "an order is still compared with the one that was first sent" {
+  var desk = start()
+  _ = desk.place(one("Burger"), "12:30")
+  _ = desk.change(to(1, "Steak"), "12:40")
+  expect desk.place(one("Burger"), "12:50") == :done("order 1 was already accepted")
+  expect desk.place(one("Steak"), "12:50") == :refused("a different order already has the id 1")
+}
+
+test "an add keeps its turn through restarts, though the numbers start again" {
+  var desk = start()
+  for id in ["5", "6", "7", "1"] {
+    _ = desk.place(Order { ..one("Burger"), id }, "12:30")
+    _ = desk.print_next()
+  }
+
+  desk = start()
+  _ = desk.place(Order { ..one("Burger"), id: "2" }, "12:30")
+  for id in ["1", "5"] {
+    more = one("Burger").dishes + one("Steak").dishes
+    _ = desk.change(Change { id, change: 1, dishes: more }, "12:40")
+    if each(true, false) { desk = start() }
+    _ = desk.place(Order { ..one("Burger"), id: "after-{id}" }, "12:50")
+  }
+
+  desk = start()
+  var ids = List<Name>()
+  while desk.print_next() is some(:ticket(chit) | :add(chit)) { ids.push(chit.order) }
+  expect ids == ["2", "1", "after-1", "5", "after-5"]
+}
+
 test "a damaged record only holds up its own order" {
   var desk = start()
   io.save("saved/closed/1.json", "")
   expect desk.place(one("Burger"), "12:30") is :refused(_) and desk.cancel("1") is :refused(_)
+  expect desk.change(to(1, "Steak"), "12:40") is :refused(_)
   expect desk.place(Order { ..one("Burger"), id: "2" }, "12:30") is :done(_)
 }
 
@@ -353,6 +414,7 @@ fn Trial.check_damaged_orders(edit self) {
     refusal = Answer.refused("the saved file of order {id} is damaged")
     expect @desk.place(Order { ..one("Burger"), id }, "12:30") == refusal
     expect @desk.cancel(id) == refusal and @desk.status_of(id) == refusal
+    expect @desk.change(Change { ..to(1, "Steak"), id }, "12:40") == refusal
     expect io.read(file_of(id)) == contents
   }
 

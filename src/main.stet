@@ -39,6 +39,7 @@ data Options {
 type Command =
   | run  // look after the printers until stopped
   | order(file: cli.FileOrDash)  // print an order, from a JSON file or - for standard input
+  | change(file: cli.FileOrDash)  // change an order, from a file that has it as it should now be
   | cancel(id: Name)  // cancel an order
   | status(id: Name?)  // show the printers and what's waiting, or what became of one order
 
@@ -70,8 +71,12 @@ fn run(saved: Path) -> u8 {
   0
 }
 
-fn send_order(saved: Path, file: cli.FileOrDash) -> u8 {
-  new_order = order.parse(io.reader_or_stdin(file.path()).read_all(order.max_bytes)) catch e {
+fn send_file<E: Shown>(
+  saved: Path,
+  file: cli.FileOrDash,
+  parse: fn([u8]) -> Request fails E,
+) -> u8 {
+  request = parse(io.reader_or_stdin(file.path()).read_all(order.max_bytes)) catch e {
     if e is io.Error { reason: :too_large, .. } {
       return io.report(1, "keeper: the order is over 1 MiB")
     }
@@ -79,7 +84,7 @@ fn send_order(saved: Path, file: cli.FileOrDash) -> u8 {
     return io.report(2, "keeper: can't read the order: {e}")
   }
 
-  send(saved, :place(new_order))
+  send(saved, request)
 }
 
 fn send(saved: Path, request: Request) -> u8 {
@@ -107,7 +112,8 @@ fn main() -> u8 {
       _serving = serving.begin()
       run(saved) catch e { io.report(1, "keeper: {e}") }
     }
-    :order(file) => send_order(saved, file)
+    :order(file) => send_file(saved, file, text => :place(order.parse(text)))
+    :change(file) => send_file(saved, file, text => :change(order.parse_change(text)))
     :cancel(id) => send(saved, :cancel(id))
     :status(id) => send(saved, if id is some(one) { :order_status(one) } else { :kitchen_status })
   }

@@ -517,6 +517,46 @@ test "a keeper that can't make the folder for finished orders stops, and won't s
   })
 }
 
+const changed_order = `{"id": "41", "change": 1, "table": "7", "dishes": [`
+  + `{"name": "Satay", "station": "grill", "allergy": "peanuts"}, `
+  + `{"name": "Burger", "station": "grill", "quantity": 2}]}`
+
+test "a change is checked before the keeper is asked" {
+  (command, text, exit_code, message) = each(
+    ("change", changed_order, 3, "answer"),
+    ("change", changed_order.replace(`"change": 1`, `"change": 0`), 2, "change"),
+    ("change", changed_order.replace(`"change": 1, `, ""), 2, "change"),
+    ("change", Text(`{"id": "41", "change": 1, "table": "7", "dishes": []}`), 2, "dish"),
+    ("order", changed_order, 2, "order"),
+  )
+
+  with_kitchen(() => {
+    result = run_command("-k k {command} -", input: text)
+    expect result.exit_code == exit_code and result.stdout == "" and result.stderr.contains(message)
+  })
+}
+
+test "several tills can send the same change, and a rival one, at once" {
+  with_kitchen(() => {
+    _ = start_keeper()
+    _ = place("41")
+    wait(2s)
+    results = simulate(only: [], () => tasks.map_index(4, at => {
+      run_command("-k k change -", input: changed_order.replace("Satay", "Satay {at % 2}"))
+    }))
+
+    expect results.map(each => each.stdout + each.stderr).sorted() == [
+      "change 1 to order 41 is accepted\n",
+      "change 1 to order 41 was already accepted\n",
+      "keeper: order 41 expects change 2\n",
+      "keeper: order 41 expects change 2\n",
+    ]
+
+    wait(5s)
+    expect titles(:grill) == "TEST PRINT, GRILL, VOID GRILL, ADD GRILL"
+  })
+}
+
 // The rest of this file checks the rules in NOTES.md against nothing but the paper.
 
 // Here the fryer's printer has two stations of its own.
