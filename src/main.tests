@@ -2,8 +2,8 @@
 import io
 import tasks
 import server/scenarios {
-  CommandResult, HostProcess, main_host, read_file_bytes, remove_file, run_command, set_disk_fault,
-  start_command, wait, write_file,
+  CommandResult, HostProcess, main_host, read_file, read_file_bytes, remove_file, run_command,
+  set_disk_fault, start_command, wait, write_file,
 }
 import ./fake_printers { Paper, Printer, Printers, Trouble }
 
@@ -554,6 +554,204 @@ test "several tills can send the same change, and a rival one, at once" {
 
     wait(5s)
     expect titles(:grill) == "TEST PRINT, GRILL, VOID GRILL, ADD GRILL"
+  })
+}
+
+// As `with_narrow_expo`, but the grill's only neighbor is the fryer.
+fn with_one_neighbor(story: fn()) {
+  with_narrow_expo(() => {
+    setup = read_file("k/kitchen.json") else panic("the kitchen is set up")
+    write_file(
+      "k/kitchen.json",
+      setup.replace(`["fry", "expo"]`, `["fry"]`).replace(`["grill"]`, "[]"),
+    )
+    story()
+  })
+}
+
+fn dish(quantity: Int, name: Str, station: Str = "grill", allergy: Str? = none) -> Text {
+  note = allergy.map(text => ", \"allergy\": \"{text}\"") else ""
+  "\{\"name\": \"{name}\", \"station\": \"{station}\", \"quantity\": {quantity}{note}}"
+}
+
+const fries = dish(1, "Fries", "fry")
+const first_dishes: List<Text> = [dish(1, "Satay"), dish(3, "Burger"), fries]
+
+fn place_41() -> CommandResult {
+  text = "\{\"id\": \"41\", \"table\": \"7\", \"dishes\": [{first_dishes.join(", ")}]}"
+  run_command("-k k order -", input: text)
+}
+
+fn change_41(number: Int, dishes: [Text], table: Str = "7") -> CommandResult {
+  fields = "\"id\": \"41\", \"change\": {number}, \"table\": \"{table}\""
+  run_command("-k k change -", input: "\{{fields}, \"dishes\": [{dishes.join(", ")}]}")
+}
+
+// Each of a printer's slips, without its time and blank rows.
+fn slips(printer: Printer) -> List<Text> {
+  papers_at(printer).map(each => {
+    each.rows.filter(row => not row.is_blank() and not row.starts_with("Mon 1 Mar")).join("\n")
+  })
+}
+
+fn unfinished() -> List<Text> {
+  keeper("status").stdout.lines().filter(line => line.starts_with("order")).map(line => Text(line))
+}
+
+fn run_out_of_paper(printers: [Printer]) {
+  for printer in printers { Printers.set_trouble(printer, :runs_out(0)) }
+  wait(5s)
+}
+
+fn refill(printer: Printer) {
+  Printers.set_trouble(printer, none)
+  wait(10s)
+}
+
+test "a late allergy voids the plain dish and adds the safe one, once" {
+  satay = dish(1, "Satay", allergy: "peanuts")
+  dishes = [satay, dish(2, "Burger"), fries, dish(1, "Salad", "expo", "sữa")]
+  warning = "tell the cook: the allergy note of dish 4 won't print exactly\n"
+  with_one_neighbor(() => {
+    process = start_keeper()
+    _ = place_41()
+    wait(5m)
+    expect change_41(1, dishes)
+      == CommandResult { stdout: "change 1 to order 41 is accepted\n{warning}" }
+    wait(5s)
+    expect titles(:fry) == "TEST PRINT, FRY"
+    expect texts(:expo)[1..] == [
+      "ADD EXPO Order 41, table 7, change 1 Mon 1 Mar 09:05 "
+        + "!! 1 x Salad !! ALLERGY: sua !! NOT EXACT: ASK SERVER -- END --",
+    ]
+
+    expect slips(:grill)[2..] == [
+      """
+        VOID GRILL
+        Order 41, table 7, change 1
+        1 x Satay
+        1 x Burger
+        -- TAKE THESE OFF --
+        """,
+      """
+        ADD GRILL
+        Order 41, table 7, change 1
+        !! 1 x Satay
+           !! ALLERGY: peanuts
+        -- END --
+        """,
+    ]
+
+    expect keeper("status 41").stdout == """
+      order 41, grill: printed at grill
+      order 41, grill, void 1: printed at grill
+      order 41, grill, add 1: printed at grill
+      order 41, fry: printed at fry
+      order 41, expo, add 1: printed at expo
+
+      """
+
+    process.signal(:kill)
+    _ = start_keeper()
+    printed = Printers.papers_so_far().size
+    expect change_41(1, dishes)
+      == CommandResult { stdout: "change 1 to order 41 was already accepted\n{warning}" }
+    expect place_41() == CommandResult { stdout: "order 41 was already accepted\n" }
+    refusal = CommandResult { exit_code: 1, stderr: "keeper: order 41 expects change 2\n" }
+    expect change_41(1, [satay]) == refusal and change_41(3, dishes) == refusal
+    expect change_41(2, dishes, table: "8").exit_code == 1
+    expect change_41(2, dishes + [dish(1, "Gin", "bar")]).exit_code == 1
+    wait(5s)
+    expect Printers.papers_so_far().size == printed
+  })
+}
+
+test "tickets that haven't been sent take a change in" {
+  with_one_neighbor(() => {
+    run_out_of_paper(Printer.all)
+    process = start_keeper()
+    _ = place_41()
+    expect change_41(1, [dish(1, "Satay", allergy: "peanuts"), dish(3, "Burger")]).exit_code == 0
+    expect unfinished() == ["order 41, grill: waiting to print"]
+    process.signal(:kill)
+    _ = start_keeper()
+    for printer in [Printer.grill, :fry] { refill(printer) }
+    expect slips(:grill)[1..]
+      == ["GRILL\nOrder 41, table 7\n!! 1 x Satay\n   !! ALLERGY: peanuts\n3 x Burger\n-- END --"]
+    expect titles(:fry) == "TEST PRINT"
+    expect keeper("status 41").stdout
+      == "order 41, grill: printed at grill\norder 41, fry: nothing to print\n"
+  })
+}
+
+test "a change to a ticket that was cut short follows it, and its void waits for the grill" {
+  with_one_neighbor(() => {
+    run_out_of_paper([:fry])
+    process = start_keeper()
+    Printers.set_trouble(:grill, :runs_out(5))
+    _ = place_41()
+    wait(5s)
+    _ = change_41(1, [dish(1, "Satay"), dish(2, "Burger"), dish(1, "Steak"), fries])
+    process.signal(:kill)
+    _ = start_keeper()
+    refill(:fry)
+    void = "VOID GRILL\nOrder 41, table 7, change 1\n1 x Burger\n-- TAKE THESE OFF --"
+    expect titles(:fry).starts_with("TEST PRINT, GRILL TICKETS NOW PRINT HERE, ")
+    expect slips(:fry)[2..] == [
+      "POSSIBLE REPEAT\nCheck first. Sent before to:\ngrill\n"
+        + "GRILL\nOrder 41, table 7\n1 x Satay\n3 x Burger\n-- END --",
+      void,
+      "FRY\nOrder 41, table 7\n1 x Fries\n-- END --",
+      "ADD GRILL\nOrder 41, table 7, change 1\n1 x Steak\n-- END --",
+    ]
+
+    expect unfinished() == ["order 41, grill, void 1: printed at fry; waiting for grill"]
+    refill(:grill)
+    expect titles(:grill) == "TEST PRINT, GRILL, TEST PRINT, POSSIBLE REPEAT"
+    expect slips(:grill)[3] == "POSSIBLE REPEAT\nCheck first. Sent before to: fry\n{void}"
+    expect unfinished().is_empty()
+  })
+}
+
+test "a cancellation lists the ticket and the adds that were sent, and drops the rest" {
+  with_one_neighbor(() => {
+    _ = start_keeper()
+    _ = place_41()
+    wait(2s)
+    printed = Printers.papers_so_far().size
+    split = [fries, dish(1, "Burger"), dish(1, "Satay"), dish(2, "Burger")]
+    expect change_41(1, split).exit_code == 0
+    wait(2s)
+    expect Printers.papers_so_far().size == printed
+
+    dishes = [dish(1, "Satay"), dish(4, "Burger"), fries]
+    _ = change_41(2, dishes)
+    wait(2s)
+    expect Printers.papers_so_far().size == printed + 1
+    expect slips(:grill).last() == "ADD GRILL\nOrder 41, table 7, change 2\n1 x Burger\n-- END --"
+
+    run_out_of_paper([:grill, :fry])
+    _ = change_41(3, dishes + [dish(1, "Steak")])
+    expect unfinished() == ["order 41, grill, add 3: waiting to print"]
+    expect keeper("cancel 41").exit_code == 0 and change_41(4, dishes).exit_code == 1
+    expect unfinished() == [
+      "order 41, grill: printed at grill; cancellation waiting for grill",
+      "order 41, grill, add 2: printed at grill; cancellation waiting for grill",
+      "order 41, fry: printed at fry; cancellation waiting for fry",
+    ]
+
+    for printer in [Printer.grill, :fry] { refill(printer) }
+    expect slips(:grill)[3..] is [_, cancellation]
+      and cancellation
+        == "CANCEL GRILL\nOrder 41, table 7\n1 x Satay\n3 x Burger\n1 x Burger\n-- DO NOT MAKE --"
+    expect Printers.papers_so_far().all(each => not each.text().contains("Steak"))
+    expect keeper("status 41").stdout == """
+      order 41, grill: printed at grill; canceled
+      order 41, grill, add 2: printed at grill; canceled
+      order 41, grill, add 3: canceled
+      order 41, fry: printed at fry; canceled
+
+      """
   })
 }
 

@@ -5,7 +5,7 @@ import ./routes { Routes }
 import ./ticket { Ticket }
 import ./tracked { Tracked }
 
-// Each printer, each station, each ticket that has something left to print, and each damaged order.
+// Each printer, each station, each slip that has something left to print, and each damaged order.
 pub fn of_kitchen(kitchen: Kitchen, damaged: [Name]) -> Text {
   var printers = Set<Name>()
   for _, station in kitchen.routes.stations {
@@ -16,7 +16,9 @@ pub fn of_kitchen(kitchen: Kitchen, damaged: [Name]) -> Text {
   for station, _ in kitchen.routes.stations { lines.push(station_line(kitchen.routes, station)) }
   for id, open_order in kitchen.orders {
     for station, each in open_order.tickets {
-      if not each.is_settled() { lines.push(ticket_line(id, station, each)) }
+      for line in slip_lines(id, station, each) {
+        if not line.is_finished { lines.push(line.text) }
+      }
     }
   }
 
@@ -25,7 +27,8 @@ pub fn of_kitchen(kitchen: Kitchen, damaged: [Name]) -> Text {
 }
 
 pub fn of_order(known: Tracked) -> Text {
-  known.tickets.map((station, each) => ticket_line(known.order.id, station, each)).join("\n")
+  lines = known.tickets.map((station, each) => slip_lines(known.order.id, station, each))
+  lines.flat_map(of_station => of_station.map(line => line.text)).join("\n")
 }
 
 fn printer_line(current: Routes, printer: Name) -> Text {
@@ -41,22 +44,68 @@ fn station_line(current: Routes, station: Name) -> Text {
   "station {station} prints at {printer}"
 }
 
-fn ticket_line(id: Name, station: Name, record: Ticket) -> Text {
-  var parts = List<Text>()
-  if record.printed_at is some(printer) { parts.push("printed at {printer}") }
-  unconfirmed = record.sent_to.filter(printer => printer != record.printed_at)
-  if not unconfirmed.is_empty() { parts.push("may have printed at {unconfirmed.join(", ")}") }
-  if record.is_canceled {
-    parts.push(cancellation_state(record))
-  } else if record.printed_at is none {
-    parts.push("waiting to print")
+data SlipLine { text: Text, is_finished: Bool }
+
+// A station's ticket, if it has one, and then its voids and adds.
+fn slip_lines(id: Name, station: Name, record: Ticket) -> List<SlipLine> {
+  var lines = List<SlipLine>()
+  cancellation = if record.is_canceled { cancellation_state(record) } else { none }
+  if record.original is not :absent {
+    printed_at: List<Name> = if record.printed_at is some(printer) { [printer] } else { [] }
+    state = cancellation else ticket_state(record)
+    lines.push(slip_line("order {id}, {station}", record.sent_to, printed_at, state))
   }
 
-  "order {id}, {station}: {parts.join("; ")}"
+  for at, each in record.amendments {
+    state = if each.is_sent_add() and record.is_canceled {
+      cancellation
+    } else {
+      amendment_state(record, at)
+    }
+
+    subject = "order {id}, {station}, {each.effect.name} {each.stamp.change}"
+    lines.push(slip_line(subject, each.sent_to, each.printed_at, state))
+  }
+
+  lines
 }
 
-fn cancellation_state(record: Ticket) -> Text {
-  if record.is_settled() { return "canceled" }
-  owed = record.sent_to.filter(printer => not record.cancellation_printed_at.has(printer))
-  "cancellation waiting for {if owed.is_empty() { "the station's printer" } else { owed.join(", ") }}"
+// What a line says after where the slip has printed.
+type State = waiting(Text) | over(Text)
+
+fn slip_line(subject: Str, sent_to: [Name], printed_at: [Name], state: State?) -> SlipLine {
+  var parts = List<Text>()
+  if not printed_at.is_empty() { parts.push("printed at {printed_at.join(", ")}") }
+  unconfirmed = sent_to.filter(printer => not printed_at.has(printer))
+  if not unconfirmed.is_empty() { parts.push("may have printed at {unconfirmed.join(", ")}") }
+  if state is some(:waiting(words) | :over(words)) { parts.push(words) }
+  SlipLine { text: "{subject}: {parts.join("; ")}", is_finished: state is not some(:waiting(_)) }
+}
+
+fn ticket_state(record: Ticket) -> State? {
+  if record.is_waiting() { return :waiting("waiting to print") }
+  if record.printed_at is none { :over("nothing to print") } else { none }
+}
+
+fn amendment_state(record: Ticket, at: Size) -> State? {
+  each = record.amendments[at]
+  owed = match each.effect {
+    :void => record.holders(at).filter(printer => not each.printed_at.has(printer))
+    :add => []
+  }
+
+  if each.cook_was_told and owed.is_empty() { return none }
+  if record.is_canceled { return :over("canceled") }
+  :waiting(if each.effect is :void { waiting_for(owed) } else { "waiting to print" })
+}
+
+fn cancellation_state(record: Ticket) -> State {
+  if record.is_settled() { return :over("canceled") }
+  holders = record.holders(record.amendments.size)
+  owed = holders.filter(printer => not record.cancellation_printed_at.has(printer))
+  :waiting("cancellation {waiting_for(owed)}")
+}
+
+fn waiting_for(owed: [Name]) -> Text {
+  "waiting for {if owed.is_empty() { "the station's printer" } else { owed.join(", ") }}"
 }
