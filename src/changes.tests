@@ -1,0 +1,293 @@
+// Checks a desk against a plain model of changes, with sends, confirmations and faults in any
+// order.
+import system { Disks, FakeDisk, FakeLog }
+import ./desk { Desk }
+import ./items
+import ./order { Change, Dish, Name, Order, Phrase }
+import ./routes { Routes, Station }
+import ./store
+
+with Fs, Disk, Disks, FileInfo, FileControl = FakeDisk.new(), Log = FakeLog.new()
+
+// A station, and its printer.
+table Spot | id: Name | neighbors: List<Name> {
+  grill    | "grill"  | ["fry", "expo"]
+  fry      | "fry"    | ["grill"]
+  expo     | "expo"   | ["fry"]
+}
+
+table Food   | title: Phrase | spot: Spot | allergy: Phrase? {
+  satay      | "Satay"       | :grill     | none
+  safe_satay | "Satay"       | :grill     | "peanuts"
+  burger     | "Burger"      | :grill     | none
+  fry_burger | "Burger"      | :fry       | none
+  fries      | "Fries"       | :fry       | none
+  salad      | "Salad"       | :expo      | none
+}
+
+type Few = Int where 1 <= it <= 3
+type Wanted = List<(Food, Few)> where 1 <= it.size <= 5
+type Lines = List<(Food, Int)>
+
+fn Food.dish(self, quantity: Int) -> Dish {
+  Dish { name: @title, station: @spot.id, quantity, allergy: @allergy }
+}
+
+fn amount(lines: Lines, food: Food) -> Int {
+  lines.sum(line => if line.0 == food { line.1 } else { 0 })
+}
+
+fn fall(from: Lines, to: Lines) -> Lines {
+  var foods = List<Food>()
+  for (food, _) in from { foods.push_unique(food) }
+  foods.map(food => (food, amount(from, food) - amount(to, food))).filter(line => line.1 > 0)
+}
+
+type Heading = ticket | void | add | cancellation
+
+// One send of a slip. `moment` counts all the sends.
+data Sending { spot: Spot, moment: Int, is_confirmed: Bool = false, cook_saw_it: Bool = false }
+
+// A slip that a station should get. A ticket's or a cancellation's `change` is 0.
+data Plan { heading: Heading, change: Int, turn: Int, lines: Lines, sent: List<Sending> = [] }
+
+fn Plan.is_done(self) -> Bool { @lines.is_empty() or @sent.any(each => each.cook_saw_it) }
+fn Plan.is_to_cook(self) -> Bool { @heading is :ticket | :add }
+
+data Party {
+  wanted: Lines,
+  changes: Int = 0,
+  is_canceled: Bool = false,
+  plans: Map<Spot, List<Plan>> = Map(),
+}
+
+type Guest = first | second
+
+type Model {
+  desk: Desk,
+  parties: Map<Guest, Party> = Map(),
+  printing: Map<Spot, (Guest, Spot, Size)> = Map(),
+  clock: Int = 0,
+}
+
+fn start() -> Desk {
+  stations = Map<Name, Station>.of(Spot.all, spot => {
+    (spot.id, Station { printer: spot.id, neighbors: spot.neighbors })
+  })
+
+  var started = desk.open(store.open("saved"), Routes.new(stations))
+  for spot in Spot.all { started.pass_test(spot.id) }
+  started
+}
+
+fn Model.ask_for(edit self, guest: Guest, wanted: Lines) {
+  @clock += 1
+  id = Name(guest.name)
+  dishes = wanted.map(((food, quantity)) => food.dish(quantity))
+  if not @parties.has(guest) {
+    expect @desk.place(Order { id, dishes }, "time 0") is :done(_)
+    var party = Party { wanted }
+    for spot in Spot.all {
+      lines = wanted.filter(line => line.0.spot == spot)
+      ticket = Plan { heading: :ticket, change: 0, turn: @clock, lines }
+      party.plans[spot] = if lines.is_empty() { [] } else { [ticket] }
+    }
+
+    @parties[guest] = party
+    return
+  }
+
+  edit party = @parties[guest]
+  change = party.changes + 1
+  had_finished = not @desk.kitchen.orders.has(id)
+  answer = @desk.change(Change { id, change, dishes }, "time {change}")
+  expect (answer is :refused(_)) == party.is_canceled
+  if party.is_canceled { return }
+  for spot, edit plans in party.plans {
+    before = party.wanted.filter(line => line.0.spot == spot)
+    after = wanted.filter(line => line.0.spot == spot)
+    if plans is [first, ..] and first.heading is :ticket and first.sent.is_empty() {
+      plans[0].lines = after
+      if had_finished { plans[0].turn = @clock }
+      continue
+    }
+
+    for (heading, lines) in [
+      (Heading.void, fall(before, after)),
+      (Heading.add, fall(after, before)),
+    ] {
+      if not lines.is_empty() { plans.push(Plan { heading, change, turn: @clock, lines }) }
+    }
+  }
+
+  (party.wanted, party.changes) = (wanted, change)
+}
+
+fn Model.cancel(edit self, guest: Guest) {
+  edit party = @parties.get(guest) else return
+  expect @desk.cancel(Name(guest.name)) is :done(_)
+  if replace(edit party.is_canceled, true) { return }
+  for _, edit plans in party.plans {
+    sent = plans.filter(plan => plan.is_to_cook() and not plan.sent.is_empty())
+    plans.push(Plan {
+      heading: :cancellation,
+      change: 0,
+      turn: 0,
+      lines: sent.flat_map(plan => plan.lines),
+    })
+  }
+}
+
+// Whether a void or a cancellation has yet to follow something that `printer` was sent.
+fn is_owed(plans: [Plan], at: Size, printer: Spot) -> Bool {
+  not plans[at].is_to_cook() and plans[..at].any(earlier => {
+    earlier.is_to_cook() and earlier.sent.any(first => {
+      first.spot == printer and not plans[at].sent.any(later => {
+        later.spot == printer and later.is_confirmed and later.moment > first.moment
+      })
+    })
+  })
+}
+
+// Every slip that `printer` could rightly be given now, with its place in the queue.
+fn Model.ready_for(self, printer: Spot) -> List<(Int, (Guest, Spot, Size))> {
+  var ready = List<(Int, (Guest, Spot, Size))>()
+  for guest, party in @parties {
+    for spot, plans in party.plans {
+      for at, plan in plans {
+        if party.is_canceled != (plan.heading is :cancellation) { continue }
+        if not party.is_canceled and not plans[..at].all(each => each.is_done()) { break }
+        if plan.is_to_cook() and @printing.values().has((guest, spot, at)) { break }
+        is_needed = @desk.kitchen.routes.serves(printer.id, spot.id) and not plan.is_done()
+        if is_needed or is_owed(plans, at, printer) {
+          ready.push((if plan.is_to_cook() { plan.turn } else { 0 }, (guest, spot, at)))
+          break
+        }
+      }
+    }
+  }
+
+  ready
+}
+
+// Returns whether the printer was given anything.
+fn Model.send(edit self, printer: Spot) -> Bool {
+  is_free = @desk.kitchen.routes.health(printer.id) is :working
+    and not @desk.kitchen.printing.has(printer.id)
+  ready = if is_free { @ready_for(printer) } else { [] }
+  (heading, chit) = match @desk.next_slip(printer.id) {
+    some(:ticket(chit)) => (Heading.ticket, chit)
+    some(:void(chit)) => (Heading.void, chit)
+    some(:add(chit)) => (Heading.add, chit)
+    some(:cancellation(chit)) => (Heading.cancellation, chit)
+    some(_) => {
+      @desk.confirm(printer.id)
+      return true
+    }
+    none => {
+      expect ready.is_empty()
+      return false
+    }
+  }
+
+  (turn, (guest, spot, at)) = ready.first_where(((_, (guest, spot, _))) => {
+    guest.name == chit.order and spot.id == chit.station
+  }) else panic("a slip was sent that isn't due")
+
+  expect ready.all(other => turn <= other.0)
+  edit plan = @parties[guest].plans[spot][at]
+  expect heading == plan.heading and (chit.change else 0) == plan.change
+  expect chit.time == "time {plan.change}"
+  expect chit.dishes == plan.lines.map(((food, quantity)) => items.of_dish(food.dish(quantity)))
+  expect Set.of(chit.sent_before) == Set.of(plan.sent.map(each => each.spot.id))
+  @clock += 1
+  plan.sent.push(Sending { spot: printer, moment: @clock })
+  @printing[printer] = (guest, spot, at)
+  true
+}
+
+fn Model.confirm(edit self, printer: Spot) {
+  (guest, spot, at) = @printing.swap_remove(printer) else return
+  is_open = @desk.kitchen.orders.has(Name(guest.name))
+  @desk.confirm(printer.id)
+  edit plan = @parties[guest].plans[spot][at]
+  has_station = plan.is_to_cook() or @desk.kitchen.routes.serves(printer.id, spot.id)
+  edit last = plan.sent.last_where(each => each.spot == printer) else panic("it was sent")
+  (last.is_confirmed, last.cook_saw_it) = (is_open, has_station)
+}
+
+fn Model.drain(edit self, printer: Spot) -> Bool {
+  @confirm(printer)
+  var has_printed = false
+  while @send(printer) {
+    @confirm(printer)
+    has_printed = true
+  }
+
+  has_printed
+}
+
+type Step =
+  | ask_for(Guest, Wanted)
+  | change_first(Wanted)
+  | cancel(Guest, is_sure: Bool)
+  | send(Spot)
+  | confirm(Spot)
+  | drain(Spot)
+  | jam(Spot)
+  | jam_while_printing(Spot)
+  | mend(Spot)
+  | restart
+
+fn Model.take_step(edit self, step: Step) {
+  match step {
+    :ask_for(guest, wanted) => @ask_for(guest, wanted.map(line => (line.0, Int(line.1))))
+    :change_first(wanted) => @take_step(:ask_for(:first, wanted))
+    :cancel(guest, is_sure) => if is_sure { @cancel(guest) }
+    :send(printer) => _ = @send(printer)
+    :confirm(printer) => @confirm(printer)
+    :drain(printer) => _ = @drain(printer)
+    :jam(printer) => {
+      @desk.report_fault(printer.id, :jammed)
+      @printing.swap_remove(printer)
+    }
+    :jam_while_printing(printer) => {
+      while @send(printer) {}
+      @take_step(:jam(printer))
+    }
+    :mend(printer) => @desk.pass_test(printer.id)
+    :restart => {
+      @desk = start()
+      @printing.clear()
+    }
+  }
+}
+
+// The two rules that must hold, once everything has printed.
+fn Party.check(self) {
+  for spot, plans in @plans {
+    for at, plan in plans {
+      if @is_canceled != (plan.heading is :cancellation) { continue }
+      expect plan.is_done() and not Spot.all.any(printer => is_owed(plans, at, printer))
+    }
+
+    for food in Food.all.filter(food => food.spot == spot and not @is_canceled) {
+      cooked = plans.sum(plan => amount(plan.lines, food) * if plan.is_to_cook() { 1 } else { -1 })
+      expect cooked == amount(@wanted, food)
+    }
+  }
+}
+
+test "every slip is the one that a plain model expects, and they add up" (rounds: [List<Step>; 3]) {
+  set_time_limit(120s)
+  var model = Model { desk: start() }
+  for steps in rounds {
+    for step in steps { model.take_step(step) }
+  }
+
+  for spot in Spot.all { model.take_step(:mend(spot)) }
+  for spot in Spot.all { model.confirm(spot) }
+  while Spot.all.any(printer => model.drain(printer)) {}
+  expect model.desk.kitchen.orders.is_empty()
+  for _, party in model.parties { party.check() }
+}
