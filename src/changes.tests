@@ -228,23 +228,18 @@ fn Model.drain(edit self, printer: Spot) -> Bool {
 }
 
 type Step =
-  | ask_for(Guest, Wanted)
-  | change_first(Wanted)
-  | cancel(Guest, is_sure: Bool)
   | send(Spot)
   | confirm(Spot)
   | drain(Spot)
   | jam(Spot)
   | jam_while_printing(Spot)
   | mend(Spot)
+  | mend_while_neighbor_prints(Spot)
   | restart
 
 fn Model.take_step(edit self, step: Step) {
   match step {
-    :ask_for(guest, wanted) => @ask_for(guest, wanted.map(line => (line.0, Int(line.1))))
-    :change_first(wanted) => @take_step(:ask_for(:first, wanted))
-    :cancel(guest, is_sure) => if is_sure { @cancel(guest) }
-    :send(printer) => _ = @send(printer)
+    :send(printer) => while @send(printer) {}
     :confirm(printer) => @confirm(printer)
     :drain(printer) => _ = @drain(printer)
     :jam(printer) => {
@@ -252,10 +247,16 @@ fn Model.take_step(edit self, step: Step) {
       @printing.swap_remove(printer)
     }
     :jam_while_printing(printer) => {
-      while @send(printer) {}
+      @take_step(:send(printer))
       @take_step(:jam(printer))
     }
     :mend(printer) => @desk.pass_test(printer.id)
+    :mend_while_neighbor_prints(printer) => {
+      @take_step(:jam(printer))
+      for other in Spot.all { @take_step(:send(other)) }
+      @take_step(:mend(printer))
+      for other in Spot.all { @confirm(other) }
+    }
     :restart => {
       @desk = start()
       @printing.clear()
@@ -278,13 +279,30 @@ fn Party.check(self) {
   }
 }
 
-test "every slip is the one that a plain model expects, and they add up" (rounds: [List<Step>; 3]) {
+// An order or a change, and what the printers do next.
+data Round { guest: Guest, wanted: Wanted, steps: [Step; 4] }
+
+type Rounds = List<Round> where it.size <= 30
+
+fn Model.play(edit self, rounds: [Round]) {
+  for round in rounds {
+    @ask_for(round.guest, round.wanted.map(line => (line.0, Int(line.1))))
+    for step in round.steps { @take_step(step) }
+  }
+}
+
+test "every slip is the one that a plain model expects, and they add up" (
+  opening: [Round; 6],
+  middle: Rounds,
+  canceled: Guest?,
+  ending: [Round; 2],
+) {
   set_time_limit(120s)
   var model = Model { desk: start() }
-  for steps in rounds {
-    for step in steps { model.take_step(step) }
-  }
-
+  model.play(opening)
+  model.play(middle)
+  if canceled is some(guest) { model.cancel(guest) }
+  model.play(ending)
   for spot in Spot.all { model.take_step(:mend(spot)) }
   for spot in Spot.all { model.confirm(spot) }
   while Spot.all.any(printer => model.drain(printer)) {}
