@@ -782,8 +782,8 @@ table Meal | posts: List<Post>      | sides: Int {
   banquet  | [:grill, :salad]       | 13
 }
 
-// An order that the till was told is accepted.
-data Sale { id: Text, meal: Meal, is_canceled: Bool = false }
+// An order that the till was told is accepted. `meal` is what it was last changed to.
+data Sale { id: Text, meal: Meal, changes: Int = 0, is_canceled: Bool = false }
 
 // The stations' dishes are mixed together, and each side names its station.
 fn Sale.place(self) -> CommandResult {
@@ -800,8 +800,9 @@ fn Sale.place(self) -> CommandResult {
     "\{\"station\": \"POST\", {course}}".replace("POST", post.name)
   }))
 
-  order_json = "\{\"id\": \"{@id}\", \"table\": \"7\", \"dishes\": [{dishes.join(", ")}]}"
-  run_command("-k k order -", input: order_json)
+  fields = "\"id\": \"{@id}\", \"table\": \"7\", \"dishes\": [{dishes.join(", ")}]"
+  if @changes == 0 { return run_command("-k k order -", input: "\{{fields}}") }
+  run_command("-k k change -", input: "\{\"change\": {@changes}, {fields}}")
 }
 
 // What a station's cook should read between the heading and the last line.
@@ -864,19 +865,82 @@ fn check_sale(sale: Sale, post: Post, papers: [Paper]) {
   dishes = sale.meal.words_for(post)
   for at in cancellations { check_words(papers[at], "{dishes} -- DO NOT MAKE --") }
   for at in tickets {
-    printer = papers[at].printer
     check_words(papers[at], "{dishes} -- END --")
-    if sale.is_canceled {
-      expect cancellations.any(later => {
-        later > at and papers[later].printer == printer and papers[later].is_whole
-      })
+    if sale.is_canceled { expect is_followed_by_one_of(cancellations, papers, at) }
+    check_route(post, papers, at)
+  }
+}
+
+fn check_route(post: Post, papers: [Paper], at: Int) {
+  printer = papers[at].printer
+  if printer != post.printer {
+    expect post.neighbors.has(printer)
+    expect standing_notice(post, printer, papers[..at]) is some(notice) and notice.is_whole
+  }
+}
+
+// Each dish that a station can be asked for, as it reads on a slip.
+fn Post.menu(self) -> List<Text> {
+  sides = List.filled_by(13, n => "!! 1 x {@name} side {n} !! ALLERGY: nut {n} ")
+  sides + ["!! 1 x Chicken satay !! ALLERGY: peanuts and sesame ", "2 x Burger - no onion "]
+}
+
+fn check_changed_sale(sale: Sale, post: Post, papers: [Paper]) {
+  heading = "{post.title} Order {sale.id}, table 7"
+  cancellations = positions(papers, "CANCEL {heading} Mon")
+  check_repeats(cancellations, papers)
+  expect sale.is_canceled or cancellations.is_empty()
+
+  // The copies of each slip in the station's sequence, and whether it's a void.
+  var sequence: List<(List<Int>, Bool)> = [
+    (positions(papers, "{heading} Mon").filter(at => not cancellations.has(at)), false),
+  ]
+  for change in 1..=sale.changes {
+    sequence.push((positions(papers, "VOID {heading}, change {change} Mon"), true))
+    sequence.push((positions(papers, "ADD {heading}, change {change} Mon"), false))
+  }
+
+  var to_cook = List<Int>(), previous = List<Int>(), on_the_stove = Map<Text, Int>()
+  for (copies, is_void) in sequence {
+    if copies.is_empty() { continue }
+    check_repeats(copies, papers)
+    expect previous.is_empty() or previous.any(at => at < copies[0] and papers[at].is_whole)
+    previous = copies
+    if is_void {
+      expect to_cook.all(at => is_followed_by_one_of(copies + cancellations, papers, at))
+    } else {
+      for at in copies { check_route(post, papers, at) }
+      to_cook.extend(copies)
     }
 
-    if printer != post.printer {
-      expect post.neighbors.has(printer)
-      expect standing_notice(post, printer, papers[..at]) is some(notice) and notice.is_whole
+    whole = copies.filter(at => papers[at].is_whole).map(at => papers[at].text())
+    expect sale.is_canceled or not whole.is_empty()
+    text = whole.first() else continue
+    for dish in post.menu() {
+      expect whole.all(other => other.count(dish) == text.count(dish))
+      on_the_stove.get_or_insert(dish, 0) += if is_void {
+        -text.count(dish)
+      } else {
+        text.count(dish)
+      }
+
+      expect on_the_stove[dish] >= 0
     }
   }
+
+  if sale.is_canceled {
+    expect to_cook.all(at => is_followed_by_one_of(cancellations, papers, at))
+    return
+  }
+
+  wanted = if sale.meal.posts.has(post) { "{sale.meal.words_for(post)} " } else { "" }
+  for dish in post.menu() { expect (on_the_stove.get(dish) else 0) == wanted.count(dish) }
+}
+
+fn is_followed_by_one_of(slips: [Int], papers: [Paper], at: Int) -> Bool {
+  slips.any(later => {
+    later > at and papers[later].printer == papers[at].printer and papers[later].is_whole
+  })
 }
 
 fn mend_and_catch_up() {
@@ -907,7 +971,13 @@ fn check_rules(sales: [Sale]) {
   mend_and_catch_up()
   papers = Printers.papers_so_far()
   for sale in sales {
-    for post in Post.all { check_sale(sale, post, papers) }
+    for post in Post.all {
+      if sale.changes == 0 {
+        check_sale(sale, post, papers)
+      } else {
+        check_changed_sale(sale, post, papers)
+      }
+    }
   }
 
   for at, paper in papers {
@@ -917,6 +987,7 @@ fn check_rules(sales: [Sale]) {
 
 type Event =
   | sell(Meal)
+  | change(which: u8, Meal)
   | cancel(which: u8)
   | trouble(Printer, Trouble)
   | run_out_soon(Printer, rows: u8)
@@ -942,6 +1013,12 @@ fn work_shift(shift: Shift) {
       :sell(meal) => {
         sales.push(Sale { id: "{sales.size}", meal })
         expect sales[sales.size - 1].place().exit_code == 0
+      }
+      :change(which, meal) => if not sales.is_empty() {
+        edit sale = sales[sales.size - 1 - Int(which) % sales.size]
+        changed = Sale { ..sale, meal, changes: sale.changes + 1 }
+        expect changed.place().exit_code == if sale.is_canceled { 1 } else { 0 }
+        if not sale.is_canceled { sale = changed }
       }
       :cancel(which) => if not sales.is_empty() {
         edit sale = sales[sales.size - 1 - Int(which) % sales.size]
@@ -1047,6 +1124,31 @@ test "the rules hold when two other things go wrong in a later piece" {
   })
 }
 
+test "the rules hold when two things go wrong in the middle of a void or an add" {
+  set_time_limit(120s)
+  (first, second) = (each(mishaps), each(mishaps))
+  with_three_stations(() => work_shift([
+    (:sell(:mixed), :long),
+    (:change(0, :banquet), :short),
+    (first, :long),
+    (:change(0, :fry), :short),
+    (second, :instant),
+    (:change(0, :grill), :long),
+  ]))
+}
+
+test "the rules hold wherever the paper runs out in a void or the add after it" {
+  set_time_limit(120s)
+  rows = each(0..22)
+  with_three_stations(() => work_shift([
+    (:sell(:grill), :long),
+    (:trouble(:grill, :runs_out(u8(rows))), :instant),
+    (:change(0, :fry), :instant),
+    (:change(0, :mixed), :long),
+    (:change(0, :grill), :long),
+  ]))
+}
+
 test "the rules hold when a shift ends with a notice still printing" {
   with_three_stations(() => work_shift([
     (:trouble(:grill, :never_confirms), :instant),
@@ -1128,4 +1230,26 @@ test "the rules hold whenever the keeper is killed, loses power or can't save" {
 test "they also hold through those faults for long orders with several stations" {
   set_time_limit(300s)
   with_three_stations(() => sell_through_faults([:mixed, :banquet], 45))
+}
+
+test "they also hold through those faults as a finished order is changed twice" {
+  set_time_limit(300s)
+  with_three_stations(() => {
+    process = start_keeper()
+    _ = Sale { id: "1", meal: :grill }.place()
+    wait(2s)
+    Printers.set_trouble(:grill, :runs_out(6))
+    sales = [Sale { id: "1", meal: :fry, changes: 1 }, Sale { id: "1", meal: :mixed, changes: 2 }]
+    accepted = simulate(() => {
+      var count = 0
+      while count < sales.size and sales[count].place().exit_code == 0 { count += 1 }
+      wait(3s)
+      count
+    })
+
+    // The till only tries again if it got no answer.
+    if process.exit_code() is not none { _ = start_keeper() }
+    for sale in sales[accepted..] { expect sale.place().exit_code == 0 }
+    check_rules(sales[1..])
+  })
 }
