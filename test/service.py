@@ -40,6 +40,11 @@ def place(id, dishes=({"name": "Satay", "station": "grill", "allergy": "peanuts"
     return keeper("order", "-", input=text).returncode
 
 
+def change(id, number, dishes):
+    text = json.dumps({"id": id, "change": number, "dishes": dishes}, separators=(",", ":"))
+    return keeper("change", "-", input=text).returncode
+
+
 def paper(printer):
     return " ".join(" ".join(row or "" for row in list(rows[printer])).split())
 
@@ -129,6 +134,42 @@ def largest_order_of_inexact_notes():
     assert paper("grill").count("!! ALLERGY: u !! NOT EXACT: ASK SERVER") == 22_300
 
 
+def largest_change():
+    dishes = [{"name": f"Dish {n}", "station": "grill"} for n in range(26_400)]
+
+    # A change can have 1 MiB, which is between these two. Each dish of the banquet is replaced.
+    assert change("banquet", 1, dishes + dishes[:500]) == 1
+    assert change("banquet", 1, dishes) == 0
+    wait_for_status("add 1: printed at grill", "banquet")
+    voided = " ".join(f"!! 1 x Dish {n} !! ALLERGY: nut {n}" for n in range(12_400))
+    added = " ".join(f"1 x Dish {n}" for n in range(26_400))
+    assert f"{voided} -- TAKE THESE OFF -- ADD GRILL" in paper("grill")
+    assert paper("grill").endswith(f"{added} -- END --")
+
+    assert change("banquet", 2, dishes[::-1]) == 0
+    assert keeper("cancel", "banquet").returncode == 0
+    wait_for_status("add 1: printed at grill; canceled", "banquet")
+    assert paper("grill").endswith(f"{voided} {added} -- DO NOT MAKE --")
+
+
+def largest_quantities():
+    most = {"name": "Bun", "station": "grill", "quantity": 2**63 - 1}
+    assert place("buns", [most] * 3) == 0
+    wait_for_status(": printed at grill", "buns")
+    assert change("buns", 1, [{**most, "quantity": 1}]) == 0
+    wait_for_status("void 1: printed at grill", "buns")
+    assert paper("grill").endswith(f"{3 * (2**63 - 1) - 1} x Bun -- TAKE THESE OFF --")
+
+
+def many_changes():
+    assert place("fickle") == 0
+    wait_for_status(": printed at grill", "fickle")
+    for n in range(1, BACKLOG + 1):
+        assert change("fickle", n, [{"name": f"Whim {n}", "station": "grill"}]) == 0
+    wait_for_status(f"add {BACKLOG}: printed at grill", "fickle")
+    assert paper("grill").count("Order fickle, change") == 2 * BACKLOG
+
+
 def clear_out_finished_orders():
     shutil.rmtree("saved/closed")
     assert place("first") == 0
@@ -187,6 +228,7 @@ def tests_pass():
 
 run_keeper(tests_pass, paper_runs_out, pile_up_work)
 run_keeper(catch_up, largest_order, limit_however_it_is_written, order_with_no_optional_fields)
+run_keeper(tests_pass, largest_change, largest_quantities, many_changes)
 run_keeper(tests_pass, largest_order_of_inexact_notes, clear_out_finished_orders)
 for file in DAMAGED:
     file.write_text('{"number":')
