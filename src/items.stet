@@ -26,7 +26,18 @@ pub fn of_dish(dish: Dish) -> Item {
 }
 
 pub fn of_station(dishes: [Dish], station: Name) -> List<Item> {
+  claim lists(result, dishes.filter(dish => dish.station == station))
+
   dishes.filter(dish => dish.station == station).map(dish => of_dish(dish))
+}
+
+spec fn lists(items: [Item], dishes: [Dish]) -> Bool {
+  items.size == dishes.size and every at, dish in dishes {
+    Item { recipe, quantity } = items[at]
+    quantity == dish.quantity
+      and (recipe.name, recipe.station, recipe.allergy, recipe.notes)
+        == (dish.name, dish.station, dish.allergy, dish.notes)
+  }
 }
 
 pub fn Recipe.has_inexact_allergy(self) -> Bool {
@@ -44,7 +55,28 @@ pub fn excess(these: [Item], those: [Item]) -> List<Item> {
   }
 
   var balances = Map<Recipe, i128>()
-  for item in these { balances.get_or_insert(item.recipe, 0) += item.quantity }
-  for item in those { balances.get_or_insert(item.recipe, 0) -= item.quantity }
-  balances.filter_map((recipe, quantity) => Item { recipe, quantity: try Total.of(quantity) })
+  for at, item in these {
+    invariant every recipe: Recipe { (balances.get(recipe) else 0) == total(these[..at], recipe) }
+
+    balances.get_or_insert(item.recipe, 0) += item.quantity
+  }
+
+  for at, item in those {
+    invariant every recipe: Recipe {
+      (balances.get(recipe) else 0) == total(these, recipe) - total(those[..at], recipe)
+    }
+
+    balances.get_or_insert(item.recipe, 0) -= item.quantity
+  }
+
+  var listed = List<Item>()
+  for recipe, quantity in balances {
+    invariant every other: Recipe {
+      total(listed, other) == if _rest.has(other) { 0 } else { max(balances.get(other) else 0, 0) }
+    }
+
+    if quantity > 0 { listed.push(Item { recipe, quantity }) }
+  }
+
+  listed
 }

@@ -98,7 +98,8 @@ pub fn Kitchen.cancel(edit self, id: Name) {
 }
 
 pub fn Kitchen.change(edit self, change: Change, turn: Size, time: Str) {
-  require @orders.has(change.id) and not @orders[change.id].is_canceled()
+  require @orders.has(change.id)
+  proved require not @orders[change.id].is_canceled()
   claim @orders[change.id].last_change == change and @keeps_other_orders(old self, change.id)
 
   @orders[change.id].change(change, turn, time)

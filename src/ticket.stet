@@ -25,7 +25,9 @@ pub type Ticket {
   // Whether the cancellation has printed where the station's cook was looking.
   pub readonly cook_was_told: Bool = false,
 }
-  claim @amendments.is_empty() or not @takes_changes_in()
+  // A ticket that still takes changes in has no voids or adds.
+  claim @amendments.size == 0 or @original is :absent or @sent_to.size > 0
+
   claim every method { @remembers_sends_of(old self) }
   claim every method { @is_canceled or not (old self).is_canceled }
   claim every method except [confirm] { @has_confirmations_of(old self) }
@@ -56,7 +58,7 @@ pub spec fn Ticket.is_new(self) -> Bool {
 }
 
 pub spec fn Ticket.keeps_slips_of(self, was: Ticket) -> Bool {
-  (@original == was.original or was.takes_changes_in())
+  (@original == was.original or was.sent_to.is_empty())
     and @amendments.size >= was.amendments.size
     and every at, before in was.amendments { @amendments[at].reads_as(before) }
 }
@@ -147,19 +149,30 @@ pub spec fn Ticket.net(self, ordered: [Item], recipe: Recipe) -> Int {
     :absent => 0
   }
 
-  on_ticket + @amendments.sum(each => each.net(recipe))
+  on_ticket + @amended_by(recipe)
 }
 
-pub fn Ticket.takes_changes_in(self) -> Bool { @original is not :absent and @sent_to.is_empty() }
+pub spec fn Ticket.amended_by(self, recipe: Recipe) -> Int {
+  @amendments.sum(each => each.net(recipe))
+}
+
+// Whether this is `was` after its station's dishes have gone from `before` to `after`.
+pub spec fn Ticket.follows(self, was: Ticket, before: [Item], after: [Item]) -> Bool {
+  if was.original is not :absent and was.sent_to.is_empty() {
+    @original is :rewritten(listed) and listed == after and @amendments.is_empty()
+  } else {
+    @original == was.original and every recipe: Recipe {
+      @amended_by(recipe) - was.amended_by(recipe)
+        == items.total(after, recipe) - items.total(before, recipe)
+    }
+  }
+}
 
 // Takes the station from one list of dishes to another.
 pub fn Ticket.change(edit self, before: [Item], after: [Item], stamp: Stamp) {
-  claim @is_canceled == old @is_canceled
-  claim if (old self).takes_changes_in() {
-    @original is :rewritten(listed) and listed == after and @amendments.is_empty()
-  }
+  claim @is_canceled == old @is_canceled and @follows(old self, before, after)
 
-  if @takes_changes_in() {
+  if @original is not :absent and @sent_to.is_empty() {
     @original = :rewritten(after)
     return
   }
@@ -177,6 +190,8 @@ pub fn Ticket.change(edit self, before: [Item], after: [Item], stamp: Stamp) {
 
 // Whether the ticket itself has dishes, and no printer has confirmed it.
 pub fn Ticket.is_waiting(self) -> Bool {
+  claim result == (@printed_at is none and @original is not :absent and @original != :rewritten([]))
+
   @printed_at is none and match @original {
     :as_ordered => true
     :rewritten(listed) => not listed.is_empty()
@@ -221,7 +236,10 @@ pub spec fn Ticket.is_next(self, at: Int, printer: Name, has_station: Bool) -> B
 // goes there now.
 pub fn Ticket.due_at(self, printer: Name, has_station: Bool) -> Kind? {
   claim (result == :original) == (has_station and @is_waiting() and not @is_canceled)
-  claim if result == :cancellation { @is_canceled }
+  claim if result == :cancellation {
+    @owes_cancellation(printer) or (@is_canceled and has_station and @cook_needs_telling())
+  }
+
   claim if @owes_cancellation(printer) { result == :cancellation }
   claim if result is some(:amendment(at)) { @is_next(at, printer, has_station) }
   claim every at in 0..@amendments.size {
@@ -240,6 +258,11 @@ pub fn Ticket.due_at(self, printer: Name, has_station: Bool) -> Kind? {
 
   var may_have_printed = @sent_to.has(printer)
   for at, each in @amendments {
+    invariant may_have_printed == @may_have_printed(printer, at)
+    invariant every earlier in 0..at {
+      @amendments[earlier].cook_was_told and not @owes_void(earlier, printer)
+    }
+
     is_owed = each.effect is :void and may_have_printed and not each.printed_at.has(printer)
     if is_owed or (has_station and not each.cook_was_told) { return :amendment(at) }
     if not each.cook_was_told { return none }
@@ -259,13 +282,14 @@ pub fn Ticket.holders(self, count: Size) -> List<Name> {
   require count <= @amendments.size
   claim every printer: Name { result.has(printer) == @may_have_printed(printer, count) }
 
-  var printers = copy @sent_to
-  for each in @amendments[..count] {
-    if each.effect is :void { continue }
-    for printer in each.sent_to { printers.push_unique(printer) }
+  var printers = Set.of(@sent_to)
+  for at in 0..count {
+    invariant every printer: Name { printers.has(printer) == @may_have_printed(printer, at) }
+
+    if @amendments[at].effect is :add { printers.extend(@amendments[at].sent_to) }
   }
 
-  printers
+  printers.keys()
 }
 
 pub fn Ticket.has_slip(self, kind: Kind) -> Bool {
@@ -274,6 +298,10 @@ pub fn Ticket.has_slip(self, kind: Kind) -> Bool {
 
 // Whether a slip tells the cook to stop, as a cancellation or a void does.
 pub fn Ticket.is_stop(self, kind: Kind) -> Bool {
+  claim result
+    == (kind is :cancellation
+      or any at, each in @amendments { kind == :amendment(at) and each.effect is :void })
+
   match kind {
     :original => false
     :amendment(at) => @amendments.get(at) is some(each) and each.effect is :void
@@ -343,6 +371,8 @@ pub fn Ticket.is_settled(self) -> Bool {
   claim if result {
     every printer: Name { not @owes_cancellation(printer) }
   }
+
+  claim if result and @is_canceled { not @cook_needs_telling() }
 
   cook_knows = if @is_canceled {
     not @cook_needs_telling()

@@ -52,37 +52,68 @@ pub fn Tracked.next_change(self) -> Int { (@last_change?.change else 0) + 1 }
 
 // Whether each station's ticket and adds, less its voids, come to its part of the order.
 pub spec fn Tracked.adds_up(self) -> Bool {
-  every station, ticket in @tickets {
-    every recipe: Recipe {
-      ticket.net(items.of_station(@order.dishes, station), recipe)
-        == items.total(items.of_station(@dishes(), station), recipe)
-    }
+  every station, ticket in @tickets { adds_up_to(ticket, station, @order.dishes, @dishes()) }
+}
+
+spec fn adds_up_to(ticket: Ticket, station: Name, ordered: [Dish], wanted: [Dish]) -> Bool {
+  every recipe: Recipe {
+    ticket.net(items.of_station(ordered, station), recipe)
+      == items.total(items.of_station(wanted, station), recipe)
   }
+}
+
+// Whether `ticket` is the station's, once `change` has been applied to it.
+spec fn Tracked.changes_to(self, ticket: Ticket, station: Name, change: Change) -> Bool {
+  was = @tickets.get(station) else Ticket.absent()
+  ticket.follows(
+    was,
+    items.of_station(@dishes(), station),
+    items.of_station(change.dishes, station),
+  )
+    and ticket.has_confirmations_of(was)
+    and ticket.remembers_sends_of(was)
+    and ticket.keeps_slips_of(was)
+    and not ticket.is_canceled
 }
 
 // `turn` comes after that of every open order and change.
 pub fn Tracked.change(edit self, change: Change, turn: Size, time: Str) {
-  require not @is_canceled()
+  proved require not @is_canceled()
   claim @last_change == change and @dishes() == change.dishes
+  claim every station, _ in old @tickets { @tickets.has(station) }
+  claim every station, ticket in @tickets { (old self).changes_to(ticket, station, change) }
+
+  stamp = Stamp { change: change.change, turn, time }
+  stations =
+    @tickets.keys() + change.order().stations().filter(station => not @tickets.has(station))
+  prove every dish in change.dishes { stations.has(dish.station) }
+  var tickets = Map<Name, Ticket>()
+  for at, station in stations {
+    invariant every done in stations[..at] { tickets.has(done) }
+    invariant every done, ticket in tickets { @changes_to(ticket, done, change) }
+    invariant if @adds_up() {
+      every done, ticket in tickets { adds_up_to(ticket, done, @order.dishes, change.dishes) }
+    }
+
+    tickets[station] = @changed_ticket(station, change, stamp)
+  }
 
   // Numbers start again when the keeper does, so a finished order's may no longer be in sequence.
   if @is_settled() { @number = turn }
-
-  before = copy @dishes()
-  stamp = Stamp { change: change.change, turn, time }
-  for station in change.order().stations() {
-    if not @tickets.has(station) { @tickets[station] = Ticket.absent() }
-  }
-
-  for station, edit ticket in @tickets {
-    ticket.change(
-      items.of_station(before, station),
-      items.of_station(change.dishes, station),
-      stamp,
-    )
-  }
-
+  @tickets = tickets
   @last_change = change
+}
+
+fn Tracked.changed_ticket(self, station: Name, change: Change, stamp: Stamp) -> Ticket {
+  proved require not @is_canceled()
+  claim @changes_to(result, station, change)
+  claim if @adds_up() { adds_up_to(result, station, @order.dishes, change.dishes) }
+
+  var ticket = @tickets.get(station) else Ticket.absent()
+  before = items.of_station(@dishes(), station)
+  prove @tickets.has(station) or before.is_empty()
+  ticket.change(before, items.of_station(change.dishes, station), stamp)
+  ticket
 }
 
 // The place of a ticket or an add among those that are waiting to print.
@@ -118,6 +149,7 @@ pub spec fn Tracked.is_shown_by(self, slip: Slip, station: Name, kind: Kind) -> 
     and chit.order == @order.id
     and chit.table == @order.table
     and chit.station == station
+    and (kind is :amendment(_) or chit.change is none)
     and @tickets.get(station) is some(ticket)
     and chit.sent_before == ticket.recipients(kind)
     and match kind {
