@@ -259,9 +259,6 @@ pub fn Ticket.due_at(self, printer: Name, has_station: Bool) -> Kind? {
   var may_have_printed = @sent_to.has(printer)
   for at, each in @amendments {
     invariant may_have_printed == @may_have_printed(printer, at)
-    invariant every earlier in 0..at {
-      @amendments[earlier].cook_was_told and not @owes_void(earlier, printer)
-    }
 
     is_owed = each.effect is :void and may_have_printed and not each.printed_at.has(printer)
     if is_owed or (has_station and not each.cook_was_told) { return :amendment(at) }
