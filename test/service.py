@@ -114,13 +114,20 @@ def limit_however_it_is_written():
         "spaces": ('{"name":"a","station":"grill"}', " ", ""),
     }
 
+    commands = [
+        ("order", "", "", ""),
+        ("change", '"change":1,', '{"name":"b","station":"grill"},', "add 1"),
+    ]
+
     for id, (opening, filling, closing) in fillings.items():
-        start, end = f'{{"id":"{id}","dishes":[{opening}', closing + "]}"
-        count, spare = divmod((1 << 20) - len(start + end), len(filling.encode()))
-        text = start + filling * count + end + " " * spare
-        assert keeper("order", "-", input=text + " ").stderr == "keeper: the order is over 1 MiB\n"
-        assert keeper("order", "-", input=text).returncode == 0, id
-        wait_for_status(": printed at grill", id)
+        for command, number, extra, slip in commands:
+            start, end = f'{{"id":"{id}",{number}"dishes":[{extra}{opening}', closing + "]}"
+            count, spare = divmod((1 << 20) - len(start + end), len(filling.encode()))
+            text = start + filling * count + end + " " * spare
+            refusal = keeper(command, "-", input=text + " ").stderr
+            assert refusal == "keeper: the order is over 1 MiB\n"
+            assert keeper(command, "-", input=text).returncode == 0, id
+            wait_for_status(f"{slip}: printed at grill", id)
 
 
 def largest_order_of_inexact_notes():
