@@ -72,6 +72,7 @@ These were decided here, and the owner may want them otherwise.
   work now goes. Every copy after the first is marked as a possible repeat.
 - A printer names any damaged orders first. Then it prints notices, then cancellations and voids,
   and then tickets and adds, oldest first. An add is as old as its change, and a void as its order.
+  A finished order that's changed counts as new again.
 - An unfinished order is damaged if, at startup, its file is empty, cut short, garbled or holds
   another order. A field that the keeper doesn't know counts as garbled. A change that leaves a
   valid record, such as one letter of a dish, isn't noticed. A file that the system can't read at
@@ -83,6 +84,8 @@ These were decided here, and the owner may want them otherwise.
   so a later test print neither withdraws it nor repeats it.
 - If a damaged order had finished before, removing its file brings back the record from then, which
   lacks the changes since.
+- Orders saved before there was `change` still open. A keeper from back then takes the newer files
+  for damaged ones.
 - A damaged file that's mended by hand counts as damaged until the next start.
 - A dish with an allergy note begins with `!!`, in case the paper runs out just after it. A whole
   ticket ends with `-- END --`. One that's cut short may lack a note or its warning, and prints
