@@ -3,13 +3,13 @@
 ## Open questions
 These were decided here, and the owner may want them otherwise.
 
-- **When does an emptied ticket print, if a later change gives it dishes again?** It has never been
-  sent, so it's still an ordinary ticket, with the order's time and the order's turn. But if the
-  order had finished in between, its turn is from the change that reopened it.
-- **What does `status` say where the cases don't show it?** An emptied ticket has
-  `nothing to print`. A void that hasn't printed is `waiting for` the printers that are owed it so
-  far. Once the order is canceled, an add that was sent has the cancellation's state, as a ticket
-  does, and a void or an add that was dropped has `canceled`.
+- **What does `reprint` print if the station has had a void?** The copy lists the ticket's own
+  dishes, and so may list one that was taken off, such as the plain dish of a guest with an allergy.
+  By rule 12 that can't be the last word, so the station's voids print again after the copy, marked
+  as possible repeats.
+- **Can a lost add be printed again?** No, since an add isn't the ticket. Adds don't follow a copy,
+  so a cook who has lost one too has to ask the server. A station that has only had adds, or whose
+  ticket was emptied before it was sent, has no ticket, and `reprint` refuses it.
 
 ## Rules that must always hold
 1. An order that was accepted reaches a cook as it was last changed, unless it's canceled, whatever
@@ -24,13 +24,16 @@ These were decided here, and the owner may want them otherwise.
    own stations' work back.
 8. No allergy note prints inexactly without the warning under it.
 9. A damaged order never keeps another from printing, and every working printer names it before
-   printing a ticket. For that order alone, this takes the place of rules 1, 3, 11 and 12.
+   printing a ticket. For that order alone, this takes the place of rules 1, 3 and 11 to 13.
 10. Nothing that the keeper does changes or replaces a damaged order's file.
 11. Once everything has printed, a station's ticket and adds, less its voids, each counted once,
     come to exactly its part of the uncanceled order, whatever printers fail and even if the keeper
     is killed.
 12. A void, or else the order's cancellation, reaches every printer that may have printed what it
     takes off, after that slip.
+13. A copy that was accepted reaches the station's cook, unless the order is canceled, whatever
+    printers fail and even if the keeper is killed.
+14. A reprint prints nothing for any other station.
 
 ## Other rules
 - Printers speak Epson's ESC/POS over TCP, with status polls, process ids and the command that
@@ -61,18 +64,35 @@ These were decided here, and the owner may want them otherwise.
 - A ticket that has never been sent takes a change in, and lists the dishes as that file does, or
   doesn't print if none are left. Any other station that's affected, even a new one, gets a void, an
   add or both. Those are never rewritten or merged, and nor is a ticket that has been sent.
+- An emptied ticket that a later change gives dishes again is an ordinary ticket, with the order's
+  time and turn. If the order had finished in between, its turn is from when that was reopened.
 - An add is routed, repeated and marked as a ticket is, and a void as a cancellation is. A void is
   owed to every printer that may have printed the station's ticket or an earlier add.
 - A station's slips for an order keep their sequence: ticket, void 1, add 1, void 2. Each waits
   until the one before is confirmed, which for a void means at a printer with the station's work.
-- Only a whole order can be canceled, which drops the voids and adds that are still to print. A
-  station's cancellation lists its ticket and then each add, if they were sent, voided or not. If
-  none was sent, it prints nothing.
+- A reprint is refused for an unknown, canceled or damaged order, and then for a station with no
+  ticket in it. A refusal changes nothing. A finished order can be reprinted, any number of times.
+- A copy has the ticket's heading, time and dishes, and is routed and laid out as a ticket is. It's
+  always marked, with each printer that was sent the ticket or a copy. Those printers are all owed
+  the station's voids and its cancellation.
+- While the ticket or a copy is still to be confirmed, a reprint is accepted and adds nothing.
+- A void never waits for a copy. Each is owed again to any printer that's then sent the copy and,
+  once the copy is confirmed, wherever the station's work goes. Of a station's copy and its next add
+  for an order, the later waits until the earlier is confirmed.
+- Only a whole order can be canceled, which drops the voids, adds and copies that are still to
+  print. A station's cancellation lists its ticket and then each add, if they were sent, voided or
+  not. If none was sent, it prints nothing.
+- In `status`, an emptied ticket has `nothing to print`. A void that's still to print is
+  `waiting for` the printers that are owed it so far. Once the order is canceled, an add that was
+  sent has the cancellation's state, as a ticket does, and a void or an add that was dropped has
+  `canceled`.
+- A ticket's `printed at` names each printer that has confirmed it or a copy, once, earliest first.
 - A cancellation waits for a printer that's down, and meanwhile also prints wherever the station's
   work now goes. Every copy after the first is marked as a possible repeat.
 - A printer names any damaged orders first. Then it prints notices, then cancellations and voids,
-  and then tickets and adds, oldest first. An add is as old as its change, and a void as its order.
-  A finished order that's changed counts as new again.
+  and then tickets, adds and copies, oldest first. An add is as old as its change, a copy as the
+  reprint that added it, and a void as its order. A finished order that's changed or reprinted
+  counts as new again.
 - An unfinished order is damaged if, at startup, its file is empty, cut short, garbled or holds
   another order. A field that the keeper doesn't know counts as garbled. A change that leaves a
   valid record, such as one letter of a dish, isn't noticed. A file that the system can't read at
@@ -84,8 +104,8 @@ These were decided here, and the owner may want them otherwise.
   so a later test print neither withdraws it nor repeats it.
 - If a damaged order had finished before, removing its file brings back the record from then, which
   lacks the changes since.
-- Orders saved before there was `change` still open. A keeper from back then takes the newer files
-  for damaged ones.
+- Orders saved before there was `change` or `reprint` still open. A keeper from back then takes the
+  newer files for damaged ones.
 - A damaged file that's mended by hand counts as damaged until the next start.
 - A dish with an allergy note begins with `!!`, in case the paper runs out just after it. A whole
   ticket ends with `-- END --`. One that's cut short may lack a note or its warning, and prints
@@ -117,4 +137,4 @@ These were decided here, and the owner may want them otherwise.
 - Two printers can't have the same address, but only the spelling is compared. A name and a number
   for one printer aren't noticed.
 - kitchen.json is only read at startup. Work for a station or a printer that has been taken out of
-  it waits, and shows in `status`, until that's put back.
+  it waits, and shows in `status`, until that's put back. So does a copy that's asked for since.
