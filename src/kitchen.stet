@@ -226,6 +226,7 @@ spec fn Kitchen.is_needed(self, job: Job, printer: Name) -> Bool {
       and (ticket.is_stop(kind) or (@routes.serves(printer, station) and not @is_printing(job)))
       and match kind {
         :original => ticket.is_waiting()
+        :reprint => ticket.copy_turn is not none
         :amendment(at) => ticket.is_next(at, printer, @routes.serves(printer, station))
         :cancellation => true
       }

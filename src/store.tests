@@ -1,5 +1,5 @@
 import system { Disks, FakeDisk }
-import ./order { Dish, Order }
+import ./order { Change, Dish, Order }
 
 with Fs, Disk, Disks, FileInfo, FileControl = FakeDisk.new()
 
@@ -90,7 +90,7 @@ test "an order is put away even if the folder goes again as soon as it's made" {
   expect store.close("1") fails io.Error { reason: :missing, .. }
 }
 
-// As the last release wrote it.
+// These records are as the releases of the time wrote them.
 const record_from_before_changes = `{"number":1,"time":"Thu 7 Jan 14:45","order":{"id":"42",`
   + `"dishes":[{"name":"Steak","station":"grill","quantity":1,"notes":[]}]},"tickets":{"grill":`
   + `{"sent_to":["grill"],"printed_at":"grill","is_canceled":false,"cancellation_sent_to":[],`
@@ -111,4 +111,28 @@ test "an order that was saved before there were changes reads as it did" {
   )
 
   expect store.find("42") == tracked
+}
+
+const record_from_before_reprints = `{"number":1,"time":"Thu 7 Jan 15:45","order":{"id":"42",`
+  + `"dishes":[{"name":"Steak","station":"grill","quantity":2,"notes":[]}]},"tickets":{"grill":`
+  + `{"original":"as_ordered","sent_to":["grill"],"printed_at":"grill","amendments":[{"effect":`
+  + `"void","stamp":{"change":1,"turn":1,"time":"Thu 7 Jan 15:45"},"items":[{"recipe":{"name":`
+  + `"Steak","station":"grill","notes":[]},"quantity":"1"}],"sent_to":["grill"],"printed_at":`
+  + `["grill"],"cook_was_told":true}],"is_canceled":false,"cancellation_sent_to":[],`
+  + `"cancellation_printed_at":[],"cook_was_told":false}},"last_change":{"id":"42","change":1,`
+  + `"dishes":[{"name":"Steak","station":"grill","quantity":1,"notes":[]}]}}`
+
+test "an order that was saved before there were reprints reads as it did" {
+  steak = Dish { name: "Steak", station: "grill" }
+  placed = Order { id: "42", dishes: [Dish { ..steak, quantity: 2 }] }
+  var tracked = Tracked.new(placed, 0, "Thu 7 Jan 15:45")
+  _ = tracked.send("grill", :original, "grill")
+  tracked.confirm("grill", :original, "grill", true)
+  tracked.change(Change { id: "42", change: 1, dishes: [steak] }, 1, "Thu 7 Jan 15:45")
+  _ = tracked.send("grill", :amendment(0), "grill")
+  tracked.confirm("grill", :amendment(0), "grill", true)
+
+  store = open("saved")
+  io.save("saved/closed/42.json", record_from_before_reprints)
+  expect store.find("42") == tracked and tracked.is_settled()
 }

@@ -1,5 +1,5 @@
-// One station's ticket, and the voids and adds that follow it: where each may have printed, and who
-// has been told that they're canceled.
+// One station's ticket, and the voids, adds and copies that follow it: where each may have printed,
+// and who has been told that they're canceled.
 //
 // A slip may print as soon as it's sent, whatever the printer says later. So each send is recorded
 // before it's made, and is never forgotten.
@@ -8,15 +8,19 @@ import ./amendment { Amendment, Stamp }
 import ./items { Item, Recipe }
 import ./order { Name }
 
-pub type Kind = original | amendment(at: Size) | cancellation
+pub type Kind = original | reprint | amendment(at: Size) | cancellation
 
 // What the ticket itself lists. It's `absent` if only a change brought the station into the order.
 pub type Original = as_ordered | rewritten(List<Item>) | absent
 
 pub type Ticket {
   pub readonly original: Original = :as_ordered,
+  // The printers that were sent the ticket, or a copy of it.
   pub readonly sent_to: List<Name> = [],
   pub readonly printed_at: Name? = none,
+  // The turn of a copy that has been asked for, until it's confirmed.
+  pub readonly copy_turn: Size? = none,
+  pub readonly copies_printed_at: List<Name> = [],
   // In the sequence that they print in.
   pub readonly amendments: List<Amendment> = [],
   pub readonly is_canceled: Bool = false,
@@ -27,6 +31,9 @@ pub type Ticket {
 }
   // A ticket that still takes changes in has no voids or adds.
   claim @amendments.size == 0 or @original is :absent or @sent_to.size > 0
+
+  // A copy always has a printer to name, and so is marked as a possible repeat.
+  claim @copy_turn is none or @sent_to.size > 0
 
   claim every method { @remembers_sends_of(old self) }
   claim every method { @is_canceled or not (old self).is_canceled }
@@ -199,6 +206,22 @@ pub fn Ticket.is_waiting(self) -> Bool {
   }
 }
 
+// It can't if it was emptied before it was sent, or if the station has only had adds.
+pub fn Ticket.can_reprint(self) -> Bool { @is_waiting() or not @sent_to.is_empty() }
+
+// Asks for a copy, unless the ticket or an earlier copy is still to be confirmed.
+pub fn Ticket.reprint(edit self, turn: Size) {
+  require @can_reprint()
+
+  if not @is_waiting() and @copy_turn is none { @copy_turn = turn }
+}
+
+// Whether a copy is waiting, and was asked for before this add's change. A void never waits for
+// one.
+fn Ticket.copy_goes_before(self, next: Amendment) -> Bool {
+  next.effect is :add and @copy_turn is some(turn) and turn < next.stamp.turn
+}
+
 // Whether `printer` may have printed the ticket, or an add among the first `count` amendments.
 pub spec fn Ticket.may_have_printed(self, printer: Name, count: Int) -> Bool {
   @sent_to.has(printer) or any at, each in @amendments {
@@ -261,12 +284,15 @@ pub fn Ticket.due_at(self, printer: Name, has_station: Bool) -> Kind? {
     invariant may_have_printed == @may_have_printed(printer, at)
 
     is_owed = each.effect is :void and may_have_printed and not each.printed_at.has(printer)
-    if is_owed or (has_station and not each.cook_was_told) { return :amendment(at) }
+    if is_owed or (has_station and not each.cook_was_told) {
+      return if @copy_goes_before(each) { :reprint } else { :amendment(at) }
+    }
+
     if not each.cook_was_told { return none }
     if each.is_add_sent_to(printer) { may_have_printed = true }
   }
 
-  none
+  if has_station and @copy_turn is not none { :reprint } else { none }
 }
 
 // The cook may have taken the ticket from a printer that has since failed, or been left.
@@ -290,7 +316,11 @@ pub fn Ticket.holders(self, count: Size) -> List<Name> {
 }
 
 pub fn Ticket.has_slip(self, kind: Kind) -> Bool {
-  if kind is :amendment(at) { at < @amendments.size } else { true }
+  match kind {
+    :original | :cancellation => true
+    :reprint => @copy_turn is not none
+    :amendment(at) => at < @amendments.size
+  }
 }
 
 // Whether a slip tells the cook to stop, as a cancellation or a void does.
@@ -300,7 +330,7 @@ pub fn Ticket.is_stop(self, kind: Kind) -> Bool {
       or any at, each in @amendments { kind == :amendment(at) and each.effect is :void })
 
   match kind {
-    :original => false
+    :original | :reprint => false
     :amendment(at) => @amendments.get(at) is some(each) and each.effect is :void
     :cancellation => true
   }
@@ -316,7 +346,7 @@ pub fn Ticket.send(edit self, kind: Kind, printer: Name) -> List<Name> {
 
   before = @recipients(kind)
   match kind {
-    :original => @sent_to.push_unique(printer)
+    :original | :reprint => @sent_to.push_unique(printer)
     :amendment(at) => @amendments[at].sent_to.push_unique(printer)
     :cancellation => @cancellation_sent_to.push_unique(printer)
   }
@@ -326,7 +356,7 @@ pub fn Ticket.send(edit self, kind: Kind, printer: Name) -> List<Name> {
 
 pub fn Ticket.recipients(self, kind: Kind) -> List<Name> {
   match kind {
-    :original => @sent_to
+    :original | :reprint => @sent_to
     :amendment(at) => if @has_slip(kind) { @amendments[at].sent_to } else { [] }
     :cancellation => @cancellation_sent_to
   }
@@ -340,6 +370,10 @@ pub fn Ticket.confirm(edit self, kind: Kind, printer: Name, has_station: Bool) {
 
   match kind {
     :original => @printed_at = printer
+    :reprint => {
+      @copy_turn = none
+      @copies_printed_at.push_unique(printer)
+    }
     :amendment(at) => @amendments[at].confirm(printer, has_station)
     :cancellation => {
       @cancellation_printed_at.push_unique(printer)
@@ -374,7 +408,7 @@ pub fn Ticket.is_settled(self) -> Bool {
   cook_knows = if @is_canceled {
     not @cook_needs_telling()
   } else {
-    not @is_waiting() and @amendments.all(each => each.cook_was_told)
+    not @is_waiting() and @copy_turn is none and @amendments.all(each => each.cook_was_told)
   }
 
   cook_knows and @holders(@amendments.size).all(printer => @due_at(printer, false) is none)

@@ -125,3 +125,58 @@ test "a cancellation drops what's still to print, and is owed wherever an add wa
 
   expect ticket.is_settled() and ticket.due_at("grill", true) is none
 }
+
+fn printed() -> Ticket {
+  var ticket = Ticket.new()
+  _ = ticket.print("grill")
+  ticket
+}
+
+test "a copy is due where its station is, and names each printer that had the ticket or a copy" {
+  var ticket = printed()
+  ticket.reprint(1)
+  expect not ticket.is_settled() and ticket.due_at("grill", false) is none
+  expect ticket.send(:reprint, "fry") == ["grill"]
+  expect ticket.print("expo") == :reprint and ticket.is_settled()
+  ticket.reprint(2)
+  expect ticket.send(:reprint, "grill") == ["grill", "fry", "expo"]
+}
+
+test "no copy is added while the ticket or a copy is still to be confirmed" {
+  var ticket = each(Ticket.new(), sent_to(["grill"]))
+  ticket.reprint(1)
+  expect ticket.print("grill") == :original and ticket.is_settled()
+  for turn in 2..5 { ticket.reprint(turn) }
+  expect ticket.copy_turn == 2 and ticket.print("grill") == :reprint and ticket.is_settled()
+}
+
+test "a station has no ticket to copy if that was emptied, or it has only had adds" {
+  var emptied = Ticket.new(), added = Ticket.absent()
+  emptied.change(burgers(1), [], stamp)
+  added.change([], burgers(1), stamp)
+  _ = added.print("grill")
+  expect not emptied.can_reprint() and not added.can_reprint()
+}
+
+test "a copy and an add go in the order that they were asked for" {
+  var ticket = printed()
+  ticket.change(burgers(1), burgers(2), Stamp { ..stamp, turn: 1 })
+  ticket.reprint(2)
+  ticket.change(burgers(2), burgers(3), Stamp { ..stamp, turn: 3 })
+  for kind in [Kind.amendment(0), :reprint, :amendment(1)] { expect ticket.print("grill") == kind }
+  expect ticket.is_settled()
+}
+
+test "a cancellation drops a copy, and is owed wherever that was sent" {
+  var ticket = printed()
+  ticket.reprint(1)
+  was_sent = each(true, false)
+  if was_sent { _ = ticket.send(:reprint, "fry") }
+  ticket.cancel()
+  expect ticket.print("grill") == :cancellation
+  if was_sent {
+    expect not ticket.is_settled() and ticket.print("fry", false) == :cancellation
+  }
+
+  expect ticket.is_settled() and ticket.due_at("grill", true) is none
+}

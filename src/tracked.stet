@@ -153,7 +153,7 @@ pub spec fn Tracked.is_shown_by(self, slip: Slip, station: Name, kind: Kind) -> 
     and @tickets.get(station) is some(ticket)
     and chit.sent_before == ticket.recipients(kind)
     and match kind {
-      :original => slip is :ticket(_) and chit.dishes == @on_ticket(station, ticket)
+      :original | :reprint => slip is :ticket(_) and chit.dishes == @on_ticket(station, ticket)
       :amendment(at) => {
         ticket.amendments.get(at) is some(each)
           and (if each.effect is :void { slip is :void(_) } else { slip is :add(_) })
@@ -214,7 +214,7 @@ fn Tracked.slip_for(self, station: Name, kind: Kind) -> Slip {
   }
 
   match kind {
-    :original => :ticket(Chit { ..heading, dishes: @on_ticket(station, ticket) })
+    :original | :reprint => :ticket(Chit { ..heading, dishes: @on_ticket(station, ticket) })
     :amendment(at) => {
       each = ticket.amendments[at]
       chit = Chit {
