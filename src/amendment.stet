@@ -15,8 +15,11 @@ pub data Amendment {
   items: List<Item>,
   sent_to: List<Name> = [],
   printed_at: List<Name> = [],
-  // Whether it has printed where the station's cook was looking. The next slip waits for this.
+  // Whether it has printed where the station's cook was looking. The next slip waits for this. A
+  // void has to do so again after each copy of the ticket.
   cook_was_told: Bool = false,
+  // The printers that have been sent a copy of the ticket, and haven't confirmed this void since.
+  owed_again_at: List<Name> = [],
 }
 
 pub Amendment is Json
@@ -27,8 +30,14 @@ pub fn Amendment.is_add_sent_to(self, printer: Name) -> Bool {
 
 pub fn Amendment.is_sent_add(self) -> Bool { @effect is :add and not @sent_to.is_empty() }
 
+// Whether `printer` has confirmed it, and hasn't been sent a copy of the ticket since.
+pub fn Amendment.stands_at(self, printer: Name) -> Bool {
+  @printed_at.has(printer) and not @owed_again_at.has(printer)
+}
+
 pub fn Amendment.confirm(edit self, printer: Name, has_station: Bool) {
   @printed_at.push_unique(printer)
+  @owed_again_at.retain(other => other != printer)
 
   // An add is like a ticket: it went where the cook was looking, even if the work has moved since.
   if has_station or @effect is :add { @cook_was_told = true }

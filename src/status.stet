@@ -90,7 +90,7 @@ fn ticket_state(record: Ticket) -> State? {
 fn amendment_state(record: Ticket, at: Size) -> State? {
   each = record.amendments[at]
   owed = match each.effect {
-    :void => record.holders(at).filter(printer => not each.printed_at.has(printer))
+    :void => record.holders(at).filter(printer => not each.stands_at(printer))
     :add => []
   }
 

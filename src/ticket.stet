@@ -239,7 +239,7 @@ pub spec fn Ticket.owes_void(self, at: Int, printer: Name) -> Bool {
   @amendments.get(at) is some(void)
     and void.effect is :void
     and @may_have_printed(printer, at)
-    and not void.printed_at.has(printer)
+    and not void.stands_at(printer)
 }
 
 // Whether a void or an add has had its turn come, and is still needed at `printer`.
@@ -283,7 +283,7 @@ pub fn Ticket.due_at(self, printer: Name, has_station: Bool) -> Kind? {
   for at, each in @amendments {
     invariant may_have_printed == @may_have_printed(printer, at)
 
-    is_owed = each.effect is :void and may_have_printed and not each.printed_at.has(printer)
+    is_owed = each.effect is :void and may_have_printed and not each.stands_at(printer)
     if is_owed or (has_station and not each.cook_was_told) {
       return if @copy_goes_before(each) { :reprint } else { :amendment(at) }
     }
@@ -346,7 +346,15 @@ pub fn Ticket.send(edit self, kind: Kind, printer: Name) -> List<Name> {
 
   before = @recipients(kind)
   match kind {
-    :original | :reprint => @sent_to.push_unique(printer)
+    :original => @sent_to.push_unique(printer)
+    :reprint => {
+      @sent_to.push_unique(printer)
+
+      // The copy still lists what the voids took off, so they have to follow it on that paper.
+      for edit each in @amendments {
+        if each.effect is :void { each.owed_again_at.push_unique(printer) }
+      }
+    }
     :amendment(at) => @amendments[at].sent_to.push_unique(printer)
     :cancellation => @cancellation_sent_to.push_unique(printer)
   }
@@ -373,6 +381,11 @@ pub fn Ticket.confirm(edit self, kind: Kind, printer: Name, has_station: Bool) {
     :reprint => {
       @copy_turn = none
       @copies_printed_at.push_unique(printer)
+
+      // The cook may take the copy, and then that printer may fail before the voids follow it.
+      for edit each in @amendments {
+        if each.effect is :void { each.cook_was_told = false }
+      }
     }
     :amendment(at) => @amendments[at].confirm(printer, has_station)
     :cancellation => {

@@ -180,3 +180,45 @@ test "a cancellation drops a copy, and is owed wherever that was sent" {
 
   expect ticket.is_settled() and ticket.due_at("grill", true) is none
 }
+
+// The grill has printed the ticket, a void and an add, and a copy is waiting.
+fn changed_and_lost() -> Ticket {
+  var ticket = printed()
+  ticket.change(burgers(1), burgers(1, "Steak"), stamp)
+  while ticket.print("grill") is not none {}
+  ticket.reprint(1)
+  ticket
+}
+
+test "a void follows a copy, even where it has printed before, and an add doesn't" {
+  var ticket = changed_and_lost()
+  printer = each("grill", "fry")
+  expect ticket.print(printer) == :reprint and not ticket.is_settled()
+  expect ticket.print(printer) == :amendment(0) and ticket.is_settled()
+}
+
+test "a void follows a copy that was cut short, wherever the work has gone" {
+  var ticket = changed_and_lost()
+  _ = ticket.send(:reprint, "grill")
+  expect ticket.print("fry") == :reprint and ticket.print("fry") == :amendment(0)
+  expect not ticket.is_settled() and ticket.print("grill", false) == :amendment(0)
+  expect ticket.is_settled()
+}
+
+test "a void follows the cook, if the copy's printer fails before it" {
+  var ticket = changed_and_lost()
+  expect ticket.print("fry") == :reprint and ticket.print("grill") == :amendment(0)
+  expect not ticket.is_settled() and ticket.print("fry", false) == :amendment(0)
+  expect ticket.is_settled()
+}
+
+test "a void doesn't wait for a copy" {
+  var ticket = printed()
+  ticket.reprint(1)
+  ticket.change(burgers(1), burgers(1, "Steak"), Stamp { ..stamp, turn: 2 })
+  for kind in [Kind.amendment(0), :reprint, :amendment(0), :amendment(1)] {
+    expect ticket.print("grill") == kind
+  }
+
+  expect ticket.is_settled()
+}
