@@ -194,6 +194,18 @@ pub fn Desk.cancel(edit self, id: Name) -> Answer {
   :done("order {id} is canceled")
 }
 
+// A cook who asks again before the copy has printed gets the same answer, and no second copy.
+pub fn Desk.reprint(edit self, id: Name, station: Name) -> Answer {
+  known = (@find(id) catch e { return :refused("{e}") }) else return no_such_order(id)
+  if known.is_canceled() { return :refused("order {id} has been canceled") }
+  if not known.can_reprint(station) { return :refused("order {id} has no ticket for {station}") }
+  if not @kitchen.orders.has(id) { @kitchen.add(known) }
+  @kitchen.reprint(id, station, @next_number)
+  @next_number += 1
+  @save(id)
+  :done("reprint of order {id} for {station} is accepted")
+}
+
 pub fn Desk.kitchen_status(self) -> Answer {
   :done(status.of_kitchen(@kitchen, @still_damaged() catch e { return :refused("{e}") }))
 }

@@ -130,11 +130,52 @@ test "an add keeps its turn through restarts, though the numbers start again" {
   expect ids == ["2", "1", "after-1", "5", "after-5"]
 }
 
+test "a reprint that makes no sense is refused, and changes nothing" {
+  var desk = start()
+  expect desk.reprint("1", "grill") == :refused("there's no order 1")
+  _ = desk.place(one("Burger"), "12:30")
+  if each(true, false) { _ = desk.print_next() }
+  is_canceled = each(true, false)
+  if is_canceled { _ = desk.cancel("1") }
+
+  (files, kitchen) = (copy Fs.files, copy desk.kitchen)
+  if is_canceled {
+    expect desk.reprint("1", each("grill", "bar")) == :refused("order 1 has been canceled")
+  } else {
+    expect desk.reprint("1", "bar") == :refused("order 1 has no ticket for bar")
+  }
+
+  expect Fs.files == files and desk.kitchen.orders == kitchen.orders
+}
+
+test "a copy keeps its turn through restarts, though the numbers start again" {
+  var desk = start()
+  for id in ["5", "6", "7", "1"] {
+    _ = desk.place(Order { ..one("Burger"), id }, "12:30")
+    _ = desk.print_next()
+  }
+
+  desk = start()
+  _ = desk.place(Order { ..one("Burger"), id: "2" }, "12:30")
+  for id in ["1", "5"] {
+    expect desk.reprint(id, "grill") == :done("reprint of order {id} for grill is accepted")
+    if each(true, false) { desk = start() }
+    _ = desk.place(Order { ..one("Burger"), id: "after-{id}" }, "12:50")
+  }
+
+  expect desk.reprint("1", "grill") is :done(_)
+  desk = start()
+  var ids = List<Name>()
+  while desk.print_next() is some(:ticket(chit)) { ids.push(chit.order) }
+  expect ids == ["2", "1", "after-1", "5", "after-5"]
+}
+
 test "a damaged record only holds up its own order" {
   var desk = start()
   io.save("saved/closed/1.json", "")
   expect desk.place(one("Burger"), "12:30") is :refused(_) and desk.cancel("1") is :refused(_)
   expect desk.change(to(1, "Steak"), "12:40") is :refused(_)
+  expect desk.reprint("1", "grill") == :refused("the saved file of order 1 is damaged")
   expect desk.place(Order { ..one("Burger"), id: "2" }, "12:30") is :done(_)
 }
 
@@ -415,6 +456,7 @@ fn Trial.check_damaged_orders(edit self) {
     expect @desk.place(Order { ..one("Burger"), id }, "12:30") == refusal
     expect @desk.cancel(id) == refusal and @desk.status_of(id) == refusal
     expect @desk.change(Change { ..to(1, "Steak"), id }, "12:40") == refusal
+    expect @desk.reprint(id, "grill") == refusal
     expect io.read(file_of(id)) == contents
   }
 

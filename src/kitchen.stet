@@ -105,6 +105,12 @@ pub fn Kitchen.change(edit self, change: Change, turn: Size, time: Str) {
   @orders[change.id].change(change, turn, time)
 }
 
+pub fn Kitchen.reprint(edit self, id: Name, station: Name, turn: Size) {
+  require @orders.has(id) and @orders[id].can_reprint(station)
+
+  @orders[id].reprint(station, turn)
+}
+
 // Forgets an order if it has nothing left to print, and returns whether it did.
 pub fn Kitchen.close_if_settled(edit self, id: Name) -> Bool {
   require @orders.has(id)
@@ -279,7 +285,7 @@ fn Kitchen.next_job(self, printer: Name) -> Job? {
   @most_urgent(printer, served)
 }
 
-// Cancellations and voids go ahead of tickets and adds, since the dish may be on the stove.
+// Cancellations and voids go ahead of tickets, adds and copies, since the dish may be on the stove.
 fn Kitchen.most_urgent(self, printer: Name, served: [Name]) -> Job? {
   proved require every station: Name { served.has(station) == @routes.serves(printer, station) }
   claim if result is some(job) { job is :for_order(_, _, _) and @is_needed(job, printer) }

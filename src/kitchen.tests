@@ -168,3 +168,17 @@ test "an add that a neighbor is printing isn't sent to the printer that comes ba
   expect kitchen.drain("grill") == "" and kitchen.finish_job("fry") == "1"
   expect kitchen.drain("grill") == "" and kitchen.close_if_settled("1")
 }
+
+test "a copy that a neighbor is printing isn't sent to the printer that comes back" {
+  var kitchen = working()
+  kitchen.place("1")
+  kitchen.print_one("grill")
+  kitchen.reprint("1", "grill", kitchen.next_turn())
+  kitchen.report_fault("grill", :jammed)
+  kitchen.print_one("fry")
+  expect kitchen.start_job("fry") is some((_, slip)) and summary(slip) == "1 again"
+  kitchen.pass_test("grill")
+  kitchen.reprint("1", "grill", kitchen.next_turn())
+  expect kitchen.drain("grill") == "" and kitchen.finish_job("fry") == "1"
+  expect kitchen.drain("grill") == "" and kitchen.close_if_settled("1")
+}

@@ -1,5 +1,5 @@
 // The orders on the disk, one to a file. Those with something left to print are in open/. The rest
-// are in closed/, where they're only read if a till sends one again or cancels it.
+// are in closed/, where they're only read if a till names one.
 import io
 import json
 import ./order { Name }
@@ -41,7 +41,7 @@ pub fn Store.save(self, tracked: Tracked) {
   io.save("{@folder}/open/{tracked.order.id}.json", json.encode(tracked))
 }
 
-// An order that was reopened by a cancellation replaces its earlier record.
+// An order that was reopened replaces its earlier record.
 pub fn Store.close(self, id: Name) {
   loop {
     return io.rename("{@folder}/open/{id}.json", "{@folder}/closed/{id}.json") catch e {

@@ -25,7 +25,8 @@ pub type Tracked {
     or (every _, ticket in @tickets { not ticket.is_canceled })
 
   claim every method { identical(@order, old @order) and @time == old @time }
-  claim every method except [change] { @last_change == old @last_change and @number == old @number }
+  claim every method except [change] { @last_change == old @last_change }
+  claim every method except [change, reprint] { @number == old @number }
 
   // The slips come to exactly what the guests want now.
   claim every method {
@@ -116,16 +117,33 @@ fn Tracked.changed_ticket(self, station: Name, change: Change, stamp: Stamp) -> 
   ticket
 }
 
-// The place of a ticket or an add among those that are waiting to print.
+pub fn Tracked.can_reprint(self, station: Name) -> Bool {
+  @tickets.get(station) is some(ticket) and ticket.can_reprint()
+}
+
+// As in `change`, `turn` comes after every other, and a finished order takes it as its number.
+pub fn Tracked.reprint(edit self, station: Name, turn: Size) {
+  require @can_reprint(station)
+
+  if @is_settled() { @number = turn }
+  @tickets[station].reprint(turn)
+}
+
+// The place of a ticket, an add or a copy among those that are waiting to print.
 pub fn Tracked.turn_of(self, ticket: Ticket, kind: Kind) -> Size {
   require ticket.has_slip(kind)
 
-  if kind is :amendment(at) { ticket.amendments[at].stamp.turn } else { @number }
+  match kind {
+    :original | :cancellation => @number
+    :reprint => ticket.copy_turn else panic("a copy is waiting")
+    :amendment(at) => ticket.amendments[at].stamp.turn
+  }
 }
 
 pub fn Tracked.last_turn(self) -> Size {
   var last = @number
   for _, ticket in @tickets {
+    if ticket.copy_turn is some(turn) { last = max(last, turn) }
     for each in ticket.amendments { last = max(last, each.stamp.turn) }
   }
 
