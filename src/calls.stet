@@ -14,6 +14,7 @@ pub type Request =
   | place(Order)
   | change(Change)
   | cancel(Name)
+  | reprint(id: Name, station: Name)
   | kitchen_status
   | order_status(Name)
 
@@ -67,12 +68,13 @@ fn handle(edit desk: Desk, call: Call, time_zone: Zone) -> Reply {
   :noted
 }
 
-// A till hears about an order, a change or a cancellation only from the call that saves it.
+// A till hears about what it asked to print only from the call that saves it.
 spec fn answers(given: Answer, request: Request) -> Bool {
   match request {
     :place(placed) => Desk.place(order: placed) returned given
     :change(asked) => Desk.change(change: asked) returned given
     :cancel(id) => Desk.cancel(id: id) returned given
+    :reprint(id, station) => Desk.reprint(id: id, station: station) returned given
     :kitchen_status | :order_status(_) => true
   }
 }
@@ -82,6 +84,7 @@ fn answer(edit desk: Desk, request: Request, time_zone: Zone) -> Answer {
     :place(new_order) => desk.place(new_order, time_now(time_zone))
     :change(change) => desk.change(change, time_now(time_zone))
     :cancel(id) => desk.cancel(id)
+    :reprint(id, station) => desk.reprint(id, station)
     :kitchen_status => desk.kitchen_status()
     :order_status(id) => desk.status_of(id)
   }

@@ -41,6 +41,7 @@ type Command =
   | order(file: cli.FileOrDash)  // print an order, from a JSON file or - for standard input
   | change(file: cli.FileOrDash)  // change an order, from a file that has it as it should now be
   | cancel(id: Name)  // cancel an order
+  | reprint(id: Name, station: Name)  // print a station's ticket for an order again
   | status(id: Name?)  // show the printers and what's waiting, or what became of one order
 
 Options is cli.Cli { kitchen as "-k --kitchen FOLDER", command as "COMMAND" }
@@ -115,6 +116,7 @@ fn main() -> u8 {
     :order(file) => send_file(saved, file, text => :place(order.parse(text)))
     :change(file) => send_file(saved, file, text => :change(order.parse_change(text)))
     :cancel(id) => send(saved, :cancel(id))
+    :reprint(id, station) => send(saved, :reprint(id, station))
     :status(id) => send(saved, if id is some(one) { :order_status(one) } else { :kitchen_status })
   }
 }

@@ -577,8 +577,8 @@ fn dish(quantity: Int, name: Str, station: Str = "grill", allergy: Str? = none) 
 const fries = dish(1, "Fries", "fry")
 const first_dishes: List<Text> = [dish(1, "Satay"), dish(3, "Burger"), fries]
 
-fn place_41() -> CommandResult {
-  text = "\{\"id\": \"41\", \"table\": \"7\", \"dishes\": [{first_dishes.join(", ")}]}"
+fn place_41(dishes: [Text] = first_dishes) -> CommandResult {
+  text = "\{\"id\": \"41\", \"table\": \"7\", \"dishes\": [{dishes.join(", ")}]}"
   run_command("-k k order -", input: text)
 }
 
@@ -752,6 +752,163 @@ test "a cancellation lists the ticket and the adds that were sent, and drops the
       order 41, fry: printed at fry; canceled
 
       """
+  })
+}
+
+test "a reprint is checked before the keeper is asked" {
+  cases: List<(List<Str>, Int, Str)> = [
+    (["41", "grill"], 3, "answer"),
+    (["41"], 2, "arguments"),
+    (["41", "'hot grill'"], 2, "letters"),
+    (["--", "-h41", "grill"], 3, "answer"),
+  ]
+
+  (operands, exit_code, message) = each(cases)
+  with_kitchen(() => {
+    result = keeper("reprint {operands.join(" ")}")
+    expect result.exit_code == exit_code and result.stdout == "" and result.stderr.contains(message)
+  })
+}
+
+const safe_dishes: List<Text> = [dish(1, "Satay", allergy: "peanuts"), dish(3, "Burger"), fries]
+
+const safe_ticket =
+  "GRILL\nOrder 41, table 7\n!! 1 x Satay\n   !! ALLERGY: peanuts\n3 x Burger\n-- END --"
+
+const from_grill = "POSSIBLE REPEAT\nCheck first. Sent before to: grill"
+
+fn start_and_print_41(dishes: [Text] = safe_dishes) -> HostProcess {
+  process = start_keeper()
+  _ = place_41(dishes)
+  wait(2s)
+  process
+}
+
+fn reprint_41() {
+  expect keeper("reprint 41 grill")
+    == CommandResult { stdout: "reprint of order 41 for grill is accepted\n" }
+}
+
+test "a lost ticket prints again, marked and with its own time, as often as it's asked for" {
+  with_one_neighbor(() => {
+    _ = start_and_print_41()
+    wait(10m)
+    for _ in 0..2 {
+      reprint_41()
+      wait(2s)
+    }
+
+    expect keeper("status 41").stdout
+      == "order 41, grill: printed at grill\norder 41, fry: printed at fry\n"
+    expect keeper("reprint 41 bar")
+      == CommandResult { exit_code: 1, stderr: "keeper: order 41 has no ticket for bar\n" }
+    expect keeper("reprint 42 grill")
+      == CommandResult { exit_code: 1, stderr: "keeper: there's no order 42\n" }
+    wait(2s)
+    expect slips(:grill)[2..] == List.filled(2, "{from_grill}\n{safe_ticket}")
+    expect papers_at(:grill)[1..].all(each => each.rows.has("Mon 1 Mar 09:00"))
+    expect titles(:fry) == "TEST PRINT, FRY" and titles(:expo) == "TEST PRINT"
+  })
+}
+
+test "a cook who asks three times gets one copy, even after a kill and at a neighbor" {
+  with_one_neighbor(() => {
+    process = start_and_print_41()
+    run_out_of_paper([:grill, :fry])
+    for _ in 0..3 { reprint_41() }
+    expect unfinished() == ["order 41, grill: printed at grill; waiting to print again"]
+    process.signal(:kill)
+    _ = start_keeper()
+    printed = papers_at(:fry).size
+    refill(:fry)
+    expect slips(:fry)[printed..] is [test_print, notice, again]
+      and test_print.starts_with("TEST PRINT")
+      and notice.starts_with("GRILL TICKETS NOW PRINT HERE")
+      and again == "POSSIBLE REPEAT\nCheck first. Sent before to:\ngrill\n{safe_ticket}"
+    expect keeper("status 41").stdout.starts_with("order 41, grill: printed at grill, fry\n")
+
+    refill(:grill)
+    reprint_41()
+    wait(2s)
+    expect slips(:grill).last() == "{from_grill}, fry\n{safe_ticket}"
+    expect keeper("status 41").stdout.starts_with("order 41, grill: printed at grill, fry\n")
+  })
+}
+
+test "a ticket that's still waiting gets no copy" {
+  with_one_neighbor(() => {
+    run_out_of_paper([:grill, :fry])
+    _ = start_and_print_41()
+    reprint_41()
+    expect unfinished() == ["order 41, grill: waiting to print", "order 41, fry: waiting to print"]
+    refill(:grill)
+    expect slips(:grill)[1..] == [safe_ticket]
+  })
+}
+
+fn place_steak(id: Str) {
+  text = "\{\"id\": \"{id}\", \"dishes\": [{dish(1, "Steak")}]}"
+  expect run_command("-k k order -", input: text).exit_code == 0
+}
+
+test "a copy waits its turn from when it was asked for, and a cancellation drops it" {
+  with_one_neighbor(() => {
+    _ = start_and_print_41()
+    run_out_of_paper([:grill, :fry])
+    place_steak("42")
+    reprint_41()
+    place_steak("43")
+    refill(:grill)
+    expect slips(:grill)[3..] == [
+      "GRILL\nOrder 42\n1 x Steak\n-- END --",
+      "{from_grill}\n{safe_ticket}",
+      "GRILL\nOrder 43\n1 x Steak\n-- END --",
+    ]
+
+    run_out_of_paper([:grill])
+    reprint_41()
+    expect keeper("cancel 41").exit_code == 0
+    expect keeper("reprint 41 grill")
+      == CommandResult { exit_code: 1, stderr: "keeper: order 41 has been canceled\n" }
+    refill(:grill)
+    expect slips(:grill)[6..] is [test_print, cancellation]
+      and test_print.starts_with("TEST PRINT")
+      and cancellation == "CANCEL {safe_ticket.replace("END", "DO NOT MAKE")}"
+    expect keeper("status 41").stdout.starts_with("order 41, grill: printed at grill; canceled\n")
+  })
+}
+
+test "several cooks can ask for a copy at once, and get one" {
+  with_one_neighbor(() => {
+    _ = start_and_print_41()
+    run_out_of_paper([:grill, :fry])
+    simulate(only: [], () => tasks.each_index(4, _ => reprint_41()))
+    refill(:grill)
+    expect titles(:grill) == "TEST PRINT, GRILL, TEST PRINT, POSSIBLE REPEAT"
+  })
+}
+
+test "after a late allergy, a copy of the plain dish is followed by its void" {
+  with_one_neighbor(() => {
+    _ = start_and_print_41(first_dishes)
+    _ = change_41(1, safe_dishes + [dish(1, "Salad", "expo")])
+    wait(2s)
+    expect keeper("reprint 41 expo")
+      == CommandResult { exit_code: 1, stderr: "keeper: order 41 has no ticket for expo\n" }
+
+    // The paper runs out in the copy, which the fryer then prints.
+    Printers.set_trouble(:grill, :runs_out(8))
+    reprint_41()
+    wait(5s)
+    mark = "POSSIBLE REPEAT\nCheck first. Sent before to:\ngrill"
+    void = "VOID GRILL\nOrder 41, table 7, change 1\n1 x Satay\n-- TAKE THESE OFF --"
+    expect slips(:grill).last() == "{from_grill}\nGRILL\nOrder 41, table 7\n1 x Satay"
+    expect slips(:fry)[3..]
+      == ["{mark}\nGRILL\nOrder 41, table 7\n1 x Satay\n3 x Burger\n-- END --", "{mark}\n{void}"]
+    expect unfinished() == ["order 41, grill, void 1: printed at grill, fry; waiting for grill"]
+
+    refill(:grill)
+    expect slips(:grill)[6..] == ["{from_grill}, fry\n{void}"] and unfinished().is_empty()
   })
 }
 

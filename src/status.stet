@@ -51,7 +51,8 @@ fn slip_lines(id: Name, station: Name, record: Ticket) -> List<SlipLine> {
   var lines = List<SlipLine>()
   cancellation = if record.is_canceled { cancellation_state(record) } else { none }
   if record.original is not :absent {
-    printed_at: List<Name> = if record.printed_at is some(printer) { [printer] } else { [] }
+    var printed_at: List<Name> = if record.printed_at is some(printer) { [printer] } else { [] }
+    for printer in record.copies_printed_at { printed_at.push_unique(printer) }
     state = cancellation else ticket_state(record)
     lines.push(slip_line("order {id}, {station}", record.sent_to, printed_at, state))
   }
@@ -84,6 +85,7 @@ fn slip_line(subject: Str, sent_to: [Name], printed_at: [Name], state: State?) -
 
 fn ticket_state(record: Ticket) -> State? {
   if record.is_waiting() { return :waiting("waiting to print") }
+  if record.copy_turn is not none { return :waiting("waiting to print again") }
   if record.printed_at is none { :over("nothing to print") } else { none }
 }
 
