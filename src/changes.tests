@@ -1,5 +1,5 @@
-// Checks a desk against a plain model of changes, with sends, confirmations and faults in any
-// order.
+// Checks a desk against a plain model of changes and reprints, with sends, confirmations and faults
+// in any order.
 import system { Disks, FakeDisk, FakeLog }
 import ./desk { Desk }
 import ./items
@@ -48,8 +48,16 @@ type Heading = ticket | void | add | cancellation
 // One send of a slip. `moment` counts all the sends.
 data Sending { spot: Spot, moment: Int, is_confirmed: Bool = false, cook_saw_it: Bool = false }
 
-// A slip that a station should get. A ticket's or a cancellation's `change` is 0.
-data Plan { heading: Heading, change: Int, turn: Int, lines: Lines, sent: List<Sending> = [] }
+// A slip that a station should get. A ticket's or a cancellation's `change` is 0. A ticket has
+// `asked_again` while a copy is wanted, and a copy's sends are the ticket's.
+data Plan {
+  heading: Heading,
+  change: Int,
+  turn: Int,
+  lines: Lines,
+  sent: List<Sending> = [],
+  asked_again: Int? = none,
+}
 
 fn Plan.is_done(self) -> Bool { @lines.is_empty() or @sent.any(each => each.cook_saw_it) }
 fn Plan.is_to_cook(self) -> Bool { @heading is :ticket | :add }
@@ -138,6 +146,24 @@ fn Model.cancel(edit self, guest: Guest) {
   }
 }
 
+fn Model.reprint(edit self, guest: Guest, spot: Spot) {
+  @clock += 1
+  id = Name(guest.name)
+  had_finished = not @desk.kitchen.orders.has(id)
+  is_accepted = @parties.get(guest) is some(known)
+    and not known.is_canceled
+    and known.plans[spot].any(plan => plan.heading is :ticket and not plan.lines.is_empty())
+  expect (@desk.reprint(id, spot.id) is :done(_)) == is_accepted
+  if not is_accepted { return }
+  edit party = @parties[guest]
+  for _, edit plans in party.plans {
+    if had_finished and plans is [first, ..] and first.lines.is_empty() { plans[0].turn = @clock }
+  }
+
+  edit ticket = party.plans[spot][0]
+  if ticket.is_done() and ticket.asked_again is none { ticket.asked_again = @clock }
+}
+
 // Whether a void or a cancellation has yet to follow something that `printer` was sent.
 fn is_owed(plans: [Plan], at: Size, printer: Spot) -> Bool {
   not plans[at].is_to_cook() and plans[..at].any(earlier => {
@@ -154,15 +180,29 @@ fn Model.ready_for(self, printer: Spot) -> List<(Int, (Guest, Spot, Size))> {
   var ready = List<(Int, (Guest, Spot, Size))>()
   for guest, party in @parties {
     for spot, plans in party.plans {
+      has_station = @desk.kitchen.routes.serves(printer.id, spot.id)
+      var copy_turn = if has_station and not party.is_canceled {
+        plans.first()?.asked_again
+      } else {
+        none
+      }
+
       for at, plan in plans {
         if party.is_canceled != (plan.heading is :cancellation) { continue }
         if not party.is_canceled and not plans[..at].all(each => each.is_done()) { break }
-        if plan.is_to_cook() and @printing.values().has((guest, spot, at)) { break }
-        is_needed = @desk.kitchen.routes.serves(printer.id, spot.id) and not plan.is_done()
-        if is_needed or is_owed(plans, at, printer) {
-          ready.push((if plan.is_to_cook() { plan.turn } else { 0 }, (guest, spot, at)))
-          break
+        if not (has_station and not plan.is_done()) and not is_owed(plans, at, printer) { continue }
+        turn = if plan.is_to_cook() { plan.turn } else { 0 }
+        if copy_turn is some(asked) and asked < turn { break }
+        copy_turn = none
+        if not plan.is_to_cook() or not @printing.values().has((guest, spot, at)) {
+          ready.push((turn, (guest, spot, at)))
         }
+
+        break
+      }
+
+      if copy_turn is some(turn) and not @printing.values().has((guest, spot, 0)) {
+        ready.push((turn, (guest, spot, 0)))
       }
     }
   }
@@ -214,6 +254,13 @@ fn Model.confirm(edit self, printer: Spot) {
   has_station = plan.is_to_cook() or @desk.kitchen.routes.serves(printer.id, spot.id)
   edit last = plan.sent.last_where(each => each.spot == printer) else panic("it was sent")
   (last.is_confirmed, last.cook_saw_it) = (is_open, has_station)
+  if plan.asked_again.take() is none { return }
+
+  // The cook has a fresh list of the ticket's dishes, and has to be told again what came off it.
+  for edit later in @parties[guest].plans[spot] {
+    if later.heading is not :void { continue }
+    for edit sending in later.sent { sending.cook_saw_it = false }
+  }
 }
 
 fn Model.drain(edit self, printer: Spot) -> Bool {
@@ -236,6 +283,7 @@ type Step =
   | mend(Spot)
   | mend_while_neighbor_prints(Spot)
   | restart
+  | reprint(Guest, Spot)
 
 fn Model.take_step(edit self, step: Step) {
   match step {
@@ -261,14 +309,16 @@ fn Model.take_step(edit self, step: Step) {
       @desk = start()
       @printing.clear()
     }
+    :reprint(guest, spot) => @reprint(guest, spot)
   }
 }
 
-// The two rules that must hold, once everything has printed.
+// Rules 11 to 13, once everything has printed.
 fn Party.check(self) {
   for spot, plans in @plans {
     for at, plan in plans {
       if @is_canceled != (plan.heading is :cancellation) { continue }
+      expect plan.asked_again is none
       expect plan.is_done() and not Spot.all.any(printer => is_owed(plans, at, printer))
     }
 
@@ -280,7 +330,7 @@ fn Party.check(self) {
 }
 
 // An order or a change, and what the printers do next.
-data Round { guest: Guest, wanted: Wanted, steps: [Step; 4] }
+data Round { guest: Guest, wanted: Wanted, steps: [Step; 5] }
 
 type Rounds = List<Round> where it.size <= 30
 
