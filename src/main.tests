@@ -939,8 +939,15 @@ table Meal | posts: List<Post>      | sides: Int {
   banquet  | [:grill, :salad]       | 13
 }
 
-// An order that the till was told is accepted. `meal` is what it was last changed to.
-data Sale { id: Text, meal: Meal, changes: Int = 0, is_canceled: Bool = false }
+// An order that the till was told is accepted. `meal` is what it was last changed to. `reprints`
+// has each copy that was added, with how many papers had printed by then.
+data Sale {
+  id: Text,
+  meal: Meal,
+  changes: Int = 0,
+  is_canceled: Bool = false,
+  reprints: List<(Post, Size)> = [],
+}
 
 // The stations' dishes are mixed together, and each side names its station.
 fn Sale.place(self) -> CommandResult {
@@ -960,6 +967,19 @@ fn Sale.place(self) -> CommandResult {
   fields = "\"id\": \"{@id}\", \"table\": \"7\", \"dishes\": [{dishes.join(", ")}]"
   if @changes == 0 { return run_command("-k k order -", input: "\{{fields}}") }
   run_command("-k k change -", input: "\{\"change\": {@changes}, {fields}}")
+}
+
+// The paper can't show whether a ticket has been confirmed, so this asks `status` first.
+fn Sale.reprint(edit self, post: Post) {
+  status = keeper("status {@id}").stdout
+  line = status.lines().first_where(each => each.starts_with("order {@id}, {post.name}:"))
+  has_ticket = line is some(text) and not text.ends_with("nothing to print")
+  printed = Printers.papers_so_far().size
+  expect keeper("reprint {@id} {post.name}").exit_code
+    == if has_ticket and not @is_canceled { 0 } else { 1 }
+  if has_ticket and line is some(text) and not text.contains("waiting") {
+    @reprints.push((post, printed))
+  }
 }
 
 // What a station's cook should read between the heading and the last line.
@@ -1100,6 +1120,16 @@ fn is_followed_by_one_of(slips: [Int], papers: [Paper], at: Int) -> Bool {
   })
 }
 
+fn check_reprints(sale: Sale, papers: [Paper]) {
+  for (post, printed) in sale.reprints {
+    expect sale.is_canceled or papers[printed..].any(each => {
+      each.is_whole
+        and each.rows[0] == "POSSIBLE REPEAT"
+        and each.text().contains("{post.title} Order {sale.id}, table 7 Mon")
+    })
+  }
+}
+
 fn mend_and_catch_up() {
   for printer in Printer.all { Printers.set_trouble(printer, none) }
   settled = """
@@ -1128,6 +1158,7 @@ fn check_rules(sales: [Sale]) {
   mend_and_catch_up()
   papers = Printers.papers_so_far()
   for sale in sales {
+    check_reprints(sale, papers)
     for post in Post.all {
       if sale.changes == 0 {
         check_sale(sale, post, papers)
@@ -1146,6 +1177,7 @@ type Event =
   | sell(Meal)
   | change(which: u8, Meal)
   | cancel(which: u8)
+  | reprint(which: u8, Post)
   | trouble(Printer, Trouble)
   | run_out_soon(Printer, rows: u8)
   | run_out_in_later_piece(Printer, rows: u8)
@@ -1181,6 +1213,9 @@ fn work_shift(shift: Shift) {
         edit sale = sales[sales.size - 1 - Int(which) % sales.size]
         expect keeper("cancel {sale.id}").exit_code == 0
         sale.is_canceled = true
+      }
+      :reprint(which, post) => if not sales.is_empty() {
+        sales[sales.size - 1 - Int(which) % sales.size].reprint(post)
       }
       :trouble(printer, trouble) => Printers.set_trouble(printer, trouble)
       :run_out_soon(printer, rows) => Printers.set_trouble(printer, :runs_out(rows % 16))
@@ -1306,6 +1341,31 @@ test "the rules hold wherever the paper runs out in a void or the add after it" 
   ]))
 }
 
+test "the rules hold when two things go wrong in the middle of a copy or the void after it" {
+  set_time_limit(120s)
+  (first, second) = (each(mishaps), each(mishaps))
+  with_three_stations(() => work_shift([
+    (:sell(:banquet), :long),
+    (:change(0, :mixed), :long),
+    (:reprint(0, :salad), :instant),
+    (:reprint(0, :grill), :short),
+    (first, :short),
+    (second, :instant),
+    (:reprint(0, :grill), :long),
+  ]))
+}
+
+test "the rules hold wherever the paper runs out in a copy or the void after it" {
+  set_time_limit(120s)
+  rows = each(0..28)
+  with_three_stations(() => work_shift([
+    (:sell(:grill), :long),
+    (:change(0, :fry), :long),
+    (:trouble(:grill, :runs_out(u8(rows))), :instant),
+    (:reprint(0, :grill), :long),
+  ]))
+}
+
 test "the rules hold when a shift ends with a notice still printing" {
   with_three_stations(() => work_shift([
     (:trouble(:grill, :never_confirms), :instant),
@@ -1408,5 +1468,31 @@ test "they also hold through those faults as a finished order is changed twice" 
     if process.exit_code() is not none { _ = start_keeper() }
     for sale in sales[accepted..] { expect sale.place().exit_code == 0 }
     check_rules(sales[1..])
+  })
+}
+
+test "they also hold through those faults as a finished order with a void is reprinted" {
+  set_time_limit(300s)
+  with_three_stations(() => {
+    process = start_keeper()
+    changed = Sale { id: "1", meal: :fry, changes: 1 }
+    for sale in [Sale { id: "1", meal: :grill }, changed] {
+      _ = sale.place()
+      wait(2s)
+    }
+
+    printed = Printers.papers_so_far().size
+    Printers.set_trouble(:grill, :runs_out(6))
+    is_accepted = simulate(() => {
+      result = keeper("reprint 1 grill")
+      wait(3s)
+      result.exit_code == 0
+    })
+
+    // The cook only asks again if there was no answer.
+    if process.exit_code() is not none { _ = start_keeper() }
+    if not is_accepted { expect keeper("reprint 1 grill").exit_code == 0 }
+    check_rules([Sale { ..changed, reprints: [(:grill, printed)] }])
+    expect positions(Printers.papers_so_far()[printed..], "FRY Order").is_empty()
   })
 }
