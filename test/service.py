@@ -98,6 +98,17 @@ def largest_order():
     assert paper("grill").endswith(f"{expected} -- END --")
 
 
+def reprint(id):
+    assert keeper("reprint", id, "grill").stdout == f"reprint of order {id} for grill is accepted\n"
+    wait_for_status(f"order {id}, grill: printed at grill\n", id)
+
+
+def largest_reprint():
+    reprint("banquet")
+    before, _, copy = paper("grill").rpartition("POSSIBLE REPEAT Check first. Sent before to: grill")
+    assert copy.startswith(" GRILL Order banquet ") and before.endswith(f"{copy} ")
+
+
 def order_with_no_optional_fields():
     dishes = [{"name": f"Dish {n}", "station": "grill"} for n in range(20_000)]  # 770 KiB
     assert place("plain", dishes) == 0
@@ -177,6 +188,14 @@ def many_changes():
     assert paper("grill").count("Order fickle, change") == 2 * BACKLOG
 
 
+def reprint_after_many_changes():
+    reprint("fickle")
+    wait_for_status(f"void {BACKLOG}: printed at grill\n", "fickle")
+    after_copy = paper("grill").rpartition("!! 1 x Satay !! ALLERGY: peanuts -- END --")[2]
+    assert after_copy.count("Sent before to: grill VOID GRILL Order fickle") == BACKLOG
+    assert "ADD" not in after_copy
+
+
 def clear_out_finished_orders():
     shutil.rmtree("saved/closed")
     assert place("first") == 0
@@ -234,8 +253,9 @@ def tests_pass():
 
 
 run_keeper(tests_pass, paper_runs_out, pile_up_work)
-run_keeper(catch_up, largest_order, limit_however_it_is_written, order_with_no_optional_fields)
-run_keeper(tests_pass, largest_change, largest_quantities, many_changes)
+run_keeper(catch_up, largest_order, largest_reprint)
+run_keeper(tests_pass, limit_however_it_is_written, order_with_no_optional_fields)
+run_keeper(tests_pass, largest_change, largest_quantities, many_changes, reprint_after_many_changes)
 run_keeper(tests_pass, largest_order_of_inexact_notes, clear_out_finished_orders)
 for file in DAMAGED:
     file.write_text('{"number":')
