@@ -49,7 +49,10 @@ pub spec fn Amendment.net(self, recipe: Recipe) -> Int {
 }
 
 pub spec fn Amendment.is_new(self) -> Bool {
-  @sent_to.is_empty() and @printed_at.is_empty() and not @cook_was_told
+  @sent_to.is_empty()
+    and @printed_at.is_empty()
+    and not @cook_was_told
+    and @owed_again_at.is_empty()
 }
 
 pub spec fn Amendment.reads_as(self, was: Amendment) -> Bool {
@@ -57,5 +60,7 @@ pub spec fn Amendment.reads_as(self, was: Amendment) -> Bool {
 }
 
 pub spec fn Amendment.has_confirmations_of(self, was: Amendment) -> Bool {
-  @printed_at == was.printed_at and @cook_was_told == was.cook_was_told
+  @printed_at == was.printed_at
+    and @cook_was_told == was.cook_was_told
+    and every printer in was.owed_again_at { @owed_again_at.has(printer) }
 }

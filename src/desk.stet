@@ -196,6 +196,31 @@ pub fn Desk.cancel(edit self, id: Name) -> Answer {
 
 // A cook who asks again before the copy has printed gets the same answer, and no second copy.
 pub fn Desk.reprint(edit self, id: Name, station: Name) -> Answer {
+  // It's accepted just for an uncanceled order that has a ticket for the station.
+  claim if succeeds {
+    (result is :done(_))
+      == (last Desk.find returned some(known)
+        and not known.is_canceled()
+        and known.tickets.get(station) is some(ticket)
+        and (ticket.is_waiting() or not ticket.sent_to.is_empty()))
+  }
+
+  // The answer waits until the ticket or a copy is saved as still to print. No other station's
+  // slips are touched.
+  claim if succeeds and result is :done(_) {
+    last Desk.find returned some(known)
+      and @kitchen.orders.get(id) is some(now)
+      and has_saved(now)
+      and now.differs_only_at(known, station)
+      and now.tickets[station].adds_copy(known.tickets[station], old @next_number)
+  }
+
+  claim Desk.find(id: id) called and Desk.find.calls.size == 1
+  claim @kitchen.keeps_other_orders(old @kitchen, id)
+  claim if succeeds and result is :refused(_) {
+    identical(@kitchen, old @kitchen) and Store.save never called
+  }
+
   known = (@find(id) catch e { return :refused("{e}") }) else return no_such_order(id)
   if known.is_canceled() { return :refused("order {id} has been canceled") }
   if not known.can_reprint(station) { return :refused("order {id} has no ticket for {station}") }

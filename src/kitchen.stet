@@ -107,6 +107,9 @@ pub fn Kitchen.change(edit self, change: Change, turn: Size, time: Str) {
 
 pub fn Kitchen.reprint(edit self, id: Name, station: Name, turn: Size) {
   require @orders.has(id) and @orders[id].can_reprint(station)
+  claim @keeps_other_orders(old self, id)
+    and @orders[id].differs_only_at((old @orders)[id], station)
+    and @orders[id].tickets[station].adds_copy((old @orders)[id].tickets[station], turn)
 
   @orders[id].reprint(station, turn)
 }
@@ -207,6 +210,7 @@ pub fn Kitchen.start_job(edit self, printer: Name) -> (Job, Slip)? {
       and @routes.serves_all_routed_to(printer)
       and @leaves_no_ticket_waiting(printer)
       and @leaves_no_amendment_waiting(printer)
+      and @leaves_no_copy_waiting(printer)
   }
 
   if @routes.health(printer) is not :working or @printing.has(printer) { return none }
@@ -260,8 +264,22 @@ spec fn Kitchen.leaves_no_amendment_waiting(self, printer: Name) -> Bool {
     every station, ticket in tracked.tickets {
       every at, each in ticket.amendments {
         if ticket.is_due(at, printer, @routes.serves(printer, station)) {
-          each.effect is :add and @is_printing(:for_order(id, station, :amendment(at)))
+          kind: Kind = if ticket.waits_for_copy(at) { :reprint } else { :amendment(at) }
+          each.effect is :add and @is_printing(:for_order(id, station, kind))
         }
+      }
+    }
+  }
+}
+
+// A copy only waits while another printer has it, or the station's slip before it.
+spec fn Kitchen.leaves_no_copy_waiting(self, printer: Name) -> Bool {
+  every id, tracked in @orders {
+    every station, ticket in tracked.tickets {
+      if @routes.serves(printer, station)
+          and not ticket.is_canceled
+          and ticket.copy_turn is not none {
+        ticket.due_at(printer, true) is some(kind) and @is_printing(:for_order(id, station, kind))
       }
     }
   }
@@ -277,6 +295,7 @@ fn Kitchen.next_job(self, printer: Name) -> Job? {
       and @routes.serves_all_routed_to(printer)
       and @leaves_no_ticket_waiting(printer)
       and @leaves_no_amendment_waiting(printer)
+      and @leaves_no_copy_waiting(printer)
   }
 
   if not @damaged.is_empty() and not @warned.has(printer) { return :missing_orders }

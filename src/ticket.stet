@@ -38,6 +38,7 @@ pub type Ticket {
   claim every method { @remembers_sends_of(old self) }
   claim every method { @is_canceled or not (old self).is_canceled }
   claim every method except [confirm] { @has_confirmations_of(old self) }
+  claim every method except [confirm, reprint] { @copy_turn == old @copy_turn }
 
   // A void or an add is never rewritten or merged, and nor is a ticket that has been sent.
   claim every method { @keeps_slips_of(old self) }
@@ -57,6 +58,8 @@ pub spec fn Ticket.is_new(self) -> Bool {
   @original is :as_ordered
     and @sent_to.is_empty()
     and @printed_at is none
+    and @copy_turn is none
+    and @copies_printed_at.is_empty()
     and @amendments.is_empty()
     and not @is_canceled
     and @cancellation_sent_to.is_empty()
@@ -76,6 +79,8 @@ pub spec fn Ticket.has_slips_of(self, was: Ticket) -> Bool {
 
 pub spec fn Ticket.has_confirmations_of(self, was: Ticket) -> Bool {
   @printed_at == was.printed_at
+    and @copies_printed_at == was.copies_printed_at
+    and (was.copy_turn is none or @copy_turn == was.copy_turn)
     and @cancellation_printed_at == was.cancellation_printed_at
     and @cook_was_told == was.cook_was_told
     and @amendments.size >= was.amendments.size
@@ -104,19 +109,24 @@ pub spec fn Ticket.remembers_sends_of(self, was: Ticket) -> Bool {
     }
 }
 
-// Whether this is `was` with one more send on record, and no other change.
+// Whether this is `was` with one more send on record, and no other change, except that a copy makes
+// each void owed again at its printer.
 pub spec fn Ticket.adds_send(self, was: Ticket, kind: Kind, printer: Name) -> Bool {
   @has_slips_of(was)
     and @has_confirmations_of(was)
     and @is_canceled == was.is_canceled
-    and adds_if(kind is :original, @sent_to, was.sent_to, printer)
+    and @copy_turn == was.copy_turn
+    and adds_if(kind is :original | :reprint, @sent_to, was.sent_to, printer)
     and adds_if(kind is :cancellation, @cancellation_sent_to, was.cancellation_sent_to, printer)
     and every at, before in was.amendments {
+      is_owed_again = kind is :reprint and before.effect is :void
       adds_if(kind == :amendment(at), @amendments[at].sent_to, before.sent_to, printer)
+        and adds_if(is_owed_again, @amendments[at].owed_again_at, before.owed_again_at, printer)
     }
 }
 
-// Whether this is `was` with one more confirmation on record, and no other change.
+// Whether this is `was` with one more confirmation on record, and no other change, except that
+// after a copy the cook has to be told of each void again.
 pub spec fn Ticket.adds_confirmation(
   self,
   was: Ticket,
@@ -128,6 +138,8 @@ pub spec fn Ticket.adds_confirmation(
     and @has_sends_of(was)
     and @is_canceled == was.is_canceled
     and (if kind is :original { @printed_at == printer } else { @printed_at == was.printed_at })
+    and (if kind is :reprint { @copy_turn is none } else { @copy_turn == was.copy_turn })
+    and adds_if(kind is :reprint, @copies_printed_at, was.copies_printed_at, printer)
     and adds_if(
       kind is :cancellation,
       @cancellation_printed_at,
@@ -137,9 +149,14 @@ pub spec fn Ticket.adds_confirmation(
     and @cook_was_told == (was.cook_was_told or (kind is :cancellation and has_station))
     and every at, before in was.amendments {
       is_confirmed = kind == :amendment(at)
+      stays_told = before.cook_was_told and not (kind is :reprint and before.effect is :void)
       adds_if(is_confirmed, @amendments[at].printed_at, before.printed_at, printer)
         and @amendments[at].cook_was_told
-          == (before.cook_was_told or (is_confirmed and (has_station or before.effect is :add)))
+          == (stays_told or (is_confirmed and (has_station or before.effect is :add)))
+        and every other: Name {
+          @amendments[at].owed_again_at.has(other)
+            == (before.owed_again_at.has(other) and not (is_confirmed and other == printer))
+        }
     }
 }
 
@@ -209,9 +226,22 @@ pub fn Ticket.is_waiting(self) -> Bool {
 // It can't if it was emptied before it was sent, or if the station has only had adds.
 pub fn Ticket.can_reprint(self) -> Bool { @is_waiting() or not @sent_to.is_empty() }
 
+// Whether this is `was` with the ticket or one copy still to print, and no other change. A copy
+// that was waiting keeps its turn.
+pub spec fn Ticket.adds_copy(self, was: Ticket, turn: Size) -> Bool {
+  self == Ticket { ..was, copy_turn: @copy_turn }
+    and if was.is_waiting() {
+      @copy_turn == was.copy_turn
+    } else {
+      @copy_turn == (was.copy_turn else turn)
+    }
+}
+
 // Asks for a copy, unless the ticket or an earlier copy is still to be confirmed.
 pub fn Ticket.reprint(edit self, turn: Size) {
   require @can_reprint()
+  claim @adds_copy(old self, turn)
+  claim @is_canceled or not @is_settled()
 
   if not @is_waiting() and @copy_turn is none { @copy_turn = turn }
 }
@@ -239,7 +269,7 @@ pub spec fn Ticket.owes_void(self, at: Int, printer: Name) -> Bool {
   @amendments.get(at) is some(void)
     and void.effect is :void
     and @may_have_printed(printer, at)
-    and not void.stands_at(printer)
+    and (not void.printed_at.has(printer) or void.owed_again_at.has(printer))
 }
 
 // Whether a void or an add has had its turn come, and is still needed at `printer`.
@@ -255,6 +285,14 @@ pub spec fn Ticket.is_next(self, at: Int, printer: Name, has_station: Bool) -> B
   @is_due(at, printer, has_station) and every earlier in 0..at { not @owes_void(earlier, printer) }
 }
 
+// Whether an add is behind a copy that was asked for before its change.
+pub spec fn Ticket.waits_for_copy(self, at: Int) -> Bool {
+  @amendments.get(at) is some(each)
+    and each.effect is :add
+    and @copy_turn is some(turn)
+    and turn < each.stamp.turn
+}
+
 // Returns the next slip that `printer` has to print. `has_station` is whether the station's work
 // goes there now.
 pub fn Ticket.due_at(self, printer: Name, has_station: Bool) -> Kind? {
@@ -264,10 +302,19 @@ pub fn Ticket.due_at(self, printer: Name, has_station: Bool) -> Kind? {
   }
 
   claim if @owes_cancellation(printer) { result == :cancellation }
-  claim if result is some(:amendment(at)) { @is_next(at, printer, has_station) }
-  claim every at in 0..@amendments.size {
-    if @is_due(at, printer, has_station) { result is some(:amendment(first)) and first <= at }
+  claim if result is some(:amendment(at)) {
+    @is_next(at, printer, has_station) and not @waits_for_copy(at)
   }
+
+  claim every at in 0..@amendments.size {
+    if @is_due(at, printer, has_station) {
+      (result is some(:amendment(first)) and first <= at)
+        or (result == :reprint and @waits_for_copy(at))
+    }
+  }
+
+  claim if result == :reprint { has_station and @copy_turn is not none and not @is_canceled }
+  claim if has_station and @copy_turn is not none and not @is_canceled { result is not none }
 
   if @is_canceled {
     is_owed = (@sent_to.has(printer) or @amendments.any(each => each.is_add_sent_to(printer)))
@@ -344,6 +391,11 @@ pub fn Ticket.send(edit self, kind: Kind, printer: Name) -> List<Name> {
   claim @recipients(kind).has(printer)
   claim @adds_send(old self, kind, printer)
 
+  // A copy is never the last word on a dish that was taken off.
+  claim if kind is :reprint {
+    every at, each in @amendments { each.effect is :add or @owes_void(at, printer) }
+  }
+
   before = @recipients(kind)
   match kind {
     :original => @sent_to.push_unique(printer)
@@ -406,6 +458,7 @@ pub fn Ticket.is_settled(self) -> Bool {
   // A ticket isn't put away while a cook could be missing a slip, or be cooking what's not wanted.
   claim if result and not @is_canceled {
     not @is_waiting()
+      and @copy_turn is none
       and (every each in @amendments { each.cook_was_told })
       and every at in 0..@amendments.size {
         every printer: Name { not @owes_void(at, printer) }

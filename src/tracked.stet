@@ -124,6 +124,8 @@ pub fn Tracked.can_reprint(self, station: Name) -> Bool {
 // As in `change`, `turn` comes after every other, and a finished order takes it as its number.
 pub fn Tracked.reprint(edit self, station: Name, turn: Size) {
   require @can_reprint(station)
+  claim @differs_only_at(old self, station)
+    and @tickets[station].adds_copy((old @tickets)[station], turn)
 
   if @is_settled() { @number = turn }
   @tickets[station].reprint(turn)
@@ -170,6 +172,7 @@ pub spec fn Tracked.is_shown_by(self, slip: Slip, station: Name, kind: Kind) -> 
     and (kind is :amendment(_) or chit.change is none)
     and @tickets.get(station) is some(ticket)
     and chit.sent_before == ticket.recipients(kind)
+    and (kind is not :reprint or (chit.time == @time and not chit.sent_before.is_empty()))
     and match kind {
       :original | :reprint => slip is :ticket(_) and chit.dishes == @on_ticket(station, ticket)
       :amendment(at) => {
