@@ -105,7 +105,8 @@ def reprint(id):
 
 def largest_reprint():
     reprint("banquet")
-    before, _, copy = paper("grill").rpartition("POSSIBLE REPEAT Check first. Sent before to: grill")
+    mark = "POSSIBLE REPEAT Check first. Sent before to: grill"
+    before, _, copy = paper("grill").rpartition(mark)
     assert copy.startswith(" GRILL Order banquet ") and before.endswith(f"{copy} ")
 
 
