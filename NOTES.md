@@ -76,9 +76,9 @@ These were decided here, and the owner may want them otherwise.
   always marked, with each printer that was sent the ticket or a copy. Those printers are all owed
   the station's voids and its cancellation.
 - While the ticket or a copy is still to be confirmed, a reprint is accepted and adds nothing.
-- A void never waits for a copy. Each is owed again to any printer that's then sent the copy and,
-  once the copy is confirmed, wherever the station's work goes. Of a station's copy and its next add
-  for an order, the later waits until the earlier is confirmed.
+- A void that's next in its sequence doesn't wait for a copy. Each void is owed again to any printer
+  that's sent the copy and, once the copy is confirmed, wherever the station's work goes. Of a
+  station's copy and its next add for an order, the later waits until the earlier is confirmed.
 - Only a whole order can be canceled, which drops the voids, adds and copies that are still to
   print. A station's cancellation lists its ticket and then each add, if they were sent, voided or
   not. If none was sent, it prints nothing.
