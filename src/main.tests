@@ -912,6 +912,85 @@ test "after a late allergy, a copy of the plain dish is followed by its void" {
   })
 }
 
+const plain_dishes: List<Text> = [dish(1, "Satay"), dish(3, "Burger")]
+
+const copy_with_allergy = """
+  POSSIBLE REPEAT
+  Check first. Sent before to: grill
+  GRILL
+  Order 41, table 7, as of change 1
+  !! 1 x Satay
+     !! ALLERGY: peanuts
+  3 x Burger
+  -- END --
+  """
+
+test "after a late allergy, a copy has the allergy and the order's time, and is the only slip" {
+  with_one_neighbor(() => {
+    _ = start_and_print_41(plain_dishes)
+    wait(5m)
+    _ = change_41(1, safe_dishes[..2])
+    wait(2s)
+    reprint_41()
+    wait(5s)
+    expect slips(:grill)[4..] == [copy_with_allergy] and titles(:fry) == "TEST PRINT"
+    expect papers_at(:grill)[4].rows.has("Mon 1 Mar 09:00") and unfinished().is_empty()
+  })
+}
+
+test "a copy waits for the void and the add before it, which print once" {
+  with_one_neighbor(() => {
+    process = start_and_print_41(plain_dishes)
+    run_out_of_paper([:grill, :fry])
+    _ = change_41(1, safe_dishes[..2])
+    reprint_41()
+    process.signal(:kill)
+    _ = start_keeper()
+    refill(:grill)
+    expect titles(:grill) == "TEST PRINT, GRILL, TEST PRINT, VOID GRILL, ADD GRILL, POSSIBLE REPEAT"
+    expect slips(:grill).last() == copy_with_allergy
+  })
+}
+
+test "a copy has what several changes come to" {
+  with_one_neighbor(() => {
+    _ = start_and_print_41([dish(1, "Burger")])
+    _ = change_41(1, [dish(3, "Burger")])
+    _ = change_41(2, [dish(2, "Burger")])
+    wait(2s)
+    reprint_41()
+    wait(5s)
+    expect slips(:grill)[4..]
+      == ["{from_grill}\nGRILL\nOrder 41, table 7, as of change 2\n2 x Burger\n-- END --"]
+  })
+}
+
+test "a station that has only had an add can be reprinted, while it has dishes" {
+  with_one_neighbor(() => {
+    _ = start_and_print_41([dish(1, "Burger")])
+    _ = change_41(1, [dish(1, "Burger"), fries])
+    wait(2s)
+    run_out_of_paper([:fry])
+    expect keeper("reprint 41 fry").exit_code == 0
+    expect unfinished() == ["order 41, fry: waiting to print again"]
+    refill(:fry)
+    expect texts(:fry)[3..] == [
+      "POSSIBLE REPEAT Check first. Sent before to: fry "
+        + "FRY Order 41, table 7, as of change 1 Mon 1 Mar 09:00 1 x Fries -- END --",
+    ]
+
+    expect keeper("status 41").stdout
+      .ends_with("order 41, fry: printed at fry\norder 41, fry, add 1: printed at fry\n")
+
+    _ = change_41(2, [dish(1, "Burger")])
+    wait(2s)
+    expect keeper("reprint 41 fry")
+      == CommandResult { exit_code: 1, stderr: "keeper: order 41 has no ticket for fry\n" }
+    wait(5s)
+    expect titles(:fry) == "TEST PRINT, ADD FRY, TEST PRINT, POSSIBLE REPEAT, VOID FRY"
+  })
+}
+
 // The rest of this file checks the rules in NOTES.md against nothing but the paper.
 
 // Here the fryer's printer has two stations of its own.
