@@ -43,24 +43,26 @@ fn fall(from: Lines, to: Lines) -> Lines {
   foods.map(food => (food, amount(from, food) - amount(to, food))).filter(line => line.1 > 0)
 }
 
-type Heading = ticket | void | add | cancellation
+type Heading = ticket | reprint | void | add | cancellation
 
 // One send of a slip. `moment` counts all the sends.
 data Sending { spot: Spot, moment: Int, is_confirmed: Bool = false, cook_saw_it: Bool = false }
 
-// A slip that a station should get. A ticket's or a cancellation's `change` is 0. A ticket has
-// `asked_again` while a copy is wanted, and a copy's sends are the ticket's.
-data Plan {
-  heading: Heading,
-  change: Int,
-  turn: Int,
-  lines: Lines,
-  sent: List<Sending> = [],
-  asked_again: Int? = none,
-}
+// A slip that a station should get. A ticket's or a cancellation's `change` is 0, and a copy's is
+// the latest when it was asked for.
+data Plan { heading: Heading, change: Int, turn: Int, lines: Lines, sent: List<Sending> = [] }
 
 fn Plan.is_done(self) -> Bool { @lines.is_empty() or @sent.any(each => each.cook_saw_it) }
-fn Plan.is_to_cook(self) -> Bool { @heading is :ticket | :add }
+fn Plan.is_to_cook(self) -> Bool { @heading is :ticket | :reprint | :add }
+
+fn Plan.waits_for(self, earlier: Plan) -> Bool {
+  not earlier.is_done() and not (@heading is :void and earlier.heading is :reprint)
+}
+
+fn Plan.order_line(self, guest: Guest) -> Text {
+  if @change == 0 { return "Order {guest.name}" }
+  "Order {guest.name}, {if @heading is :reprint { "as of " } else { "" }}change {@change}"
+}
 
 data Party {
   wanted: Lines,
@@ -136,7 +138,7 @@ fn Model.cancel(edit self, guest: Guest) {
   expect @desk.cancel(Name(guest.name)) is :done(_)
   if replace(edit party.is_canceled, true) { return }
   for _, edit plans in party.plans {
-    sent = plans.filter(plan => plan.is_to_cook() and not plan.sent.is_empty())
+    sent = plans.filter(plan => plan.heading is :ticket | :add and not plan.sent.is_empty())
     plans.push(Plan {
       heading: :cancellation,
       change: 0,
@@ -152,7 +154,7 @@ fn Model.reprint(edit self, guest: Guest, spot: Spot) {
   had_finished = not @desk.kitchen.orders.has(id)
   is_accepted = @parties.get(guest) is some(known)
     and not known.is_canceled
-    and known.plans[spot].any(plan => plan.heading is :ticket and not plan.lines.is_empty())
+    and known.wanted.any(line => line.0.spot == spot)
   expect (@desk.reprint(id, spot.id) is :done(_)) == is_accepted
   if not is_accepted { return }
   edit party = @parties[guest]
@@ -160,8 +162,10 @@ fn Model.reprint(edit self, guest: Guest, spot: Spot) {
     if had_finished and plans is [first, ..] and first.lines.is_empty() { plans[0].turn = @clock }
   }
 
-  edit ticket = party.plans[spot][0]
-  if ticket.is_done() and ticket.asked_again is none { ticket.asked_again = @clock }
+  edit plans = party.plans[spot]
+  if plans.any(plan => plan.heading is :ticket | :reprint and not plan.is_done()) { return }
+  lines = party.wanted.filter(line => line.0.spot == spot)
+  plans.push(Plan { heading: :reprint, change: party.changes, turn: @clock, lines })
 }
 
 // Whether a void or a cancellation has yet to follow something that `printer` was sent.
@@ -181,28 +185,20 @@ fn Model.ready_for(self, printer: Spot) -> List<(Int, (Guest, Spot, Size))> {
   for guest, party in @parties {
     for spot, plans in party.plans {
       has_station = @desk.kitchen.routes.serves(printer.id, spot.id)
-      var copy_turn = if has_station and not party.is_canceled {
-        plans.first()?.asked_again
-      } else {
-        none
-      }
+      due = List.filled_by(plans.size, at => at).filter(at => {
+        plan = plans[at]
+        party.is_canceled == (plan.heading is :cancellation)
+          and (party.is_canceled or not plans[..at].any(earlier => plan.waits_for(earlier)))
+          and ((has_station and not plan.is_done()) or is_owed(plans, at, printer))
+      })
 
-      for at, plan in plans {
-        if party.is_canceled != (plan.heading is :cancellation) { continue }
-        if not party.is_canceled and not plans[..at].all(each => each.is_done()) { break }
-        if not (has_station and not plan.is_done()) and not is_owed(plans, at, printer) { continue }
-        turn = if plan.is_to_cook() { plan.turn } else { 0 }
-        if copy_turn is some(asked) and asked < turn { break }
-        copy_turn = none
-        if not plan.is_to_cook() or not @printing.values().has((guest, spot, at)) {
-          ready.push((turn, (guest, spot, at)))
-        }
-
-        break
-      }
-
-      if copy_turn is some(turn) and not @printing.values().has((guest, spot, 0)) {
-        ready.push((turn, (guest, spot, 0)))
+      // A void goes ahead of a copy, even of one that was asked for first.
+      at = (due.first_where(each => plans[each].heading is not :reprint) else due.first())
+        else continue
+      if not plans[at].is_to_cook() {
+        ready.push((0, (guest, spot, at)))
+      } else if not @printing.values().has((guest, spot, at)) {
+        ready.push((plans[at].turn, (guest, spot, at)))
       }
     }
   }
@@ -215,7 +211,8 @@ fn Model.send(edit self, printer: Spot) -> Bool {
   is_free = @desk.kitchen.routes.health(printer.id) is :working
     and not @desk.kitchen.printing.has(printer.id)
   ready = if is_free { @ready_for(printer) } else { [] }
-  (heading, chit) = match @desk.next_slip(printer.id) {
+  slip = @desk.next_slip(printer.id)
+  (heading, chit) = match slip {
     some(:ticket(chit)) => (Heading.ticket, chit)
     some(:void(chit)) => (Heading.void, chit)
     some(:add(chit)) => (Heading.add, chit)
@@ -235,13 +232,23 @@ fn Model.send(edit self, printer: Spot) -> Bool {
   }) else panic("a slip was sent that isn't due")
 
   expect ready.all(other => turn <= other.0)
-  edit plan = @parties[guest].plans[spot][at]
-  expect heading == plan.heading and (chit.change else 0) == plan.change
-  expect chit.time == "time {plan.change}"
+  edit plans = @parties[guest].plans[spot]
+  plan = plans[at]
+  is_copy = plan.heading is :reprint
+  expect heading == if is_copy { Heading.ticket } else { plan.heading }
+  paragraphs = slip.map(each => each.blocks().flat_map(block => block)) else []
+  expect paragraphs.any(each => Text.from_latin1(each.text) == plan.order_line(guest))
+  expect chit.time == "time {if is_copy { 0 } else { plan.change }}"
   expect chit.dishes == plan.lines.map(((food, quantity)) => items.of_dish(food.dish(quantity)))
-  expect Set.of(chit.sent_before) == Set.of(plan.sent.map(each => each.spot.id))
+  sent = if is_copy {
+    plans.filter(each => each.is_to_cook()).flat_map(each => each.sent)
+  } else {
+    plan.sent
+  }
+
+  expect chit.sent_before.sorted() == Set.of(sent.map(each => each.spot.id)).keys().sorted()
   @clock += 1
-  plan.sent.push(Sending { spot: printer, moment: @clock })
+  plans[at].sent.push(Sending { spot: printer, moment: @clock })
   @printing[printer] = (guest, spot, at)
   true
 }
@@ -254,10 +261,10 @@ fn Model.confirm(edit self, printer: Spot) {
   has_station = plan.is_to_cook() or @desk.kitchen.routes.serves(printer.id, spot.id)
   edit last = plan.sent.last_where(each => each.spot == printer) else panic("it was sent")
   (last.is_confirmed, last.cook_saw_it) = (is_open, has_station)
-  if plan.asked_again.take() is none { return }
+  if plan.heading is not :reprint { return }
 
-  // The cook has a fresh list of the ticket's dishes, and has to be told again what came off it.
-  for edit later in @parties[guest].plans[spot] {
+  // The cook has a fresh list of dishes, and has to be told again what has come off it since.
+  for edit later in @parties[guest].plans[spot][at + 1..] {
     if later.heading is not :void { continue }
     for edit sending in later.sent { sending.cook_saw_it = false }
   }
@@ -313,19 +320,25 @@ fn Model.take_step(edit self, step: Step) {
   }
 }
 
-// Rules 11 to 13, once everything has printed.
+// Rules 11 to 13 and 15, once everything has printed.
 fn Party.check(self) {
   for spot, plans in @plans {
     for at, plan in plans {
       if @is_canceled != (plan.heading is :cancellation) { continue }
-      expect plan.asked_again is none
       expect plan.is_done() and not Spot.all.any(printer => is_owed(plans, at, printer))
     }
 
-    for food in Food.all.filter(food => food.spot == spot and not @is_canceled) {
-      cooked = plans.sum(plan => amount(plan.lines, food) * if plan.is_to_cook() { 1 } else { -1 })
-      expect cooked == amount(@wanted, food)
+    // A cook may go by all of the station's slips, or start afresh from any copy.
+    for from, first in plans {
+      if @is_canceled or (from > 0 and first.heading is not :reprint) { continue }
+      read = [first] + plans[from + 1..].filter(plan => plan.heading is not :reprint)
+      for food in Food.all.filter(food => food.spot == spot) {
+        cooked = read.sum(plan => amount(plan.lines, food) * if plan.is_to_cook() { 1 } else { -1 })
+        expect cooked == amount(@wanted, food)
+      }
     }
+
+    expect not plans.is_empty() or @wanted.all(line => line.0.spot != spot)
   }
 }
 

@@ -1019,13 +1019,13 @@ table Meal | posts: List<Post>      | sides: Int {
 }
 
 // An order that the till was told is accepted. `meal` is what it was last changed to. `reprints`
-// has each copy that was added, with how many papers had printed by then.
+// has each copy that was added, with how many papers had printed and changes were made by then.
 data Sale {
   id: Text,
   meal: Meal,
   changes: Int = 0,
   is_canceled: Bool = false,
-  reprints: List<(Post, Size)> = [],
+  reprints: List<(Post, Size, Int)> = [],
 }
 
 // The stations' dishes are mixed together, and each side names its station.
@@ -1052,12 +1052,12 @@ fn Sale.place(self) -> CommandResult {
 fn Sale.reprint(edit self, post: Post) {
   status = keeper("status {@id}").stdout
   line = status.lines().first_where(each => each.starts_with("order {@id}, {post.name}:"))
-  has_ticket = line is some(text) and not text.ends_with("nothing to print")
+  has_dishes = @meal.posts.has(post)
   printed = Printers.papers_so_far().size
   expect keeper("reprint {@id} {post.name}").exit_code
-    == if has_ticket and not @is_canceled { 0 } else { 1 }
-  if has_ticket and line is some(text) and not text.contains("waiting") {
-    @reprints.push((post, printed))
+    == if has_dishes and not @is_canceled { 0 } else { 1 }
+  if has_dishes and not (line is some(text) and text.contains("waiting")) {
+    @reprints.push((post, printed, @changes))
   }
 }
 
@@ -1141,27 +1141,30 @@ fn Post.menu(self) -> List<Text> {
   sides + ["!! 1 x Chicken satay !! ALLERGY: peanuts and sesame ", "2 x Burger - no onion "]
 }
 
+type Role = to_cook | void | reprint
+
 fn check_changed_sale(sale: Sale, post: Post, papers: [Paper]) {
   heading = "{post.title} Order {sale.id}, table 7"
   cancellations = positions(papers, "CANCEL {heading} Mon")
   check_repeats(cancellations, papers)
   expect sale.is_canceled or cancellations.is_empty()
 
-  // The copies of each slip in the station's sequence, and whether it's a void.
-  var sequence: List<(List<Int>, Bool)> = [
-    (positions(papers, "{heading} Mon").filter(at => not cancellations.has(at)), false),
+  // The papers of each slip in the station's sequence.
+  var sequence: List<(List<Int>, Role)> = [
+    (positions(papers, "{heading} Mon").filter(at => not cancellations.has(at)), :to_cook),
   ]
   for change in 1..=sale.changes {
-    sequence.push((positions(papers, "VOID {heading}, change {change} Mon"), true))
-    sequence.push((positions(papers, "ADD {heading}, change {change} Mon"), false))
+    sequence.push((positions(papers, "VOID {heading}, change {change} Mon"), :void))
+    sequence.push((positions(papers, "ADD {heading}, change {change} Mon"), :to_cook))
+    sequence.push((positions(papers, "{heading}, as of change {change} Mon"), :reprint))
   }
 
   var to_cook = List<Int>(), previous = List<Int>(), on_the_stove = Map<Text, Int>()
-  for (copies, is_void) in sequence {
+  for (copies, role) in sequence {
     if copies.is_empty() { continue }
+    is_void = role is :void
     check_repeats(copies, papers)
     expect previous.is_empty() or previous.any(at => at < copies[0] and papers[at].is_whole)
-    previous = copies
     if is_void {
       expect to_cook.all(at => is_followed_by_one_of(copies + cancellations, papers, at))
     } else {
@@ -1169,6 +1172,19 @@ fn check_changed_sale(sale: Sale, post: Post, papers: [Paper]) {
       to_cook.extend(copies)
     }
 
+    // A copy lists just what the slips before it come to.
+    if role is :reprint {
+      for at in copies {
+        text = papers[at].text()
+        expect text.starts_with("POSSIBLE REPEAT")
+        if not papers[at].is_whole { continue }
+        for dish in post.menu() { expect text.count(dish) == (on_the_stove.get(dish) else 0) }
+      }
+
+      continue
+    }
+
+    previous = copies
     whole = copies.filter(at => papers[at].is_whole).map(at => papers[at].text())
     expect sale.is_canceled or not whole.is_empty()
     text = whole.first() else continue
@@ -1200,11 +1216,12 @@ fn is_followed_by_one_of(slips: [Int], papers: [Paper], at: Int) -> Bool {
 }
 
 fn check_reprints(sale: Sale, papers: [Paper]) {
-  for (post, printed) in sale.reprints {
+  for (post, printed, changes) in sale.reprints {
+    as_of = if changes == 0 { "" } else { ", as of change {changes}" }
     expect sale.is_canceled or papers[printed..].any(each => {
       each.is_whole
         and each.rows[0] == "POSSIBLE REPEAT"
-        and each.text().contains("{post.title} Order {sale.id}, table 7 Mon")
+        and each.text().contains("{post.title} Order {sale.id}, table 7{as_of} Mon")
     })
   }
 }
@@ -1427,7 +1444,8 @@ test "the rules hold when two things go wrong in the middle of a copy or the voi
     (:sell(:banquet), :long),
     (:change(0, :mixed), :long),
     (:reprint(0, :salad), :instant),
-    (:reprint(0, :grill), :short),
+    (:reprint(0, :grill), :instant),
+    (:change(0, :grill), :short),
     (first, :short),
     (second, :instant),
     (:reprint(0, :grill), :long),
@@ -1436,12 +1454,13 @@ test "the rules hold when two things go wrong in the middle of a copy or the voi
 
 test "the rules hold wherever the paper runs out in a copy or the void after it" {
   set_time_limit(120s)
-  rows = each(0..28)
+  rows = each(0..34)
   with_three_stations(() => work_shift([
     (:sell(:grill), :long),
-    (:change(0, :fry), :long),
+    (:change(0, :mixed), :long),
     (:trouble(:grill, :runs_out(u8(rows))), :instant),
-    (:reprint(0, :grill), :long),
+    (:reprint(0, :grill), :brief),
+    (:change(0, :fry), :long),
   ]))
 }
 
@@ -1554,8 +1573,8 @@ test "they also hold through those faults as a finished order with a void is rep
   set_time_limit(300s)
   with_three_stations(() => {
     process = start_keeper()
-    changed = Sale { id: "1", meal: :fry, changes: 1 }
-    for sale in [Sale { id: "1", meal: :grill }, changed] {
+    changed = Sale { id: "1", meal: :grill, changes: 1 }
+    for sale in [Sale { id: "1", meal: :mixed }, changed] {
       _ = sale.place()
       wait(2s)
     }
@@ -1571,7 +1590,7 @@ test "they also hold through those faults as a finished order with a void is rep
     // The cook only asks again if there was no answer.
     if process.exit_code() is not none { _ = start_keeper() }
     if not is_accepted { expect keeper("reprint 1 grill").exit_code == 0 }
-    check_rules([Sale { ..changed, reprints: [(:grill, printed)] }])
+    check_rules([Sale { ..changed, reprints: [(:grill, printed, 1)] }])
     expect positions(Printers.papers_so_far()[printed..], "FRY Order").is_empty()
   })
 }
