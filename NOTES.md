@@ -1,21 +1,13 @@
 # Notes
 
 ## Open questions
-These were decided here, and the owner may want them otherwise.
-
-- **What does `reprint` print if the station has had a void?** The copy lists the ticket's own
-  dishes, and so may list one that was taken off, such as the plain dish of a guest with an allergy.
-  By rule 12 that can't be the last word, so the station's voids print again after the copy, marked
-  as possible repeats.
-- **Can a lost add be printed again?** No, since an add isn't the ticket. Adds don't follow a copy,
-  so a cook who has lost one too has to ask the server. A station that has only had adds, or whose
-  ticket was emptied before it was sent, has no ticket, and `reprint` refuses it.
+None.
 
 ## Rules that must always hold
 1. An order that was accepted reaches a cook as it was last changed, unless it's canceled, whatever
    printers fail and even if the keeper is killed.
 2. A ticket, a void or an add that may have printed before says that it's a possible repeat.
-3. A cancellation reaches every printer that may have printed the ticket, or one of its adds.
+3. A cancellation reaches every printer that may have printed the ticket, an add or a copy.
 4. No word is dropped, however narrow the paper.
 5. An allergy note stays with its dish.
 6. A station's tickets and adds only print at its own printer, or at a neighbor that has printed a
@@ -24,7 +16,7 @@ These were decided here, and the owner may want them otherwise.
    own stations' work back.
 8. No allergy note prints inexactly without the warning under it.
 9. A damaged order never keeps another from printing, and every working printer names it before
-   printing a ticket. For that order alone, this takes the place of rules 1, 3 and 11 to 13.
+   printing a ticket. For that order alone, this takes the place of rules 1, 3, 11 to 13 and 15.
 10. Nothing that the keeper does changes or replaces a damaged order's file.
 11. Once everything has printed, a station's ticket and adds, less its voids, each counted once,
     come to exactly its part of the uncanceled order, whatever printers fail and even if the keeper
@@ -34,6 +26,8 @@ These were decided here, and the owner may want them otherwise.
 13. A copy that was accepted reaches the station's cook, unless the order is canceled, whatever
     printers fail and even if the keeper is killed.
 14. A reprint prints nothing for any other station.
+15. A copy, with the voids and adds of later changes, comes to exactly the station's part of the
+    order.
 
 ## Other rules
 - Printers speak Epson's ESC/POS over TCP, with status polls, process ids and the command that
@@ -67,18 +61,23 @@ These were decided here, and the owner may want them otherwise.
 - An emptied ticket that a later change gives dishes again is an ordinary ticket, with the order's
   time and turn. If the order had finished in between, its turn is from when that was reopened.
 - An add is routed, repeated and marked as a ticket is, and a void as a cancellation is. A void is
-  owed to every printer that may have printed the station's ticket or an earlier add.
+  owed to every printer that may have printed the station's ticket, an earlier add, or a copy that
+  was asked for before its change.
 - A station's slips for an order keep their sequence: ticket, void 1, add 1, void 2. Each waits
   until the one before is confirmed, which for a void means at a printer with the station's work.
 - A reprint is refused for an unknown, canceled or damaged order, and then for a station with no
-  ticket in it. A refusal changes nothing. A finished order can be reprinted, any number of times.
-- A copy has the ticket's heading, time and dishes, and is routed and laid out as a ticket is. It's
-  always marked, with each printer that was sent the ticket or a copy. Those printers are all owed
-  the station's voids and its cancellation.
-- While the ticket or a copy is still to be confirmed, a reprint is accepted and adds nothing.
-- A void that's next in its sequence doesn't wait for a copy. Each void is owed again to any printer
-  that's sent the copy and, once the copy is confirmed, wherever the station's work goes. Of a
-  station's copy and its next add for an order, the later waits until the earlier is confirmed.
+  dishes in it now. A refusal changes nothing. A finished order can be reprinted, any number of
+  times.
+- A copy lists the station's dishes as the order stood when the reprint was accepted, in the latest
+  change's sequence. It names that change even if the station wasn't affected by it. It has the
+  ticket's heading and the order's time, and is routed and laid out as a ticket is.
+- A copy is always marked, with each printer that was sent the ticket, then an add, then a copy. Its
+  own printers are owed the voids of later changes, and the cancellation.
+- While the ticket or a copy is still to be confirmed, a reprint is accepted and adds nothing, even
+  if the order has changed since. The voids and adds that follow bring it up to date.
+- A copy waits until the station's earlier voids and adds are confirmed, and they don't print again.
+  A later add waits for the copy. A later void doesn't, but it's owed again to any printer that's
+  sent the copy and, once the copy is confirmed, wherever the station's work goes.
 - Only a whole order can be canceled, which drops the voids, adds and copies that are still to
   print. A station's cancellation lists its ticket and then each add, if they were sent, voided or
   not. If none was sent, it prints nothing.
@@ -86,7 +85,8 @@ These were decided here, and the owner may want them otherwise.
   `waiting for` the printers that are owed it so far. Once the order is canceled, an add that was
   sent has the cancellation's state, as a ticket does, and a void or an add that was dropped has
   `canceled`.
-- A ticket's `printed at` names each printer that has confirmed it or a copy, once, earliest first.
+- A ticket's `printed at` names each printer that has confirmed it or a copy, once, earliest first. A
+  station that has only had adds gets that line once a copy is waiting or has been sent.
 - A cancellation waits for a printer that's down, and meanwhile also prints wherever the station's
   work now goes. Every copy after the first is marked as a possible repeat.
 - A printer names any damaged orders first. Then it prints notices, then cancellations and voids,
@@ -104,8 +104,8 @@ These were decided here, and the owner may want them otherwise.
   so a later test print neither withdraws it nor repeats it.
 - If a damaged order had finished before, removing its file brings back the record from then, which
   lacks the changes since.
-- Orders saved before there was `change` or `reprint` still open. A keeper from back then takes the
-  newer files for damaged ones.
+- Orders that older keepers saved still open. A copy that one left waiting lists the order as it
+  stands at the upgrade. An older keeper takes the newer files for damaged ones.
 - A damaged file that's mended by hand counts as damaged until the next start.
 - A dish with an allergy note begins with `!!`, in case the paper runs out just after it. A whole
   ticket ends with `-- END --`. One that's cut short may lack a note or its warning, and prints

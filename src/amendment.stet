@@ -16,9 +16,9 @@ pub data Amendment {
   sent_to: List<Name> = [],
   printed_at: List<Name> = [],
   // Whether it has printed where the station's cook was looking. The next slip waits for this. A
-  // void has to do so again after each copy of the ticket.
+  // void has to do so again after a copy that was asked for before its change.
   cook_was_told: Bool = false,
-  // The printers that have been sent a copy of the ticket, and haven't confirmed this void since.
+  // The printers that have been sent such a copy, and haven't confirmed this void since.
   owed_again_at: List<Name> = [],
 }
 
@@ -30,7 +30,7 @@ pub fn Amendment.is_add_sent_to(self, printer: Name) -> Bool {
 
 pub fn Amendment.is_sent_add(self) -> Bool { @effect is :add and not @sent_to.is_empty() }
 
-// Whether `printer` has confirmed it, and hasn't been sent a copy of the ticket since.
+// Whether `printer` has confirmed it, and hasn't been sent such a copy since.
 pub fn Amendment.stands_at(self, printer: Name) -> Bool {
   @printed_at.has(printer) and not @owed_again_at.has(printer)
 }

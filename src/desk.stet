@@ -196,13 +196,14 @@ pub fn Desk.cancel(edit self, id: Name) -> Answer {
 
 // A cook who asks again before the copy has printed gets the same answer, and no second copy.
 pub fn Desk.reprint(edit self, id: Name, station: Name) -> Answer {
-  // It's accepted just for an uncanceled order that has a ticket for the station.
+  // It's accepted just for an uncanceled order that has dishes for the station now.
   claim if succeeds {
     (result is :done(_))
       == (last Desk.find returned some(known)
         and not known.is_canceled()
-        and known.tickets.get(station) is some(ticket)
-        and (ticket.is_waiting() or not ticket.sent_to.is_empty()))
+        and (known.last_change?.dishes else known.order.dishes).any(
+          dish => dish.station == station
+        ))
   }
 
   // The answer waits until the ticket or a copy is saved as still to print. No other station's
@@ -223,7 +224,7 @@ pub fn Desk.reprint(edit self, id: Name, station: Name) -> Answer {
 
   known = (@find(id) catch e { return :refused("{e}") }) else return no_such_order(id)
   if known.is_canceled() { return :refused("order {id} has been canceled") }
-  if not known.can_reprint(station) { return :refused("order {id} has no ticket for {station}") }
+  if not known.has_dishes_for(station) { return :refused("order {id} has no ticket for {station}") }
   if not @kitchen.orders.has(id) { @kitchen.add(known) }
   @kitchen.reprint(id, station, @next_number)
   @next_number += 1
@@ -270,17 +271,8 @@ fn no_such_order(id: Name) -> Answer { :refused("there's no order {id}") }
 
 // Returns what a printer should print next, which it then has to confirm or fail.
 pub fn Desk.next_slip(edit self, printer: Name) -> Slip? {
-  // Even after a power cut, the keeper knows of every ticket that may have printed.
-  claim if succeeds and result is some(:ticket(_) | :cancellation(_)) { Store.save returned _ }
-  claim if succeeds and result is some(:ticket(chit) | :cancellation(chit)) {
-    kind: Kind = if result is some(:ticket(_)) { :original } else { :cancellation }
-    last Store.save(_, saved) returned _
-      and saved.order.id == chit.order
-      and saved.was_sent(chit.station, kind, printer)
-  }
-
-  // And of every void and add.
-  claim if succeeds and result is some(:void(chit) | :add(chit)) {
+  // Even after a power cut, the keeper knows of every slip of an order that may have printed.
+  claim if succeeds and result is some(slip) and slip.chit() is some(chit) {
     last Kitchen.start_job returned some((:for_order(_, _, kind), _))
       and last Store.save(_, saved) returned _
       and saved.order.id == chit.order

@@ -100,13 +100,14 @@ pub fn Kitchen.cancel(edit self, id: Name) {
 pub fn Kitchen.change(edit self, change: Change, turn: Size, time: Str) {
   require @orders.has(change.id)
   proved require not @orders[change.id].is_canceled()
+  proved require change.change == @orders[change.id].next_change()
   claim @orders[change.id].last_change == change and @keeps_other_orders(old self, change.id)
 
   @orders[change.id].change(change, turn, time)
 }
 
 pub fn Kitchen.reprint(edit self, id: Name, station: Name, turn: Size) {
-  require @orders.has(id) and @orders[id].can_reprint(station)
+  require @orders.has(id) and @orders[id].has_dishes_for(station)
   claim @keeps_other_orders(old self, id)
     and @orders[id].differs_only_at((old @orders)[id], station)
     and @orders[id].tickets[station].adds_copy((old @orders)[id].tickets[station], turn)
@@ -164,11 +165,12 @@ pub fn Kitchen.start_job(edit self, printer: Name) -> (Job, Slip)? {
 
   // A ticket only goes where its cook is looking, says where it went before, and is put on record.
   claim if result is some((job, :ticket(chit))) {
-    job is :for_order(id, station, _)
+    job is :for_order(id, station, kind)
       and @routes.serves(printer, station)
       and not (old @orders)[id].tickets[station].is_canceled
-      and chit.sent_before == (old @orders)[id].tickets[station].sent_to
-      and @orders[id].tickets[station].sent_to.has(printer)
+      and (old @orders)[id].tickets[station].was_sent_before_to(kind, chit.sent_before)
+      and (kind is :original or not chit.sent_before.is_empty())
+      and @orders[id].was_sent(station, kind, printer)
   }
 
   // So does an add.
@@ -227,7 +229,8 @@ pub fn Kitchen.start_job(edit self, printer: Name) -> (Job, Slip)? {
 }
 
 // Nobody is told to stop a dish that's wanted, or to cook one that has printed or is printing. A
-// void or an add waits for the slips before it, and none is sent once the order is canceled.
+// void, an add or a copy waits for the slips before it, and none is sent once the order is
+// canceled.
 spec fn Kitchen.is_needed(self, job: Job, printer: Name) -> Bool {
   if job is :for_order(id, station, kind) {
     @orders.get(id) is some(tracked)
@@ -236,7 +239,7 @@ spec fn Kitchen.is_needed(self, job: Job, printer: Name) -> Bool {
       and (ticket.is_stop(kind) or (@routes.serves(printer, station) and not @is_printing(job)))
       and match kind {
         :original => ticket.is_waiting()
-        :reprint => ticket.copy_turn is not none
+        :reprint => ticket.is_copy_due()
         :amendment(at) => ticket.is_next(at, printer, @routes.serves(printer, station))
         :cancellation => true
       }

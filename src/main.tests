@@ -888,25 +888,30 @@ test "several cooks can ask for a copy at once, and get one" {
   })
 }
 
-test "after a late allergy, a copy of the plain dish is followed by its void" {
+test "a copy keeps the dishes that it was asked for with, and a later void follows it" {
   with_one_neighbor(() => {
-    _ = start_and_print_41(first_dishes)
-    _ = change_41(1, safe_dishes + [dish(1, "Salad", "expo")])
-    wait(2s)
-    expect keeper("reprint 41 expo")
-      == CommandResult { exit_code: 1, stderr: "keeper: order 41 has no ticket for expo\n" }
+    process = start_and_print_41(first_dishes)
+    run_out_of_paper([:grill, :fry])
+    reprint_41()
+    _ = change_41(1, safe_dishes)
+    reprint_41()
+    process.signal(:kill)
+    _ = start_keeper()
 
     // The paper runs out in the copy, which the fryer then prints.
-    Printers.set_trouble(:grill, :runs_out(8))
-    reprint_41()
+    Printers.set_trouble(:grill, :runs_out(22))
     wait(5s)
+    refill(:fry)
     mark = "POSSIBLE REPEAT\nCheck first. Sent before to:\ngrill"
     void = "VOID GRILL\nOrder 41, table 7, change 1\n1 x Satay\n-- TAKE THESE OFF --"
-    expect slips(:grill).last() == "{from_grill}\nGRILL\nOrder 41, table 7\n1 x Satay"
-    expect slips(:fry)[3..]
-      == ["{mark}\nGRILL\nOrder 41, table 7\n1 x Satay\n3 x Burger\n-- END --", "{mark}\n{void}"]
-    expect unfinished() == ["order 41, grill, void 1: printed at grill, fry; waiting for grill"]
+    expect slips(:grill)[3..] == [void, "{from_grill}\nGRILL\nOrder 41, table 7\n1 x Satay"]
+    expect slips(:fry)[4..] == [
+      "{mark}\nGRILL\nOrder 41, table 7\n1 x Satay\n3 x Burger\n-- END --",
+      "{mark}\n{void}",
+      "ADD GRILL\nOrder 41, table 7, change 1\n!! 1 x Satay\n   !! ALLERGY: peanuts\n-- END --",
+    ]
 
+    expect unfinished() == ["order 41, grill, void 1: printed at grill, fry; waiting for grill"]
     refill(:grill)
     expect slips(:grill)[6..] == ["{from_grill}, fry\n{void}"] and unfinished().is_empty()
   })

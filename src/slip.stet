@@ -15,7 +15,7 @@ pub type Slip =
   | test_print(printer: Name)
 
 // One station's part of an order. `sent_before` has the printers that may have printed this slip.
-// Only a void or an add has a `change`.
+// A void or an add has its `change`, and a copy of a ticket has the latest that it takes in.
 pub data Chit {
   order: Name,
   table: Phrase?,
@@ -42,23 +42,23 @@ pub fn Slip.blocks(self) -> List<Block> {
   // Then come the heading, a block for each dish, and a last line. Both ends of a cancellation or a
   // void say that it is one.
   claim if self is :ticket(chit) {
-    shows_chit(result, chit, chit.station.upper_ascii(), "-- END --")
+    shows_chit(result, chit, chit.station.upper_ascii(), "-- END --", "as of change")
   }
 
   claim if self is :cancellation(chit) {
-    shows_chit(result, chit, "CANCEL {chit.station.upper_ascii()}", "-- DO NOT MAKE --")
+    shows_chit(result, chit, "CANCEL {chit.station.upper_ascii()}", "-- DO NOT MAKE --", "change")
   }
 
   claim if self is :void(chit) {
-    shows_chit(result, chit, "VOID {chit.station.upper_ascii()}", "-- TAKE THESE OFF --")
+    shows_chit(result, chit, "VOID {chit.station.upper_ascii()}", "-- TAKE THESE OFF --", "change")
   }
 
   claim if self is :add(chit) {
-    shows_chit(result, chit, "ADD {chit.station.upper_ascii()}", "-- END --")
+    shows_chit(result, chit, "ADD {chit.station.upper_ascii()}", "-- END --", "change")
   }
 
   match self {
-    :ticket(chit) => chit.blocks(chit.station.upper_ascii(), "-- END --")
+    :ticket(chit) => chit.blocks(chit.station.upper_ascii(), "-- END --", "as of change")
     :cancellation(chit) => chit.blocks("CANCEL {chit.station.upper_ascii()}", "-- DO NOT MAKE --")
     :void(chit) => chit.blocks("VOID {chit.station.upper_ascii()}", "-- TAKE THESE OFF --")
     :add(chit) => chit.blocks("ADD {chit.station.upper_ascii()}", "-- END --")
@@ -89,22 +89,28 @@ spec fn says_after(line: Paragraph, label: Str, text: Str) -> Bool {
   line.text == code_page.encode(label) + code_page.encode(text)
 }
 
-spec fn shows_chit(blocks: [Block], chit: Chit, title: Str, last_line: Str) -> Bool {
+spec fn shows_chit(
+  blocks: [Block],
+  chit: Chit,
+  title: Str,
+  last_line: Str,
+  change_label: Str,
+) -> Bool {
   heading = if chit.sent_before.is_empty() { 0 } else { 1 }
   blocks.size == heading + chit.dishes.size + 2
     and (blocks[heading] is [first, second, ..]
       and says(first, title)
-      and names_order(second, chit))
+      and names_order(second, chit, change_label))
     and (every at, dish in chit.dishes { shows_dish(blocks[heading + 1 + at], dish) })
     and (blocks[blocks.size - 1] is [last] and says(last, last_line))
 }
 
-spec fn names_order(line: Paragraph, chit: Chit) -> Bool {
+spec fn names_order(line: Paragraph, chit: Chit, label: Str) -> Bool {
   match (chit.table, chit.change) {
     (none, none) => says(line, "Order {chit.order}")
     (some(table), none) => says(line, "Order {chit.order}, table {table}")
-    (none, some(change)) => says(line, "Order {chit.order}, change {change}")
-    (some(table), some(change)) => says(line, "Order {chit.order}, table {table}, change {change}")
+    (none, some(change)) => says(line, "Order {chit.order}, {label} {change}")
+    (some(table), some(change)) => says(line, "Order {chit.order}, table {table}, {label} {change}")
   }
 }
 
@@ -129,7 +135,7 @@ spec fn shows_dish(block: Block, item: Item) -> Bool {
     }
 }
 
-fn Chit.blocks(self, title: Str, last_line: Str) -> List<Block> {
+fn Chit.blocks(self, title: Str, last_line: Str, change_label: Str = "change") -> List<Block> {
   var blocks = List<Block>()
   if not @sent_before.is_empty() {
     blocks.push([
@@ -139,7 +145,7 @@ fn Chit.blocks(self, title: Str, last_line: Str) -> List<Block> {
   }
 
   table = @table.map(name => ", table {name}") else ""
-  change = @change.map(number => ", change {number}") else ""
+  change = @change.map(number => ", {change_label} {number}") else ""
   blocks.push([
     paragraph(title, :tall),
     paragraph("Order {@order}{table}{change}", :bold),

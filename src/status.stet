@@ -46,15 +46,19 @@ fn station_line(current: Routes, station: Name) -> Text {
 
 data SlipLine { text: Text, is_finished: Bool }
 
-// A station's ticket, if it has one, and then its voids and adds.
+// A station's ticket with its copies, if it has either, and then its voids and adds.
 fn slip_lines(id: Name, station: Name, record: Ticket) -> List<SlipLine> {
   var lines = List<SlipLine>()
   cancellation = if record.is_canceled { cancellation_state(record) } else { none }
-  if record.original is not :absent {
+  has_copy = not record.copies_sent_to.is_empty()
+    or (record.copy_turn is not none and not record.is_canceled)
+  if record.original is not :absent or has_copy {
+    var sent_to = record.sent_to
+    for printer, _ in record.copies_sent_to { sent_to.push_unique(printer) }
     var printed_at: List<Name> = if record.printed_at is some(printer) { [printer] } else { [] }
     for printer in record.copies_printed_at { printed_at.push_unique(printer) }
     state = cancellation else ticket_state(record)
-    lines.push(slip_line("order {id}, {station}", record.sent_to, printed_at, state))
+    lines.push(slip_line("order {id}, {station}", sent_to, printed_at, state))
   }
 
   for at, each in record.amendments {
@@ -86,7 +90,7 @@ fn slip_line(subject: Str, sent_to: [Name], printed_at: [Name], state: State?) -
 fn ticket_state(record: Ticket) -> State? {
   if record.is_waiting() { return :waiting("waiting to print") }
   if record.copy_turn is not none { return :waiting("waiting to print again") }
-  if record.printed_at is none { :over("nothing to print") } else { none }
+  if record.original == :rewritten([]) { :over("nothing to print") } else { none }
 }
 
 fn amendment_state(record: Ticket, at: Size) -> State? {

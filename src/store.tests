@@ -136,3 +136,18 @@ test "an order that was saved before there were reprints reads as it did" {
   io.save("saved/closed/42.json", record_from_before_reprints)
   expect store.find("42") == tracked and tracked.is_settled()
 }
+
+test "a copy that an older keeper left waiting lists the order as it stands" {
+  store = open("saved")
+  io.save(
+    "saved/open/42.json",
+    record_from_before_reprints.replace(`"amendments"`, `"copy_turn":2,"amendments"`),
+  )
+
+  var tracked = store.find("42") else panic("the order was saved")
+  expect tracked.send("grill", :reprint, "grill") is :ticket(chit)
+    and chit.change == 1
+    and chit.dishes.map(dish => dish.quantity) == [1]
+  tracked.confirm("grill", :reprint, "grill", true)
+  expect tracked.is_settled()
+}

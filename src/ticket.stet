@@ -6,20 +6,26 @@
 import json { Json }
 import ./amendment { Amendment, Stamp }
 import ./items { Item, Recipe }
-import ./order { Name }
+import ./order { ChangeNumber, Name }
 
 pub type Kind = original | reprint | amendment(at: Size) | cancellation
 
 // What the ticket itself lists. It's `absent` if only a change brought the station into the order.
 pub type Original = as_ordered | rewritten(List<Item>) | absent
 
+// A station's dishes as they stood after `change`, and how many voids and adds it had had by then.
+pub data Snapshot { change: ChangeNumber?, items: List<Item>, place: Size }
+
 pub type Ticket {
   pub readonly original: Original = :as_ordered,
-  // The printers that were sent the ticket, or a copy of it.
   pub readonly sent_to: List<Name> = [],
   pub readonly printed_at: Name? = none,
   // The turn of a copy that has been asked for, until it's confirmed.
   pub readonly copy_turn: Size? = none,
+  // What that copy lists, once the order has changed since. Until then it's the order as it stands.
+  pub readonly copy_snapshot: Snapshot? = none,
+  // The printers that were sent a copy, each with the place of its first among the amendments.
+  pub readonly copies_sent_to: Map<Name, Size> = Map(),
   pub readonly copies_printed_at: List<Name> = [],
   // In the sequence that they print in.
   pub readonly amendments: List<Amendment> = [],
@@ -32,8 +38,17 @@ pub type Ticket {
   // A ticket that still takes changes in has no voids or adds.
   claim @amendments.size == 0 or @original is :absent or @sent_to.size > 0
 
-  // A copy always has a printer to name, and so is marked as a possible repeat.
-  claim @copy_turn is none or @sent_to.size > 0
+  claim if @copy_snapshot is some(snapshot) {
+    @copy_turn is not none and snapshot.place <= @amendments.size
+  }
+
+  // By the time that a copy is due, it has a printer to name, and so is marked as a possible
+  // repeat.
+  claim @copy_turn is none or @sent_to.size > 0 or any at, each in @amendments {
+    at < (@copy_snapshot?.place else @amendments.size) and each.effect is :add
+  }
+
+  claim every each in @amendments { not each.cook_was_told or each.sent_to.size > 0 }
 
   claim every method { @remembers_sends_of(old self) }
   claim every method { @is_canceled or not (old self).is_canceled }
@@ -43,6 +58,8 @@ pub type Ticket {
   // A void or an add is never rewritten or merged, and nor is a ticket that has been sent.
   claim every method { @keeps_slips_of(old self) }
   claim every method except [change] { @has_slips_of(old self) }
+  claim every method except [change] { @adds_up_as(old self) }
+  claim every method except [change, confirm] { @copy_snapshot == old @copy_snapshot }
 
 pub Ticket is Json
 
@@ -59,6 +76,8 @@ pub spec fn Ticket.is_new(self) -> Bool {
     and @sent_to.is_empty()
     and @printed_at is none
     and @copy_turn is none
+    and @copy_snapshot is none
+    and @copies_sent_to.is_empty()
     and @copies_printed_at.is_empty()
     and @amendments.is_empty()
     and not @is_canceled
@@ -95,6 +114,7 @@ pub spec fn Ticket.has_confirmations_of(self, was: Ticket) -> Bool {
 
 pub spec fn Ticket.has_sends_of(self, was: Ticket) -> Bool {
   @sent_to == was.sent_to
+    and @copies_sent_to == was.copies_sent_to
     and @cancellation_sent_to == was.cancellation_sent_to
     and @amendments.size == was.amendments.size
     and every at, before in was.amendments { @amendments[at].sent_to == before.sent_to }
@@ -102,6 +122,7 @@ pub spec fn Ticket.has_sends_of(self, was: Ticket) -> Bool {
 
 pub spec fn Ticket.remembers_sends_of(self, was: Ticket) -> Bool {
   (every printer in was.sent_to { @sent_to.has(printer) })
+    and (every printer, place in was.copies_sent_to { @was_sent_copy(printer, place) })
     and (every printer in was.cancellation_sent_to { @cancellation_sent_to.has(printer) })
     and @amendments.size >= was.amendments.size
     and every at, before in was.amendments {
@@ -110,23 +131,32 @@ pub spec fn Ticket.remembers_sends_of(self, was: Ticket) -> Bool {
 }
 
 // Whether this is `was` with one more send on record, and no other change, except that a copy makes
-// each void owed again at its printer.
+// each later void owed again at its printer.
 pub spec fn Ticket.adds_send(self, was: Ticket, kind: Kind, printer: Name) -> Bool {
   @has_slips_of(was)
     and @has_confirmations_of(was)
     and @is_canceled == was.is_canceled
     and @copy_turn == was.copy_turn
-    and adds_if(kind is :original | :reprint, @sent_to, was.sent_to, printer)
+    and @copy_snapshot == was.copy_snapshot
+    and adds_if(kind is :original, @sent_to, was.sent_to, printer)
+    and (every other: Name {
+      @copies_sent_to.get(other)
+        == if kind is :reprint and other == printer {
+          min(was.copies_sent_to.get(other) else was.copy_place(), was.copy_place())
+        } else {
+          was.copies_sent_to.get(other)
+        }
+    })
     and adds_if(kind is :cancellation, @cancellation_sent_to, was.cancellation_sent_to, printer)
     and every at, before in was.amendments {
-      is_owed_again = kind is :reprint and before.effect is :void
+      is_owed_again = kind is :reprint and was.is_void_after_copy(at)
       adds_if(kind == :amendment(at), @amendments[at].sent_to, before.sent_to, printer)
         and adds_if(is_owed_again, @amendments[at].owed_again_at, before.owed_again_at, printer)
     }
 }
 
 // Whether this is `was` with one more confirmation on record, and no other change, except that
-// after a copy the cook has to be told of each void again.
+// after a copy the cook has to be told of each later void again.
 pub spec fn Ticket.adds_confirmation(
   self,
   was: Ticket,
@@ -139,6 +169,7 @@ pub spec fn Ticket.adds_confirmation(
     and @is_canceled == was.is_canceled
     and (if kind is :original { @printed_at == printer } else { @printed_at == was.printed_at })
     and (if kind is :reprint { @copy_turn is none } else { @copy_turn == was.copy_turn })
+    and (kind is :reprint or @copy_snapshot == was.copy_snapshot)
     and adds_if(kind is :reprint, @copies_printed_at, was.copies_printed_at, printer)
     and adds_if(
       kind is :cancellation,
@@ -149,7 +180,7 @@ pub spec fn Ticket.adds_confirmation(
     and @cook_was_told == (was.cook_was_told or (kind is :cancellation and has_station))
     and every at, before in was.amendments {
       is_confirmed = kind == :amendment(at)
-      stays_told = before.cook_was_told and not (kind is :reprint and before.effect is :void)
+      stays_told = before.cook_was_told and not (kind is :reprint and was.is_void_after_copy(at))
       adds_if(is_confirmed, @amendments[at].printed_at, before.printed_at, printer)
         and @amendments[at].cook_was_told
           == (stays_told or (is_confirmed and (has_station or before.effect is :add)))
@@ -158,6 +189,10 @@ pub spec fn Ticket.adds_confirmation(
             == (before.owed_again_at.has(other) and not (is_confirmed and other == printer))
         }
     }
+}
+
+spec fn Ticket.is_void_after_copy(self, at: Int) -> Bool {
+  at >= @copy_place() and @amendments.get(at) is some(each) and each.effect is :void
 }
 
 spec fn adds_if(is_added: Bool, now: [Name], was: [Name], printer: Name) -> Bool {
@@ -180,6 +215,27 @@ pub spec fn Ticket.amended_by(self, recipe: Recipe) -> Int {
   @amendments.sum(each => each.net(recipe))
 }
 
+// How many of a dish a copy and the adds after it come to, less the voids after it. `wanted` is the
+// station's part of the order as it stands.
+pub spec fn Ticket.net_from_copy(self, wanted: [Item], recipe: Recipe) -> Int {
+  snapshot = @copy_snapshot else return items.total(wanted, recipe)
+  items.total(snapshot.items, recipe) + @amended_since(snapshot.place, recipe)
+}
+
+spec fn Ticket.amended_since(self, place: Size, recipe: Recipe) -> Int {
+  @amendments[place..].sum(each => each.net(recipe))
+}
+
+spec fn Ticket.adds_up_as(self, was: Ticket) -> Bool {
+  every recipe: Recipe {
+    @amended_by(recipe) == was.amended_by(recipe)
+      and if @copy_snapshot is some(snapshot) {
+        @copy_snapshot == was.copy_snapshot
+          and @amended_since(snapshot.place, recipe) == was.amended_since(snapshot.place, recipe)
+      }
+  }
+}
+
 // Whether this is `was` after its station's dishes have gone from `before` to `after`.
 pub spec fn Ticket.follows(self, was: Ticket, before: [Item], after: [Item]) -> Bool {
   if was.original is not :absent and was.sent_to.is_empty() {
@@ -195,6 +251,15 @@ pub spec fn Ticket.follows(self, was: Ticket, before: [Item], after: [Item]) -> 
 // Takes the station from one list of dishes to another.
 pub fn Ticket.change(edit self, before: [Item], after: [Item], stamp: Stamp) {
   claim @is_canceled == old @is_canceled and @follows(old self, before, after)
+  claim every recipe: Recipe {
+    @net_from_copy(after, recipe) - (old self).net_from_copy(before, recipe)
+      == items.total(after, recipe) - items.total(before, recipe)
+  }
+
+  if @copy_turn is not none and @copy_snapshot is none {
+    change = ChangeNumber.of(stamp.change - 1)
+    @copy_snapshot = Snapshot { change, items: before, place: @amendments.size }
+  }
 
   if @original is not :absent and @sent_to.is_empty() {
     @original = :rewritten(after)
@@ -223,8 +288,10 @@ pub fn Ticket.is_waiting(self) -> Bool {
   }
 }
 
-// It can't if it was emptied before it was sent, or if the station has only had adds.
-pub fn Ticket.can_reprint(self) -> Bool { @is_waiting() or not @sent_to.is_empty() }
+// It's true of any station that has dishes in the order.
+pub fn Ticket.has_had_dishes(self) -> Bool {
+  @is_waiting() or not @sent_to.is_empty() or @amendments.any(each => each.effect is :add)
+}
 
 // Whether this is `was` with the ticket or one copy still to print, and no other change. A copy
 // that was waiting keeps its turn.
@@ -239,21 +306,29 @@ pub spec fn Ticket.adds_copy(self, was: Ticket, turn: Size) -> Bool {
 
 // Asks for a copy, unless the ticket or an earlier copy is still to be confirmed.
 pub fn Ticket.reprint(edit self, turn: Size) {
-  require @can_reprint()
+  require @has_had_dishes()
   claim @adds_copy(old self, turn)
   claim @is_canceled or not @is_settled()
 
   if not @is_waiting() and @copy_turn is none { @copy_turn = turn }
 }
 
-// Whether a copy is waiting, and was asked for before this add's change. A void never waits for
-// one.
-fn Ticket.copy_goes_before(self, next: Amendment) -> Bool {
-  next.effect is :add and @copy_turn is some(turn) and turn < next.stamp.turn
+// How many voids and adds a waiting copy takes in. The rest follow it.
+fn Ticket.copy_place(self) -> Size { @copy_snapshot?.place else @amendments.size }
+
+// Whether `printer` was sent a copy that comes before the amendment at `at`.
+fn Ticket.was_sent_copy(self, printer: Name, at: Size) -> Bool {
+  @copies_sent_to.get(printer) is some(place) and place <= at
 }
 
-// Whether `printer` may have printed the ticket, or an add among the first `count` amendments.
+// Whether `printer` may have printed the ticket, or an add or a copy before the amendment at
+// `count`.
 pub spec fn Ticket.may_have_printed(self, printer: Name, count: Int) -> Bool {
+  @was_sent_ticket_or_add(printer, count)
+    or (@copies_sent_to.get(printer) is some(place) and place <= count)
+}
+
+spec fn Ticket.was_sent_ticket_or_add(self, printer: Name, count: Int) -> Bool {
   @sent_to.has(printer) or any at, each in @amendments {
     at < count and each.effect is :add and each.sent_to.has(printer)
   }
@@ -289,8 +364,16 @@ pub spec fn Ticket.is_next(self, at: Int, printer: Name, has_station: Bool) -> B
 pub spec fn Ticket.waits_for_copy(self, at: Int) -> Bool {
   @amendments.get(at) is some(each)
     and each.effect is :add
-    and @copy_turn is some(turn)
-    and turn < each.stamp.turn
+    and @copy_turn is not none
+    and at >= @copy_place()
+}
+
+// Whether a copy is waiting, and the ticket, voids and adds that it takes in are all confirmed.
+pub spec fn Ticket.is_copy_due(self) -> Bool {
+  @copy_turn is not none
+    and not @is_canceled
+    and not @is_waiting()
+    and every at, each in @amendments { at >= @copy_place() or each.cook_was_told }
 }
 
 // Returns the next slip that `printer` has to print. `has_station` is whether the station's work
@@ -313,12 +396,14 @@ pub fn Ticket.due_at(self, printer: Name, has_station: Bool) -> Kind? {
     }
   }
 
-  claim if result == :reprint { has_station and @copy_turn is not none and not @is_canceled }
+  claim if result == :reprint { has_station and @is_copy_due() }
   claim if has_station and @copy_turn is not none and not @is_canceled { result is not none }
 
   if @is_canceled {
-    is_owed = (@sent_to.has(printer) or @amendments.any(each => each.is_add_sent_to(printer)))
-      and not @cancellation_printed_at.has(printer)
+    may_have_printed = @sent_to.has(printer)
+      or @amendments.any(each => each.is_add_sent_to(printer))
+      or @was_sent_copy(printer, @amendments.size)
+    is_owed = may_have_printed and not @cancellation_printed_at.has(printer)
     return if is_owed or (has_station and @cook_needs_telling()) { :cancellation } else { none }
   }
 
@@ -326,17 +411,21 @@ pub fn Ticket.due_at(self, printer: Name, has_station: Bool) -> Kind? {
     return if has_station { :original } else { none }
   }
 
-  var may_have_printed = @sent_to.has(printer)
+  var was_sent = @sent_to.has(printer)
   for at, each in @amendments {
-    invariant may_have_printed == @may_have_printed(printer, at)
+    invariant was_sent == @was_sent_ticket_or_add(printer, at)
 
-    is_owed = each.effect is :void and may_have_printed and not each.stands_at(printer)
+    is_owed = each.effect is :void
+      and (was_sent or @was_sent_copy(printer, at))
+      and not each.stands_at(printer)
     if is_owed or (has_station and not each.cook_was_told) {
-      return if @copy_goes_before(each) { :reprint } else { :amendment(at) }
+      // A void never waits for a copy.
+      is_behind_copy = each.effect is :add and @copy_turn is not none and at >= @copy_place()
+      return if is_behind_copy { :reprint } else { :amendment(at) }
     }
 
     if not each.cook_was_told { return none }
-    if each.is_add_sent_to(printer) { may_have_printed = true }
+    if each.is_add_sent_to(printer) { was_sent = true }
   }
 
   if has_station and @copy_turn is not none { :reprint } else { none }
@@ -347,18 +436,22 @@ fn Ticket.cook_needs_telling(self) -> Bool {
   not @cook_was_told and (not @sent_to.is_empty() or @amendments.any(each => each.is_sent_add()))
 }
 
-// The printers that may have printed the ticket, or an add among the first `count` amendments.
+// The printers that may have printed the ticket, or an add or a copy before the amendment at
+// `count`.
 pub fn Ticket.holders(self, count: Size) -> List<Name> {
   require count <= @amendments.size
   claim every printer: Name { result.has(printer) == @may_have_printed(printer, count) }
 
   var printers = Set.of(@sent_to)
   for at in 0..count {
-    invariant every printer: Name { printers.has(printer) == @may_have_printed(printer, at) }
+    invariant every printer: Name {
+      printers.has(printer) == @was_sent_ticket_or_add(printer, at)
+    }
 
     if @amendments[at].effect is :add { printers.extend(@amendments[at].sent_to) }
   }
 
+  printers.extend(@copies_sent_to.keys().filter(printer => @was_sent_copy(printer, count)))
   printers.keys()
 }
 
@@ -387,24 +480,32 @@ pub fn Ticket.is_stop(self, kind: Kind) -> Bool {
 // before.
 pub fn Ticket.send(edit self, kind: Kind, printer: Name) -> List<Name> {
   require @has_slip(kind)
-  claim result == (old self).recipients(kind)
+  claim (old self).was_sent_before_to(kind, result)
   claim @recipients(kind).has(printer)
   claim @adds_send(old self, kind, printer)
 
-  // A copy is never the last word on a dish that was taken off.
+  // A copy is never the last word on a dish that has been taken off since, and it brings back no
+  // void that it takes in.
   claim if kind is :reprint {
-    every at, each in @amendments { each.effect is :add or @owes_void(at, printer) }
+    every at, each in @amendments {
+      if at < @copy_place() {
+        @owes_void(at, printer) == (old self).owes_void(at, printer)
+      } else {
+        each.effect is :add or @owes_void(at, printer)
+      }
+    }
   }
 
-  before = @recipients(kind)
+  before = @sent_before(kind)
   match kind {
     :original => @sent_to.push_unique(printer)
     :reprint => {
-      @sent_to.push_unique(printer)
+      place = @copy_place()
+      if not @was_sent_copy(printer, place) { @copies_sent_to[printer] = place }
 
-      // The copy still lists what the voids took off, so they have to follow it on that paper.
-      for edit each in @amendments {
-        if each.effect is :void { each.owed_again_at.push_unique(printer) }
+      // The copy still lists what later voids take off, so they have to follow it on that paper.
+      for at, edit each in @amendments {
+        if at >= place and each.effect is :void { each.owed_again_at.push_unique(printer) }
       }
     }
     :amendment(at) => @amendments[at].sent_to.push_unique(printer)
@@ -416,10 +517,33 @@ pub fn Ticket.send(edit self, kind: Kind, printer: Name) -> List<Name> {
 
 pub fn Ticket.recipients(self, kind: Kind) -> List<Name> {
   match kind {
-    :original | :reprint => @sent_to
+    :original => @sent_to
+    :reprint => @copies_sent_to.keys()
     :amendment(at) => if @has_slip(kind) { @amendments[at].sent_to } else { [] }
     :cancellation => @cancellation_sent_to
   }
+}
+
+// Whether a slip's warning should name just these printers. A copy repeats the ticket and the adds.
+pub spec fn Ticket.was_sent_before_to(self, kind: Kind, printers: [Name]) -> Bool {
+  if kind is :reprint {
+    (every printer: Name {
+      printers.has(printer) == @may_have_printed(printer, @amendments.size)
+    }) and not (@is_copy_due() and printers.is_empty())
+  } else {
+    printers == @recipients(kind)
+  }
+}
+
+pub fn Ticket.sent_before(self, kind: Kind) -> List<Name> {
+  claim @was_sent_before_to(kind, result)
+
+  prove if @sent_to.first() is some(printer) { @may_have_printed(printer, @amendments.size) }
+  prove every each in @amendments {
+    if each.is_sent_add() { @may_have_printed(each.sent_to[0], @amendments.size) }
+  }
+
+  if kind is :reprint { @holders(@amendments.size) } else { @recipients(kind) }
 }
 
 // Records that `printer` says it has printed the whole slip.
@@ -431,12 +555,13 @@ pub fn Ticket.confirm(edit self, kind: Kind, printer: Name, has_station: Bool) {
   match kind {
     :original => @printed_at = printer
     :reprint => {
-      @copy_turn = none
+      place = @copy_place()
+      (@copy_turn, @copy_snapshot) = (none, none)
       @copies_printed_at.push_unique(printer)
 
-      // The cook may take the copy, and then that printer may fail before the voids follow it.
-      for edit each in @amendments {
-        if each.effect is :void { each.cook_was_told = false }
+      // The cook may take the copy, and then that printer may fail before later voids follow it.
+      for at, edit each in @amendments {
+        if at >= place and each.effect is :void { each.cook_was_told = false }
       }
     }
     :amendment(at) => @amendments[at].confirm(printer, has_station)

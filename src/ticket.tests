@@ -150,12 +150,12 @@ test "no copy is added while the ticket or a copy is still to be confirmed" {
   expect ticket.copy_turn == 2 and ticket.print("grill") == :reprint and ticket.is_settled()
 }
 
-test "a station has no ticket to copy if that was emptied, or it has only had adds" {
-  var emptied = Ticket.new(), added = Ticket.absent()
-  emptied.change(burgers(1), [], stamp)
-  added.change([], burgers(1), stamp)
-  _ = added.print("grill")
-  expect not emptied.can_reprint() and not added.can_reprint()
+test "a station that has only had an add gets a copy after it, which names the add's printer" {
+  var ticket = Ticket.absent()
+  ticket.change([], burgers(1), stamp)
+  ticket.reprint(1)
+  expect ticket.print("fry") == :amendment(0) and ticket.due_at("grill", true) == :reprint
+  expect ticket.send(:reprint, "grill") == ["fry"]
 }
 
 test "a copy and an add go in the order that they were asked for" {
@@ -181,24 +181,32 @@ test "a cancellation drops a copy, and is owed wherever that was sent" {
   expect ticket.is_settled() and ticket.due_at("grill", true) is none
 }
 
-// The grill has printed the ticket, a void and an add, and a copy is waiting.
-fn changed_and_lost() -> Ticket {
+test "a copy brings back no void that it takes in, even at a printer that never had it" {
   var ticket = printed()
   ticket.change(burgers(1), burgers(1, "Steak"), stamp)
   while ticket.print("grill") is not none {}
   ticket.reprint(1)
+  expect ticket.print(each("grill", "fry")) == :reprint and ticket.is_settled()
+}
+
+// The grill has printed the ticket, and a void that came after the copy that's waiting.
+fn lost_and_changed() -> Ticket {
+  var ticket = printed()
+  ticket.reprint(1)
+  ticket.change(burgers(2), burgers(1), stamp)
+  expect ticket.print("grill") == :amendment(0)
   ticket
 }
 
-test "a void follows a copy, even where it has printed before, and an add doesn't" {
-  var ticket = changed_and_lost()
+test "a later void follows a copy, even where it has printed before" {
+  var ticket = lost_and_changed()
   printer = each("grill", "fry")
   expect ticket.print(printer) == :reprint and not ticket.is_settled()
   expect ticket.print(printer) == :amendment(0) and ticket.is_settled()
 }
 
 test "a void follows a copy that was cut short, wherever the work has gone" {
-  var ticket = changed_and_lost()
+  var ticket = lost_and_changed()
   _ = ticket.send(:reprint, "grill")
   expect ticket.print("fry") == :reprint and ticket.print("fry") == :amendment(0)
   expect not ticket.is_settled() and ticket.print("grill", false) == :amendment(0)
@@ -206,7 +214,7 @@ test "a void follows a copy that was cut short, wherever the work has gone" {
 }
 
 test "a void follows the cook, if the copy's printer fails before it" {
-  var ticket = changed_and_lost()
+  var ticket = lost_and_changed()
   expect ticket.print("fry") == :reprint and ticket.print("grill") == :amendment(0)
   expect not ticket.is_settled() and ticket.print("fry", false) == :amendment(0)
   expect ticket.is_settled()

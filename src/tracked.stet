@@ -4,7 +4,7 @@ import ./amendment { Stamp }
 import ./items { Item, Recipe }
 import ./order { Change, Dish, Name, Order }
 import ./slip { Chit, Slip }
-import ./ticket { Kind, Ticket }
+import ./ticket { Kind, Snapshot, Ticket }
 
 // `number` puts the open orders in sequence, and `time` is when this one came, as it's printed.
 // `order` stays as it was first sent.
@@ -51,15 +51,17 @@ fn Tracked.dishes(self) -> [Dish] {
 
 pub fn Tracked.next_change(self) -> Int { (@last_change?.change else 0) + 1 }
 
-// Whether each station's ticket and adds, less its voids, come to its part of the order.
+// Whether each station's ticket and adds, less its voids, come to its part of the order, and so do
+// its copy and the adds and voids after that.
 pub spec fn Tracked.adds_up(self) -> Bool {
   every station, ticket in @tickets { adds_up_to(ticket, station, @order.dishes, @dishes()) }
 }
 
 spec fn adds_up_to(ticket: Ticket, station: Name, ordered: [Dish], wanted: [Dish]) -> Bool {
   every recipe: Recipe {
-    ticket.net(items.of_station(ordered, station), recipe)
-      == items.total(items.of_station(wanted, station), recipe)
+    part = items.of_station(wanted, station)
+    ticket.net(items.of_station(ordered, station), recipe) == items.total(part, recipe)
+      and ticket.net_from_copy(part, recipe) == items.total(part, recipe)
   }
 }
 
@@ -75,11 +77,12 @@ spec fn Tracked.changes_to(self, ticket: Ticket, station: Name, change: Change) 
     and ticket.remembers_sends_of(was)
     and ticket.keeps_slips_of(was)
     and not ticket.is_canceled
+    and (was.copy_turn is none or ticket.copy_snapshot == @on_copy(station, was))
 }
 
 // `turn` comes after that of every open order and change.
 pub fn Tracked.change(edit self, change: Change, turn: Size, time: Str) {
-  proved require not @is_canceled()
+  proved require not @is_canceled() and change.change == @next_change()
   claim @last_change == change and @dishes() == change.dishes
   claim every station, _ in old @tickets { @tickets.has(station) }
   claim every station, ticket in @tickets { (old self).changes_to(ticket, station, change) }
@@ -106,7 +109,7 @@ pub fn Tracked.change(edit self, change: Change, turn: Size, time: Str) {
 }
 
 fn Tracked.changed_ticket(self, station: Name, change: Change, stamp: Stamp) -> Ticket {
-  proved require not @is_canceled()
+  proved require not @is_canceled() and stamp.change == @next_change()
   claim @changes_to(result, station, change)
   claim if @adds_up() { adds_up_to(result, station, @order.dishes, change.dishes) }
 
@@ -117,13 +120,13 @@ fn Tracked.changed_ticket(self, station: Name, change: Change, stamp: Stamp) -> 
   ticket
 }
 
-pub fn Tracked.can_reprint(self, station: Name) -> Bool {
-  @tickets.get(station) is some(ticket) and ticket.can_reprint()
+pub fn Tracked.has_dishes_for(self, station: Name) -> Bool {
+  @dishes().any(dish => dish.station == station)
 }
 
 // As in `change`, `turn` comes after every other, and a finished order takes it as its number.
 pub fn Tracked.reprint(edit self, station: Name, turn: Size) {
-  require @can_reprint(station)
+  require @has_dishes_for(station)
   claim @differs_only_at(old self, station)
     and @tickets[station].adds_copy((old @tickets)[station], turn)
 
@@ -169,12 +172,18 @@ pub spec fn Tracked.is_shown_by(self, slip: Slip, station: Name, kind: Kind) -> 
     and chit.order == @order.id
     and chit.table == @order.table
     and chit.station == station
-    and (kind is :amendment(_) or chit.change is none)
+    and (kind is :amendment(_) | :reprint or chit.change is none)
     and @tickets.get(station) is some(ticket)
-    and chit.sent_before == ticket.recipients(kind)
-    and (kind is not :reprint or (chit.time == @time and not chit.sent_before.is_empty()))
+    and ticket.was_sent_before_to(kind, chit.sent_before)
     and match kind {
-      :original | :reprint => slip is :ticket(_) and chit.dishes == @on_ticket(station, ticket)
+      :original => slip is :ticket(_) and chit.dishes == @on_ticket(station, ticket)
+      :reprint => {
+        listed = @on_copy(station, ticket)
+        slip is :ticket(_)
+          and chit.dishes == listed.items
+          and chit.change == listed.change
+          and chit.time == @time
+      }
       :amendment(at) => {
         ticket.amendments.get(at) is some(each)
           and (if each.effect is :void { slip is :void(_) } else { slip is :add(_) })
@@ -207,6 +216,21 @@ fn Tracked.on_ticket(self, station: Name, ticket: Ticket) -> List<Item> {
   }
 }
 
+// The station's part of the order as it stood when its copy was asked for.
+fn Tracked.on_copy(self, station: Name, ticket: Ticket) -> Snapshot {
+  claim if ticket.copy_snapshot is some(snapshot) {
+    result == snapshot
+  } else {
+    result.items == items.of_station(@dishes(), station) and result.change == @last_change?.change
+  }
+
+  ticket.copy_snapshot else Snapshot {
+    change: @last_change?.change,
+    items: items.of_station(@dishes(), station),
+    place: ticket.amendments.size,
+  }
+}
+
 // Records that a slip is about to go to `printer`, and returns it.
 pub fn Tracked.send(edit self, station: Name, kind: Kind, printer: Name) -> Slip {
   require @tickets.has(station) and @tickets[station].has_slip(kind)
@@ -231,11 +255,15 @@ fn Tracked.slip_for(self, station: Name, kind: Kind) -> Slip {
     time: @time,
     station,
     dishes: [],
-    sent_before: ticket.recipients(kind),
+    sent_before: ticket.sent_before(kind),
   }
 
   match kind {
-    :original | :reprint => :ticket(Chit { ..heading, dishes: @on_ticket(station, ticket) })
+    :original => :ticket(Chit { ..heading, dishes: @on_ticket(station, ticket) })
+    :reprint => {
+      listed = @on_copy(station, ticket)
+      :ticket(Chit { ..heading, change: listed.change, dishes: listed.items })
+    }
     :amendment(at) => {
       each = ticket.amendments[at]
       chit = Chit {

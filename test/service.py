@@ -166,6 +166,10 @@ def largest_change():
     assert paper("grill").endswith(f"{added} -- END --")
 
     assert change("banquet", 2, dishes[::-1]) == 0
+    reprint("banquet")
+    listed = " ".join(f"1 x Dish {n}" for n in reversed(range(26_400)))
+    assert paper("grill").rpartition("as of change 2")[2].endswith(f" {listed} -- END --")
+
     assert keeper("cancel", "banquet").returncode == 0
     wait_for_status("add 1: printed at grill; canceled", "banquet")
     assert paper("grill").endswith(f"{voided} {added} -- DO NOT MAKE --")
@@ -190,11 +194,12 @@ def many_changes():
 
 
 def reprint_after_many_changes():
+    printed = len(paper("grill"))
     reprint("fickle")
-    wait_for_status(f"void {BACKLOG}: printed at grill\n", "fickle")
-    after_copy = paper("grill").rpartition("!! 1 x Satay !! ALLERGY: peanuts -- END --")[2]
-    assert after_copy.count("Sent before to: grill VOID GRILL Order fickle") == BACKLOG
-    assert "ADD" not in after_copy
+    before, _, dishes = paper("grill")[printed:].partition(" 1 x ")
+    mark = "POSSIBLE REPEAT Check first. Sent before to: grill"
+    assert before.startswith(f" {mark} GRILL Order fickle, as of change {BACKLOG} ")
+    assert dishes == f"Whim {BACKLOG} -- END --"
 
 
 def clear_out_finished_orders():
