@@ -996,6 +996,73 @@ test "a station that has only had an add can be reprinted, while it has dishes" 
   })
 }
 
+fn place_52() -> CommandResult {
+  text = "\{\"id\": \"52\", \"table\": \"7\", \"dishes\": [{dish(1, "Steak")}, {fries}]}"
+  run_command("-k k order -", input: text)
+}
+
+// Only order 52's Steak prints. Then its file is found damaged, and is removed.
+fn lose_52() {
+  run_out_of_paper([:fry])
+  var process = start_keeper()
+  _ = place_52()
+  wait(2s)
+  process.signal(:kill)
+  whole = read_file_bytes(saved_file("52")) else panic("the order was saved")
+  write_file(saved_file("52"), whole[..50])
+  process = start_keeper()
+  remove_file(saved_file("52"))
+  process.signal(:kill)
+  _ = start_keeper()
+}
+
+test "a damaged order that's sent again is marked at every station" {
+  with_one_neighbor(() => {
+    lose_52()
+    expect place_52() == CommandResult { stdout: "order 52 is accepted\n" }
+    wait(2s)
+    expect slips(:grill).last()
+      == "{from_grill}, fry\nGRILL\nOrder 52, table 7\n1 x Steak\n-- END --"
+    refill(:fry)
+    expect texts(:fry)[1..] == [
+      "POSSIBLE REPEAT Check first. Sent before to: fry "
+        + "FRY Order 52, table 7 Mon 1 Mar 09:00 1 x Fries -- END --",
+    ]
+  })
+}
+
+test "a damaged order can be canceled once it's sent again, wherever it may have printed" {
+  with_one_neighbor(() => {
+    lose_52()
+    expect keeper("cancel 52") == CommandResult {
+      exit_code: 1,
+      stderr: "keeper: order 52 was damaged: send it again, then cancel it\n",
+    }
+
+    run_out_of_paper([:grill])
+    printed = Printers.papers_so_far().size
+    expect place_52().exit_code == 0 and keeper("cancel 52").stdout == "order 52 is canceled\n"
+    for printer in [Printer.grill, :fry] { refill(printer) }
+    steak = "CANCEL GRILL\nOrder 52, table 7\n1 x Steak\n-- DO NOT MAKE --"
+    expect slips(:grill).last() == steak
+    expect slips(:fry)[1..] == [
+      "POSSIBLE REPEAT\nCheck first. Sent before to:\ngrill\n{steak}",
+      "CANCEL FRY\nOrder 52, table 7\n1 x Fries\n-- DO NOT MAKE --",
+    ]
+
+    expect Printers.papers_so_far()[printed..].all(each => not each.text().contains("-- END --"))
+    expect unfinished().is_empty()
+  })
+}
+
+test "a damaged order is only refused by a running keeper" {
+  with_kitchen(() => {
+    write_file(saved_file("52"), `{"order": {"id": "52"`)
+    result = keeper("cancel 52")
+    expect result.exit_code == 3 and result.stdout == "" and result.stderr.contains("answer")
+  })
+}
+
 // The rest of this file checks the rules in NOTES.md against nothing but the paper.
 
 // Here the fryer's printer has two stations of its own.
