@@ -493,3 +493,86 @@ test "a damaged file isn't replaced by way of the id that it holds" {
   Fs.ignores_case = each(true, false)
   run_trial([:damage(:long, :same_id_in_capitals), :cancel(:capitals), :place(:capitals)])
 }
+
+type Setback =
+  | place
+  | cancel
+  | send(Machine)
+  | print(Machine)
+  | jam(Machine)
+  | cut_power(u8)
+  | damage
+  | remove
+
+// One order, and what the cooks have seen of it, whatever has become of its record.
+type Evening {
+  desk: Desk,
+  was_accepted: Bool = false,
+  ruined: Text? = none,  // The folder of its damaged file, until that's removed.
+  started: Set<Name> = Set(),  // The stations that have been sent a ticket.
+  uncanceled: Set<(Name, Machine)> = Set(),  // Where each may have one that's not been canceled.
+}
+
+fn start_with_spare() -> Desk {
+  stations = Map<Name, Station>.of_pairs([
+    ("grill", Station { printer: "grill", neighbors: ["spare"] }),
+    ("fry", Station { printer: "spare" }),
+  ])
+
+  var desk = open(store.open("saved"), Routes.new(stations))
+  for printer in Machine.all { desk.pass_test(Name(printer.name)) }
+  desk
+}
+
+// Returns whether the printer was sent anything.
+fn Evening.send(edit self, printer: Machine, is_confirmed: Bool) -> Bool {
+  slip = @desk.next_slip(Name(printer.name)) else return false
+  if slip is :ticket(chit) {
+    expect @started.add(chit.station) or not chit.sent_before.is_empty()
+    @uncanceled.add((chit.station, printer))
+  }
+
+  if is_confirmed {
+    @desk.confirm(Name(printer.name))
+    if slip is :cancellation(chit) { @uncanceled.swap_remove((chit.station, printer)) }
+  }
+
+  true
+}
+
+fn Evening.suffer(edit self, setback: Setback) {
+  match setback {
+    :place => {
+      dishes = one("Steak").dishes + one("Fries", "fry").dishes
+      if @desk.place(Order { id: "1", dishes }, "12:30") is :done(_) { @was_accepted = true }
+    }
+    :cancel => expect (@desk.cancel("1") == :refused("there's no order 1")) == not @was_accepted
+    :send(printer) => _ = @send(printer, is_confirmed: false)
+    :print(printer) => while @send(printer, is_confirmed: true) {}
+    :jam(printer) => @desk.report_fault(Name(printer.name), :jammed)
+    :cut_power(seed) => {
+      Disk.restart(Int(seed))
+      @desk = start_with_spare()
+    }
+    :damage => {
+      part = ["open", "closed"].first_where(each => io.exists("saved/{each}/1.json")) else return
+      io.save("saved/{part}/1.json", "")
+      @ruined = part
+      @desk = start_with_spare()
+
+      // A finished order's file is only read if a till names it.
+      if part == "closed" { expect @desk.status_of("1") is :refused(_) }
+    }
+    :remove => if @ruined.take() is some(part) { io.remove("saved/{part}/1.json") }
+  }
+}
+
+test "whatever damage is found, no ticket repeats unmarked, and a cancellation reaches each" (
+  setbacks: List<Setback>,
+) {
+  var evening = Evening { desk: start_with_spare() }
+  for setback in setbacks + [:remove, :cut_power(0), :place] { evening.suffer(setback) }
+  expect evening.desk.cancel("1") is :done(_)
+  while Machine.all.any(printer => evening.send(printer, is_confirmed: true)) {}
+  expect evening.uncanceled.is_empty() and evening.desk.kitchen.orders.is_empty()
+}
