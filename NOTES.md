@@ -1,7 +1,14 @@
 # Notes
 
 ## Open questions
-None.
+These were decided here, and the owner may want them otherwise.
+
+- **Should a damaged order's changes be marked when they're sent again too?** They aren't, since
+  only its tickets are said to count as sent before. So an add that had printed prints again
+  unmarked. A till avoids that by sending the order as it now stands.
+- **Should an order be marked if its damaged file is mended by hand, and not removed?** It isn't. A
+  record that reads whole at the next start is believed, so one that's put back from an out-of-date
+  backup can print a ticket again unmarked.
 
 ## Rules that must always hold
 1. An order that was accepted reaches a cook as it was last changed, unless it's canceled, whatever
@@ -28,6 +35,7 @@ None.
 14. A reprint prints nothing for any other station.
 15. A copy, with the voids and adds of later changes, comes to exactly the station's part of the
     order.
+16. An order that was found damaged never prints again as a new, unmarked ticket.
 
 ## Other rules
 - Printers speak Epson's ESC/POS over TCP, with status polls, process ids and the command that
@@ -102,6 +110,13 @@ None.
 - Each printer names the damaged orders once for each start, sorted as text, even those whose files
   have been removed since. It only prints that slip again if it failed during it. It isn't a notice,
   so a later test print neither withdraws it nor repeats it.
+- A keeper that finds an order damaged leaves an empty file with its id in saved/damaged/. So does
+  one that's asked about a finished order whose file is damaged. If it can't, `run` stops with exit
+  code 1, or the request is refused with that error.
+- That file lasts until an order with the id is next accepted as new, whatever its dishes, and even
+  if the old one came back meanwhile. Each of its tickets then counts as sent to the station's own
+  printer and each neighbor that kitchen.json now lists, so none takes a change in. If the keeper
+  stops just as it accepts the order, the file may stay, and mark the id's next use too.
 - If a damaged order had finished before, removing its file brings back the record from then, which
   lacks the changes since.
 - Orders that older keepers saved still open. A copy that one left waiting lists the order as it

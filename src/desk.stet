@@ -81,8 +81,25 @@ pub fn Desk.place(edit self, order: Order, time: Str) -> Answer {
         and every _, ticket in added.tickets { ticket.is_new() })
   }
 
+  // If its id was found damaged, each ticket is saved as sent to every printer that its station may
+  // use, and only then is the damage forgotten. Any other new order's tickets are unsent.
+  claim before Kitchen.add(_, _) { Store.was_damaged(_, order.id) returned _ }
+  claim if succeeds and last Store.was_damaged returned was_damaged {
+    @kitchen.orders.get(order.id) is some(added) and every name, ticket in added.tickets {
+      if was_damaged {
+        @kitchen.routes.stations.get(name) is some(station)
+          and ticket.sent_to.first() == station.printer
+          and every neighbor in station.neighbors { ticket.sent_to.has(neighbor) }
+      } else {
+        ticket.sent_to.is_empty()
+      }
+    }
+  }
+
+  claim before Store.forget_damage(_, forgotten) { forgotten == order.id and Store.save returned _ }
+
   // A new order is only refused for a station that the kitchen doesn't have.
-  claim if succeeds and Desk.find(id: order.id) returned none {
+  claim if succeeds and Desk.find(id: order.id) returned none and Store.was_damaged never failed {
     (result is :done(_)) == order.dishes.all(dish => @kitchen.routes.stations.has(dish.station))
   }
 
@@ -96,9 +113,14 @@ pub fn Desk.place(edit self, order: Order, time: Str) -> Answer {
   }
 
   if @unknown_station(order) is some(name) { return no_such_station(name) }
-  @kitchen.add(Tracked.new(order, @next_number, time))
+
+  // The record of where a damaged order had printed is lost, so it may have printed anywhere.
+  was_damaged = @store.was_damaged(id) catch e { return :refused("{e}") }
+  sent_before = if was_damaged { @kitchen.routes.printers_by_station() } else { Map() }
+  @kitchen.add(Tracked.new(order, @next_number, time, sent_before))
   @next_number += 1
   @save(id)
+  if was_damaged { @store.forget_damage(id) }
   :done("order {id} is accepted{allergy_warnings(order)}")
 }
 

@@ -576,3 +576,30 @@ test "whatever damage is found, no ticket repeats unmarked, and a cancellation r
   while Machine.all.any(printer => evening.send(printer, is_confirmed: true)) {}
   expect evening.uncanceled.is_empty() and evening.desk.kitchen.orders.is_empty()
 }
+
+test "a damaged order that's sent again has its voids reach each printer, and then frees its id" {
+  var evening = Evening { desk: start_with_spare() }
+  for setback in [Setback.place, :damage, :remove] { evening.suffer(setback) }
+  edit desk = evening.desk
+  _ = desk.place(one("Steak"), "12:40")
+  _ = desk.change(to(1, "Wings"), "12:50")
+  while desk.print_next() is not none {}
+  expect desk.status_of("1") is :done(text)
+    and text.contains("void 1: printed at grill; waiting for spare")
+
+  evening.suffer(:print(:spare))
+  io.remove_tree("saved/closed")
+  expect evening.desk.place(one("Tart"), "19:00") == :done("order 1 is accepted")
+  expect evening.desk.print_next() is some(:ticket(chit)) and chit.sent_before.is_empty()
+}
+
+test "a damaged order that had finished before comes back from its older record" {
+  var evening = Evening { desk: start_with_spare() }
+  for setback in [Setback.place, :print(:grill), :print(:spare), :cancel, :damage, :remove] {
+    evening.suffer(setback)
+  }
+
+  expect evening.desk.status_of("1")
+    == :done("order 1, grill: printed at grill\norder 1, fry: printed at spare")
+  expect evening.desk.cancel("1") == :done("order 1 is canceled")
+}

@@ -30,6 +30,9 @@ claim never uses calls.pass_test except [attendant.attend]
 // Only the call that's proved to wait until an order is settled can put its file away.
 claim never uses Store.close except [Desk.close_if_settled]
 
+// An order's damage is only forgotten by the call that's proved to save it as a possible repeat.
+claim never uses Store.forget_damage except [Desk.place]
+
 // Keeps order tickets reaching cooks when kitchen printers fail.
 data Options {
   kitchen: cli.File,  // the folder that has kitchen.json

@@ -425,7 +425,10 @@ test "the kitchen prints on past damaged orders, and is told of them" {
     expect keeper("status").stdout.ends_with("prints at expo\norder 100 is damaged\n")
     expect place("52") == CommandResult { stdout: "order 52 is accepted\n" }
     wait(2s)
-    expect texts(:grill)[4..] is [ticket] and ticket.starts_with("GRILL Order 52,")
+    expect texts(:grill)[4..] is [ticket]
+      and ticket.starts_with(
+        "POSSIBLE REPEAT Check first. Sent before to: grill, fry, expo GRILL Order 52,"
+      )
     expect keeper("status").stdout.ends_with("prints at expo\norder 100 is damaged\n")
   })
 }
@@ -1002,7 +1005,7 @@ fn place_52() -> CommandResult {
 }
 
 // Only order 52's Steak prints. Then its file is found damaged, and is removed.
-fn lose_52() {
+fn lose_52() -> HostProcess {
   run_out_of_paper([:fry])
   var process = start_keeper()
   _ = place_52()
@@ -1013,12 +1016,12 @@ fn lose_52() {
   process = start_keeper()
   remove_file(saved_file("52"))
   process.signal(:kill)
-  _ = start_keeper()
+  start_keeper()
 }
 
 test "a damaged order that's sent again is marked at every station" {
   with_one_neighbor(() => {
-    lose_52()
+    _ = lose_52()
     expect place_52() == CommandResult { stdout: "order 52 is accepted\n" }
     wait(2s)
     expect slips(:grill).last()
@@ -1033,7 +1036,7 @@ test "a damaged order that's sent again is marked at every station" {
 
 test "a damaged order can be canceled once it's sent again, wherever it may have printed" {
   with_one_neighbor(() => {
-    lose_52()
+    _ = lose_52()
     expect keeper("cancel 52") == CommandResult {
       exit_code: 1,
       stderr: "keeper: order 52 was damaged: send it again, then cancel it\n",
@@ -1052,6 +1055,19 @@ test "a damaged order can be canceled once it's sent again, wherever it may have
 
     expect Printers.papers_so_far()[printed..].all(each => not each.text().contains("-- END --"))
     expect unfinished().is_empty()
+  })
+}
+
+test "it's marked through a kill, a power cut or a failing disk as it's sent again" {
+  set_time_limit(120s)
+  with_one_neighbor(() => {
+    process = lose_52()
+    is_accepted = simulate(() => place_52().exit_code == 0)
+    if process.exit_code() is not none { _ = start_keeper() }
+    if not is_accepted { expect place_52().exit_code == 0 }
+    wait(30s)
+    steaks = texts(:grill).filter(text => text.contains("Steak"))
+    expect steaks.size > 1 and steaks[1..].all(text => text.starts_with("POSSIBLE REPEAT"))
   })
 }
 

@@ -8,6 +8,15 @@ pub data Station { printer: Name, neighbors: List<Name> = [] }
 
 pub Station is Json
 
+// Every printer that may print the station's work, its own first.
+fn Station.printers(self) -> List<Name> {
+  claim result.first() == @printer and every neighbor in @neighbors { result.has(neighbor) }
+
+  var printers: List<Name> = [@printer]
+  for neighbor in @neighbors { printers.push_unique(neighbor) }
+  printers
+}
+
 // A printer is working once it has passed a test print, and until it next fails.
 pub type Health = unchecked | working | failed(Fault)
 
@@ -49,6 +58,18 @@ pub fn Routes.new(take stations: Map<Name, Station>) -> Routes {
   claim result.posted.is_empty() and every printer: Name { result.health(printer) is :unchecked }
 
   Routes { stations }
+}
+
+pub fn Routes.printers_by_station(self) -> Map<Name, List<Name>> {
+  claim every name, station in @stations {
+    result.get(name) is some(printers)
+      and printers.first() == station.printer
+      and every neighbor in station.neighbors { printers.has(neighbor) }
+  }
+
+  var printers = Map<Name, List<Name>>()
+  for name, station in @stations { printers[name] = station.printers() }
+  printers
 }
 
 pub fn Routes.health(self, printer: Name) -> Health { @reports.get(printer) else :unchecked }

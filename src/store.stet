@@ -1,5 +1,6 @@
 // The orders on the disk, one to a file. Those with something left to print are in open/. The rest
-// are in closed/, where they're only read if a till names one.
+// are in closed/, where they're only read if a till names one. An empty file in damaged/ stands for
+// an order whose record was found damaged, and outlasts that record.
 import io
 import json
 import ./order { Name }
@@ -58,10 +59,15 @@ pub fn Store.close(self, id: Name) {
 pub data OpenOrders { whole: List<Tracked>, damaged: List<Name> }
 
 pub fn Store.open_orders(self) -> OpenOrders {
+  claim if succeeds {
+    every id in result.damaged { Store.remember_damage(_, id) returned _ }
+  }
+
   var whole = List<Tracked>(), damaged = List<Name>()
   for id in @open_ids() {
     // The id is spelled as the file's name is, so even one that's Taken is the file's own fault.
     tracked = read("{@folder}/open/{id}.json", id) catch Damaged(_) | Taken(_) {
+      @remember_damage(id)
       damaged.push(id)
       continue
     }
@@ -81,7 +87,12 @@ pub fn Store.open_ids(self) -> List<Name> {
 pub fn Store.has_open(self, id: Name) -> Bool { io.exists("{@folder}/open/{id}.json") }
 
 // Returns none only if a save under this id would replace no file, in either folder.
-pub fn Store.find(self, id: Name) -> Tracked? { @find_in("open", id) else @find_in("closed", id) }
+pub fn Store.find(self, id: Name) -> Tracked? {
+  (@find_in("open", id) else @find_in("closed", id)) catch Damaged(damaged) {
+    @remember_damage(id)
+    fail damaged
+  }
+}
 
 fn Store.find_in(self, part: Str, id: Name) -> Tracked? {
   read("{@folder}/{part}/{id}.json", id) catch io.Error { reason: :missing, .. } { return none }
@@ -94,3 +105,14 @@ fn read(file: Path, id: Name) -> Tracked {
   if tracked.order.id != id { fail Taken { id, other: tracked.order.id } }
   tracked
 }
+
+// This comes before anyone is told of the damage, since they'll then remove the record.
+fn Store.remember_damage(self, id: Name) {
+  io.make_folders("{@folder}/damaged")
+  io.save("{@folder}/damaged/{id}", "")
+}
+
+// Whether an order with this id was found damaged, and hasn't been accepted anew since.
+pub fn Store.was_damaged(self, id: Name) -> Bool { io.exists("{@folder}/damaged/{id}") }
+
+pub fn Store.forget_damage(self, id: Name) { io.remove("{@folder}/damaged/{id}") }

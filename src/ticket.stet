@@ -63,17 +63,17 @@ pub type Ticket {
 
 pub Ticket is Json
 
-pub fn Ticket.new() -> Ticket {
-  claim result.is_new()
+// `sent_to` has the printers that may have printed it under a record that has been lost.
+pub fn Ticket.new(take sent_to: List<Name> = []) -> Ticket {
+  claim result.is_new() and result.sent_to == old sent_to
 
-  Ticket {}
+  Ticket { sent_to }
 }
 
 pub fn Ticket.absent() -> Ticket { Ticket { original: :absent } }
 
 pub spec fn Ticket.is_new(self) -> Bool {
   @original is :as_ordered
-    and @sent_to.is_empty()
     and @printed_at is none
     and @copy_turn is none
     and @copy_snapshot is none

@@ -35,12 +35,23 @@ pub type Tracked {
 
 pub Tracked is Json { is_saved = true }
 
-pub fn Tracked.new(take order: Order, number: Size, time: Str) -> Tracked {
+// `sent_before` has the printers that may have printed a station's ticket already.
+pub fn Tracked.new(
+  take order: Order,
+  number: Size,
+  time: Str,
+  sent_before: Map<Name, List<Name>> = Map(),
+) -> Tracked {
   claim identical(result.order, old order)
-  claim every _, ticket in result.tickets { ticket.is_new() }
+  claim every station, ticket in result.tickets {
+    ticket.is_new() and ticket.sent_to == (sent_before.get(station) else [])
+  }
+
   claim result.last_change is none and result.adds_up()
 
-  tickets = Map.of(order.stations(), station => (station, Ticket.new()))
+  tickets =
+    Map.of(order.stations(), station => { (station, Ticket.new(sent_before.get(station) else [])) })
+
   Tracked { number, time, order, tickets }
 }
 

@@ -217,6 +217,14 @@ def damaged_orders_are_named():
     assert all(file.read_text() == '{"number":' for file in DAMAGED)
 
 
+def damaged_order_is_sent_again():
+    id = DAMAGED[0].stem
+    DAMAGED[0].unlink()
+    assert place(id) == 0
+    wait_for_status(": printed at grill; may have printed at fry", id)
+    assert f"Sent before to: grill, fry GRILL Order {id} " in paper("grill")
+
+
 def stalled_pipe():
     """Returns the writing end of a pipe that's full, and that nobody reads."""
     _, end = os.pipe()
@@ -265,5 +273,5 @@ run_keeper(tests_pass, largest_change, largest_quantities, many_changes, reprint
 run_keeper(tests_pass, largest_order_of_inexact_notes, clear_out_finished_orders)
 for file in DAMAGED:
     file.write_text('{"number":')
-run_keeper(tests_pass, damaged_orders_are_named, log=subprocess.DEVNULL)
+run_keeper(tests_pass, damaged_orders_are_named, damaged_order_is_sent_again, log=subprocess.DEVNULL)
 run_keeper(tests_pass, fail_over_with_log_unread, fail_to_save, log=stalled_pipe(), exit_code=1)
