@@ -117,6 +117,8 @@ These were decided here, and the owner may want them otherwise.
   if the old one came back meanwhile. Each of its tickets then counts as sent to the station's own
   printer and each neighbor that kitchen.json now lists, so none takes a change in. If the keeper
   stops just as it accepts the order, the file may stay, and mark the id's next use too.
+- Once a damaged file is removed, only `cancel` says that the order was damaged. To `change`,
+  `reprint` and `status` there's no such order.
 - If a damaged order had finished before, removing its file brings back the record from then, which
   lacks the changes since.
 - Orders that older keepers saved still open. A copy that one left waiting lists the order as it

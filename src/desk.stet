@@ -208,12 +208,19 @@ pub fn Desk.cancel(edit self, id: Name) -> Answer {
 
   claim @kitchen.keeps_other_orders(old @kitchen, id)
 
-  known = (@find(id) catch e { return :refused("{e}") }) else return no_such_order(id)
+  known = (@find(id) catch e { return :refused("{e}") }) else return @nothing_to_cancel(id)
   if known.is_canceled() { return :done("order {id} was already canceled") }
   if not @kitchen.orders.has(id) { @kitchen.add(known) }
   @kitchen.cancel(id)
   @save(id)
   :done("order {id} is canceled")
+}
+
+// Cooks may have a damaged order's tickets, but only the till can say what was on them.
+fn Desk.nothing_to_cancel(self, id: Name) -> Answer {
+  was_damaged = @store.was_damaged(id) catch e { return :refused("{e}") }
+  if not was_damaged { return no_such_order(id) }
+  :refused("order {id} was damaged: send it again, then cancel it")
 }
 
 // A cook who asks again before the copy has printed gets the same answer, and no second copy.
