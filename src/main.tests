@@ -1079,6 +1079,54 @@ test "a damaged order is only refused by a running keeper" {
   })
 }
 
+fn satay(fields: Str) -> Text { `{"name": "Satay", "station": "grill", ` + fields + "}" }
+
+const several_lines =
+  `"allergy": "peanuts\r\nno fish\n\nsauce on the side", "notes": ["sauce: no\nnuts: yes"]`
+
+test "each line of a note starts a row, on the ticket and on its cancellation" {
+  dishes = """
+    !! 1 x Satay
+       !! ALLERGY: peanuts
+       no fish
+       sauce on the side
+       - sauce: no
+       nuts: yes
+    """
+
+  with_one_neighbor(() => {
+    _ = start_keeper()
+    expect place_41([satay(several_lines)]) == CommandResult { stdout: "order 41 is accepted\n" }
+    wait(2s)
+    expect last_dishes(:grill) == "{dishes}\n-- END --"
+    _ = keeper("cancel 41")
+    wait(2s)
+    expect last_dishes(:grill) == "{dishes}\n-- DO NOT MAKE --"
+  })
+}
+
+test "the warning about an inexact allergy note follows its last line" {
+  with_one_neighbor(() => {
+    _ = start_and_print_41([satay(`"allergy": "sữa\negg"`)])
+    expect last_dishes(:grill)
+      == "!! 1 x Satay\n   !! ALLERGY: sua\n   egg\n   !! NOT EXACT: ASK SERVER\n-- END --"
+  })
+}
+
+test "a note may have line breaks, but not only those" {
+  with_kitchen(() => {
+    for (result, exit_code, message) in [
+      (place_41([satay(several_lines)]), 3, "answer"),
+      (place_41([satay(`"allergy": "\r\n \n"`)]), 2, "blank"),
+      (change_41(1, [satay(`"notes": ["mild", "\u2028\u2029"]`)]), 2, "blank"),
+    ] {
+      expect result.exit_code == exit_code
+        and result.stdout == ""
+        and result.stderr.contains(message)
+    }
+  })
+}
+
 // The rest of this file checks the rules in NOTES.md against nothing but the paper.
 
 // Here the fryer's printer has two stations of its own.
