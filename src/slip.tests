@@ -128,6 +128,70 @@ test "at any width, each dish has all of its words, with its allergy note next" 
   expect blocks.map(block => block.words().list().join(" ")) == expected + ["-- END --"]
 }
 
+table Gap    | text: Str             | breaks_line: Bool {
+  space      | " "                   | false
+  tab        | "\t"                  | false
+  other_kind | "\u{b}\u{c}\u{85}"    | false
+  line_feed  | "\n"                  | true
+  carriage   | "\r"                  | true
+  both       | "\r\n"                | true
+  line       | "\u{2028}"            | true
+  paragraph  | "\u{2029}"            | true
+  blank_line | " \n\u{a0}\u{200b}\n" | true
+}
+
+// Each word has a gap before it, and there's one at the end.
+data Note { first: (Gap, Word), rest: List<(Gap, Word)>, end: Gap }
+
+fn Note.text(self) -> Phrase {
+  Phrase(([@first] + @rest).map(((gap, word)) => "{gap.text}{word.text}").join("") + @end.text)
+}
+
+fn Note.lines(self, label: Str, style: Style) -> List<(Text, Style)> {
+  var lines: List<Text> = ["{label} {@first.1.text}"]
+  for (gap, word) in @rest {
+    if gap.breaks_line { lines.push(word.text) } else { lines[lines.size - 1].add(" {word.text}") }
+  }
+
+  lines.map(line => (line, style))
+}
+
+test "on any slip and at any width, each line of a note has rows of its own" (
+  allergy: Note,
+  notes: List<Note>,
+  columns: paper.Columns,
+) {
+  chit = chit_of([
+    Dish {
+      name: "A",
+      station: "grill",
+      allergy: allergy.text(),
+      notes: notes.map(note => note.text()),
+    },
+  ])
+
+  lines = allergy.lines("!! ALLERGY:", :tall) + notes.flat_map(note => note.lines("-", :plain))
+  for slip in [Slip.ticket(chit), :cancellation(chit), :void(chit), :add(chit)] {
+    var rows = paper.lay_out(slip.blocks(), columns).filter(row => row.indent == 3).reversed()
+    for (line, style) in lines {
+      var words = List<Text>()
+      while words.join(" ") != line {
+        row = rows.pop() else panic("a line is missing")
+        expect row.style == style and not row.text.trim().is_empty()
+        words.extend(Text.from_latin1(row.text).words().map(word => Text(word)))
+        expect line.starts_with(words.join(" "))
+      }
+    }
+
+    expect rows.is_empty()
+  }
+}
+
+test "a line break in a dish's name or in the table is a space" {
+  chit = Chit { ..chit_of([Dish { name: "Egg\nplant", station: "grill" }]), table: "bar\u{2028}2" }
+  expect shown(:ticket(chit), 42).contains("Order 41, table bar 2\n18:05\n\n1 x Egg plant\n")
+}
+
 // The letters of Windows-1252 are those of Latin-1, and these.
 fn is_in_code_page(letter: Char) -> Bool { Int(letter) <= 0xff or "ƒˆŠŒŽšœžŸ".contains("{letter}") }
 
