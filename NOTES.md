@@ -36,6 +36,7 @@ These were decided here, and the owner may want them otherwise.
 15. A copy, with the voids and adds of later changes, comes to exactly the station's part of the
     order.
 16. An order that was found damaged never prints again as a new, unmarked ticket.
+17. Two lines of a note never share a row.
 
 ## Other rules
 - Printers speak Epson's ESC/POS over TCP, with status polls, process ids and the command that
@@ -127,6 +128,10 @@ These were decided here, and the owner may want them otherwise.
 - A dish with an allergy note begins with `!!`, in case the paper runs out just after it. A whole
   ticket ends with `-- END --`. One that's cut short may lack a note or its warning, and prints
   again.
+- In an allergy note or any other, each line after the first starts a row, as a wrapped one does. A
+  line break is a line feed, a carriage return, or Unicode's line or paragraph separator. A blank
+  line prints nothing, so the `-` or `!! ALLERGY:` goes before the first line that isn't blank. In a
+  dish's name or a table, a line break prints as a space.
 - A word that's wider than the paper goes on in the next row.
 - Letters outside Western Europe's lose their accents. Other text that the printers lack, such as
   Chinese, is spelled as numbers, as in `[U+82B1]`. Invisible characters, such as a zero-width

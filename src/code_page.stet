@@ -10,6 +10,26 @@ pub fn encode(text: Str) -> List<u8> {
   unicode.nfc(text).char_list().flat_map(char => encode_char(char))
 }
 
+// As `encode`, but cut at each line break, which that turns into a space.
+pub fn encode_lines(text: Str) -> List<List<u8>> {
+  claim result.flat_map(line => line + [' ']) == encode(text) + [' ']
+  claim result.size == 1 + unicode.nfc(text).char_list().count(char => is_line_break(char))
+
+  chars = unicode.nfc(text).char_list()
+  var lines = List<List<u8>>(), line = List<u8>()
+  for at, char in chars {
+    invariant lines.flat_map(each => each + [' ']) + line
+      == chars[..at].flat_map(each => encode_char(each))
+
+    if is_line_break(char) { lines.push(replace(edit line, [])) } else { line += encode_char(char) }
+  }
+
+  lines.push(line)
+  lines
+}
+
+fn is_line_break(char: Char) -> Bool { char is '\n' | '\r' | '\u{2028}' | '\u{2029}' }
+
 // Whether the printers have every letter of the text, and need to spell nothing as a number.
 pub fn is_exact(text: Str) -> Bool {
   unicode.nfc(text).char_list().all(char => is_exact_char(char))

@@ -298,7 +298,10 @@ test "the till and every slip warn of just the allergy notes that are inexact" (
         .filled_by(lines.size, at => at)
         .filter(at => lines[at] == warning)
         .map(at => lines[at - 1])
-      == inexact.map(each => paper.paragraph("!! ALLERGY: {each.dish().allergy else ""}", :tall, 3))
+      == inexact.map(each => {
+        note = "!! ALLERGY: {each.dish().allergy else ""}"
+        paper.paragraph(note.lines().last() else panic("it has a label"), :tall, 3)
+      })
   }
 }
 

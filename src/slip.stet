@@ -118,21 +118,27 @@ spec fn names_order(line: Paragraph, chit: Chit, label: Str) -> Bool {
 // then each note, and nothing else.
 spec fn shows_dish(block: Block, item: Item) -> Bool {
   dish = item.recipe
-  is_inexact = dish.allergy is some(text) and not code_page.is_exact(text)
-  first_note = if dish.allergy is none { 1 } else if is_inexact { 3 } else { 2 }
-  block.size == first_note + dish.notes.size
-    and (every at, note in dish.notes { says_after(block[first_note + at], "- ", note) })
+  notes = dish.notes.flat_map(note => lines_of("- ", note))
+  block.size > 0
     and if dish.allergy is some(allergy) {
+      warning = if code_page.is_exact(allergy) { [] } else { [code_page.encode(inexact_warning)] }
+      flagged = lines_of("!! ALLERGY: ", allergy) + warning
       says_after(block[0], "!! {item.quantity} x ", dish.name)
-        and says_after(block[1], "!! ALLERGY: ", allergy)
-        and if is_inexact {
-          says(block[2], inexact_warning)
-            and block[2].style == block[1].style
-            and block[2].indent == block[1].indent
+        and block.map(each => each.text) == [block[0].text] + flagged + notes
+        and every at in 1..=flagged.size {
+          block[at].style == block[1].style and block[at].indent == block[1].indent
         }
     } else {
       says_after(block[0], "{item.quantity} x ", dish.name)
+        and block.map(each => each.text) == [block[0].text] + notes
     }
+}
+
+// Each line of a note that isn't blank, with the label before the first.
+spec fn lines_of(label: Str, note: Str) -> [[u8]] {
+  lines = code_page.encode_lines(note).filter(line => line.any(byte => byte != ' '))
+  if lines.is_empty() { return [code_page.encode(label)] }
+  [code_page.encode(label) + lines[0]] + lines[1..]
 }
 
 fn Chit.blocks(self, title: Str, last_line: Str, change_label: Str = "change") -> List<Block> {
@@ -163,14 +169,35 @@ fn dish_block(item: Item) -> Block {
 
   // The dish is flagged too, in case the paper runs out between it and its allergy note.
   flag = if dish.allergy is none { "" } else { "!! " }
-  var block: Block = [labeled("{flag}{item.quantity} x ", dish.name, :tall, 0)]
-  if dish.allergy is some(allergy) { block.push(labeled("!! ALLERGY: ", allergy, :tall, 3)) }
+  name = code_page.encode("{flag}{item.quantity} x ") + code_page.encode(dish.name)
+  var block: Block = [Paragraph { text: name, style: :tall, indent: 0 }]
+  if dish.allergy is some(allergy) {
+    block.append(note_paragraphs("!! ALLERGY: ", allergy, :tall))
+  }
+
   if dish.has_inexact_allergy() { block.push(paragraph(inexact_warning, :tall, 3)) }
-  block + dish.notes.map(note => labeled("- ", note, :plain, 3))
+  block + other_notes(dish.notes)
 }
 
-fn labeled(label: Str, text: Str, style: Style, indent: paper.Indent) -> Paragraph {
-  Paragraph { text: code_page.encode(label) + code_page.encode(text), style, indent }
+fn other_notes(notes: [Phrase]) -> List<Paragraph> {
+  claim result.map(each => each.text) == notes.flat_map(note => lines_of("- ", note))
+
+  var paragraphs = List<Paragraph>()
+  for note in notes { paragraphs.append(note_paragraphs("- ", note, :plain)) }
+  paragraphs
+}
+
+// Each line is a paragraph, since two that shared a row could read as one thing.
+fn note_paragraphs(label: Str, note: Str, style: Style) -> List<Paragraph> {
+  claim result.map(each => each.text) == lines_of(label, note)
+  claim every each in result { each.style == style and each.indent == 3 }
+
+  lines = code_page.encode_lines(note).filter(line => line.any(byte => byte != ' '))
+
+  // An older keeper may have saved a note that has only invisible characters.
+  [first, ..] = lines else return [paragraph(label, style, 3)]
+  texts = [code_page.encode(label) + first] + lines[1..]
+  texts.map(text => Paragraph { text, style, indent: 3 })
 }
 
 fn notice(title: Str, detail: Str) -> List<Block> { [[paragraph(title, :tall), paragraph(detail)]] }

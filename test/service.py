@@ -123,6 +123,7 @@ def limit_however_it_is_written():
         "letters": ('{"station":"grill","name":"', "é", '"}'),
         "controls": ('{"station":"grill","name":"', "\x7f", '"}'),
         "separators": ('{"station":"grill","name":"a', "\u2028", '"}'),
+        "lines": ('{"name":"a","station":"grill","allergy":"', r"a\n", '"}'),
         "spaces": ('{"name":"a","station":"grill"}', " ", ""),
     }
 
