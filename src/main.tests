@@ -1127,6 +1127,27 @@ test "a note may have line breaks, but not only those" {
   })
 }
 
+test "when two neighbors come back together, the first that's sent the notice keeps the work" {
+  with_kitchen(() => {
+    Printers.set_columns(:fry, 30)
+    Printers.set_columns(:expo, 42)
+    write_file("k/kitchen.json", kitchen_json.replace(": 24", ": 30").replace(": 32", ": 42"))
+    Printers.set_trouble(:grill, :runs_out(0))
+    for printer in [Printer.fry, :expo] { Printers.set_trouble(printer, :switched_off) }
+    _ = start_keeper()
+    for id in ["1", "2", "3"] { place_steak(id) }
+    wait(10s)
+
+    // Expo's test print is shorter, on its wider paper, so the fryer passes during expo's notice.
+    for printer in [Printer.fry, :expo] { Printers.set_trouble(printer, none) }
+    wait(10s)
+    printed = "TEST PRINT, GRILL TICKETS NOW PRINT HERE, GRILL, GRILL, GRILL"
+    expect titles(:expo) == printed and titles(:fry) == "TEST PRINT"
+    refill(:grill)
+    expect titles(:expo) == "{printed}, GRILL TICKETS HAVE LEFT" and titles(:fry) == "TEST PRINT"
+  })
+}
+
 // The rest of this file checks the rules in NOTES.md against nothing but the paper.
 
 // Here the fryer's printer has two stations of its own.
