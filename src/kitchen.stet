@@ -78,6 +78,17 @@ spec fn Kitchen.keeps_other_jobs(self, was: Kitchen, printer: Name) -> Bool {
   }
 }
 
+// While a station's own printer is down, its work goes to the neighbor that was sent its notice,
+// even before that's confirmed. So only one neighbor has such a notice, and it isn't withdrawn.
+pub proof fn work_stays_with_its_notice(kitchen: Kitchen, station: Name, neighbor: Name) {
+  claim if kitchen.routes.stations.get(station) is some(own)
+      and kitchen.routes.health(own.printer) is :failed(_)
+      and (kitchen.routes.is_posted(station, neighbor)
+        or kitchen.printing.get(neighbor) == :notice(:moved_here(station))) {
+    kitchen.routes.printer_for(station) == neighbor
+  }
+}
+
 pub fn Kitchen.new(take routes: Routes, take damaged: List<Name>) -> Kitchen {
   Kitchen { routes, damaged }
 }
