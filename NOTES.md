@@ -94,8 +94,8 @@ These were decided here, and the owner may want them otherwise.
   `waiting for` the printers that are owed it so far. Once the order is canceled, an add that was
   sent has the cancellation's state, as a ticket does, and a void or an add that was dropped has
   `canceled`.
-- A ticket's `printed at` names each printer that has confirmed it or a copy, once, earliest first. A
-  station that has only had adds gets that line once a copy is waiting or has been sent.
+- A ticket's `printed at` names each printer that has confirmed it or a copy, once, earliest first.
+  A station that has only had adds gets that line once a copy is waiting or has been sent.
 - A cancellation waits for a printer that's down, and meanwhile also prints wherever the station's
   work now goes. Every copy after the first is marked as a possible repeat.
 - A printer names any damaged orders first. Then it prints notices, then cancellations and voids,
@@ -149,8 +149,8 @@ These were decided here, and the owner may want them otherwise.
 - An original can print late in one case: its printer stops with it in the buffer, and is mended
   while it can't be reached. The copy at the neighbor is marked, but the original then comes out
   second, unmarked. The test print that follows tells the cook to check it.
-- A neighbor keeps a station's work until it fails too, or the station's own printer is back. If
-  it's working, it prints a second notice when the work leaves.
+- The first neighbor that's sent a station's notice keeps its work until it fails too, or the
+  station's own printer is back. If it's working, it prints a second notice when the work leaves.
 - Every test print ends with `Notices printed here earlier no longer apply.` Those that still apply
   print again after it.
 - If the keeper can't save, it stops with exit code 1, since it could no longer mark repeats after a

@@ -18,6 +18,9 @@ pub type Kitchen {
   pub readonly warned: List<Name> = [],
 }
   claim every id, tracked in @orders { tracked.order.id == id }
+  claim every printer, job in @printing {
+    if job is :notice(:moved_here(station)) { @routes.stand_ins.get(station) == printer }
+  }
 
   // A ticket stays unconfirmed until its printer confirms it.
   claim every method except [finish_job] { @has_confirmations_of(old self) }
@@ -228,6 +231,7 @@ pub fn Kitchen.start_job(edit self, printer: Name) -> (Job, Slip)? {
 
   if @routes.health(printer) is not :working or @printing.has(printer) { return none }
   job = try @next_job(printer)
+  if job is :notice(:moved_here(station)) { @routes.appoint(station, printer) }
   @printing[printer] = job
   slip = match job {
     :missing_orders => Slip.missing_orders(@damaged)
@@ -303,6 +307,7 @@ fn Kitchen.is_printing(self, job: Job) -> Bool { @printing.any((_, other) => oth
 
 fn Kitchen.next_job(self, printer: Name) -> Job? {
   claim if result is some(job) { @is_needed(job, printer) }
+  claim if result is some(:notice(:moved_here(station))) { @routes.moves_to(station, printer) }
   claim (result == :missing_orders) == not (@damaged.is_empty() or @warned.has(printer))
   claim if result is none {
     @owes_no_cancellation(printer)

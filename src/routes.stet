@@ -28,7 +28,17 @@ pub type Routes {
   reports: Map<Name, Health> = Map(),
   // The station and printer of each `moved_here` notice that has printed and still stands.
   posted: List<(Name, Name)> = [],
+  // The neighbor that was sent a station's notice, until it fails or has printed that the work
+  // left.
+  pub readonly stand_ins: Map<Name, Name> = Map(),
 }
+  claim every notice in @posted { @stand_ins.get(notice.0) == notice.1 }
+  claim every name, printer in @stand_ins {
+    @reports.get(printer) == :working
+      and @stations.get(name) is some(station)
+      and station.neighbors.has(printer)
+  }
+
   claim every method except [pass_test] { @trusts_no_more_than(old self) }
   claim every method except [confirm] { @posts_no_more_than(old self) }
 
@@ -94,6 +104,7 @@ pub fn Routes.report_fault(edit self, printer: Name, fault: Fault) {
 
   // The cooks will have stopped watching it, so it needs new notices if it comes back.
   @posted.retain(notice => notice.1 != printer)
+  @stand_ins.retain((_, neighbor) => neighbor != printer)
 }
 
 // Returns where the station's work goes, or none if it has to wait.
@@ -121,8 +132,7 @@ pub fn Routes.printer_for(self, name: Name) -> Name? {
 
 // A neighbor that has the work keeps it, so that the cook isn't sent from one to another.
 fn Routes.stand_in(self, name: Name, station: Station) -> Name? {
-  usable = station.neighbors.filter(neighbor => not @has_failed(neighbor))
-  usable.first_where(neighbor => @is_posted(name, neighbor)) else usable.first()
+  @stand_ins.get(name) else station.neighbors.first_where(neighbor => not @has_failed(neighbor))
 }
 
 fn Routes.has_failed(self, printer: Name) -> Bool { @health(printer) is :failed(_) }
@@ -143,7 +153,7 @@ pub fn Routes.serves(self, printer: Name, name: Name) -> Bool {
 }
 
 pub fn Routes.notice_due(self, printer: Name) -> Notice? {
-  claim if result is some(:moved_here(name)) { @printer_for(name) == printer }
+  claim if result is some(:moved_here(name)) { @moves_to(name, printer) }
   claim if result is some(:moved_away(name, to)) { @printer_for(name) == to and to != printer }
 
   // A station that has a printer isn't kept waiting for a notice that never comes.
@@ -167,11 +177,26 @@ pub spec fn Routes.serves_all_routed_to(self, printer: Name) -> Bool {
   }
 }
 
+pub spec fn Routes.moves_to(self, name: Name, neighbor: Name) -> Bool {
+  @printer_for(name) == neighbor and @stations.get(name)?.printer != neighbor
+}
+
+// Records that `neighbor` is being sent the station's notice, so that no other is meanwhile.
+pub fn Routes.appoint(edit self, station: Name, neighbor: Name) {
+  proved require @moves_to(station, neighbor)
+
+  @stand_ins[station] = neighbor
+}
+
 pub fn Routes.confirm(edit self, notice: Notice, printer: Name) {
+  proved require if notice is :moved_here(station) { @stand_ins.get(station) == printer }
   claim @adds_notice(old self, notice, printer)
 
   match notice {
     :moved_here(station) => @posted.push_unique((station, printer))
-    :moved_away(station, _) => @posted.retain(each => each != (station, printer))
+    :moved_away(station, _) => {
+      @posted.retain(each => each != (station, printer))
+      if @stand_ins.get(station) == printer { @stand_ins.swap_remove(station) }
+    }
   }
 }
