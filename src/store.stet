@@ -60,14 +60,13 @@ pub data OpenOrders { whole: List<Tracked>, damaged: List<Name> }
 
 pub fn Store.open_orders(self) -> OpenOrders {
   claim if succeeds {
-    every id in result.damaged { Store.remember_damage(_, id) returned _ }
+    last Store.remember_damage(_, ids) returned _ and every id in result.damaged { ids.has(id) }
   }
 
   var whole = List<Tracked>(), damaged = List<Name>()
   for id in @open_ids() {
     // The id is spelled as the file's name is, so even one that's Taken is the file's own fault.
     tracked = read("{@folder}/open/{id}.json", id) catch Damaged(_) | Taken(_) {
-      @remember_damage(id)
       damaged.push(id)
       continue
     }
@@ -75,6 +74,7 @@ pub fn Store.open_orders(self) -> OpenOrders {
     whole.push(tracked)
   }
 
+  @remember_damage(damaged)
   OpenOrders { whole: whole.sorted_by(tracked => tracked.number), damaged: damaged.sorted() }
 }
 
@@ -89,7 +89,7 @@ pub fn Store.has_open(self, id: Name) -> Bool { io.exists("{@folder}/open/{id}.j
 // Returns none only if a save under this id would replace no file, in either folder.
 pub fn Store.find(self, id: Name) -> Tracked? {
   (@find_in("open", id) else @find_in("closed", id)) catch Damaged(damaged) {
-    @remember_damage(id)
+    @remember_damage([id])
     fail damaged
   }
 }
@@ -107,9 +107,17 @@ fn read(file: Path, id: Name) -> Tracked {
 }
 
 // This comes before anyone is told of the damage, since they'll then remove the record.
-fn Store.remember_damage(self, id: Name) {
+fn Store.remember_damage(self, ids: [Name]) {
+  if ids.is_empty() { return }
   io.make_folders("{@folder}/damaged")
-  io.save("{@folder}/damaged/{id}", "")
+
+  // Only the names matter, so one sync does for them all, and the kitchen isn't kept waiting.
+  for id in ids {
+    file: Path = "{@folder}/damaged/{id}"
+    if not io.exists(file) { io.save(file, "", durable: false) }
+  }
+
+  io.sync("{@folder}/damaged")
 }
 
 // Whether an order with this id was found damaged, and hasn't been accepted anew since.

@@ -151,3 +151,22 @@ test "a copy that an older keeper left waiting lists the order as it stands" {
   tracked.confirm("grill", :reprint, "grill", true)
   expect tracked.is_settled()
 }
+
+test "damage is on record through a power cut as soon as it's reported, and isn't reported before" {
+  part = each("open", "closed")
+  store = open("saved")
+  io.save("saved/{part}/1.json", "")
+  io.save("saved/damaged", "a file, where the folder should be")
+  expect store.find("1") fails io.Error { .. }
+  if part == "open" { expect store.open_orders() fails io.Error { .. } }
+
+  io.remove("saved/damaged")
+  if part == "open" {
+    expect store.open_orders().damaged == ["1"]
+  } else {
+    expect store.find("1") fails Damaged { id: "1" }
+  }
+
+  Disk.restart(each(0..9))
+  expect store.was_damaged("1") and not store.was_damaged("2")
+}
