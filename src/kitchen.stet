@@ -121,7 +121,8 @@ pub fn Kitchen.change(edit self, change: Change, turn: Size, time: Str) {
 }
 
 pub fn Kitchen.reprint(edit self, id: Name, station: Name, turn: Size) {
-  require @orders.has(id) and @orders[id].has_dishes_for(station)
+  require @orders.has(id)
+  proved require @orders[id].has_dishes_for(station)
   claim @keeps_other_orders(old self, id)
     and @orders[id].differs_only_at((old @orders)[id], station)
     and @orders[id].tickets[station].adds_copy((old @orders)[id].tickets[station], turn)

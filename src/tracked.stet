@@ -137,11 +137,13 @@ pub fn Tracked.has_dishes_for(self, station: Name) -> Bool {
 
 // As in `change`, `turn` comes after every other, and a finished order takes it as its number.
 pub fn Tracked.reprint(edit self, station: Name, turn: Size) {
-  require @has_dishes_for(station)
+  proved require @has_dishes_for(station)
   claim @differs_only_at(old self, station)
     and @tickets[station].adds_copy((old @tickets)[station], turn)
 
   if @is_settled() { @number = turn }
+
+  // allow(slow-guard): it reads one station's voids and adds, and the save that follows reads all.
   @tickets[station].reprint(turn)
 }
 
