@@ -5,7 +5,7 @@ These were decided here, and the owner may want them otherwise.
 
 - **Should a damaged order's changes be marked when they're sent again too?** They aren't, since
   only its tickets are said to count as sent before. So an add that had printed prints again
-  unmarked. A till avoids that by sending the order as it now stands.
+  unmarked, which falls short of rule 2. A till avoids that by sending the order as it now stands.
 - **Should an order be marked if its damaged file is mended by hand, and not removed?** It isn't. A
   record that reads whole at the next start is believed, so one that's put back from an out-of-date
   backup can print a ticket again unmarked.
