@@ -1,19 +1,12 @@
 # Notes
 
-## Open questions
-These were decided here, and the owner may want them otherwise.
-
-- **Should a damaged order's changes be marked when they're sent again too?** They aren't, since
-  only its tickets are said to count as sent before. So an add that had printed prints again
-  unmarked, which falls short of rule 2. A till avoids that by sending the order as it now stands.
-- **Should an order be marked if its damaged file is mended by hand, and not removed?** It isn't. A
-  record that reads whole at the next start is believed, so one that's put back from an out-of-date
-  backup can print a ticket again unmarked.
-
 ## Rules that must always hold
 1. An order that was accepted reaches a cook as it was last changed, unless it's canceled, whatever
    printers fail and even if the keeper is killed.
-2. A ticket, a void or an add that may have printed before says that it's a possible repeat.
+2. A ticket, a void or an add that may have printed before says that it's a possible repeat. This
+   has two limits. If a damaged order is sent again with its changes, only its tickets are marked,
+   so a void or an add can print again unmarked. And a damaged file that's mended by hand is
+   believed, so an out-of-date backup can print a ticket again unmarked.
 3. A cancellation reaches every printer that may have printed the ticket, an add or a copy.
 4. No word is dropped, however narrow the paper.
 5. An allergy note stays with its dish.
@@ -146,9 +139,10 @@ These were decided here, and the owner may want them otherwise.
 - A printer that keeps failing is tested less often, down to once a minute.
 - A suitable neighbor is one that kitchen.json lists for the station, and that's working. If there's
   none, tickets wait.
-- An original can print late in one case: its printer stops with it in the buffer, and is mended
-  while it can't be reached. The copy at the neighbor is marked, but the original then comes out
-  second, unmarked. The test print that follows tells the cook to check it.
+- The unmarked slip is the first to be sent, but it can come out after its marked repeat in two
+  cases. A printer may stop with it in the buffer, and be mended while it can't be reached. The test
+  print that follows then tells the cook to check it. Or a void or a cancellation may go to two
+  printers at once, and the first of them finish second.
 - The first neighbor that's sent a station's notice keeps its work until it fails too, or the
   station's own printer is back. If it's working, it prints a second notice when the work leaves.
 - Every test print ends with `Notices printed here earlier no longer apply.` Those that still apply
