@@ -6,6 +6,7 @@ import server/scenarios {
   set_disk_fault, start_command, wait, write_file,
 }
 import ./fake_printers { Paper, Printer, Printers, Trouble }
+import ./scenes/till { Dish, Message, change, dish, place, satay_and_burgers }
 
 with scenarios, Printers = fake_printers.room()
 
@@ -35,17 +36,6 @@ fn start_keeper() -> HostProcess {
 }
 
 fn keeper(arguments: Str) -> CommandResult { run_command("-k k {arguments}") }
-
-fn place(id: Str, station: Str = "grill") -> CommandResult {
-  order_json = """
-    \{"id": "{id}", "table": "7", "dishes": [
-      \{"name": "Chicken satay", "station": "{station}", "allergy": "peanuts and sesame"},
-      \{"name": "Burger", "station": "{station}", "quantity": 2, "notes": ["no onion"]}
-    ]}
-    """
-
-  run_command("-k k order -", input: order_json)
-}
 
 fn papers_at(printer: Printer) -> List<Paper> {
   Printers.papers_so_far().filter(each => each.printer == printer)
@@ -187,7 +177,7 @@ test "tickets wait while no printer will do, and aren't marked as repeats" {
   with_kitchen(() => {
     _ = start_keeper()
     for printer in [Printer.grill, :fry] { Printers.set_trouble(printer, :cover_opens) }
-    _ = place("1", "fry")
+    _ = place("1", satay_and_burgers("fry"))
     wait(1m)
     Printers.set_trouble(:fry, none)
     wait(5s)
@@ -200,7 +190,7 @@ test "a silent printer doesn't hold up the others" {
     _ = start_keeper()
     Printers.set_trouble(:grill, :unplugged)
     _ = place("1")
-    _ = place("2", "fry")
+    _ = place("2", satay_and_burgers("fry"))
     wait(1s)
     expect titles(:fry) == "TEST PRINT, FRY"
   })
@@ -234,7 +224,7 @@ test "each way that a request can fail has its exit code" {
   with_kitchen(() => {
     expect place("1").exit_code == 3
     _ = start_keeper()
-    expect place("1", "bar")
+    expect place("1", satay_and_burgers("bar"))
       == CommandResult { exit_code: 1, stderr: "keeper: the kitchen has no station named bar\n" }
     expect keeper("cancel 1")
       == CommandResult { exit_code: 1, stderr: "keeper: there's no order 1\n" }
@@ -264,7 +254,7 @@ test "status follows an order through a failure and a cancellation" {
     Printers.set_trouble(:grill, :runs_out(3))
     Printers.set_trouble(:fry, :jams)
     _ = place("1")
-    _ = place("2", "fry")
+    _ = place("2", satay_and_burgers("fry"))
     wait(5s)
     expect keeper("status 1").stdout
       == "order 1, grill: printed at expo; may have printed at grill\n"
@@ -294,7 +284,7 @@ test "a ticket waits for a station that has been taken out of kitchen.json" {
   with_kitchen(() => {
     for printer in Printer.all { Printers.set_trouble(printer, :jams) }
     first_run = start_keeper()
-    _ = place("1", "fry")
+    _ = place("1", satay_and_burgers("fry"))
     first_run.signal(:term)
 
     for printer in Printer.all { Printers.set_trouble(printer, none) }
@@ -323,14 +313,12 @@ fn last_dishes(printer: Printer) -> Text {
 }
 
 test "the till and the cook are both warned of an allergy note that won't print exactly" {
-  order_json = """
-    \{"id": "61", "dishes": [
-      \{"name": "Tart", "station": "grill", "allergy": "crème – ‘all’"},
-      \{"name": "Salad", "station": "grill", "allergy": "sữa", "notes": ["no ice"]},
-      \{"name": "Phở", "station": "grill"},
-      \{"name": "Rice", "station": "grill", "allergy": "花生"}
-    ]}
-    """
+  ordered = [
+    dish(1, "Tart", allergy: "crème – ‘all’"),
+    dish(1, "Salad", allergy: "sữa", notes: ["no ice"]),
+    dish(1, "Phở"),
+    dish(1, "Rice", allergy: "花生"),
+  ]
 
   warnings = """
     tell the cook: the allergy note of dish 2 won't print exactly
@@ -354,7 +342,7 @@ test "the till and the cook are both warned of an allergy note that won't print 
   with_narrow_expo(() => {
     _ = start_keeper()
     for answer in ["is accepted", "was already accepted"] {
-      expect run_command("-k k order -", input: order_json)
+      expect place("61", ordered, table: none)
         == CommandResult { stdout: "order 61 {answer}\n{warnings}" }
       wait(2s)
     }
@@ -367,6 +355,7 @@ test "the till and the cook are both warned of an allergy note that won't print 
 }
 
 test "a till hears no such warning about an order that wasn't accepted" {
+  // This order is written out, so that its invisible characters arrive as JSON's escapes.
   order_json = `{"id": "61", "dishes": [{"name": "Salad", "station": "grill", "allergy": "NOTE"}]}`
   (note, exit_code, message) = each(("sữa 花生", 3, "answer"), (`\u200b\u00ad`, 2, "blank"))
   with_kitchen(() => {
@@ -520,21 +509,24 @@ test "a keeper that can't make the folder for finished orders stops, and won't s
   })
 }
 
-const changed_order = `{"id": "41", "change": 1, "table": "7", "dishes": [`
-  + `{"name": "Satay", "station": "grill", "allergy": "peanuts"}, `
-  + `{"name": "Burger", "station": "grill", "quantity": 2}]}`
+const late_allergy = Message {
+  id: "41",
+  change: 1,
+  table: "7",
+  dishes: [dish(1, "Satay", allergy: "peanuts"), dish(2, "Burger")],
+}
 
 test "a change is checked before the keeper is asked" {
-  (command, text, exit_code, message) = each(
-    ("change", changed_order, 3, "answer"),
-    ("change", changed_order.replace(`"change": 1`, `"change": 0`), 2, "change"),
-    ("change", changed_order.replace(`"change": 1, `, ""), 2, "change"),
-    ("change", Text(`{"id": "41", "change": 1, "table": "7", "dishes": []}`), 2, "dish"),
-    ("order", changed_order, 2, "order"),
+  (command, sent, exit_code, message) = each(
+    ("change", late_allergy, 3, "answer"),
+    ("change", Message { ..late_allergy, change: 0 }, 2, "change"),
+    ("change", Message { ..late_allergy, change: none }, 2, "change"),
+    ("change", Message { ..late_allergy, dishes: [] }, 2, "dish"),
+    ("order", late_allergy, 2, "order"),
   )
 
   with_kitchen(() => {
-    result = run_command("-k k {command} -", input: text)
+    result = till.send(command, sent)
     expect result.exit_code == exit_code and result.stdout == "" and result.stderr.contains(message)
   })
 }
@@ -545,7 +537,7 @@ test "several tills can send the same change, and a rival one, at once" {
     _ = place("41")
     wait(2s)
     results = simulate(only: [], () => tasks.map_index(4, at => {
-      run_command("-k k change -", input: changed_order.replace("Satay", "Satay {at % 2}"))
+      change("41", 1, [dish(1, "Satay {at % 2}", allergy: "peanuts"), dish(2, "Burger")])
     }))
 
     expect results.map(each => each.stdout + each.stderr).sorted() == [
@@ -572,23 +564,9 @@ fn with_one_neighbor(story: fn()) {
   })
 }
 
-fn dish(quantity: Int, name: Str, station: Str = "grill", allergy: Str? = none) -> Text {
-  note = allergy.map(text => ", \"allergy\": \"{text}\"") else ""
-  "\{\"name\": \"{name}\", \"station\": \"{station}\", \"quantity\": {quantity}{note}}"
-}
-
 const fries = dish(1, "Fries", "fry")
-const first_dishes: List<Text> = [dish(1, "Satay"), dish(3, "Burger"), fries]
-
-fn place_41(dishes: [Text] = first_dishes) -> CommandResult {
-  text = "\{\"id\": \"41\", \"table\": \"7\", \"dishes\": [{dishes.join(", ")}]}"
-  run_command("-k k order -", input: text)
-}
-
-fn change_41(number: Int, dishes: [Text], table: Str = "7") -> CommandResult {
-  fields = "\"id\": \"41\", \"change\": {number}, \"table\": \"{table}\""
-  run_command("-k k change -", input: "\{{fields}, \"dishes\": [{dishes.join(", ")}]}")
-}
+const steak = dish(1, "Steak")
+const first_dishes: List<Dish> = [dish(1, "Satay"), dish(3, "Burger"), fries]
 
 // Each of a printer's slips, without its time and blank rows.
 fn slips(printer: Printer) -> List<Text> {
@@ -617,9 +595,9 @@ test "a late allergy voids the plain dish and adds the safe one, once" {
   warning = "tell the cook: the allergy note of dish 4 won't print exactly\n"
   with_one_neighbor(() => {
     process = start_keeper()
-    _ = place_41()
+    _ = place("41", first_dishes)
     wait(5m)
-    expect change_41(1, dishes)
+    expect change("41", 1, dishes)
       == CommandResult { stdout: "change 1 to order 41 is accepted\n{warning}" }
     wait(5s)
     expect titles(:fry) == "TEST PRINT, FRY"
@@ -657,13 +635,13 @@ test "a late allergy voids the plain dish and adds the safe one, once" {
     process.signal(:kill)
     _ = start_keeper()
     printed = Printers.papers_so_far().size
-    expect change_41(1, dishes)
+    expect change("41", 1, dishes)
       == CommandResult { stdout: "change 1 to order 41 was already accepted\n{warning}" }
-    expect place_41() == CommandResult { stdout: "order 41 was already accepted\n" }
+    expect place("41", first_dishes) == CommandResult { stdout: "order 41 was already accepted\n" }
     refusal = CommandResult { exit_code: 1, stderr: "keeper: order 41 expects change 2\n" }
-    expect change_41(1, [satay]) == refusal and change_41(3, dishes) == refusal
-    expect change_41(2, dishes, table: "8").exit_code == 1
-    expect change_41(2, dishes + [dish(1, "Gin", "bar")]).exit_code == 1
+    expect change("41", 1, [satay]) == refusal and change("41", 3, dishes) == refusal
+    expect change("41", 2, dishes, table: "8").exit_code == 1
+    expect change("41", 2, dishes + [dish(1, "Gin", "bar")]).exit_code == 1
     wait(5s)
     expect Printers.papers_so_far().size == printed
   })
@@ -673,8 +651,8 @@ test "tickets that haven't been sent take a change in" {
   with_one_neighbor(() => {
     run_out_of_paper(Printer.all)
     process = start_keeper()
-    _ = place_41()
-    expect change_41(1, [dish(1, "Satay", allergy: "peanuts"), dish(3, "Burger")]).exit_code == 0
+    _ = place("41", first_dishes)
+    expect change("41", 1, [dish(1, "Satay", allergy: "peanuts"), dish(3, "Burger")]).exit_code == 0
     expect unfinished() == ["order 41, grill: waiting to print"]
     process.signal(:kill)
     _ = start_keeper()
@@ -692,9 +670,9 @@ test "a change to a ticket that was cut short follows it, and its void waits for
     run_out_of_paper([:fry])
     process = start_keeper()
     Printers.set_trouble(:grill, :runs_out(5))
-    _ = place_41()
+    _ = place("41", first_dishes)
     wait(5s)
-    _ = change_41(1, [dish(1, "Satay"), dish(2, "Burger"), dish(1, "Steak"), fries])
+    _ = change("41", 1, [dish(1, "Satay"), dish(2, "Burger"), dish(1, "Steak"), fries])
     process.signal(:kill)
     _ = start_keeper()
     refill(:fry)
@@ -719,24 +697,24 @@ test "a change to a ticket that was cut short follows it, and its void waits for
 test "a cancellation lists the ticket and the adds that were sent, and drops the rest" {
   with_one_neighbor(() => {
     _ = start_keeper()
-    _ = place_41()
+    _ = place("41", first_dishes)
     wait(2s)
     printed = Printers.papers_so_far().size
     split = [fries, dish(1, "Burger"), dish(1, "Satay"), dish(2, "Burger")]
-    expect change_41(1, split).exit_code == 0
+    expect change("41", 1, split).exit_code == 0
     wait(2s)
     expect Printers.papers_so_far().size == printed
 
     dishes = [dish(1, "Satay"), dish(4, "Burger"), fries]
-    _ = change_41(2, dishes)
+    _ = change("41", 2, dishes)
     wait(2s)
     expect Printers.papers_so_far().size == printed + 1
     expect slips(:grill).last() == "ADD GRILL\nOrder 41, table 7, change 2\n1 x Burger\n-- END --"
 
     run_out_of_paper([:grill, :fry])
-    _ = change_41(3, dishes + [dish(1, "Steak")])
+    _ = change("41", 3, dishes + [dish(1, "Steak")])
     expect unfinished() == ["order 41, grill, add 3: waiting to print"]
-    expect keeper("cancel 41").exit_code == 0 and change_41(4, dishes).exit_code == 1
+    expect keeper("cancel 41").exit_code == 0 and change("41", 4, dishes).exit_code == 1
     expect unfinished() == [
       "order 41, grill: printed at grill; cancellation waiting for grill",
       "order 41, grill, add 2: printed at grill; cancellation waiting for grill",
@@ -773,16 +751,16 @@ test "a reprint is checked before the keeper is asked" {
   })
 }
 
-const safe_dishes: List<Text> = [dish(1, "Satay", allergy: "peanuts"), dish(3, "Burger"), fries]
+const safe_dishes: List<Dish> = [dish(1, "Satay", allergy: "peanuts"), dish(3, "Burger"), fries]
 
 const safe_ticket =
   "GRILL\nOrder 41, table 7\n!! 1 x Satay\n   !! ALLERGY: peanuts\n3 x Burger\n-- END --"
 
 const from_grill = "POSSIBLE REPEAT\nCheck first. Sent before to: grill"
 
-fn start_and_print_41(dishes: [Text] = safe_dishes) -> HostProcess {
+fn start_and_print_41(dishes: [Dish] = safe_dishes) -> HostProcess {
   process = start_keeper()
-  _ = place_41(dishes)
+  _ = place("41", dishes)
   wait(2s)
   process
 }
@@ -849,18 +827,13 @@ test "a ticket that's still waiting gets no copy" {
   })
 }
 
-fn place_steak(id: Str) {
-  text = "\{\"id\": \"{id}\", \"dishes\": [{dish(1, "Steak")}]}"
-  expect run_command("-k k order -", input: text).exit_code == 0
-}
-
 test "a copy waits its turn from when it was asked for, and a cancellation drops it" {
   with_one_neighbor(() => {
     _ = start_and_print_41()
     run_out_of_paper([:grill, :fry])
-    place_steak("42")
+    expect place("42", [steak], table: none).exit_code == 0
     reprint_41()
-    place_steak("43")
+    expect place("43", [steak], table: none).exit_code == 0
     refill(:grill)
     expect slips(:grill)[3..] == [
       "GRILL\nOrder 42\n1 x Steak\n-- END --",
@@ -896,7 +869,7 @@ test "a copy keeps the dishes that it was asked for with, and a later void follo
     process = start_and_print_41(first_dishes)
     run_out_of_paper([:grill, :fry])
     reprint_41()
-    _ = change_41(1, safe_dishes)
+    _ = change("41", 1, safe_dishes)
     reprint_41()
     process.signal(:kill)
     _ = start_keeper()
@@ -920,7 +893,7 @@ test "a copy keeps the dishes that it was asked for with, and a later void follo
   })
 }
 
-const plain_dishes: List<Text> = [dish(1, "Satay"), dish(3, "Burger")]
+const plain_dishes: List<Dish> = [dish(1, "Satay"), dish(3, "Burger")]
 
 const copy_with_allergy = """
   POSSIBLE REPEAT
@@ -937,7 +910,7 @@ test "after a late allergy, a copy has the allergy and the order's time, and is 
   with_one_neighbor(() => {
     _ = start_and_print_41(plain_dishes)
     wait(5m)
-    _ = change_41(1, safe_dishes[..2])
+    _ = change("41", 1, safe_dishes[..2])
     wait(2s)
     reprint_41()
     wait(5s)
@@ -950,7 +923,7 @@ test "a copy waits for the void and the add before it, which print once" {
   with_one_neighbor(() => {
     process = start_and_print_41(plain_dishes)
     run_out_of_paper([:grill, :fry])
-    _ = change_41(1, safe_dishes[..2])
+    _ = change("41", 1, safe_dishes[..2])
     reprint_41()
     process.signal(:kill)
     _ = start_keeper()
@@ -963,8 +936,8 @@ test "a copy waits for the void and the add before it, which print once" {
 test "a copy has what several changes come to" {
   with_one_neighbor(() => {
     _ = start_and_print_41([dish(1, "Burger")])
-    _ = change_41(1, [dish(3, "Burger")])
-    _ = change_41(2, [dish(2, "Burger")])
+    _ = change("41", 1, [dish(3, "Burger")])
+    _ = change("41", 2, [dish(2, "Burger")])
     wait(2s)
     reprint_41()
     wait(5s)
@@ -976,7 +949,7 @@ test "a copy has what several changes come to" {
 test "a station that has only had an add can be reprinted, while it has dishes" {
   with_one_neighbor(() => {
     _ = start_and_print_41([dish(1, "Burger")])
-    _ = change_41(1, [dish(1, "Burger"), fries])
+    _ = change("41", 1, [dish(1, "Burger"), fries])
     wait(2s)
     run_out_of_paper([:fry])
     expect keeper("reprint 41 fry").exit_code == 0
@@ -990,7 +963,7 @@ test "a station that has only had an add can be reprinted, while it has dishes" 
     expect keeper("status 41").stdout
       .ends_with("order 41, fry: printed at fry\norder 41, fry, add 1: printed at fry\n")
 
-    _ = change_41(2, [dish(1, "Burger")])
+    _ = change("41", 2, [dish(1, "Burger")])
     wait(2s)
     expect keeper("reprint 41 fry")
       == CommandResult { exit_code: 1, stderr: "keeper: order 41 has no ticket for fry\n" }
@@ -999,16 +972,11 @@ test "a station that has only had an add can be reprinted, while it has dishes" 
   })
 }
 
-fn place_52() -> CommandResult {
-  text = "\{\"id\": \"52\", \"table\": \"7\", \"dishes\": [{dish(1, "Steak")}, {fries}]}"
-  run_command("-k k order -", input: text)
-}
-
 // Only order 52's Steak prints. Then its file is found damaged, and is removed.
 fn lose_52() -> HostProcess {
   run_out_of_paper([:fry])
   var process = start_keeper()
-  _ = place_52()
+  _ = place("52", [steak, fries])
   wait(2s)
   process.signal(:kill)
   whole = read_file_bytes(saved_file("52")) else panic("the order was saved")
@@ -1022,7 +990,7 @@ fn lose_52() -> HostProcess {
 test "a damaged order that's sent again is marked at every station" {
   with_one_neighbor(() => {
     _ = lose_52()
-    expect place_52() == CommandResult { stdout: "order 52 is accepted\n" }
+    expect place("52", [steak, fries]) == CommandResult { stdout: "order 52 is accepted\n" }
     wait(2s)
     expect slips(:grill).last()
       == "{from_grill}, fry\nGRILL\nOrder 52, table 7\n1 x Steak\n-- END --"
@@ -1044,12 +1012,13 @@ test "a damaged order can be canceled once it's sent again, wherever it may have
 
     run_out_of_paper([:grill])
     printed = Printers.papers_so_far().size
-    expect place_52().exit_code == 0 and keeper("cancel 52").stdout == "order 52 is canceled\n"
+    expect place("52", [steak, fries]).exit_code == 0
+      and keeper("cancel 52").stdout == "order 52 is canceled\n"
     for printer in [Printer.grill, :fry] { refill(printer) }
-    steak = "CANCEL GRILL\nOrder 52, table 7\n1 x Steak\n-- DO NOT MAKE --"
-    expect slips(:grill).last() == steak
+    cancellation = "CANCEL GRILL\nOrder 52, table 7\n1 x Steak\n-- DO NOT MAKE --"
+    expect slips(:grill).last() == cancellation
     expect slips(:fry)[1..] == [
-      "POSSIBLE REPEAT\nCheck first. Sent before to:\ngrill\n{steak}",
+      "POSSIBLE REPEAT\nCheck first. Sent before to:\ngrill\n{cancellation}",
       "CANCEL FRY\nOrder 52, table 7\n1 x Fries\n-- DO NOT MAKE --",
     ]
 
@@ -1062,9 +1031,9 @@ test "it's marked through a kill, a power cut or a failing disk as it's sent aga
   set_time_limit(120s)
   with_one_neighbor(() => {
     process = lose_52()
-    is_accepted = simulate(() => place_52().exit_code == 0)
+    is_accepted = simulate(() => place("52", [steak, fries]).exit_code == 0)
     if process.exit_code() is not none { _ = start_keeper() }
-    if not is_accepted { expect place_52().exit_code == 0 }
+    if not is_accepted { expect place("52", [steak, fries]).exit_code == 0 }
     wait(30s)
     steaks = texts(:grill).filter(text => text.contains("Steak"))
     expect steaks.size > 1 and steaks[1..].all(text => text.starts_with("POSSIBLE REPEAT"))
@@ -1079,10 +1048,9 @@ test "a damaged order is only refused by a running keeper" {
   })
 }
 
-fn satay(fields: Str) -> Text { `{"name": "Satay", "station": "grill", ` + fields + "}" }
-
-const several_lines =
-  `"allergy": "peanuts\r\nno fish\n\nsauce on the side", "notes": ["sauce: no\nnuts: yes"]`
+const several_lines = dish(1, "Satay", allergy: "peanuts\r\nno fish\n\nsauce on the side", notes: [
+  "sauce: no\nnuts: yes",
+])
 
 test "each line of a note starts a row, on the ticket and on its cancellation" {
   dishes = """
@@ -1096,7 +1064,7 @@ test "each line of a note starts a row, on the ticket and on its cancellation" {
 
   with_one_neighbor(() => {
     _ = start_keeper()
-    expect place_41([satay(several_lines)]) == CommandResult { stdout: "order 41 is accepted\n" }
+    expect place("41", [several_lines]) == CommandResult { stdout: "order 41 is accepted\n" }
     wait(2s)
     expect last_dishes(:grill) == "{dishes}\n-- END --"
     _ = keeper("cancel 41")
@@ -1107,7 +1075,7 @@ test "each line of a note starts a row, on the ticket and on its cancellation" {
 
 test "the warning about an inexact allergy note follows its last line" {
   with_one_neighbor(() => {
-    _ = start_and_print_41([satay(`"allergy": "sữa\negg"`)])
+    _ = start_and_print_41([dish(1, "Satay", allergy: "sữa\negg")])
     expect last_dishes(:grill)
       == "!! 1 x Satay\n   !! ALLERGY: sua\n   egg\n   !! NOT EXACT: ASK SERVER\n-- END --"
   })
@@ -1116,9 +1084,9 @@ test "the warning about an inexact allergy note follows its last line" {
 test "a note may have line breaks, but not only those" {
   with_kitchen(() => {
     for (result, exit_code, message) in [
-      (place_41([satay(several_lines)]), 3, "answer"),
-      (place_41([satay(`"allergy": "\r\n \n"`)]), 2, "blank"),
-      (change_41(1, [satay(`"notes": ["mild", "\u2028\u2029"]`)]), 2, "blank"),
+      (place("41", [several_lines]), 3, "answer"),
+      (place("41", [dish(1, "Satay", allergy: "\r\n \n")]), 2, "blank"),
+      (change("41", 1, [dish(1, "Satay", notes: ["mild", "\u{2028}\u{2029}"])]), 2, "blank"),
     ] {
       expect result.exit_code == exit_code
         and result.stdout == ""
@@ -1135,7 +1103,7 @@ test "when two neighbors come back together, the first that's sent the notice ke
     Printers.set_trouble(:grill, :runs_out(0))
     for printer in [Printer.fry, :expo] { Printers.set_trouble(printer, :switched_off) }
     _ = start_keeper()
-    for id in ["1", "2", "3"] { place_steak(id) }
+    for id in ["1", "2", "3"] { expect place(id, [steak], table: none).exit_code == 0 }
     wait(10s)
 
     // Expo's test print is shorter, on its wider paper, so the fryer passes during expo's notice.
@@ -1187,22 +1155,13 @@ data Sale {
 
 // The stations' dishes are mixed together, and each side names its station.
 fn Sale.place(self) -> CommandResult {
-  var courses: List<Text> = [
-    `"name": "Chicken satay", "allergy": "peanuts and sesame"`,
-    `"name": "Burger", "quantity": 2, "notes": ["no onion"]`,
-  ]
+  parts = @meal.posts.map(post => {
+    sides = List.filled_by(@meal.sides, n => dish(1, "{post.name} side {n}", post.name, "nut {n}"))
+    satay_and_burgers(post.name) + sides
+  })
 
-  for n in 0..@meal.sides {
-    courses.push("\"name\": \"POST side {n}\", \"allergy\": \"nut {n}\"")
-  }
-
-  dishes = courses.flat_map(course => @meal.posts.map(post => {
-    "\{\"station\": \"POST\", {course}}".replace("POST", post.name)
-  }))
-
-  fields = "\"id\": \"{@id}\", \"table\": \"7\", \"dishes\": [{dishes.join(", ")}]"
-  if @changes == 0 { return run_command("-k k order -", input: "\{{fields}}") }
-  run_command("-k k change -", input: "\{\"change\": {@changes}, {fields}}")
+  dishes = List.filled_by(parts[0].size, at => parts.map(each => each[at])).join([])
+  if @changes == 0 { place(@id, dishes) } else { change(@id, @changes, dishes) }
 }
 
 // The paper can't show whether a ticket has been confirmed, so this asks `status` first.
