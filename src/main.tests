@@ -2,31 +2,20 @@
 import io
 import tasks
 import server/scenarios {
-  CommandResult, HostProcess, main_host, read_file, read_file_bytes, remove_file, run_command,
-  set_disk_fault, start_command, wait, write_file,
+  CommandResult, HostProcess, main_host, read_file_bytes, remove_file, run_command, set_disk_fault,
+  start_command, wait, write_file,
 }
 import ./fake_printers { Paper, Printer, Printers, Trouble }
+import ./scenes/kitchens { Layout }
 import ./scenes/till { Dish, Message, change, dish, place, satay_and_burgers }
 
 with scenarios, Printers = fake_printers.room()
 
-const kitchen_json = """
-  \{
-    "printers": \{
-      "grill": \{"address": "127.0.0.1:9101", "columns": 42},
-      "fry": \{"address": "127.0.0.1:9102", "columns": 24},
-      "expo": \{"address": "127.0.0.1:9103", "columns": 32}
-    },
-    "stations": \{
-      "grill": \{"printer": "grill", "neighbors": ["fry", "expo"]},
-      "fry": \{"printer": "fry", "neighbors": ["grill"]}
-    }
-  }
-  """
-
-fn with_kitchen(story: fn()) {
-  files: [(Str, [u8])] = [("k/kitchen.json", kitchen_json)]
-  scenarios.run(main, autostart: false, files: files, beside: fake_printers.serve, story)
+fn with_kitchen(layout: Layout, story: fn()) {
+  scenarios.run(main, autostart: false, beside: fake_printers.serve, () => {
+    layout.set_up()
+    story()
+  })
 }
 
 fn start_keeper() -> HostProcess {
@@ -45,7 +34,7 @@ fn papers_at(printer: Printer) -> List<Paper> {
 fn titles(printer: Printer) -> Text { papers_at(printer).map(each => each.rows[0]).join(", ") }
 
 test "each printer is tested once, and keeps its connection" {
-  with_kitchen(() => {
+  with_kitchen(kitchens.usual, () => {
     _ = start_keeper()
     wait(1m)
     for printer in Printer.all {
@@ -55,7 +44,7 @@ test "each printer is tested once, and keeps its connection" {
 }
 
 test "a printer that fails while it's idle is noticed, and tested when it's mended" {
-  with_kitchen(() => {
+  with_kitchen(kitchens.usual, () => {
     _ = start_keeper()
     Printers.set_trouble(:fry, each(:runs_out(0), :jams, :cover_opens, :unplugged, :switched_off))
     wait(10s)
@@ -69,7 +58,7 @@ test "a printer that fails while it's idle is noticed, and tested when it's mend
 }
 
 test "a printer that says it's fine but fails its tests isn't used, and wastes little paper" {
-  with_kitchen(() => {
+  with_kitchen(kitchens.usual, () => {
     Printers.set_trouble(:fry, :never_confirms)
     process = start_keeper()
     wait(5m)
@@ -80,7 +69,7 @@ test "a printer that says it's fine but fails its tests isn't used, and wastes l
 }
 
 test "low paper is logged once, and the printer stays in use" {
-  with_kitchen(() => {
+  with_kitchen(kitchens.usual, () => {
     process = start_keeper()
     Printers.set_trouble(:fry, :runs_out(200))
     wait(10s)
@@ -90,7 +79,7 @@ test "low paper is logged once, and the printer stays in use" {
 }
 
 test "a second keeper refuses to start" {
-  with_kitchen(() => {
+  with_kitchen(kitchens.usual, () => {
     _ = start_keeper()
     expect keeper("run") == CommandResult {
       exit_code: 1,
@@ -98,6 +87,20 @@ test "a second keeper refuses to start" {
     }
   })
 }
+
+const kitchen_json = """
+  \{
+    "printers": \{
+      "grill": \{"address": "127.0.0.1:9101", "columns": 42},
+      "fry": \{"address": "127.0.0.1:9102", "columns": 24},
+      "expo": \{"address": "127.0.0.1:9103", "columns": 32}
+    },
+    "stations": \{
+      "grill": \{"printer": "grill", "neighbors": ["fry", "expo"]},
+      "fry": \{"printer": "fry", "neighbors": ["grill"]}
+    }
+  }
+  """
 
 table Mistake     | right: Str         | wrong: Str          | message: Str {
   unknown_printer | `"fry", "expo"`    | `"fry", "bar"`      | "isn't listed: bar"
@@ -109,7 +112,7 @@ table Mistake     | right: Str         | wrong: Str          | message: Str {
 
 test "a mistake in kitchen.json is named" {
   mistake = each(Mistake.all)
-  with_kitchen(() => {
+  with_kitchen(kitchens.usual, () => {
     write_file("k/kitchen.json", kitchen_json.replace(mistake.right, mistake.wrong))
     result = keeper("run")
     expect result.exit_code == 2 and result.stderr.contains(mistake.message)
@@ -117,7 +120,7 @@ test "a mistake in kitchen.json is named" {
 }
 
 test "the grill runs out of paper halfway through an order" {
-  with_kitchen(() => {
+  with_kitchen(kitchens.usual, () => {
     _ = start_keeper()
     Printers.set_trouble(:grill, :runs_out(5))
     expect place("41") == CommandResult { stdout: "order 41 is accepted\n" }
@@ -174,7 +177,7 @@ test "the grill runs out of paper halfway through an order" {
 }
 
 test "tickets wait while no printer will do, and aren't marked as repeats" {
-  with_kitchen(() => {
+  with_kitchen(kitchens.usual, () => {
     _ = start_keeper()
     for printer in [Printer.grill, :fry] { Printers.set_trouble(printer, :cover_opens) }
     _ = place("1", satay_and_burgers("fry"))
@@ -186,7 +189,7 @@ test "tickets wait while no printer will do, and aren't marked as repeats" {
 }
 
 test "a silent printer doesn't hold up the others" {
-  with_kitchen(() => {
+  with_kitchen(kitchens.usual, () => {
     _ = start_keeper()
     Printers.set_trouble(:grill, :unplugged)
     _ = place("1")
@@ -197,7 +200,7 @@ test "a silent printer doesn't hold up the others" {
 }
 
 test "a keeper that's held up in the middle of a poll doesn't blame the printer" {
-  with_kitchen(() => {
+  with_kitchen(kitchens.usual, () => {
     process = start_keeper()
     polls = Printers.polls(:fry)
     while Printers.polls(:fry) == polls { _ = tasks.sleep(1ms) }
@@ -210,7 +213,7 @@ test "a keeper that's held up in the middle of a poll doesn't blame the printer"
 }
 
 test "several tills can send the same orders at once" {
-  with_kitchen(() => {
+  with_kitchen(kitchens.usual, () => {
     _ = start_keeper()
     results = simulate(only: [], () => tasks.map_index(4, at => place("{at % 2}")))
     expect results.all(each => each.exit_code == 0)
@@ -221,7 +224,7 @@ test "several tills can send the same orders at once" {
 }
 
 test "each way that a request can fail has its exit code" {
-  with_kitchen(() => {
+  with_kitchen(kitchens.usual, () => {
     expect place("1").exit_code == 3
     _ = start_keeper()
     expect place("1", satay_and_burgers("bar"))
@@ -234,7 +237,7 @@ test "each way that a request can fail has its exit code" {
 }
 
 test "a keeper that can't save stops, and prints nothing that it has no record of" {
-  with_kitchen(() => {
+  with_kitchen(kitchens.usual, () => {
     process = start_keeper()
     set_disk_fault(:full)
     expect place("1").exit_code == 3 and process.wait_for_exit(5s) == 1
@@ -249,7 +252,7 @@ test "a keeper that can't save stops, and prints nothing that it has no record o
 }
 
 test "status follows an order through a failure and a cancellation" {
-  with_kitchen(() => {
+  with_kitchen(kitchens.usual, () => {
     _ = start_keeper()
     Printers.set_trouble(:grill, :runs_out(3))
     Printers.set_trouble(:fry, :jams)
@@ -281,28 +284,20 @@ test "status follows an order through a failure and a cancellation" {
 }
 
 test "a ticket waits for a station that has been taken out of kitchen.json" {
-  with_kitchen(() => {
+  with_kitchen(kitchens.usual, () => {
     for printer in Printer.all { Printers.set_trouble(printer, :jams) }
     first_run = start_keeper()
     _ = place("1", satay_and_burgers("fry"))
     first_run.signal(:term)
 
     for printer in Printer.all { Printers.set_trouble(printer, none) }
-    write_file("k/kitchen.json", kitchen_json.replace(`"fry": {"printer"`, `"wok": {"printer"`))
+    Layout {
+      ..kitchens.usual,
+      stations: [("grill", :grill, [:fry, :expo]), ("wok", :fry, [:grill])],
+    }.set_up()
+
     expect start_keeper().stderr().contains("order 1 is for the fry station, which isn't in")
     expect keeper("status").stdout.ends_with("order 1, fry: waiting to print\n")
-  })
-}
-
-// Here each printer has a station of its name, and expo has the narrowest paper that's allowed.
-fn with_narrow_expo(story: fn()) {
-  expo = `, "expo": {"printer": "expo"}`
-  with_kitchen(() => {
-    Printers.set_columns(:fry, 30)
-    Printers.set_columns(:expo, 16)
-    resized = kitchen_json.replace(": 24", ": 30").replace(": 32", ": 16")
-    write_file("k/kitchen.json", resized.replace(`["grill"]}`, `["grill"]}` + expo))
-    story()
   })
 }
 
@@ -339,7 +334,7 @@ test "the till and the cook are both warned of an allergy note that won't print 
        !! NOT EXACT: ASK SERVER
     """
 
-  with_narrow_expo(() => {
+  with_kitchen(kitchens.narrow_expo, () => {
     _ = start_keeper()
     for answer in ["is accepted", "was already accepted"] {
       expect place("61", ordered, table: none)
@@ -358,7 +353,7 @@ test "a till hears no such warning about an order that wasn't accepted" {
   // This order is written out, so that its invisible characters arrive as JSON's escapes.
   order_json = `{"id": "61", "dishes": [{"name": "Salad", "station": "grill", "allergy": "NOTE"}]}`
   (note, exit_code, message) = each(("sữa 花生", 3, "answer"), (`\u200b\u00ad`, 2, "blank"))
-  with_kitchen(() => {
+  with_kitchen(kitchens.usual, () => {
     result = run_command("-k k order -", input: order_json.replace("NOTE", note))
     expect result.exit_code == exit_code and result.stdout == "" and result.stderr.contains(message)
   })
@@ -382,7 +377,7 @@ fn missing_orders(ids: Str) -> Text {
 }
 
 test "the kitchen prints on past damaged orders, and is told of them" {
-  with_narrow_expo(() => {
+  with_kitchen(kitchens.narrow_expo, () => {
     leave_waiting(["51", "52", "53", "100"])
     whole = read_file_bytes(saved_file("52")) else panic("the order was saved")
     half = whole[..whole.size / 2]
@@ -423,7 +418,7 @@ test "the kitchen prints on past damaged orders, and is told of them" {
 }
 
 test "a printer that fails as it names the damaged orders starts again, and names them only once" {
-  with_kitchen(() => {
+  with_kitchen(kitchens.usual, () => {
     leave_waiting(["51", "52"])
     write_file(saved_file("52"), "")
     Printers.set_trouble(:grill, none)
@@ -446,8 +441,8 @@ test "a printer that fails as it names the damaged orders starts again, and name
 }
 
 test "a damaged order doesn't hide a mistake in kitchen.json" {
-  with_kitchen(() => {
-    write_file("k/kitchen.json", kitchen_json.replace("42", "15"))
+  with_kitchen(kitchens.usual, () => {
+    Layout { printers: [(:grill, 15)], stations: [("grill", :grill, [])] }.set_up()
     write_file(saved_file("52"), `{"number":1,`)
     result = keeper("run")
     expect result.exit_code == 2 and result.stdout == "" and result.stderr.contains("columns")
@@ -457,7 +452,7 @@ test "a damaged order doesn't hide a mistake in kitchen.json" {
 const withdrawal = "Notices printed here earlier no longer apply."
 
 test "after a restart, an old notice doesn't send the cook to the wrong printer" {
-  with_narrow_expo(() => {
+  with_kitchen(kitchens.narrow_expo, () => {
     for printer in [Printer.grill, :fry] { Printers.set_trouble(printer, :runs_out(0)) }
     process = start_keeper()
     expect texts(:expo).last() is some(notice)
@@ -478,7 +473,7 @@ fn clear_out_finished_orders() {
 }
 
 test "the finished orders can be cleared out while the keeper runs" {
-  with_narrow_expo(() => {
+  with_kitchen(kitchens.narrow_expo, () => {
     process = start_keeper()
     _ = place("70")
     wait(2s)
@@ -496,7 +491,7 @@ test "the finished orders can be cleared out while the keeper runs" {
 }
 
 test "a keeper that can't make the folder for finished orders stops, and won't start" {
-  with_kitchen(() => {
+  with_kitchen(kitchens.usual, () => {
     for printer in Printer.all { Printers.set_trouble(printer, :jams) }
     process = start_keeper()
     _ = place("71")
@@ -525,14 +520,14 @@ test "a change is checked before the keeper is asked" {
     ("order", late_allergy, 2, "order"),
   )
 
-  with_kitchen(() => {
+  with_kitchen(kitchens.usual, () => {
     result = till.send(command, sent)
     expect result.exit_code == exit_code and result.stdout == "" and result.stderr.contains(message)
   })
 }
 
 test "several tills can send the same change, and a rival one, at once" {
-  with_kitchen(() => {
+  with_kitchen(kitchens.usual, () => {
     _ = start_keeper()
     _ = place("41")
     wait(2s)
@@ -549,18 +544,6 @@ test "several tills can send the same change, and a rival one, at once" {
 
     wait(5s)
     expect titles(:grill) == "TEST PRINT, GRILL, VOID GRILL, ADD GRILL"
-  })
-}
-
-// As `with_narrow_expo`, but the grill's only neighbor is the fryer.
-fn with_one_neighbor(story: fn()) {
-  with_narrow_expo(() => {
-    setup = read_file("k/kitchen.json") else panic("the kitchen is set up")
-    write_file(
-      "k/kitchen.json",
-      setup.replace(`["fry", "expo"]`, `["fry"]`).replace(`["grill"]`, "[]"),
-    )
-    story()
   })
 }
 
@@ -593,7 +576,7 @@ test "a late allergy voids the plain dish and adds the safe one, once" {
   satay = dish(1, "Satay", allergy: "peanuts")
   dishes = [satay, dish(2, "Burger"), fries, dish(1, "Salad", "expo", "sữa")]
   warning = "tell the cook: the allergy note of dish 4 won't print exactly\n"
-  with_one_neighbor(() => {
+  with_kitchen(kitchens.one_neighbor, () => {
     process = start_keeper()
     _ = place("41", first_dishes)
     wait(5m)
@@ -648,7 +631,7 @@ test "a late allergy voids the plain dish and adds the safe one, once" {
 }
 
 test "tickets that haven't been sent take a change in" {
-  with_one_neighbor(() => {
+  with_kitchen(kitchens.one_neighbor, () => {
     run_out_of_paper(Printer.all)
     process = start_keeper()
     _ = place("41", first_dishes)
@@ -666,7 +649,7 @@ test "tickets that haven't been sent take a change in" {
 }
 
 test "a change to a ticket that was cut short follows it, and its void waits for the grill" {
-  with_one_neighbor(() => {
+  with_kitchen(kitchens.one_neighbor, () => {
     run_out_of_paper([:fry])
     process = start_keeper()
     Printers.set_trouble(:grill, :runs_out(5))
@@ -695,7 +678,7 @@ test "a change to a ticket that was cut short follows it, and its void waits for
 }
 
 test "a cancellation lists the ticket and the adds that were sent, and drops the rest" {
-  with_one_neighbor(() => {
+  with_kitchen(kitchens.one_neighbor, () => {
     _ = start_keeper()
     _ = place("41", first_dishes)
     wait(2s)
@@ -745,7 +728,7 @@ test "a reprint is checked before the keeper is asked" {
   ]
 
   (operands, exit_code, message) = each(cases)
-  with_kitchen(() => {
+  with_kitchen(kitchens.usual, () => {
     result = keeper("reprint {operands.join(" ")}")
     expect result.exit_code == exit_code and result.stdout == "" and result.stderr.contains(message)
   })
@@ -771,7 +754,7 @@ fn reprint_41() {
 }
 
 test "a lost ticket prints again, marked and with its own time, as often as it's asked for" {
-  with_one_neighbor(() => {
+  with_kitchen(kitchens.one_neighbor, () => {
     _ = start_and_print_41()
     wait(10m)
     for _ in 0..2 {
@@ -793,7 +776,7 @@ test "a lost ticket prints again, marked and with its own time, as often as it's
 }
 
 test "a cook who asks three times gets one copy, even after a kill and at a neighbor" {
-  with_one_neighbor(() => {
+  with_kitchen(kitchens.one_neighbor, () => {
     process = start_and_print_41()
     run_out_of_paper([:grill, :fry])
     for _ in 0..3 { reprint_41() }
@@ -817,7 +800,7 @@ test "a cook who asks three times gets one copy, even after a kill and at a neig
 }
 
 test "a ticket that's still waiting gets no copy" {
-  with_one_neighbor(() => {
+  with_kitchen(kitchens.one_neighbor, () => {
     run_out_of_paper([:grill, :fry])
     _ = start_and_print_41()
     reprint_41()
@@ -828,7 +811,7 @@ test "a ticket that's still waiting gets no copy" {
 }
 
 test "a copy waits its turn from when it was asked for, and a cancellation drops it" {
-  with_one_neighbor(() => {
+  with_kitchen(kitchens.one_neighbor, () => {
     _ = start_and_print_41()
     run_out_of_paper([:grill, :fry])
     expect place("42", [steak], table: none).exit_code == 0
@@ -855,7 +838,7 @@ test "a copy waits its turn from when it was asked for, and a cancellation drops
 }
 
 test "several cooks can ask for a copy at once, and get one" {
-  with_one_neighbor(() => {
+  with_kitchen(kitchens.one_neighbor, () => {
     _ = start_and_print_41()
     run_out_of_paper([:grill, :fry])
     simulate(only: [], () => tasks.each_index(4, _ => reprint_41()))
@@ -865,7 +848,7 @@ test "several cooks can ask for a copy at once, and get one" {
 }
 
 test "a copy keeps the dishes that it was asked for with, and a later void follows it" {
-  with_one_neighbor(() => {
+  with_kitchen(kitchens.one_neighbor, () => {
     process = start_and_print_41(first_dishes)
     run_out_of_paper([:grill, :fry])
     reprint_41()
@@ -907,7 +890,7 @@ const copy_with_allergy = """
   """
 
 test "after a late allergy, a copy has the allergy and the order's time, and is the only slip" {
-  with_one_neighbor(() => {
+  with_kitchen(kitchens.one_neighbor, () => {
     _ = start_and_print_41(plain_dishes)
     wait(5m)
     _ = change("41", 1, safe_dishes[..2])
@@ -920,7 +903,7 @@ test "after a late allergy, a copy has the allergy and the order's time, and is 
 }
 
 test "a copy waits for the void and the add before it, which print once" {
-  with_one_neighbor(() => {
+  with_kitchen(kitchens.one_neighbor, () => {
     process = start_and_print_41(plain_dishes)
     run_out_of_paper([:grill, :fry])
     _ = change("41", 1, safe_dishes[..2])
@@ -934,7 +917,7 @@ test "a copy waits for the void and the add before it, which print once" {
 }
 
 test "a copy has what several changes come to" {
-  with_one_neighbor(() => {
+  with_kitchen(kitchens.one_neighbor, () => {
     _ = start_and_print_41([dish(1, "Burger")])
     _ = change("41", 1, [dish(3, "Burger")])
     _ = change("41", 2, [dish(2, "Burger")])
@@ -947,7 +930,7 @@ test "a copy has what several changes come to" {
 }
 
 test "a station that has only had an add can be reprinted, while it has dishes" {
-  with_one_neighbor(() => {
+  with_kitchen(kitchens.one_neighbor, () => {
     _ = start_and_print_41([dish(1, "Burger")])
     _ = change("41", 1, [dish(1, "Burger"), fries])
     wait(2s)
@@ -988,7 +971,7 @@ fn lose_52() -> HostProcess {
 }
 
 test "a damaged order that's sent again is marked at every station" {
-  with_one_neighbor(() => {
+  with_kitchen(kitchens.one_neighbor, () => {
     _ = lose_52()
     expect place("52", [steak, fries]) == CommandResult { stdout: "order 52 is accepted\n" }
     wait(2s)
@@ -1003,7 +986,7 @@ test "a damaged order that's sent again is marked at every station" {
 }
 
 test "a damaged order can be canceled once it's sent again, wherever it may have printed" {
-  with_one_neighbor(() => {
+  with_kitchen(kitchens.one_neighbor, () => {
     _ = lose_52()
     expect keeper("cancel 52") == CommandResult {
       exit_code: 1,
@@ -1029,7 +1012,7 @@ test "a damaged order can be canceled once it's sent again, wherever it may have
 
 test "it's marked through a kill, a power cut or a failing disk as it's sent again" {
   set_time_limit(120s)
-  with_one_neighbor(() => {
+  with_kitchen(kitchens.one_neighbor, () => {
     process = lose_52()
     is_accepted = simulate(() => place("52", [steak, fries]).exit_code == 0)
     if process.exit_code() is not none { _ = start_keeper() }
@@ -1041,7 +1024,7 @@ test "it's marked through a kill, a power cut or a failing disk as it's sent aga
 }
 
 test "a damaged order is only refused by a running keeper" {
-  with_kitchen(() => {
+  with_kitchen(kitchens.usual, () => {
     write_file(saved_file("52"), `{"order": {"id": "52"`)
     result = keeper("cancel 52")
     expect result.exit_code == 3 and result.stdout == "" and result.stderr.contains("answer")
@@ -1062,7 +1045,7 @@ test "each line of a note starts a row, on the ticket and on its cancellation" {
        nuts: yes
     """
 
-  with_one_neighbor(() => {
+  with_kitchen(kitchens.one_neighbor, () => {
     _ = start_keeper()
     expect place("41", [several_lines]) == CommandResult { stdout: "order 41 is accepted\n" }
     wait(2s)
@@ -1074,7 +1057,7 @@ test "each line of a note starts a row, on the ticket and on its cancellation" {
 }
 
 test "the warning about an inexact allergy note follows its last line" {
-  with_one_neighbor(() => {
+  with_kitchen(kitchens.one_neighbor, () => {
     _ = start_and_print_41([dish(1, "Satay", allergy: "sữa\negg")])
     expect last_dishes(:grill)
       == "!! 1 x Satay\n   !! ALLERGY: sua\n   egg\n   !! NOT EXACT: ASK SERVER\n-- END --"
@@ -1082,7 +1065,7 @@ test "the warning about an inexact allergy note follows its last line" {
 }
 
 test "a note may have line breaks, but not only those" {
-  with_kitchen(() => {
+  with_kitchen(kitchens.usual, () => {
     for (result, exit_code, message) in [
       (place("41", [several_lines]), 3, "answer"),
       (place("41", [dish(1, "Satay", allergy: "\r\n \n")]), 2, "blank"),
@@ -1096,10 +1079,7 @@ test "a note may have line breaks, but not only those" {
 }
 
 test "when two neighbors come back together, the first that's sent the notice keeps the work" {
-  with_kitchen(() => {
-    Printers.set_columns(:fry, 30)
-    Printers.set_columns(:expo, 42)
-    write_file("k/kitchen.json", kitchen_json.replace(": 24", ": 30").replace(": 32", ": 42"))
+  with_kitchen(kitchens.wide_expo, () => {
     Printers.set_trouble(:grill, :runs_out(0))
     for printer in [Printer.fry, :expo] { Printers.set_trouble(printer, :switched_off) }
     _ = start_keeper()
@@ -1125,12 +1105,9 @@ table Post | title: Str | printer: Printer | neighbors: List<Printer> {
   salad    | "SALAD"    | :fry             | [:expo, :grill]
 }
 
-fn with_three_stations(story: fn()) {
-  salad = `, "salad": {"printer": "fry", "neighbors": ["expo", "grill"]}`
-  with_kitchen(() => {
-    write_file("k/kitchen.json", kitchen_json.replace(`["grill"]}`, `["grill"]}` + salad))
-    story()
-  })
+const three_stations = Layout {
+  printers: [(:grill, 42), (:fry, 24), (:expo, 32)],
+  stations: Post.all.map(post => (Text(post.name), post.printer, post.neighbors)),
 }
 
 // Each of a meal's stations gets two dishes, and that many sides. A banquet's tickets have more
@@ -1472,14 +1449,14 @@ fn work_shift(shift: Shift) {
 
 test "the rules hold through any shift" (shift: Shift) {
   set_time_limit(120s)
-  with_three_stations(() => work_shift(shift))
+  with_kitchen(three_stations, () => work_shift(shift))
 }
 
 test "the rules hold wherever the paper runs out, on a printer and then on its neighbor" {
   set_time_limit(120s)
   first = each(0..14)
   second = each(u8(2), 7, 12)
-  with_three_stations(() => work_shift([
+  with_kitchen(three_stations, () => work_shift([
     (:trouble(:grill, :runs_out(u8(first))), :instant),
     (:trouble(:fry, :runs_out(second)), :instant),
     (:sell(:grill), :instant),
@@ -1493,7 +1470,7 @@ test "the rules hold wherever the paper runs out in a later piece of a ticket" {
   first = each(23..=51)  // The grill's ticket has 51 rows.
   endings: List<Shift> = [[], [(:cancel(0), :short)]]
   ending = each(endings)
-  with_three_stations(() => {
+  with_kitchen(three_stations, () => {
     beginning: Shift = [
       (:trouble(:grill, :runs_out(u8(first))), :instant),
       (:trouble(:fry, :runs_out(30)), :instant),
@@ -1523,7 +1500,7 @@ const mishaps: List<Event> = [
 test "the rules hold when two other things go wrong in a later piece" {
   set_time_limit(120s)
   (first, second) = (each(mishaps), each(mishaps))
-  with_three_stations(() => {
+  with_kitchen(three_stations, () => {
     work_shift([(:sell(:banquet), :short), (first, :instant), (second, :long)])
   })
 }
@@ -1531,7 +1508,7 @@ test "the rules hold when two other things go wrong in a later piece" {
 test "the rules hold when two things go wrong in the middle of a void or an add" {
   set_time_limit(120s)
   (first, second) = (each(mishaps), each(mishaps))
-  with_three_stations(() => work_shift([
+  with_kitchen(three_stations, () => work_shift([
     (:sell(:mixed), :long),
     (:change(0, :banquet), :short),
     (first, :long),
@@ -1544,7 +1521,7 @@ test "the rules hold when two things go wrong in the middle of a void or an add"
 test "the rules hold wherever the paper runs out in a void or the add after it" {
   set_time_limit(120s)
   rows = each(0..22)
-  with_three_stations(() => work_shift([
+  with_kitchen(three_stations, () => work_shift([
     (:sell(:grill), :long),
     (:trouble(:grill, :runs_out(u8(rows))), :instant),
     (:change(0, :fry), :instant),
@@ -1556,7 +1533,7 @@ test "the rules hold wherever the paper runs out in a void or the add after it" 
 test "the rules hold when two things go wrong in the middle of a copy or the void after it" {
   set_time_limit(120s)
   (first, second) = (each(mishaps), each(mishaps))
-  with_three_stations(() => work_shift([
+  with_kitchen(three_stations, () => work_shift([
     (:sell(:banquet), :long),
     (:change(0, :mixed), :long),
     (:reprint(0, :salad), :instant),
@@ -1571,7 +1548,7 @@ test "the rules hold when two things go wrong in the middle of a copy or the voi
 test "the rules hold wherever the paper runs out in a copy or the void after it" {
   set_time_limit(120s)
   rows = each(0..34)
-  with_three_stations(() => work_shift([
+  with_kitchen(three_stations, () => work_shift([
     (:sell(:grill), :long),
     (:change(0, :mixed), :long),
     (:trouble(:grill, :runs_out(u8(rows))), :instant),
@@ -1581,7 +1558,7 @@ test "the rules hold wherever the paper runs out in a copy or the void after it"
 }
 
 test "the rules hold when a shift ends with a notice still printing" {
-  with_three_stations(() => work_shift([
+  with_kitchen(three_stations, () => work_shift([
     (:trouble(:grill, :never_confirms), :instant),
     (:cut_power, :short),
     (:sell(:fry), :short),
@@ -1593,7 +1570,7 @@ test "the rules hold when a shift ends with a notice still printing" {
 }
 
 test "a printer gets its stations back after it loses a notice's confirmation" {
-  with_three_stations(() => work_shift([
+  with_kitchen(three_stations, () => work_shift([
     (:trouble(:grill, :never_confirms), :instant),
     (:run_out_soon(:fry, 0), :instant),
     (:run_out_soon(:expo, 0), :short),
@@ -1617,14 +1594,14 @@ fn stop_grill_before_it_prints(trouble: Trouble) {
 }
 
 test "an original doesn't print late at a printer that could be reached" {
-  with_three_stations(() => {
+  with_kitchen(three_stations, () => {
     stop_grill_before_it_prints(each(:runs_out(0), :jams, :cover_opens))
     expect titles(:grill) == "TEST PRINT, TEST PRINT"
   })
 }
 
 test "an original that was stranded prints late, and a test print warns of it" {
-  with_three_stations(() => {
+  with_kitchen(three_stations, () => {
     stop_grill_before_it_prints(:jams_while_unplugged)
     expect titles(:grill) == "TEST PRINT, GRILL, TEST PRINT"
   })
@@ -1655,17 +1632,17 @@ fn sell_through_faults(meals: [Meal; 2], rows_left: u8) {
 
 test "the rules hold whenever the keeper is killed, loses power or can't save" {
   set_time_limit(120s)
-  with_three_stations(() => sell_through_faults([:grill, :grill], 6))
+  with_kitchen(three_stations, () => sell_through_faults([:grill, :grill], 6))
 }
 
 test "they also hold through those faults for long orders with several stations" {
   set_time_limit(300s)
-  with_three_stations(() => sell_through_faults([:mixed, :banquet], 45))
+  with_kitchen(three_stations, () => sell_through_faults([:mixed, :banquet], 45))
 }
 
 test "they also hold through those faults as a finished order is changed twice" {
   set_time_limit(300s)
-  with_three_stations(() => {
+  with_kitchen(three_stations, () => {
     process = start_keeper()
     _ = Sale { id: "1", meal: :grill }.place()
     wait(2s)
@@ -1687,7 +1664,7 @@ test "they also hold through those faults as a finished order is changed twice" 
 
 test "they also hold through those faults as a finished order with a void is reprinted" {
   set_time_limit(300s)
-  with_three_stations(() => {
+  with_kitchen(three_stations, () => {
     process = start_keeper()
     changed = Sale { id: "1", meal: :grill, changes: 1 }
     for sale in [Sale { id: "1", meal: :mixed }, changed] {
