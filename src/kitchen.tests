@@ -113,7 +113,7 @@ test "an order can be settled while a neighbor is still printing its cancellatio
   expect kitchen.finish_job("fry") is none
 }
 
-test "that copy isn't put down to a new order with the same id" {
+test "a cancellation that outlasts its order isn't put down to a new order with the same id" {
   var kitchen = settled_while_fry_prints()
   kitchen.place("1", each("grill", "fry"))
   new_order = kitchen.orders["1"]

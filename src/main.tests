@@ -26,6 +26,11 @@ fn start_keeper() -> HostProcess {
 
 fn keeper(arguments: Str) -> CommandResult { run_command("-k k {arguments}") }
 
+// The command printed nothing, and its error has `message` in it.
+fn expect_failure(result: CommandResult, exit_code: Int, message: Str) {
+  expect result.exit_code == exit_code and result.stdout == "" and result.stderr.contains(message)
+}
+
 fn papers_at(printer: Printer) -> List<Paper> {
   Printers.papers_so_far().filter(each => each.printer == printer)
 }
@@ -114,8 +119,7 @@ test "a mistake in kitchen.json is named" {
   mistake = each(Mistake.all)
   with_kitchen(kitchens.usual, () => {
     write_file("k/kitchen.json", kitchen_json.replace(mistake.right, mistake.wrong))
-    result = keeper("run")
-    expect result.exit_code == 2 and result.stderr.contains(mistake.message)
+    expect_failure(keeper("run"), 2, mistake.message)
   })
 }
 
@@ -349,13 +353,13 @@ test "the till and the cook are both warned of an allergy note that won't print 
   })
 }
 
-test "a till hears no such warning about an order that wasn't accepted" {
+test "a till isn't warned of an inexact allergy note in an order that wasn't accepted" {
   // This order is written out, so that its invisible characters arrive as JSON's escapes.
   order_json = `{"id": "61", "dishes": [{"name": "Salad", "station": "grill", "allergy": "NOTE"}]}`
   (note, exit_code, message) = each(("sữa 花生", 3, "answer"), (`\u200b\u00ad`, 2, "blank"))
   with_kitchen(kitchens.usual, () => {
     result = run_command("-k k order -", input: order_json.replace("NOTE", note))
-    expect result.exit_code == exit_code and result.stdout == "" and result.stderr.contains(message)
+    expect_failure(result, exit_code, message)
   })
 }
 
@@ -444,8 +448,7 @@ test "a damaged order doesn't hide a mistake in kitchen.json" {
   with_kitchen(kitchens.usual, () => {
     Layout { printers: [(:grill, 15)], stations: [("grill", :grill, [])] }.set_up()
     write_file(saved_file("52"), `{"number":1,`)
-    result = keeper("run")
-    expect result.exit_code == 2 and result.stdout == "" and result.stderr.contains("columns")
+    expect_failure(keeper("run"), 2, "columns")
   })
 }
 
@@ -499,8 +502,7 @@ test "a keeper that can't make the folder for finished orders stops, and won't s
     write_file("k/saved/closed", "a file, where the folder should be\n")
     Printers.set_trouble(:grill, none)
     expect process.wait_for_exit(10s) == 1
-    result = keeper("run")
-    expect result.exit_code == 1 and result.stdout == "" and result.stderr.contains("closed")
+    expect_failure(keeper("run"), 1, "closed")
   })
 }
 
@@ -521,8 +523,7 @@ test "a change is checked before the keeper is asked" {
   )
 
   with_kitchen(kitchens.usual, () => {
-    result = till.send(command, sent)
-    expect result.exit_code == exit_code and result.stdout == "" and result.stderr.contains(message)
+    expect_failure(till.send(command, sent), exit_code, message)
   })
 }
 
@@ -729,8 +730,7 @@ test "a reprint is checked before the keeper is asked" {
 
   (operands, exit_code, message) = each(cases)
   with_kitchen(kitchens.usual, () => {
-    result = keeper("reprint {operands.join(" ")}")
-    expect result.exit_code == exit_code and result.stdout == "" and result.stderr.contains(message)
+    expect_failure(keeper("reprint {operands.join(" ")}"), exit_code, message)
   })
 }
 
@@ -1010,7 +1010,7 @@ test "a damaged order can be canceled once it's sent again, wherever it may have
   })
 }
 
-test "it's marked through a kill, a power cut or a failing disk as it's sent again" {
+test "a damaged order that's sent again is marked through a kill, a power cut or a failing disk" {
   set_time_limit(120s)
   with_kitchen(kitchens.one_neighbor, () => {
     process = lose_52()
@@ -1026,8 +1026,7 @@ test "it's marked through a kill, a power cut or a failing disk as it's sent aga
 test "a damaged order is only refused by a running keeper" {
   with_kitchen(kitchens.usual, () => {
     write_file(saved_file("52"), `{"order": {"id": "52"`)
-    result = keeper("cancel 52")
-    expect result.exit_code == 3 and result.stdout == "" and result.stderr.contains("answer")
+    expect_failure(keeper("cancel 52"), 3, "answer")
   })
 }
 
@@ -1066,15 +1065,10 @@ test "the warning about an inexact allergy note follows its last line" {
 
 test "a note may have line breaks, but not only those" {
   with_kitchen(kitchens.usual, () => {
-    for (result, exit_code, message) in [
-      (place("41", [several_lines]), 3, "answer"),
-      (place("41", [dish(1, "Satay", allergy: "\r\n \n")]), 2, "blank"),
-      (change("41", 1, [dish(1, "Satay", notes: ["mild", "\u{2028}\u{2029}"])]), 2, "blank"),
-    ] {
-      expect result.exit_code == exit_code
-        and result.stdout == ""
-        and result.stderr.contains(message)
-    }
+    expect_failure(place("41", [several_lines]), 3, "answer")
+    expect_failure(place("41", [dish(1, "Satay", allergy: "\r\n \n")]), 2, "blank")
+    blank_note = dish(1, "Satay", notes: ["mild", "\u{2028}\u{2029}"])
+    expect_failure(change("41", 1, [blank_note]), 2, "blank")
   })
 }
 
@@ -1635,12 +1629,12 @@ test "the rules hold whenever the keeper is killed, loses power or can't save" {
   with_kitchen(three_stations, () => sell_through_faults([:grill, :grill], 6))
 }
 
-test "they also hold through those faults for long orders with several stations" {
+test "the rules hold through kills and disk faults for long orders with several stations" {
   set_time_limit(300s)
   with_kitchen(three_stations, () => sell_through_faults([:mixed, :banquet], 45))
 }
 
-test "they also hold through those faults as a finished order is changed twice" {
+test "the rules hold through kills and disk faults as a finished order is changed twice" {
   set_time_limit(300s)
   with_kitchen(three_stations, () => {
     process = start_keeper()
@@ -1662,7 +1656,7 @@ test "they also hold through those faults as a finished order is changed twice" 
   })
 }
 
-test "they also hold through those faults as a finished order with a void is reprinted" {
+test "the rules hold through kills and disk faults as a finished order with a void is reprinted" {
   set_time_limit(300s)
   with_kitchen(three_stations, () => {
     process = start_keeper()
