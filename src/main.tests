@@ -6,37 +6,21 @@ import server/scenarios {
   start_command, wait, write_file,
 }
 import ./fake_printers { Paper, Printer, Printers, Trouble }
+import ./scenes/helpers {
+  expect_failure, from_grill, keeper, last_dishes, papers_at, refill, run_out_of_paper, slips,
+  start_keeper, texts, titles, unfinished, withdrawal,
+}
 import ./scenes/kitchens { Layout }
-import ./scenes/till { Dish, Message, change, dish, place, satay_and_burgers }
+import ./scenes/till { Dish, Message, change, dish, fries, place, satay_and_burgers, steak }
 
 with scenarios, Printers = fake_printers.room()
 
-fn with_kitchen(layout: Layout, story: fn()) {
+pub fn with_kitchen(layout: Layout, story: fn()) {
   scenarios.run(main, autostart: false, beside: fake_printers.serve, () => {
     layout.set_up()
     story()
   })
 }
-
-fn start_keeper() -> HostProcess {
-  process = start_command("-k k run")
-  wait(2s)
-  process
-}
-
-fn keeper(arguments: Str) -> CommandResult { run_command("-k k {arguments}") }
-
-// The command printed nothing, and its error has `message` in it.
-fn expect_failure(result: CommandResult, exit_code: Int, message: Str) {
-  expect result.exit_code == exit_code and result.stdout == "" and result.stderr.contains(message)
-}
-
-fn papers_at(printer: Printer) -> List<Paper> {
-  Printers.papers_so_far().filter(each => each.printer == printer)
-}
-
-// The first row of each paper that a printer has printed.
-fn titles(printer: Printer) -> Text { papers_at(printer).map(each => each.rows[0]).join(", ") }
 
 test "each printer is tested once, and keeps its connection" {
   with_kitchen(kitchens.usual, () => {
@@ -305,12 +289,6 @@ test "a ticket waits for a station that has been taken out of kitchen.json" {
   })
 }
 
-// The rows of a printer's last slip that follow its heading, without the blank ones.
-fn last_dishes(printer: Printer) -> Text {
-  slip = papers_at(printer).last() else return ""
-  slip.rows[3..].filter(row => not row.is_blank()).join("\n")
-}
-
 test "the till and the cook are both warned of an allergy note that won't print exactly" {
   ordered = [
     dish(1, "Tart", allergy: "crème – ‘all’"),
@@ -372,8 +350,6 @@ fn leave_waiting(ids: [Str]) {
   for id in ids { expect place(id).exit_code == 0 }
   process.signal(:kill)
 }
-
-fn texts(printer: Printer) -> List<Text> { papers_at(printer).map(each => each.text()) }
 
 fn missing_orders(ids: Str) -> Text {
   "ORDERS MAY BE MISSING Ask the server about: {ids}. They may not have printed, or may have been "
@@ -451,8 +427,6 @@ test "a damaged order doesn't hide a mistake in kitchen.json" {
     expect_failure(keeper("run"), 2, "columns")
   })
 }
-
-const withdrawal = "Notices printed here earlier no longer apply."
 
 test "after a restart, an old notice doesn't send the cook to the wrong printer" {
   with_kitchen(kitchens.narrow_expo, () => {
@@ -548,30 +522,7 @@ test "several tills can send the same change, and a rival one, at once" {
   })
 }
 
-const fries = dish(1, "Fries", "fry")
-const steak = dish(1, "Steak")
 const first_dishes: List<Dish> = [dish(1, "Satay"), dish(3, "Burger"), fries]
-
-// Each of a printer's slips, without its time and blank rows.
-fn slips(printer: Printer) -> List<Text> {
-  papers_at(printer).map(each => {
-    each.rows.filter(row => not row.is_blank() and not row.starts_with("Mon 1 Mar")).join("\n")
-  })
-}
-
-fn unfinished() -> List<Text> {
-  keeper("status").stdout.lines().filter(line => line.starts_with("order")).map(line => Text(line))
-}
-
-fn run_out_of_paper(printers: [Printer]) {
-  for printer in printers { Printers.set_trouble(printer, :runs_out(0)) }
-  wait(5s)
-}
-
-fn refill(printer: Printer) {
-  Printers.set_trouble(printer, none)
-  wait(10s)
-}
 
 test "a late allergy voids the plain dish and adds the safe one, once" {
   satay = dish(1, "Satay", allergy: "peanuts")
@@ -738,8 +689,6 @@ const safe_dishes: List<Dish> = [dish(1, "Satay", allergy: "peanuts"), dish(3, "
 
 const safe_ticket =
   "GRILL\nOrder 41, table 7\n!! 1 x Satay\n   !! ALLERGY: peanuts\n3 x Burger\n-- END --"
-
-const from_grill = "POSSIBLE REPEAT\nCheck first. Sent before to: grill"
 
 fn start_and_print_41(dishes: [Dish] = safe_dishes) -> HostProcess {
   process = start_keeper()

@@ -27,6 +27,9 @@ pub fn dish(
   Dish { name, station, quantity, allergy, notes: notes.map(note => Text(note)) }
 }
 
+pub const fries = dish(1, "Fries", "fry")
+pub const steak = dish(1, "Steak")
+
 pub fn satay_and_burgers(station: Str) -> List<Dish> {
   [
     dish(1, "Chicken satay", station, allergy: "peanuts and sesame"),
