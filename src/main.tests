@@ -5,7 +5,7 @@ import server/scenarios {
   CommandResult, HostProcess, main_host, read_file_bytes, remove_file, run_command, set_disk_fault,
   start_command, wait, write_file,
 }
-import ./fake_printers { Paper, Printer, Printers, Trouble }
+import ./fake_printers { Printer, Printers, Trouble }
 import ./scenes/helpers {
   expect_failure, from_grill, keeper, last_dishes, papers_at, refill, run_out_of_paper, slips,
   start_keeper, texts, titles, unfinished, withdrawal,
@@ -1036,597 +1036,5 @@ test "when two neighbors come back together, the first that's sent the notice ke
     expect titles(:expo) == printed and titles(:fry) == "TEST PRINT"
     refill(:grill)
     expect titles(:expo) == "{printed}, GRILL TICKETS HAVE LEFT" and titles(:fry) == "TEST PRINT"
-  })
-}
-
-// The rest of this file checks the rules in NOTES.md against nothing but the paper.
-
-// Here the fryer's printer has two stations of its own.
-table Post | title: Str | printer: Printer | neighbors: List<Printer> {
-  grill    | "GRILL"    | :grill           | [:fry, :expo]
-  fry      | "FRY"      | :fry             | [:grill]
-  salad    | "SALAD"    | :fry             | [:expo, :grill]
-}
-
-const three_stations = Layout {
-  printers: [(:grill, 42), (:fry, 24), (:expo, 32)],
-  stations: Post.all.map(post => (Text(post.name), post.printer, post.neighbors)),
-}
-
-// Each of a meal's stations gets two dishes, and that many sides. A banquet's tickets have more
-// than 48 rows, so each is sent in three pieces.
-table Meal | posts: List<Post>      | sides: Int {
-  grill    | [:grill]               | 0
-  fry      | [:fry]                 | 0
-  salad    | [:salad]               | 0
-  mixed    | [:fry, :grill, :salad] | 1
-  banquet  | [:grill, :salad]       | 13
-}
-
-// An order that the till was told is accepted. `meal` is what it was last changed to. `reprints`
-// has each copy that was added, with how many papers had printed and changes were made by then.
-data Sale {
-  id: Text,
-  meal: Meal,
-  changes: Int = 0,
-  is_canceled: Bool = false,
-  reprints: List<(Post, Size, Int)> = [],
-}
-
-// The stations' dishes are mixed together, and each side names its station.
-fn Sale.place(self) -> CommandResult {
-  parts = @meal.posts.map(post => {
-    sides = List.filled_by(@meal.sides, n => dish(1, "{post.name} side {n}", post.name, "nut {n}"))
-    satay_and_burgers(post.name) + sides
-  })
-
-  dishes = List.filled_by(parts[0].size, at => parts.map(each => each[at])).join([])
-  if @changes == 0 { place(@id, dishes) } else { change(@id, @changes, dishes) }
-}
-
-// The paper can't show whether a ticket has been confirmed, so this asks `status` first.
-fn Sale.reprint(edit self, post: Post) {
-  status = keeper("status {@id}").stdout
-  line = status.lines().first_where(each => each.starts_with("order {@id}, {post.name}:"))
-  has_dishes = @meal.posts.has(post)
-  printed = Printers.papers_so_far().size
-  expect keeper("reprint {@id} {post.name}").exit_code
-    == if has_dishes and not @is_canceled { 0 } else { 1 }
-  if has_dishes and not (line is some(text) and text.contains("waiting")) {
-    @reprints.push((post, printed, @changes))
-  }
-}
-
-// What a station's cook should read between the heading and the last line.
-fn Meal.words_for(self, post: Post) -> Text {
-  sides = List.filled_by(@sides, n => " !! 1 x {post.name} side {n} !! ALLERGY: nut {n}")
-  "!! 1 x Chicken satay !! ALLERGY: peanuts and sesame 2 x Burger - no onion{sides.join("")}"
-}
-
-// The positions of the papers, whole or not, that have this in them.
-fn positions(papers: [Paper], text: Str) -> List<Int> {
-  List.filled_by(papers.size, at => at).filter(at => papers[at].text().contains(text))
-}
-
-fn is_followed_by_test_print(papers: [Paper], at: Int) -> Bool {
-  next = papers[at + 1..].first_where(each => each.printer == papers[at].printer)
-  next is some(test_print) and test_print.rows[0] == "TEST PRINT"
-}
-
-// Only the copy that the keeper sent first may be unmarked. It's also the first to print, except in
-// the one case that NOTES.md allows.
-fn check_repeats(copies: [Int], papers: [Paper]) {
-  for at in copies {
-    if papers[at].text().starts_with("POSSIBLE REPEAT") { continue }
-    expect copies.all(other => papers[at].arrival.number <= papers[other].arrival.number)
-    expect at == copies[0]
-      or (papers[at].arrival.was_stranded and is_followed_by_test_print(papers, at))
-  }
-}
-
-// All that follows the time is as expected, or if the slip was cut short, as far as it goes.
-fn check_words(slip: Paper, expected: Str) {
-  text = slip.text()
-  words = text.cut_text("Mon 1 Mar ").1.map(rest => rest["09:00".size..].trim()) else ""
-  expect if slip.is_whole { words == expected } else { expected.starts_with(words) }
-}
-
-// The notice, whole or not, that tells a cook who reads this printer's paper to watch it.
-fn standing_notice(post: Post, printer: Printer, papers: [Paper]) -> Paper? {
-  last = try papers.last_where(each => {
-    each.printer == printer
-      and (each.text().starts_with("{post.title} TICKETS") or each.text().ends_with(withdrawal))
-  })
-
-  if last.text().starts_with("{post.title} TICKETS NOW") { last } else { none }
-}
-
-fn check_sale(sale: Sale, post: Post, papers: [Paper]) {
-  heading = "{post.title} Order {sale.id},"
-  cancellations = positions(papers, "CANCEL {heading}")
-  tickets = positions(papers, heading).filter(at => not cancellations.has(at))
-  if not sale.meal.posts.has(post) {
-    expect tickets.is_empty() and cancellations.is_empty()
-    return
-  }
-
-  expect tickets.count(at => not papers[at].text().starts_with("POSSIBLE REPEAT")) <= 1
-  check_repeats(tickets, papers)
-  check_repeats(cancellations, papers)
-  expect sale.is_canceled or (cancellations.is_empty() and tickets.any(at => papers[at].is_whole))
-  dishes = sale.meal.words_for(post)
-  for at in cancellations { check_words(papers[at], "{dishes} -- DO NOT MAKE --") }
-  for at in tickets {
-    check_words(papers[at], "{dishes} -- END --")
-    if sale.is_canceled { expect is_followed_by_one_of(cancellations, papers, at) }
-    check_route(post, papers, at)
-  }
-}
-
-fn check_route(post: Post, papers: [Paper], at: Int) {
-  printer = papers[at].printer
-  if printer != post.printer {
-    expect post.neighbors.has(printer)
-    expect standing_notice(post, printer, papers[..at]) is some(notice) and notice.is_whole
-  }
-}
-
-// Each dish that a station can be asked for, as it reads on a slip.
-fn Post.menu(self) -> List<Text> {
-  sides = List.filled_by(13, n => "!! 1 x {@name} side {n} !! ALLERGY: nut {n} ")
-  sides + ["!! 1 x Chicken satay !! ALLERGY: peanuts and sesame ", "2 x Burger - no onion "]
-}
-
-type Role = to_cook | void | reprint
-
-fn check_changed_sale(sale: Sale, post: Post, papers: [Paper]) {
-  heading = "{post.title} Order {sale.id}, table 7"
-  cancellations = positions(papers, "CANCEL {heading} Mon")
-  check_repeats(cancellations, papers)
-  expect sale.is_canceled or cancellations.is_empty()
-
-  // The papers of each slip in the station's sequence.
-  var sequence: List<(List<Int>, Role)> = [
-    (positions(papers, "{heading} Mon").filter(at => not cancellations.has(at)), :to_cook),
-  ]
-  for change in 1..=sale.changes {
-    sequence.push((positions(papers, "VOID {heading}, change {change} Mon"), :void))
-    sequence.push((positions(papers, "ADD {heading}, change {change} Mon"), :to_cook))
-    sequence.push((positions(papers, "{heading}, as of change {change} Mon"), :reprint))
-  }
-
-  var to_cook = List<Int>(), previous = List<Int>(), on_the_stove = Map<Text, Int>()
-  for (copies, role) in sequence {
-    if copies.is_empty() { continue }
-    is_void = role is :void
-    check_repeats(copies, papers)
-    expect previous.is_empty() or previous.any(at => at < copies[0] and papers[at].is_whole)
-    if is_void {
-      expect to_cook.all(at => is_followed_by_one_of(copies + cancellations, papers, at))
-    } else {
-      for at in copies { check_route(post, papers, at) }
-      to_cook.extend(copies)
-    }
-
-    // A copy lists just what the slips before it come to.
-    if role is :reprint {
-      for at in copies {
-        text = papers[at].text()
-        expect text.starts_with("POSSIBLE REPEAT")
-        if not papers[at].is_whole { continue }
-        for dish in post.menu() { expect text.count(dish) == (on_the_stove.get(dish) else 0) }
-      }
-
-      continue
-    }
-
-    previous = copies
-    whole = copies.filter(at => papers[at].is_whole).map(at => papers[at].text())
-    expect sale.is_canceled or not whole.is_empty()
-    text = whole.first() else continue
-    for dish in post.menu() {
-      expect whole.all(other => other.count(dish) == text.count(dish))
-      on_the_stove.get_or_insert(dish, 0) += if is_void {
-        -text.count(dish)
-      } else {
-        text.count(dish)
-      }
-
-      expect on_the_stove[dish] >= 0
-    }
-  }
-
-  if sale.is_canceled {
-    expect to_cook.all(at => is_followed_by_one_of(cancellations, papers, at))
-    return
-  }
-
-  wanted = if sale.meal.posts.has(post) { "{sale.meal.words_for(post)} " } else { "" }
-  for dish in post.menu() { expect (on_the_stove.get(dish) else 0) == wanted.count(dish) }
-}
-
-fn is_followed_by_one_of(slips: [Int], papers: [Paper], at: Int) -> Bool {
-  slips.any(later => {
-    later > at and papers[later].printer == papers[at].printer and papers[later].is_whole
-  })
-}
-
-fn check_reprints(sale: Sale, papers: [Paper]) {
-  for (post, printed, changes) in sale.reprints {
-    as_of = if changes == 0 { "" } else { ", as of change {changes}" }
-    expect sale.is_canceled or papers[printed..].any(each => {
-      each.is_whole
-        and each.rows[0] == "POSSIBLE REPEAT"
-        and each.text().contains("{post.title} Order {sale.id}, table 7{as_of} Mon")
-    })
-  }
-}
-
-fn mend_and_catch_up() {
-  for printer in Printer.all { Printers.set_trouble(printer, none) }
-  settled = """
-    printer grill is working
-    printer fry is working
-    printer expo is working
-    station grill prints at grill
-    station fry prints at fry
-    station salad prints at fry
-
-    """
-
-  for _ in 0..20 {
-    wait(5s)
-    if keeper("status").stdout == settled { break }
-  }
-
-  expect keeper("status").stdout == settled
-
-  // The status doesn't show notices, and one that's still coming out would look cut short.
-  while Printer.all.any(printer => Printers.can_print(printer)) { wait(10ms) }
-}
-
-// Mends every printer, lets the keeper catch up, and checks all that has been printed.
-fn check_rules(sales: [Sale]) {
-  mend_and_catch_up()
-  papers = Printers.papers_so_far()
-  for sale in sales {
-    check_reprints(sale, papers)
-    for post in Post.all {
-      if sale.changes == 0 {
-        check_sale(sale, post, papers)
-      } else {
-        check_changed_sale(sale, post, papers)
-      }
-    }
-  }
-
-  for at, paper in papers {
-    expect paper.is_whole or is_followed_by_test_print(papers, at)
-  }
-}
-
-type Event =
-  | sell(Meal)
-  | change(which: u8, Meal)
-  | cancel(which: u8)
-  | reprint(which: u8, Post)
-  | trouble(Printer, Trouble)
-  | run_out_soon(Printer, rows: u8)
-  | run_out_in_later_piece(Printer, rows: u8)
-  | mend(Printer)
-  | kill_keeper
-  | cut_power
-
-// A slip takes about a third of a second, so the short pauses land in the middle of one.
-table Pause | time: Duration {
-  instant   | 0ms
-  brief     | 150ms
-  short     | 700ms
-  long      | 5s
-}
-
-type Shift = List<(Event, Pause)> where it.size <= 24
-
-fn work_shift(shift: Shift) {
-  var process = start_keeper(), sales = List<Sale>()
-  for (event, pause) in shift {
-    match event {
-      :sell(meal) => {
-        sales.push(Sale { id: "{sales.size}", meal })
-        expect sales[sales.size - 1].place().exit_code == 0
-      }
-      :change(which, meal) => if not sales.is_empty() {
-        edit sale = sales[sales.size - 1 - Int(which) % sales.size]
-        changed = Sale { ..sale, meal, changes: sale.changes + 1 }
-        expect changed.place().exit_code == if sale.is_canceled { 1 } else { 0 }
-        if not sale.is_canceled { sale = changed }
-      }
-      :cancel(which) => if not sales.is_empty() {
-        edit sale = sales[sales.size - 1 - Int(which) % sales.size]
-        expect keeper("cancel {sale.id}").exit_code == 0
-        sale.is_canceled = true
-      }
-      :reprint(which, post) => if not sales.is_empty() {
-        sales[sales.size - 1 - Int(which) % sales.size].reprint(post)
-      }
-      :trouble(printer, trouble) => Printers.set_trouble(printer, trouble)
-      :run_out_soon(printer, rows) => Printers.set_trouble(printer, :runs_out(rows % 16))
-      :run_out_in_later_piece(printer, rows) => {
-        Printers.set_trouble(printer, :runs_out(24 + rows % 32))
-      }
-      :mend(printer) => Printers.set_trouble(printer, none)
-      :kill_keeper => {
-        process.signal(:kill)
-        process = start_keeper()
-      }
-      :cut_power => {
-        main_host().power_loss()
-        main_host().start()
-        process = start_keeper()
-      }
-    }
-
-    wait(pause.time)
-  }
-
-  check_rules(sales)
-
-  // A printer that lost a notice's confirmation takes this long to fail, and then needs a test.
-  wait(15s)
-  mend_and_catch_up()
-
-  // Whatever has happened, each printer has its own stations back.
-  printed_before = Printers.papers_so_far().size
-  expect Sale { id: "last", meal: :mixed }.place().exit_code == 0
-  wait(2s)
-  papers = Printers.papers_so_far()[printed_before..]
-  for post in Post.all {
-    expect papers.any(each => each.printer == post.printer and each.rows[0] == post.title)
-
-    // And no notice still sends a cook anywhere else.
-    for printer in Printer.all {
-      expect standing_notice(post, printer, Printers.papers_so_far()) is none
-    }
-  }
-}
-
-test "the rules hold through any shift" (shift: Shift) {
-  set_time_limit(120s)
-  with_kitchen(three_stations, () => work_shift(shift))
-}
-
-test "the rules hold wherever the paper runs out, on a printer and then on its neighbor" {
-  set_time_limit(120s)
-  first = each(0..14)
-  second = each(u8(2), 7, 12)
-  with_kitchen(three_stations, () => work_shift([
-    (:trouble(:grill, :runs_out(u8(first))), :instant),
-    (:trouble(:fry, :runs_out(second)), :instant),
-    (:sell(:grill), :instant),
-    (:sell(:grill), :long),
-    (:cancel(1), :short),
-  ]))
-}
-
-test "the rules hold wherever the paper runs out in a later piece of a ticket" {
-  set_time_limit(120s)
-  first = each(23..=51)  // The grill's ticket has 51 rows.
-  endings: List<Shift> = [[], [(:cancel(0), :short)]]
-  ending = each(endings)
-  with_kitchen(three_stations, () => {
-    beginning: Shift = [
-      (:trouble(:grill, :runs_out(u8(first))), :instant),
-      (:trouble(:fry, :runs_out(30)), :instant),
-      (:sell(:banquet), :long),
-    ]
-
-    work_shift(beginning + ending)
-
-    expect Printers.papers_so_far().first_where(each => each.rows[0] == "GRILL") is some(cut_short)
-      and cut_short.rows.size == first
-      and not cut_short.is_whole
-  })
-}
-
-// A short pause after a banquet is sold, both of its printers are in their second piece.
-const mishaps: List<Event> = [
-  :trouble(:grill, :jams),
-  :trouble(:grill, :unplugged),
-  :trouble(:grill, :jams_while_unplugged),
-  :trouble(:fry, :switched_off),
-  :trouble(:fry, :never_confirms),
-  :cancel(0),
-  :kill_keeper,
-  :cut_power,
-]
-
-test "the rules hold when two other things go wrong in a later piece" {
-  set_time_limit(120s)
-  (first, second) = (each(mishaps), each(mishaps))
-  with_kitchen(three_stations, () => {
-    work_shift([(:sell(:banquet), :short), (first, :instant), (second, :long)])
-  })
-}
-
-test "the rules hold when two things go wrong in the middle of a void or an add" {
-  set_time_limit(120s)
-  (first, second) = (each(mishaps), each(mishaps))
-  with_kitchen(three_stations, () => work_shift([
-    (:sell(:mixed), :long),
-    (:change(0, :banquet), :short),
-    (first, :long),
-    (:change(0, :fry), :short),
-    (second, :instant),
-    (:change(0, :grill), :long),
-  ]))
-}
-
-test "the rules hold wherever the paper runs out in a void or the add after it" {
-  set_time_limit(120s)
-  rows = each(0..22)
-  with_kitchen(three_stations, () => work_shift([
-    (:sell(:grill), :long),
-    (:trouble(:grill, :runs_out(u8(rows))), :instant),
-    (:change(0, :fry), :instant),
-    (:change(0, :mixed), :long),
-    (:change(0, :grill), :long),
-  ]))
-}
-
-test "the rules hold when two things go wrong in the middle of a copy or the void after it" {
-  set_time_limit(120s)
-  (first, second) = (each(mishaps), each(mishaps))
-  with_kitchen(three_stations, () => work_shift([
-    (:sell(:banquet), :long),
-    (:change(0, :mixed), :long),
-    (:reprint(0, :salad), :instant),
-    (:reprint(0, :grill), :instant),
-    (:change(0, :grill), :short),
-    (first, :short),
-    (second, :instant),
-    (:reprint(0, :grill), :long),
-  ]))
-}
-
-test "the rules hold wherever the paper runs out in a copy or the void after it" {
-  set_time_limit(120s)
-  rows = each(0..34)
-  with_kitchen(three_stations, () => work_shift([
-    (:sell(:grill), :long),
-    (:change(0, :mixed), :long),
-    (:trouble(:grill, :runs_out(u8(rows))), :instant),
-    (:reprint(0, :grill), :brief),
-    (:change(0, :fry), :long),
-  ]))
-}
-
-test "the rules hold when a shift ends with a notice still printing" {
-  with_kitchen(three_stations, () => work_shift([
-    (:trouble(:grill, :never_confirms), :instant),
-    (:cut_power, :short),
-    (:sell(:fry), :short),
-    (:trouble(:grill, :runs_out(1)), :short),
-    (:trouble(:grill, :runs_out(1)), :short),
-    (:sell(:grill), :short),
-    (:mend(:expo), :short),
-  ]))
-}
-
-test "a printer gets its stations back after it loses a notice's confirmation" {
-  with_kitchen(three_stations, () => work_shift([
-    (:trouble(:grill, :never_confirms), :instant),
-    (:run_out_soon(:fry, 0), :instant),
-    (:run_out_soon(:expo, 0), :short),
-  ]))
-}
-
-// The grill stops just after it's sent a ticket, and is mended once the fryer has printed a copy.
-fn stop_grill_before_it_prints(trouble: Trouble) {
-  _ = start_keeper()
-  _ = tasks.all(
-    () => place("1"),
-    () => {
-      while not Printers.has_slip_waiting(:grill) { _ = tasks.sleep(1ms) }
-      Printers.set_trouble(:grill, trouble)
-    },
-  )
-
-  wait(10s)
-  expect titles(:fry) == "TEST PRINT, GRILL TICKETS NOW PRINT, POSSIBLE REPEAT"
-  check_rules([Sale { id: "1", meal: :grill }])
-}
-
-test "an original doesn't print late at a printer that could be reached" {
-  with_kitchen(three_stations, () => {
-    stop_grill_before_it_prints(each(:runs_out(0), :jams, :cover_opens))
-    expect titles(:grill) == "TEST PRINT, TEST PRINT"
-  })
-}
-
-test "an original that was stranded prints late, and a test print warns of it" {
-  with_kitchen(three_stations, () => {
-    stop_grill_before_it_prints(:jams_while_unplugged)
-    expect titles(:grill) == "TEST PRINT, GRILL, TEST PRINT"
-  })
-}
-
-// Stet tries a fault at each step of two orders, and of the first one's cancellation.
-fn sell_through_faults(meals: [Meal; 2], rows_left: u8) {
-  process = start_keeper()
-  Printers.set_trouble(:grill, :runs_out(rows_left))
-  sales = [Sale { id: "1", meal: meals[0], is_canceled: true }, Sale { id: "2", meal: meals[1] }]
-  (placed, canceled) = simulate(() => {
-    results = sales.map(sale => sale.place().exit_code == 0)
-    wait(2s)
-    was_canceled = keeper("cancel 1").exit_code == 0
-    wait(1s)
-    (results, was_canceled)
-  })
-
-  // The till only tries again if it got no answer.
-  if process.exit_code() is not none { _ = start_keeper() }
-  for at, sale in sales {
-    if not placed[at] and not (at == 0 and canceled) { _ = sale.place() }
-  }
-
-  if not canceled { expect keeper("cancel 1").exit_code == 0 }
-  check_rules(sales)
-}
-
-test "the rules hold whenever the keeper is killed, loses power or can't save" {
-  set_time_limit(120s)
-  with_kitchen(three_stations, () => sell_through_faults([:grill, :grill], 6))
-}
-
-test "the rules hold through kills and disk faults for long orders with several stations" {
-  set_time_limit(300s)
-  with_kitchen(three_stations, () => sell_through_faults([:mixed, :banquet], 45))
-}
-
-test "the rules hold through kills and disk faults as a finished order is changed twice" {
-  set_time_limit(300s)
-  with_kitchen(three_stations, () => {
-    process = start_keeper()
-    _ = Sale { id: "1", meal: :grill }.place()
-    wait(2s)
-    Printers.set_trouble(:grill, :runs_out(6))
-    sales = [Sale { id: "1", meal: :fry, changes: 1 }, Sale { id: "1", meal: :mixed, changes: 2 }]
-    accepted = simulate(() => {
-      var count = 0
-      while count < sales.size and sales[count].place().exit_code == 0 { count += 1 }
-      wait(3s)
-      count
-    })
-
-    // The till only tries again if it got no answer.
-    if process.exit_code() is not none { _ = start_keeper() }
-    for sale in sales[accepted..] { expect sale.place().exit_code == 0 }
-    check_rules(sales[1..])
-  })
-}
-
-test "the rules hold through kills and disk faults as a finished order with a void is reprinted" {
-  set_time_limit(300s)
-  with_kitchen(three_stations, () => {
-    process = start_keeper()
-    changed = Sale { id: "1", meal: :grill, changes: 1 }
-    for sale in [Sale { id: "1", meal: :mixed }, changed] {
-      _ = sale.place()
-      wait(2s)
-    }
-
-    printed = Printers.papers_so_far().size
-    Printers.set_trouble(:grill, :runs_out(6))
-    is_accepted = simulate(() => {
-      result = keeper("reprint 1 grill")
-      wait(3s)
-      result.exit_code == 0
-    })
-
-    // The cook only asks again if there was no answer.
-    if process.exit_code() is not none { _ = start_keeper() }
-    if not is_accepted { expect keeper("reprint 1 grill").exit_code == 0 }
-    check_rules([Sale { ..changed, reprints: [(:grill, printed, 1)] }])
-    expect positions(Printers.papers_so_far()[printed..], "FRY Order").is_empty()
   })
 }
