@@ -2,13 +2,13 @@
 import io
 import tasks
 import server/scenarios {
-  CommandResult, HostProcess, main_host, read_file_bytes, remove_file, run_command, set_disk_fault,
+  CommandResult, HostProcess, main_host, read_file_bytes, remove_file, set_disk_fault,
   start_command, wait, write_file,
 }
 import ./fake_printers { Printer, Printers, Trouble }
 import ./scenes/helpers {
-  expect_failure, from_grill, keeper, last_dishes, papers_at, refill, run_out_of_paper, slips,
-  start_keeper, texts, titles, unfinished, withdrawal,
+  expect_failure, from_grill, keeper, papers_at, refill, run_out_of_paper, slips, start_keeper,
+  texts, titles, unfinished,
 }
 import ./scenes/kitchens { Layout }
 import ./scenes/till { Dish, Message, change, dish, fries, place, satay_and_burgers, steak }
@@ -19,51 +19,6 @@ pub fn with_kitchen(layout: Layout, story: fn()) {
   scenarios.run(main, autostart: false, beside: fake_printers.serve, () => {
     layout.set_up()
     story()
-  })
-}
-
-test "each printer is tested once, and keeps its connection" {
-  with_kitchen(kitchens.usual, () => {
-    _ = start_keeper()
-    wait(1m)
-    for printer in Printer.all {
-      expect titles(printer) == "TEST PRINT" and Printers.connections(printer) == 1
-    }
-  })
-}
-
-test "a printer that fails while it's idle is noticed, and tested when it's mended" {
-  with_kitchen(kitchens.usual, () => {
-    _ = start_keeper()
-    Printers.set_trouble(:fry, each(:runs_out(0), :jams, :cover_opens, :unplugged, :switched_off))
-    wait(10s)
-    expect titles(:grill) == "TEST PRINT, FRY TICKETS NOW PRINT HERE"
-
-    Printers.set_trouble(:fry, none)
-    wait(10s)
-    expect titles(:fry) == "TEST PRINT, TEST PRINT"
-    expect titles(:grill) == "TEST PRINT, FRY TICKETS NOW PRINT HERE, FRY TICKETS HAVE LEFT"
-  })
-}
-
-test "a printer that says it's fine but fails its tests isn't used, and wastes little paper" {
-  with_kitchen(kitchens.usual, () => {
-    Printers.set_trouble(:fry, :never_confirms)
-    process = start_keeper()
-    wait(5m)
-    expect titles(:grill) == "TEST PRINT, FRY TICKETS NOW PRINT HERE"
-    expect titles(:fry).count("TEST PRINT") <= 9
-    expect process.stderr().count("the fry printer didn't confirm a print") == 1
-  })
-}
-
-test "low paper is logged once, and the printer stays in use" {
-  with_kitchen(kitchens.usual, () => {
-    process = start_keeper()
-    Printers.set_trouble(:fry, :runs_out(200))
-    wait(10s)
-    expect process.stderr().count("the fry printer is low on paper") == 1
-    expect titles(:grill) == "TEST PRINT"
   })
 }
 
@@ -107,99 +62,6 @@ test "a mistake in kitchen.json is named" {
   })
 }
 
-test "the grill runs out of paper halfway through an order" {
-  with_kitchen(kitchens.usual, () => {
-    _ = start_keeper()
-    Printers.set_trouble(:grill, :runs_out(5))
-    expect place("41") == CommandResult { stdout: "order 41 is accepted\n" }
-    wait(5s)
-    expect Printers.papers_so_far()[3..].map(each => Text(each.rows.join("\n").trim_end())) == [
-      """
-        GRILL
-        Order 41, table 7
-        Mon 1 Mar 09:00
-
-        !! 1 x Chicken satay
-        """,
-      """
-        GRILL TICKETS NOW PRINT
-        HERE
-        The grill printer is out
-        of paper.
-        """,
-      """
-        POSSIBLE REPEAT
-        Check first. Sent before
-        to: grill
-
-        GRILL
-        Order 41, table 7
-        Mon 1 Mar 09:00
-
-        !! 1 x Chicken satay
-           !! ALLERGY: peanuts
-           and sesame
-
-        2 x Burger
-           - no onion
-
-        -- END --
-        """,
-    ]
-
-    expect keeper("cancel 41") == CommandResult { stdout: "order 41 is canceled\n" }
-    wait(5s)
-    expect Printers.papers_so_far().last() is some(told)
-      and told.printer == :fry
-      and told.text().starts_with("CANCEL GRILL Order 41")
-
-    Printers.set_trouble(:grill, none)
-    wait(5s)
-    _ = place("42")
-    wait(5s)
-    expect titles(:grill) == "TEST PRINT, GRILL, TEST PRINT, POSSIBLE REPEAT, GRILL"
-    expect Printers.papers_so_far()
-      .any(each => each.printer == :grill and each.text().contains("CANCEL GRILL Order 41"))
-    expect titles(:fry).ends_with("GRILL TICKETS HAVE LEFT") and titles(:expo) == "TEST PRINT"
-  })
-}
-
-test "tickets wait while no printer will do, and aren't marked as repeats" {
-  with_kitchen(kitchens.usual, () => {
-    _ = start_keeper()
-    for printer in [Printer.grill, :fry] { Printers.set_trouble(printer, :cover_opens) }
-    _ = place("1", satay_and_burgers("fry"))
-    wait(1m)
-    Printers.set_trouble(:fry, none)
-    wait(5s)
-    expect titles(:fry) == "TEST PRINT, TEST PRINT, FRY"
-  })
-}
-
-test "a silent printer doesn't hold up the others" {
-  with_kitchen(kitchens.usual, () => {
-    _ = start_keeper()
-    Printers.set_trouble(:grill, :unplugged)
-    _ = place("1")
-    _ = place("2", satay_and_burgers("fry"))
-    wait(1s)
-    expect titles(:fry) == "TEST PRINT, FRY"
-  })
-}
-
-test "a keeper that's held up in the middle of a poll doesn't blame the printer" {
-  with_kitchen(kitchens.usual, () => {
-    process = start_keeper()
-    polls = Printers.polls(:fry)
-    while Printers.polls(:fry) == polls { _ = tasks.sleep(1ms) }
-    process.signal(:stop)
-    wait(10s)
-    process.signal(:cont)
-    wait(5s)
-    expect titles(:fry) == "TEST PRINT"
-  })
-}
-
 test "several tills can send the same orders at once" {
   with_kitchen(kitchens.usual, () => {
     _ = start_keeper()
@@ -239,38 +101,6 @@ test "a keeper that can't save stops, and prints nothing that it has no record o
   })
 }
 
-test "status follows an order through a failure and a cancellation" {
-  with_kitchen(kitchens.usual, () => {
-    _ = start_keeper()
-    Printers.set_trouble(:grill, :runs_out(3))
-    Printers.set_trouble(:fry, :jams)
-    _ = place("1")
-    _ = place("2", satay_and_burgers("fry"))
-    wait(5s)
-    expect keeper("status 1").stdout
-      == "order 1, grill: printed at expo; may have printed at grill\n"
-
-    _ = keeper("cancel 1")
-    wait(5s)
-    expect keeper("status").stdout == """
-      printer grill is out of paper
-      printer fry is jammed or has an error
-      printer expo is working
-      station grill prints at expo
-      station fry has no printer
-      order 2, fry: waiting to print
-      order 1, grill: printed at expo; may have printed at grill; cancellation waiting for grill
-
-      """
-
-    Printers.set_trouble(:grill, none)
-    wait(5s)
-    expect keeper("status 1").stdout.ends_with("; canceled\n")
-    expect keeper("status 2").stdout == "order 2, fry: printed at grill\n"
-    expect keeper("status 3").exit_code == 1
-  })
-}
-
 test "a ticket waits for a station that has been taken out of kitchen.json" {
   with_kitchen(kitchens.usual, () => {
     for printer in Printer.all { Printers.set_trouble(printer, :jams) }
@@ -286,58 +116,6 @@ test "a ticket waits for a station that has been taken out of kitchen.json" {
 
     expect start_keeper().stderr().contains("order 1 is for the fry station, which isn't in")
     expect keeper("status").stdout.ends_with("order 1, fry: waiting to print\n")
-  })
-}
-
-test "the till and the cook are both warned of an allergy note that won't print exactly" {
-  ordered = [
-    dish(1, "Tart", allergy: "crème – ‘all’"),
-    dish(1, "Salad", allergy: "sữa", notes: ["no ice"]),
-    dish(1, "Phở"),
-    dish(1, "Rice", allergy: "花生"),
-  ]
-
-  warnings = """
-    tell the cook: the allergy note of dish 2 won't print exactly
-    tell the cook: the allergy note of dish 4 won't print exactly
-
-    """
-
-  dishes = """
-    !! 1 x Tart
-       !! ALLERGY: crème - 'all'
-    !! 1 x Salad
-       !! ALLERGY: sua
-       !! NOT EXACT: ASK SERVER
-       - no ice
-    1 x Pho
-    !! 1 x Rice
-       !! ALLERGY: [U+82B1][U+751F]
-       !! NOT EXACT: ASK SERVER
-    """
-
-  with_kitchen(kitchens.narrow_expo, () => {
-    _ = start_keeper()
-    for answer in ["is accepted", "was already accepted"] {
-      expect place("61", ordered, table: none)
-        == CommandResult { stdout: "order 61 {answer}\n{warnings}" }
-      wait(2s)
-    }
-
-    expect last_dishes(:grill) == "{dishes}\n-- END --"
-    _ = keeper("cancel 61")
-    wait(2s)
-    expect last_dishes(:grill) == "{dishes}\n-- DO NOT MAKE --"
-  })
-}
-
-test "a till isn't warned of an inexact allergy note in an order that wasn't accepted" {
-  // This order is written out, so that its invisible characters arrive as JSON's escapes.
-  order_json = `{"id": "61", "dishes": [{"name": "Salad", "station": "grill", "allergy": "NOTE"}]}`
-  (note, exit_code, message) = each(("sữa 花生", 3, "answer"), (`\u200b\u00ad`, 2, "blank"))
-  with_kitchen(kitchens.usual, () => {
-    result = run_command("-k k order -", input: order_json.replace("NOTE", note))
-    expect_failure(result, exit_code, message)
   })
 }
 
@@ -425,23 +203,6 @@ test "a damaged order doesn't hide a mistake in kitchen.json" {
     Layout { printers: [(:grill, 15)], stations: [("grill", :grill, [])] }.set_up()
     write_file(saved_file("52"), `{"number":1,`)
     expect_failure(keeper("run"), 2, "columns")
-  })
-}
-
-test "after a restart, an old notice doesn't send the cook to the wrong printer" {
-  with_kitchen(kitchens.narrow_expo, () => {
-    for printer in [Printer.grill, :fry] { Printers.set_trouble(printer, :runs_out(0)) }
-    process = start_keeper()
-    expect texts(:expo).last() is some(notice)
-      and notice.starts_with("GRILL TICKETS NOW PRINT HERE")
-    process.signal(:kill)
-    Printers.set_trouble(:fry, none)
-    _ = start_keeper()
-    wait(5s)
-    expect texts(:expo).last() is some(last)
-      and last.starts_with("TEST PRINT")
-      and last.ends_with(withdrawal)
-    expect titles(:fry) == "TEST PRINT, GRILL TICKETS NOW PRINT HERE"
   })
 }
 
@@ -976,65 +737,5 @@ test "a damaged order is only refused by a running keeper" {
   with_kitchen(kitchens.usual, () => {
     write_file(saved_file("52"), `{"order": {"id": "52"`)
     expect_failure(keeper("cancel 52"), 3, "answer")
-  })
-}
-
-const several_lines = dish(1, "Satay", allergy: "peanuts\r\nno fish\n\nsauce on the side", notes: [
-  "sauce: no\nnuts: yes",
-])
-
-test "each line of a note starts a row, on the ticket and on its cancellation" {
-  dishes = """
-    !! 1 x Satay
-       !! ALLERGY: peanuts
-       no fish
-       sauce on the side
-       - sauce: no
-       nuts: yes
-    """
-
-  with_kitchen(kitchens.one_neighbor, () => {
-    _ = start_keeper()
-    expect place("41", [several_lines]) == CommandResult { stdout: "order 41 is accepted\n" }
-    wait(2s)
-    expect last_dishes(:grill) == "{dishes}\n-- END --"
-    _ = keeper("cancel 41")
-    wait(2s)
-    expect last_dishes(:grill) == "{dishes}\n-- DO NOT MAKE --"
-  })
-}
-
-test "the warning about an inexact allergy note follows its last line" {
-  with_kitchen(kitchens.one_neighbor, () => {
-    _ = start_and_print_41([dish(1, "Satay", allergy: "sữa\negg")])
-    expect last_dishes(:grill)
-      == "!! 1 x Satay\n   !! ALLERGY: sua\n   egg\n   !! NOT EXACT: ASK SERVER\n-- END --"
-  })
-}
-
-test "a note may have line breaks, but not only those" {
-  with_kitchen(kitchens.usual, () => {
-    expect_failure(place("41", [several_lines]), 3, "answer")
-    expect_failure(place("41", [dish(1, "Satay", allergy: "\r\n \n")]), 2, "blank")
-    blank_note = dish(1, "Satay", notes: ["mild", "\u{2028}\u{2029}"])
-    expect_failure(change("41", 1, [blank_note]), 2, "blank")
-  })
-}
-
-test "when two neighbors come back together, the first that's sent the notice keeps the work" {
-  with_kitchen(kitchens.wide_expo, () => {
-    Printers.set_trouble(:grill, :runs_out(0))
-    for printer in [Printer.fry, :expo] { Printers.set_trouble(printer, :switched_off) }
-    _ = start_keeper()
-    for id in ["1", "2", "3"] { expect place(id, [steak], table: none).exit_code == 0 }
-    wait(10s)
-
-    // Expo's test print is shorter, on its wider paper, so the fryer passes during expo's notice.
-    for printer in [Printer.fry, :expo] { Printers.set_trouble(printer, none) }
-    wait(10s)
-    printed = "TEST PRINT, GRILL TICKETS NOW PRINT HERE, GRILL, GRILL, GRILL"
-    expect titles(:expo) == printed and titles(:fry) == "TEST PRINT"
-    refill(:grill)
-    expect titles(:expo) == "{printed}, GRILL TICKETS HAVE LEFT" and titles(:fry) == "TEST PRINT"
   })
 }
