@@ -30,6 +30,8 @@ pub fn dish(
 pub const fries = dish(1, "Fries", "fry")
 pub const steak = dish(1, "Steak")
 
+pub const plain_lunch: List<Dish> = [dish(1, "Satay"), dish(3, "Burger"), fries]
+
 pub fn satay_and_burgers(station: Str) -> List<Dish> {
   [
     dish(1, "Chicken satay", station, allergy: "peanuts and sesame"),
