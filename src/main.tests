@@ -2,11 +2,11 @@
 // are about the command line, kitchen.json and the disk. The others are in scenes/, by subject.
 import io
 import tasks
-import server/scenarios { CommandResult, main_host, set_disk_fault, wait, write_file }
+import server/scenarios { CommandResult, main_host, run_command, set_disk_fault, wait, write_file }
 import ./fake_printers { Printer, Printers }
-import ./scenes/helpers { expect_failure, keeper, start_keeper, titles }
+import ./scenes/helpers { expect_failure, from_grill, keeper, slips, start_keeper, titles }
 import ./scenes/kitchens { Layout }
-import ./scenes/till { place, satay_and_burgers }
+import ./scenes/till { place, satay_and_burgers, steak }
 
 with scenarios, Printers = fake_printers.room()
 
@@ -14,6 +14,26 @@ pub fn with_kitchen(layout: Layout, story: fn()) {
   scenarios.run(main, autostart: false, beside: fake_printers.serve, () => {
     layout.set_up()
     story()
+  })
+}
+
+const help = """
+  usage: keeper [options] COMMAND
+  Keeps order tickets reaching cooks when kitchen printers fail.
+    -k, --kitchen FOLDER  the folder that has kitchen.json (required)
+    run                   look after the printers until stopped
+    order FILE            print an order, from a JSON file or - for standard input
+    change FILE           change an order, from a file that has it as it should now be
+    cancel ID             cancel an order
+    reprint ID STATION    print a station's ticket for an order again
+    status [ID]           show the printers and what's waiting, or what became of one order
+    -h, --help
+
+  """
+
+test "the help lists every command" {
+  with_kitchen(kitchens.usual, () => {
+    expect run_command("--help") == CommandResult { stdout: help }
   })
 }
 
@@ -81,6 +101,15 @@ test "a mistake in kitchen.json is named" {
   })
 }
 
+test "a kitchen needs a station, and paper of at most 96 columns" {
+  (layout, message) = each(
+    (Layout { ..kitchens.grill_only, stations: [] }, "stations"),
+    (Layout { ..kitchens.grill_only, printers: [(:grill, 97)] }, "columns"),
+  )
+
+  with_kitchen(layout, () => expect_failure(keeper("run"), 2, message))
+}
+
 test "a ticket waits for a station that has been taken out of kitchen.json" {
   with_kitchen(kitchens.usual, () => {
     for printer in Printer.all { Printers.set_trouble(printer, :jams) }
@@ -96,6 +125,36 @@ test "a ticket waits for a station that has been taken out of kitchen.json" {
 
     expect start_keeper().stderr().contains("order 1 is for the fry station, which isn't in")
     expect keeper("status").stdout.ends_with("order 1, fry: waiting to print\n")
+  })
+}
+
+test "a cancellation waits for a station that has been renamed, and prints again when it's back" {
+  cancellation = "CANCEL GRILL\nOrder 41, table 7\n1 x Steak\n-- DO NOT MAKE --"
+  with_kitchen(kitchens.two_printers, () => {
+    var process = start_keeper()
+    _ = place("41", [steak])
+    wait(2s)
+    process.signal(:kill)
+
+    renamed = Layout {
+      ..kitchens.two_printers,
+      stations: [("wok", :grill, [:fry]), ("fry", :fry, [])],
+    }
+
+    renamed.set_up()
+    process = start_keeper()
+    expect keeper("cancel 41") == CommandResult { stdout: "order 41 is canceled\n" }
+    wait(2s)
+    expect slips(:grill)[3..] == [cancellation]
+    expect keeper("status 41").stdout
+      == "order 41, grill: printed at grill; cancellation waiting for the station's printer\n"
+    process.signal(:kill)
+
+    kitchens.two_printers.set_up()
+    _ = start_keeper()
+    expect titles(:grill).ends_with("CANCEL GRILL, TEST PRINT, POSSIBLE REPEAT")
+    expect slips(:grill)[5..] == ["{from_grill}\n{cancellation}"]
+    expect keeper("status 41").stdout == "order 41, grill: printed at grill; canceled\n"
   })
 }
 

@@ -1,6 +1,6 @@
 // Orders that are changed after they're sent, and the voids and adds that follow.
 import tasks
-import server/scenarios { CommandResult, wait }
+import server/scenarios { CommandResult, wait, write_file }
 import ../fake_printers { Printer, Printers }
 import ../main { with_kitchen }
 import ./helpers {
@@ -29,6 +29,18 @@ test "a change is checked before the keeper is asked" {
 
   with_kitchen(kitchens.usual, () => {
     expect_failure(till.send(command, sent), exit_code, message)
+  })
+}
+
+test "a change is refused if its table would print as nothing" {
+  with_kitchen(kitchens.grill_only, () => {
+    write_file(
+      "late.json",
+      `{"id": "41", "change": 1, "table": "\u200b", `
+        + `"dishes": [{"name": "Satay", "station": "grill"}]}`,
+    )
+
+    expect_failure(keeper("change late.json"), 2, "table")
   })
 }
 

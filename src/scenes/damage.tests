@@ -10,7 +10,7 @@ import ./helpers {
   texts, titles, unfinished,
 }
 import ./kitchens { Layout }
-import ./till { fries, place, steak }
+import ./till { change, fries, place, steak }
 
 with scenarios, Printers = fake_printers.room()
 
@@ -95,9 +95,17 @@ test "a printer that fails as it names the damaged orders starts again, and name
 
 test "a damaged order doesn't hide a mistake in kitchen.json" {
   with_kitchen(kitchens.usual, () => {
-    Layout { printers: [(:grill, 15)], stations: [("grill", :grill, [])] }.set_up()
+    Layout { ..kitchens.grill_only, printers: [(:grill, 15)] }.set_up()
     write_file(saved_file("52"), `{"number":1,`)
     expect_failure(keeper("run"), 2, "columns")
+  })
+}
+
+test "a keeper that can't put damage on record won't start" {
+  with_kitchen(kitchens.grill_only, () => {
+    write_file(saved_file("52"), `{"number":1,`)
+    write_file("k/saved/damaged", "a file, where the folder should be\n")
+    expect_failure(keeper("run"), 1, "damaged")
   })
 }
 
@@ -108,24 +116,45 @@ test "a damaged order is only refused by a running keeper" {
   })
 }
 
-// Only order 52's Steak prints. Then its file is found damaged, and is removed.
-fn lose_52() -> HostProcess {
+// Only the order's Steak prints. Then its file is found damaged, and is removed.
+fn lose(id: Str) -> HostProcess {
   run_out_of_paper([:fry])
   var process = start_keeper()
-  _ = place("52", [steak, fries])
+  _ = place(id, [steak, fries])
   wait(2s)
   process.signal(:kill)
-  whole = read_file_bytes(saved_file("52")) else panic("the order was saved")
-  write_file(saved_file("52"), whole[..50])
+  whole = read_file_bytes(saved_file(id)) else panic("the order was saved")
+  write_file(saved_file(id), whole[..50])
   process = start_keeper()
-  remove_file(saved_file("52"))
-  process.signal(:kill)
+  remove_file(saved_file(id))
+  process
+}
+
+fn lose_and_restart(id: Str) -> HostProcess {
+  lose(id).signal(:kill)
   start_keeper()
+}
+
+test "once a damaged file is removed, there's no such order until it's sent again" {
+  with_kitchen(kitchens.two_printers, () => {
+    _ = lose("41")
+    for result in [change("41", 1, [steak]), keeper("reprint 41 grill"), keeper("status 41")] {
+      expect result == CommandResult { exit_code: 1, stderr: "keeper: there's no order 41\n" }
+    }
+
+    expect unfinished().is_empty() and place("41", [steak, fries]).exit_code == 0
+    wait(2s)
+    expect keeper("status 41").stdout == """
+      order 41, grill: printed at grill; may have printed at fry
+      order 41, fry: may have printed at fry; waiting to print
+
+      """
+  })
 }
 
 test "a damaged order that's sent again is marked at every station" {
   with_kitchen(kitchens.one_neighbor, () => {
-    _ = lose_52()
+    _ = lose_and_restart("52")
     expect place("52", [steak, fries]) == CommandResult { stdout: "order 52 is accepted\n" }
     wait(2s)
     expect slips(:grill).last()
@@ -140,7 +169,7 @@ test "a damaged order that's sent again is marked at every station" {
 
 test "a damaged order can be canceled once it's sent again, wherever it may have printed" {
   with_kitchen(kitchens.one_neighbor, () => {
-    _ = lose_52()
+    _ = lose_and_restart("52")
     expect keeper("cancel 52") == CommandResult {
       exit_code: 1,
       stderr: "keeper: order 52 was damaged: send it again, then cancel it\n",
@@ -166,7 +195,7 @@ test "a damaged order can be canceled once it's sent again, wherever it may have
 test "a damaged order that's sent again is marked through a kill, a power cut or a failing disk" {
   set_time_limit(120s)
   with_kitchen(kitchens.one_neighbor, () => {
-    process = lose_52()
+    process = lose_and_restart("52")
     is_accepted = simulate(() => place("52", [steak, fries]).exit_code == 0)
     if process.exit_code() is not none { _ = start_keeper() }
     if not is_accepted { expect place("52", [steak, fries]).exit_code == 0 }

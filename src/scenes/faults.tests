@@ -44,6 +44,29 @@ test "a printer that says it's fine but fails its tests isn't used, and wastes l
   })
 }
 
+test "a station waits for its printer's first test, and moves when that isn't confirmed" {
+  with_kitchen(kitchens.two_printers, () => {
+    Printers.set_trouble(:grill, :never_confirms)
+    _ = start_keeper()
+    expect place("41", [steak]).exit_code == 0
+    wait(3s)
+    expect keeper("status").stdout == """
+      printer grill is being tested
+      printer fry is working
+      station grill has no printer
+      station fry prints at fry
+      order 41, grill: waiting to print
+
+      """
+
+    wait(15s)
+    expect texts(:fry)[1..] == [
+      "GRILL TICKETS NOW PRINT HERE The grill printer didn't confirm a print.",
+      "GRILL Order 41, table 7 Mon 1 Mar 09:00 1 x Steak -- END --",
+    ]
+  })
+}
+
 test "low paper is logged once, and the printer stays in use" {
   with_kitchen(kitchens.usual, () => {
     process = start_keeper()

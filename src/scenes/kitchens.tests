@@ -27,6 +27,13 @@ pub const one_neighbor = Layout {
   stations: [("grill", :grill, [:fry]), ("fry", :fry, []), ("expo", :expo, [])],
 }
 
+pub const two_printers = Layout {
+  printers: [(:grill, 42), (:fry, 30)],
+  stations: [("grill", :grill, [:fry]), ("fry", :fry, [])],
+}
+
+pub const grill_only = Layout { printers: [(:grill, 42)], stations: [("grill", :grill, [])] }
+
 data File is Json { printers: Map<Text, PrinterEntry>, stations: Map<Text, StationEntry> }
 data PrinterEntry { address: Text, columns: Int }
 data StationEntry { printer: Text, neighbors: List<Text> = [] }
