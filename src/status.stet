@@ -95,11 +95,7 @@ fn ticket_state(record: Ticket) -> State? {
 
 fn amendment_state(record: Ticket, at: Size) -> State? {
   each = record.amendments[at]
-  owed = match each.effect {
-    :void => record.holders(at).filter(printer => not each.stands_at(printer))
-    :add => []
-  }
-
+  owed = record.printers_owed(:amendment(at))
   if each.cook_was_told and owed.is_empty() { return none }
   if record.is_canceled { return :over("canceled") }
   :waiting(if each.effect is :void { waiting_for(owed) } else { "waiting to print" })
@@ -107,9 +103,7 @@ fn amendment_state(record: Ticket, at: Size) -> State? {
 
 fn cancellation_state(record: Ticket) -> State {
   if record.is_settled() { return :over("canceled") }
-  holders = record.holders(record.amendments.size)
-  owed = holders.filter(printer => not record.cancellation_printed_at.has(printer))
-  :waiting("cancellation {waiting_for(owed)}")
+  :waiting("cancellation {waiting_for(record.printers_owed(:cancellation))}")
 }
 
 fn waiting_for(owed: [Name]) -> Text {

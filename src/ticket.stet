@@ -3,7 +3,10 @@
 //
 // A slip may print as soon as it's sent, whatever the printer says later. So each send is recorded
 // before it's made, and is never forgotten.
-part ticket_specs
+//
+// The voids and adds are its amendments. A place among them counts the ones before it, so the
+// ticket is at place 0, and the cancellation is at the last.
+part ticket_due, ticket_specs
 
 import json { Json }
 import ./amendment { Amendment, Stamp }
@@ -136,85 +139,6 @@ fn Ticket.was_sent_copy(self, printer: Name, at: Size) -> Bool {
   @copies_sent_to.get(printer) is some(place) and place <= at
 }
 
-// Returns the next slip that `printer` has to print. `has_station` is whether the station's work
-// goes there now.
-pub fn Ticket.due_at(self, printer: Name, has_station: Bool) -> Kind? {
-  claim (result == :original) == (has_station and @is_waiting() and not @is_canceled)
-  claim if result == :cancellation {
-    @owes_cancellation(printer) or (@is_canceled and has_station and @cook_needs_telling())
-  }
-
-  claim if @owes_cancellation(printer) { result == :cancellation }
-  claim if result is some(:amendment(at)) {
-    @is_next(at, printer, has_station) and not @waits_for_copy(at)
-  }
-
-  claim every at in 0..@amendments.size {
-    if @is_due(at, printer, has_station) {
-      (result is some(:amendment(first)) and first <= at)
-        or (result == :reprint and @waits_for_copy(at))
-    }
-  }
-
-  claim if result == :reprint { has_station and @is_copy_due() }
-  claim if has_station and @copy_turn is not none and not @is_canceled { result is not none }
-
-  if @is_canceled {
-    may_have_printed = @sent_to.has(printer)
-      or @amendments.any(each => each.is_add_sent_to(printer))
-      or @was_sent_copy(printer, @amendments.size)
-    is_owed = may_have_printed and not @cancellation_printed_at.has(printer)
-    return if is_owed or (has_station and @cook_needs_telling()) { :cancellation } else { none }
-  }
-
-  if @is_waiting() {
-    return if has_station { :original } else { none }
-  }
-
-  var was_sent = @sent_to.has(printer)
-  for at, each in @amendments {
-    invariant was_sent == @was_sent_ticket_or_add(printer, at)
-
-    is_owed = each.effect is :void
-      and (was_sent or @was_sent_copy(printer, at))
-      and not each.stands_at(printer)
-    if is_owed or (has_station and not each.cook_was_told) {
-      // A void never waits for a copy.
-      is_behind_copy = each.effect is :add and @copy_turn is not none and at >= @copy_place()
-      return if is_behind_copy { :reprint } else { :amendment(at) }
-    }
-
-    if not each.cook_was_told { return none }
-    if each.is_add_sent_to(printer) { was_sent = true }
-  }
-
-  if has_station and @copy_turn is not none { :reprint } else { none }
-}
-
-// The cook may have taken the ticket from a printer that has since failed, or been left.
-fn Ticket.cook_needs_telling(self) -> Bool {
-  not @cook_was_told and (not @sent_to.is_empty() or @amendments.any(each => each.is_sent_add()))
-}
-
-// The printers that may have printed the ticket, or an add or a copy before the amendment at
-// `count`.
-pub fn Ticket.holders(self, count: Size) -> List<Name> {
-  require count <= @amendments.size
-  claim every printer: Name { result.has(printer) == @may_have_printed(printer, count) }
-
-  var printers = Set.of(@sent_to)
-  for at in 0..count {
-    invariant every printer: Name {
-      printers.has(printer) == @was_sent_ticket_or_add(printer, at)
-    }
-
-    if @amendments[at].effect is :add { printers.extend(@amendments[at].sent_to) }
-  }
-
-  printers.extend(@copies_sent_to.keys().filter(printer => @was_sent_copy(printer, count)))
-  printers.keys()
-}
-
 pub fn Ticket.has_slip(self, kind: Kind) -> Bool {
   match kind {
     :original | :cancellation => true
@@ -325,35 +249,4 @@ pub fn Ticket.cancel(edit self) {
   claim @is_canceled and @has_sends_of(old self)
 
   @is_canceled = true
-}
-
-// Whether nothing is left to print.
-pub fn Ticket.is_settled(self) -> Bool {
-  // A ticket isn't put away while a cook could be missing a slip, or be cooking what's not wanted.
-  claim if result and not @is_canceled {
-    not @is_waiting()
-      and @copy_turn is none
-      and (every each in @amendments { each.cook_was_told })
-      and every at in 0..@amendments.size {
-        every printer: Name { not @owes_void(at, printer) }
-      }
-  }
-
-  claim if result {
-    every printer: Name { not @owes_cancellation(printer) }
-  }
-
-  claim if result and @is_canceled { not @cook_needs_telling() }
-
-  cook_knows = if @is_canceled {
-    not @cook_needs_telling()
-  } else {
-    not @is_waiting() and @copy_turn is none and @amendments.all(each => each.cook_was_told)
-  }
-
-  cook_knows and @holders(@amendments.size).all(printer => @due_at(printer, false) is none)
-}
-
-pub proof fn settled_tickets_print_nothing(ticket: Ticket, printer: Name, has_station: Bool) {
-  claim if ticket.is_settled() { ticket.due_at(printer, has_station) is none }
 }
