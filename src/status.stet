@@ -50,15 +50,9 @@ data SlipLine { text: Text, is_finished: Bool }
 fn slip_lines(id: Name, station: Name, record: Ticket) -> List<SlipLine> {
   var lines = List<SlipLine>()
   cancellation = if record.is_canceled { cancellation_state(record) } else { none }
-  has_copy = not record.copies_sent_to.is_empty()
-    or (record.copy_turn is not none and not record.is_canceled)
-  if record.original is not :absent or has_copy {
-    var sent_to = record.sent_to
-    for printer, _ in record.copies_sent_to { sent_to.push_unique(printer) }
-    var printed_at: List<Name> = if record.printed_at is some(printer) { [printer] } else { [] }
-    for printer in record.copies_printed_at { printed_at.push_unique(printer) }
+  if record.trail_with_copies() is some(trail) {
     state = cancellation else ticket_state(record)
-    lines.push(slip_line("order {id}, {station}", sent_to, printed_at, state))
+    lines.push(slip_line("order {id}, {station}", trail.sent_to, trail.printed_at, state))
   }
 
   for at, each in record.amendments {

@@ -219,6 +219,21 @@ pub fn Ticket.sent_before(self, kind: Kind) -> List<Name> {
   if kind is :reprint { @holders(@amendments.size) } else { @recipients(kind) }
 }
 
+// Where a slip has been sent and where it has been confirmed, each printer once, earliest first.
+pub data Trail { sent_to: List<Name>, printed_at: List<Name> }
+
+// The trail of the ticket and its copies together, or none if the station has neither.
+pub fn Ticket.trail_with_copies(self) -> Trail? {
+  has_copy = not @copies_sent_to.is_empty() or (@copy_turn is not none and not @is_canceled)
+  if @original is :absent and not has_copy { return none }
+
+  var trail = Trail { sent_to: @sent_to, printed_at: [] }
+  for printer, _ in @copies_sent_to { trail.sent_to.push_unique(printer) }
+  if @printed_at is some(printer) { trail.printed_at.push(printer) }
+  for printer in @copies_printed_at { trail.printed_at.push_unique(printer) }
+  trail
+}
+
 // Records that `printer` says it has printed the whole slip.
 pub fn Ticket.confirm(edit self, kind: Kind, printer: Name, has_station: Bool) {
   // A slip only counts as printed at a printer that it was sent to.
