@@ -83,7 +83,7 @@ fn slip_line(subject: Str, sent_to: [Name], printed_at: [Name], state: State?) -
 
 fn ticket_state(record: Ticket) -> State? {
   if record.is_waiting() { return :waiting("waiting to print") }
-  if record.copy_turn is not none { return :waiting("waiting to print again") }
+  if record.has_waiting_copy() { return :waiting("waiting to print again") }
   if record.original == :rewritten([]) { :over("nothing to print") } else { none }
 }
 

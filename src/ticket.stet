@@ -21,13 +21,16 @@ pub type Original = as_ordered | rewritten(List<Item>) | absent
 // A station's dishes as they stood after `change`, and how many voids and adds it had had by then.
 pub data Snapshot { change: ChangeNumber?, items: List<Item>, place: Size }
 
+// A copy that has been asked for, until it's confirmed. It lists the station's dishes as they
+// stand, or once the order has changed since, those in its `snapshot`.
+pub data WaitingCopy { turn: Size, snapshot: read Snapshot? }
+
 pub type Ticket {
   pub readonly original: Original = :as_ordered,
   pub readonly sent_to: List<Name> = [],
   pub readonly printed_at: Name? = none,
-  // The turn of a copy that has been asked for, until it's confirmed.
+  // A WaitingCopy is saved as these two, which code reads through `waiting_copy`.
   pub readonly copy_turn: Size? = none,
-  // What that copy lists, once the order has changed since. Until then it's the order as it stands.
   pub readonly copy_snapshot: Snapshot? = none,
   // The printers that were sent a copy, each with the place of its first among the amendments.
   pub readonly copies_sent_to: Map<Name, Size> = Map(),
@@ -77,26 +80,25 @@ pub fn Ticket.new(take sent_to: List<Name> = []) -> Ticket {
 
 pub fn Ticket.absent() -> Ticket { Ticket { original: :absent } }
 
-// Takes the station from one list of dishes to another.
-pub fn Ticket.change(edit self, before: [Item], after: [Item], stamp: Stamp) {
-  claim @is_canceled == old @is_canceled and @follows(old self, before, after)
+// Takes the station from the dishes in `before`, which is how it stands now, to those in `after`.
+pub fn Ticket.change(edit self, before: Snapshot, after: [Item], stamp: Stamp) {
+  proved require before.place == @amendments.size
+  claim @is_canceled == old @is_canceled and @follows(old self, before.items, after)
   claim every recipe: Recipe {
-    @net_from_copy(after, recipe) - (old self).net_from_copy(before, recipe)
-      == items.total(after, recipe) - items.total(before, recipe)
+    @net_from_copy(after, recipe) - (old self).net_from_copy(before.items, recipe)
+      == items.total(after, recipe) - items.total(before.items, recipe)
   }
 
-  if @copy_turn is not none and @copy_snapshot is none {
-    change = ChangeNumber.of(stamp.change - 1)
-    @copy_snapshot = Snapshot { change, items: before, place: @amendments.size }
-  }
+  // A copy that's waiting goes on listing the dishes that it was asked for with.
+  if @waiting_copy() is some(waiting) and waiting.snapshot is none { @copy_snapshot = before }
 
   if @original is not :absent and @sent_to.is_empty() {
     @original = :rewritten(after)
     return
   }
 
-  voided = items.excess(before, after)
-  added = items.excess(after, before)
+  voided = items.excess(before.items, after)
+  added = items.excess(after, before.items)
   if not voided.is_empty() {
     @amendments.push(Amendment { effect: :void, stamp, items: voided })
   }
@@ -122,13 +124,19 @@ pub fn Ticket.has_had_dishes(self) -> Bool {
   @is_waiting() or not @sent_to.is_empty() or @amendments.any(each => each.effect is :add)
 }
 
+pub fn Ticket.waiting_copy(self) -> WaitingCopy? {
+  WaitingCopy { turn: try @copy_turn, snapshot: @copy_snapshot }
+}
+
+pub fn Ticket.has_waiting_copy(self) -> Bool { @waiting_copy() is not none }
+
 // Asks for a copy, unless the ticket or an earlier copy is still to be confirmed.
 pub fn Ticket.reprint(edit self, turn: Size) {
   require @has_had_dishes()
   claim @adds_copy(old self, turn)
   claim @is_canceled or not @is_settled()
 
-  if not @is_waiting() and @copy_turn is none { @copy_turn = turn }
+  if not @is_waiting() and not @has_waiting_copy() { @copy_turn = turn }
 }
 
 // How many voids and adds a waiting copy takes in. The rest follow it.
@@ -142,7 +150,7 @@ fn Ticket.was_sent_copy(self, printer: Name, at: Size) -> Bool {
 pub fn Ticket.has_slip(self, kind: Kind) -> Bool {
   match kind {
     :original | :cancellation => true
-    :reprint => @copy_turn is not none
+    :reprint => @has_waiting_copy()
     :amendment(at) => at < @amendments.size
   }
 }
@@ -224,7 +232,7 @@ pub data Trail { sent_to: List<Name>, printed_at: List<Name> }
 
 // The trail of the ticket and its copies together, or none if the station has neither.
 pub fn Ticket.trail_with_copies(self) -> Trail? {
-  has_copy = not @copies_sent_to.is_empty() or (@copy_turn is not none and not @is_canceled)
+  has_copy = not @copies_sent_to.is_empty() or (@has_waiting_copy() and not @is_canceled)
   if @original is :absent and not has_copy { return none }
 
   var trail = Trail { sent_to: @sent_to, printed_at: [] }

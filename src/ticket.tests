@@ -55,7 +55,11 @@ fn burgers(quantity: items.Total, name: order.Phrase = "Burger") -> List<Item> {
   [Item { recipe: Recipe { name, station: "grill" }, quantity }]
 }
 
-const stamp = Stamp { change: 1, turn: 0, time: "12:40" }
+// A ticket only keeps a change's number, turn and time, so every change here has the same.
+fn Ticket.change_from(edit self, before: [Item], after: [Item]) {
+  standing = Snapshot { change: none, items: before, place: @amendments.size }
+  @change(standing, after, Stamp { change: 1, turn: 0, time: "12:40" })
+}
 
 fn Ticket.print(edit self, printer: Name, has_station: Bool = true) -> Kind? {
   kind = try @due_at(printer, has_station)
@@ -66,17 +70,17 @@ fn Ticket.print(edit self, printer: Name, has_station: Bool = true) -> Kind? {
 
 test "a ticket that has never been sent takes each change in, even once it's empty" {
   var ticket = Ticket.new()
-  ticket.change(burgers(3), [], stamp)
+  ticket.change_from(burgers(3), [])
   expect ticket.is_settled() and ticket.due_at("grill", true) is none
-  ticket.change([], burgers(2), stamp)
+  ticket.change_from([], burgers(2))
   expect ticket.original == :rewritten(burgers(2)) and ticket.amendments.is_empty()
   expect ticket.print("grill") == :original and ticket.is_settled()
 }
 
 test "an add that has never been sent still prints, and is then voided" {
   var ticket = Ticket.absent()
-  ticket.change([], burgers(1), stamp)
-  ticket.change(burgers(1), [], stamp)
+  ticket.change_from([], burgers(1))
+  ticket.change_from(burgers(1), [])
   expect ticket.amendments.map(each => each.effect) == [:add, :void]
   expect ticket.print("grill") == :amendment(0) and ticket.print("grill") == :amendment(1)
   expect ticket.is_settled()
@@ -84,7 +88,7 @@ test "an add that has never been sent still prints, and is then voided" {
 
 test "each slip waits for the one before, but not for a void's copy at a printer without the work" {
   var ticket = sent_to(["grill"])
-  ticket.change(burgers(1), burgers(1, "Steak"), stamp)
+  ticket.change_from(burgers(1), burgers(1, "Steak"))
   expect ticket.due_at("grill", false) is none and ticket.print("fry") == :original
   expect ticket.print("fry") == :amendment(0) and ticket.print("fry") == :amendment(1)
   expect not ticket.is_settled() and ticket.print("grill", false) == :amendment(0)
@@ -94,7 +98,7 @@ test "each slip waits for the one before, but not for a void's copy at a printer
 test "a void follows the cook, and the add waits for that" {
   var ticket = Ticket.new()
   _ = ticket.print("grill")
-  ticket.change(burgers(1), burgers(1, "Steak"), stamp)
+  ticket.change_from(burgers(1), burgers(1, "Steak"))
   expect ticket.print("grill", false) == :amendment(0) and ticket.due_at("grill", false) is none
   expect ticket.print("fry") == :amendment(0) and ticket.print("fry") == :amendment(1)
 }
@@ -102,10 +106,10 @@ test "a void follows the cook, and the add waits for that" {
 test "a void is owed for an earlier add, and not for a later one" {
   var ticket = Ticket.new()
   _ = ticket.print("grill")
-  ticket.change(burgers(1), burgers(1, "Steak"), stamp)
+  ticket.change_from(burgers(1), burgers(1, "Steak"))
   _ = ticket.print("grill")
   expect ticket.print("fry") == :amendment(1) and ticket.is_settled()
-  ticket.change(burgers(1, "Steak"), [], stamp)
+  ticket.change_from(burgers(1, "Steak"), [])
   expect ticket.print("grill") == :amendment(2) and not ticket.is_settled()
   expect ticket.due_at("expo", false) is none and ticket.print("fry", false) == :amendment(2)
   expect ticket.is_settled()
@@ -113,10 +117,10 @@ test "a void is owed for an earlier add, and not for a later one" {
 
 test "a cancellation drops what's still to print, and is owed wherever an add was sent" {
   var ticket = Ticket.absent()
-  ticket.change([], burgers(1), stamp)
+  ticket.change_from([], burgers(1))
   was_sent = each(true, false)
   if was_sent { _ = ticket.send(:amendment(0), "fry") }
-  ticket.change(burgers(1), burgers(1, "Steak"), stamp)
+  ticket.change_from(burgers(1), burgers(1, "Steak"))
   ticket.cancel()
   if was_sent {
     expect ticket.print("grill") == :cancellation and not ticket.is_settled()
@@ -152,7 +156,7 @@ test "no copy is added while the ticket or a copy is still to be confirmed" {
 
 test "a station that has only had an add gets a copy after it, which names the add's printer" {
   var ticket = Ticket.absent()
-  ticket.change([], burgers(1), stamp)
+  ticket.change_from([], burgers(1))
   ticket.reprint(1)
   expect ticket.print("fry") == :amendment(0) and ticket.due_at("grill", true) == :reprint
   expect ticket.send(:reprint, "grill") == ["fry"]
@@ -160,9 +164,9 @@ test "a station that has only had an add gets a copy after it, which names the a
 
 test "a copy and an add go in the order that they were asked for" {
   var ticket = printed()
-  ticket.change(burgers(1), burgers(2), Stamp { ..stamp, turn: 1 })
+  ticket.change_from(burgers(1), burgers(2))
   ticket.reprint(2)
-  ticket.change(burgers(2), burgers(3), Stamp { ..stamp, turn: 3 })
+  ticket.change_from(burgers(2), burgers(3))
   for kind in [Kind.amendment(0), :reprint, :amendment(1)] { expect ticket.print("grill") == kind }
   expect ticket.is_settled()
 }
@@ -183,7 +187,7 @@ test "a cancellation drops a copy, and is owed wherever that was sent" {
 
 test "a copy brings back no void that it takes in, even at a printer that never had it" {
   var ticket = printed()
-  ticket.change(burgers(1), burgers(1, "Steak"), stamp)
+  ticket.change_from(burgers(1), burgers(1, "Steak"))
   while ticket.print("grill") is not none {}
   ticket.reprint(1)
   expect ticket.print(each("grill", "fry")) == :reprint and ticket.is_settled()
@@ -193,7 +197,7 @@ test "a copy brings back no void that it takes in, even at a printer that never 
 fn lost_and_changed() -> Ticket {
   var ticket = printed()
   ticket.reprint(1)
-  ticket.change(burgers(2), burgers(1), stamp)
+  ticket.change_from(burgers(2), burgers(1))
   expect ticket.print("grill") == :amendment(0)
   ticket
 }
@@ -223,7 +227,7 @@ test "a void follows the cook, if the copy's printer fails before it" {
 test "a void doesn't wait for a copy" {
   var ticket = printed()
   ticket.reprint(1)
-  ticket.change(burgers(1), burgers(1, "Steak"), Stamp { ..stamp, turn: 2 })
+  ticket.change_from(burgers(1), burgers(1, "Steak"))
   for kind in [Kind.amendment(0), :reprint, :amendment(0), :amendment(1)] {
     expect ticket.print("grill") == kind
   }

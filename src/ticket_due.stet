@@ -52,7 +52,7 @@ fn Ticket.amendment_due(self, printer: Name, has_station: Bool) -> Kind? {
     if not has_station { return none }
 
     // An add waits for a copy that was asked for before its change. A void never does.
-    is_behind_copy = each.effect is :add and @copy_turn is not none and at >= @copy_place()
+    is_behind_copy = each.effect is :add and @has_waiting_copy() and at >= @copy_place()
     return if is_behind_copy { :reprint } else { :amendment(at) }
   }
 
@@ -60,7 +60,7 @@ fn Ticket.amendment_due(self, printer: Name, has_station: Bool) -> Kind? {
 }
 
 fn Ticket.copy_due(self, has_station: Bool) -> Kind? {
-  if has_station and @copy_turn is not none { :reprint } else { none }
+  if has_station and @has_waiting_copy() { :reprint } else { none }
 }
 
 // A void or the cancellation is owed to each printer that may have printed something before it,
@@ -142,7 +142,7 @@ pub fn Ticket.is_settled(self) -> Bool {
   cook_knows = if @is_canceled {
     not @cook_needs_telling()
   } else {
-    not @is_waiting() and @copy_turn is none and @amendments.all(each => each.cook_was_told)
+    not @is_waiting() and not @has_waiting_copy() and @amendments.all(each => each.cook_was_told)
   }
 
   cook_knows and @holders(@amendments.size).all(printer => @due_at(printer, false) is none)

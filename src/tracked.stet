@@ -125,8 +125,8 @@ fn Tracked.changed_ticket(self, station: Name, change: Change, stamp: Stamp) -> 
   claim if @adds_up() { adds_up_to(result, station, @order.dishes, change.dishes) }
 
   var ticket = @tickets.get(station) else Ticket.absent()
-  before = items.of_station(@dishes(), station)
-  prove @tickets.has(station) or before.is_empty()
+  before = @snapshot(station, ticket)
+  prove @tickets.has(station) or before.items.is_empty()
   ticket.change(before, items.of_station(change.dishes, station), stamp)
   ticket
 }
@@ -153,7 +153,7 @@ pub fn Tracked.turn_of(self, ticket: Ticket, kind: Kind) -> Size {
 
   match kind {
     :original | :cancellation => @number
-    :reprint => ticket.copy_turn else panic("a copy is waiting")
+    :reprint => ticket.waiting_copy()?.turn else panic("a copy is waiting")
     :amendment(at) => ticket.amendments[at].stamp.turn
   }
 }
@@ -161,7 +161,7 @@ pub fn Tracked.turn_of(self, ticket: Ticket, kind: Kind) -> Size {
 pub fn Tracked.last_turn(self) -> Size {
   var last = @number
   for _, ticket in @tickets {
-    if ticket.copy_turn is some(turn) { last = max(last, turn) }
+    if ticket.waiting_copy() is some(waiting) { last = max(last, waiting.turn) }
     for each in ticket.amendments { last = max(last, each.stamp.turn) }
   }
 
@@ -234,10 +234,17 @@ fn Tracked.on_copy(self, station: Name, ticket: Ticket) -> Snapshot {
   claim if ticket.copy_snapshot is some(snapshot) {
     result == snapshot
   } else {
-    result.items == items.of_station(@dishes(), station) and result.change == @last_change?.change
+    result.items == items.of_station(@dishes(), station)
+      and result.change == @last_change?.change
+      and result.place == ticket.amendments.size
   }
 
-  ticket.copy_snapshot else Snapshot {
+  if ticket.waiting_copy()?.snapshot is some(kept) { kept } else { @snapshot(station, ticket) }
+}
+
+// The station's part of the order as it stands.
+fn Tracked.snapshot(self, station: Name, ticket: Ticket) -> Snapshot {
+  Snapshot {
     change: @last_change?.change,
     items: items.of_station(@dishes(), station),
     place: ticket.amendments.size,
