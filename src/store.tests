@@ -152,6 +152,31 @@ test "a copy that an older keeper left waiting lists the order as it stands" {
   expect tracked.is_settled()
 }
 
+const record_with_waiting_copy = `{"number":2,"time":"Thu 7 Jan 19:45","order":{"id":"42",`
+  + `"dishes":[{"name":"Steak","station":"grill","quantity":1,"notes":[]}]},`
+  + `"tickets":{"grill":{"original":"as_ordered","sent_to":["grill"],"printed_at":"grill",`
+  + `"copy_turn":2,"copy_snapshot":{"change":1,"items":[{"recipe":{"name":"Steak",`
+  + `"station":"grill","notes":[]},"quantity":"1"}],"place":0},"copies_sent_to":{"fry":0},`
+  + `"copies_printed_at":[],"amendments":[],"is_canceled":false,"cancellation_sent_to":[],`
+  + `"cancellation_printed_at":[],"cook_was_told":false}},"last_change":{"id":"42","change":2,`
+  + `"dishes":[{"name":"Steak","station":"grill","quantity":1,"notes":[]}]}}`
+
+test "an order with a waiting copy is saved and read in the form that it always had" {
+  dishes: List<Dish> = [Dish { name: "Steak", station: "grill" }]
+  var tracked = Tracked.new(Order { id: "42", dishes }, 0, "Thu 7 Jan 19:45")
+  _ = tracked.send("grill", :original, "grill")
+  tracked.confirm("grill", :original, "grill", true)
+  tracked.change(Change { id: "42", change: 1, dishes }, 1, "Thu 7 Jan 19:45")
+  tracked.reprint("grill", 2)
+  _ = tracked.send("grill", :reprint, "fry")
+  tracked.change(Change { id: "42", change: 2, dishes }, 3, "Thu 7 Jan 19:45")
+
+  store = open("saved")
+  store.save(tracked)
+  expect io.read_text("saved/open/42.json") == record_with_waiting_copy
+  expect store.find("42") == tracked
+}
+
 test "damage is on record through a power cut as soon as it's reported, and isn't reported before" {
   part = each("open", "closed")
   store = open("saved")
