@@ -5,8 +5,7 @@ import ./order { ChangeNumber, Name }
 
 pub type Effect = void | add
 
-// The change that a slip is for. `turn` is its place among the open orders' numbers, and `time` is
-// when it came, as it's printed.
+// The change that a slip is for, with its turn in the queue and when it came, as that's printed.
 pub data Stamp { change: ChangeNumber, turn: Size, time: Text }
 
 pub data Amendment {

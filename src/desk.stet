@@ -19,7 +19,7 @@ pub type Answer = done(Text) | refused(Text)
 
 pub Answer is Json
 
-pub type Desk { pub readonly kitchen: Kitchen, store: Store, next_number: Size = 0 }
+pub type Desk { pub readonly kitchen: Kitchen, store: Store, next_turn: Size = 0 }
   // No call returns with a change to an order that's only in memory. An order that leaves memory
   // was saved with nothing left to print.
   claim every method except [save, close_if_settled] {
@@ -57,7 +57,7 @@ pub fn open(take store: Store, take routes: Routes) -> Desk {
   for id in found.damaged { Log.line("{Damaged { id }}") }
   var desk = Desk { kitchen: Kitchen.new(routes, found.damaged), store }
   for tracked in found.whole {
-    desk.next_number = max(desk.next_number, tracked.last_turn() + 1)
+    desk.next_turn = max(desk.next_turn, tracked.last_turn() + 1)
     for name, _ in tracked.tickets {
       if desk.kitchen.routes.stations.has(name) { continue }
       Log.line("order {tracked.order.id} is for the {name} station, which isn't in kitchen.json")
@@ -117,8 +117,8 @@ pub fn Desk.place(edit self, order: Order, time: Str) -> Answer {
   // The record of where a damaged order had printed is lost, so it may have printed anywhere.
   was_damaged = @store.was_damaged(id) catch e { return :refused("{e}") }
   sent_before = if was_damaged { @kitchen.routes.printers_by_station() } else { Map() }
-  @kitchen.add(Tracked.new(order, @next_number, time, sent_before))
-  @next_number += 1
+  @kitchen.add(Tracked.new(order, @next_turn, time, sent_before))
+  @next_turn += 1
   @save(id)
   if was_damaged { @store.forget_damage(id) }
   :done("order {id} is accepted{allergy_warnings(order)}")
@@ -174,8 +174,8 @@ pub fn Desk.change(edit self, change: Change, time: Str) -> Answer {
 
   if @unknown_station(wanted) is some(name) { return no_such_station(name) }
   if not @kitchen.orders.has(id) { @kitchen.add(known) }
-  @kitchen.change(change, @next_number, time)
-  @next_number += 1
+  @kitchen.change(change, @next_turn, time)
+  @next_turn += 1
   @save(id)
   :done("{subject} is accepted{allergy_warnings(wanted)}")
 }
@@ -242,7 +242,7 @@ pub fn Desk.reprint(edit self, id: Name, station: Name) -> Answer {
       and @kitchen.orders.get(id) is some(now)
       and has_saved(now)
       and now.differs_only_at(known, station)
-      and now.tickets[station].adds_copy(known.tickets[station], old @next_number)
+      and now.tickets[station].adds_copy(known.tickets[station], old @next_turn)
   }
 
   claim Desk.find(id: id) called and Desk.find.calls.size == 1
@@ -255,8 +255,8 @@ pub fn Desk.reprint(edit self, id: Name, station: Name) -> Answer {
   if known.is_canceled() { return :refused("order {id} has been canceled") }
   if not known.has_dishes_for(station) { return :refused("order {id} has no ticket for {station}") }
   if not @kitchen.orders.has(id) { @kitchen.add(known) }
-  @kitchen.reprint(id, station, @next_number)
-  @next_number += 1
+  @kitchen.reprint(id, station, @next_turn)
+  @next_turn += 1
   @save(id)
   :done("reprint of order {id} for {station} is accepted")
 }

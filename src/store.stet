@@ -75,7 +75,7 @@ pub fn Store.open_orders(self) -> OpenOrders {
   }
 
   @remember_damage(damaged)
-  OpenOrders { whole: whole.sorted_by(tracked => tracked.number), damaged: damaged.sorted() }
+  OpenOrders { whole: whole.sorted_by(tracked => tracked.turn), damaged: damaged.sorted() }
 }
 
 // Any other name is another program's, or is left from a save that was interrupted.

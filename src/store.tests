@@ -3,8 +3,8 @@ import ./order { Change, Dish, Order }
 
 with Fs, Disk, Disks, FileInfo, FileControl = FakeDisk.new()
 
-fn burger(id: Name, number: Size) -> Tracked {
-  Tracked.new(Order { id, dishes: [Dish { name: "Burger", station: "grill" }] }, number, "12:30")
+fn burger(id: Name, turn: Size) -> Tracked {
+  Tracked.new(Order { id, dishes: [Dish { name: "Burger", station: "grill" }] }, turn, "12:30")
 }
 
 test "open orders come back in the order that they arrived" {

@@ -41,7 +41,7 @@ pub type Ticket {
   pub readonly cancellation_sent_to: List<Name> = [],
   pub readonly cancellation_printed_at: List<Name> = [],
   // Whether the cancellation has printed where the station's cook was looking.
-  pub readonly cook_was_told: Bool = false,
+  pub readonly cook_saw_cancellation: Bool = false,
 }
   // A ticket that still takes changes in has no voids or adds.
   claim @amendments.size == 0 or @original is :absent or @sent_to.size > 0
@@ -69,7 +69,7 @@ pub type Ticket {
   claim every method except [change] { @adds_up_as(old self) }
   claim every method except [change, confirm] { @copy_snapshot == old @copy_snapshot }
 
-pub Ticket is Json
+pub Ticket is Json { cook_saw_cancellation as "cook_was_told" }
 
 // `sent_to` has the printers that may have printed it under a record that has been lost.
 pub fn Ticket.new(take sent_to: List<Name> = []) -> Ticket {
@@ -119,20 +119,21 @@ pub fn Ticket.is_waiting(self) -> Bool {
   }
 }
 
-// It's true of any station that has dishes in the order.
-pub fn Ticket.has_had_dishes(self) -> Bool {
-  @is_waiting() or not @sent_to.is_empty() or @amendments.any(each => each.effect is :add)
-}
-
 pub fn Ticket.waiting_copy(self) -> WaitingCopy? {
   WaitingCopy { turn: try @copy_turn, snapshot: @copy_snapshot }
 }
 
 pub fn Ticket.has_waiting_copy(self) -> Bool { @waiting_copy() is not none }
 
+// A copy is always marked with the printers that had its dishes before, so it needs a ticket or an
+// add to follow. Any station that has dishes in the order has one.
+pub fn Ticket.can_be_copied(self) -> Bool {
+  @is_waiting() or not @sent_to.is_empty() or @amendments.any(each => each.effect is :add)
+}
+
 // Asks for a copy, unless the ticket or an earlier copy is still to be confirmed.
 pub fn Ticket.reprint(edit self, turn: Size) {
-  require @has_had_dishes()
+  require @can_be_copied()
   claim @adds_copy(old self, turn)
   claim @is_canceled or not @is_settled()
 
@@ -263,7 +264,7 @@ pub fn Ticket.confirm(edit self, kind: Kind, printer: Name, has_station: Bool) {
     :amendment(at) => @amendments[at].confirm(printer, has_station)
     :cancellation => {
       @cancellation_printed_at.push_unique(printer)
-      if has_station { @cook_was_told = true }
+      if has_station { @cook_saw_cancellation = true }
     }
   }
 }

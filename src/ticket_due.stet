@@ -6,7 +6,7 @@ part of ticket
 pub fn Ticket.due_at(self, printer: Name, has_station: Bool) -> Kind? {
   claim (result == :original) == (has_station and @is_waiting() and not @is_canceled)
   claim if result == :cancellation {
-    @owes_cancellation(printer) or (@is_canceled and has_station and @cook_needs_telling())
+    @owes_cancellation(printer) or (@is_canceled and has_station and @cook_awaits_cancellation())
   }
 
   claim if @owes_cancellation(printer) { result == :cancellation }
@@ -34,12 +34,13 @@ pub fn Ticket.due_at(self, printer: Name, has_station: Bool) -> Kind? {
 
 fn Ticket.cancellation_due(self, printer: Name, has_station: Bool) -> Kind? {
   is_owed = @is_owed(:cancellation, printer, @held_since(printer))
-  if is_owed or (has_station and @cook_needs_telling()) { :cancellation } else { none }
+  if is_owed or (has_station and @cook_awaits_cancellation()) { :cancellation } else { none }
 }
 
 // The cook may have taken the ticket from a printer that has since failed, or been left.
-fn Ticket.cook_needs_telling(self) -> Bool {
-  not @cook_was_told and (not @sent_to.is_empty() or @amendments.any(each => each.is_sent_add()))
+fn Ticket.cook_awaits_cancellation(self) -> Bool {
+  not @cook_saw_cancellation
+    and (not @sent_to.is_empty() or @amendments.any(each => each.is_sent_add()))
 }
 
 // Returns the first void that the printer is owed, or else the first void or add that the cook
@@ -137,10 +138,10 @@ pub fn Ticket.is_settled(self) -> Bool {
     every printer: Name { not @owes_cancellation(printer) }
   }
 
-  claim if result and @is_canceled { not @cook_needs_telling() }
+  claim if result and @is_canceled { not @cook_awaits_cancellation() }
 
   cook_knows = if @is_canceled {
-    not @cook_needs_telling()
+    not @cook_awaits_cancellation()
   } else {
     not @is_waiting() and not @has_waiting_copy() and @amendments.all(each => each.cook_was_told)
   }

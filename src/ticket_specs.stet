@@ -15,7 +15,7 @@ pub spec fn Ticket.is_new(self) -> Bool {
     and not @is_canceled
     and @cancellation_sent_to.is_empty()
     and @cancellation_printed_at.is_empty()
-    and not @cook_was_told
+    and not @cook_saw_cancellation
 }
 
 pub spec fn Ticket.keeps_slips_of(self, was: Ticket) -> Bool {
@@ -33,7 +33,7 @@ pub spec fn Ticket.has_confirmations_of(self, was: Ticket) -> Bool {
     and @copies_printed_at == was.copies_printed_at
     and (was.copy_turn is none or @copy_turn == was.copy_turn)
     and @cancellation_printed_at == was.cancellation_printed_at
-    and @cook_was_told == was.cook_was_told
+    and @cook_saw_cancellation == was.cook_saw_cancellation
     and @amendments.size >= was.amendments.size
     and every at, now in @amendments {
       if at < was.amendments.size {
@@ -120,7 +120,8 @@ pub spec fn Ticket.adds_confirmation(
       was.cancellation_printed_at,
       printer,
     )
-    and @cook_was_told == (was.cook_was_told or (kind is :cancellation and has_station))
+    and @cook_saw_cancellation
+      == (was.cook_saw_cancellation or (kind is :cancellation and has_station))
     and every at, before in was.amendments {
       is_confirmed = kind == :amendment(at)
       stays_told = before.cook_was_told and not (kind is :reprint and was.is_void_after_copy(at))

@@ -6,10 +6,10 @@ import ./order { Change, Dish, Name, Order }
 import ./slip { Chit, Slip }
 import ./ticket { Kind, Snapshot, Ticket }
 
-// `number` puts the open orders in sequence, and `time` is when this one came, as it's printed.
-// `order` stays as it was first sent.
+// A turn is a place in the queue, which each order, change and reprint takes as it's accepted.
+// `time` is when this order came, as it's printed, and `order` stays as it was first sent.
 pub type Tracked {
-  pub readonly number: Size,
+  pub readonly turn: Size,
   pub readonly time: Text,
   pub readonly order: Order,
   pub readonly tickets: Map<Name, Ticket>,
@@ -26,19 +26,22 @@ pub type Tracked {
 
   claim every method { identical(@order, old @order) and @time == old @time }
   claim every method except [change] { @last_change == old @last_change }
-  claim every method except [change, reprint] { @number == old @number }
+  claim every method except [change, reprint] { @turn == old @turn }
 
   // The slips come to exactly what the guests want now.
   claim every method {
     if (old self).adds_up() { @adds_up() }
   }
 
-pub Tracked is Json { is_saved = true }
+pub Tracked is Json {
+  is_saved = true
+  turn as "number"
+}
 
 // `sent_before` has the printers that may have printed a station's ticket already.
 pub fn Tracked.new(
   take order: Order,
-  number: Size,
+  turn: Size,
   time: Str,
   sent_before: Map<Name, List<Name>> = Map(),
 ) -> Tracked {
@@ -52,7 +55,7 @@ pub fn Tracked.new(
   tickets =
     Map.of(order.stations(), station => { (station, Ticket.new(sent_before.get(station) else [])) })
 
-  Tracked { number, time, order, tickets }
+  Tracked { turn, time, order, tickets }
 }
 
 // The dishes of the order as it was last changed.
@@ -113,8 +116,8 @@ pub fn Tracked.change(edit self, change: Change, turn: Size, time: Str) {
     tickets[station] = @changed_ticket(station, change, stamp)
   }
 
-  // Numbers start again when the keeper does, so a finished order's may no longer be in sequence.
-  if @is_settled() { @number = turn }
+  // Turns start again when the keeper does, so a finished order's may no longer be in sequence.
+  if @is_settled() { @turn = turn }
   @tickets = tickets
   @last_change = change
 }
@@ -135,13 +138,13 @@ pub fn Tracked.has_dishes_for(self, station: Name) -> Bool {
   @dishes().any(dish => dish.station == station)
 }
 
-// As in `change`, `turn` comes after every other, and a finished order takes it as its number.
+// As in `change`, `turn` comes after every other, and a finished order takes it as its own.
 pub fn Tracked.reprint(edit self, station: Name, turn: Size) {
   proved require @has_dishes_for(station)
   claim @differs_only_at(old self, station)
     and @tickets[station].adds_copy((old @tickets)[station], turn)
 
-  if @is_settled() { @number = turn }
+  if @is_settled() { @turn = turn }
 
   // allow(slow-guard): it reads one station's voids and adds, and the save that follows reads all.
   @tickets[station].reprint(turn)
@@ -152,14 +155,14 @@ pub fn Tracked.turn_of(self, ticket: Ticket, kind: Kind) -> Size {
   require ticket.has_slip(kind)
 
   match kind {
-    :original | :cancellation => @number
+    :original | :cancellation => @turn
     :reprint => ticket.waiting_copy()?.turn else panic("a copy is waiting")
     :amendment(at) => ticket.amendments[at].stamp.turn
   }
 }
 
 pub fn Tracked.last_turn(self) -> Size {
-  var last = @number
+  var last = @turn
   for _, ticket in @tickets {
     if ticket.waiting_copy() is some(waiting) { last = max(last, waiting.turn) }
     for each in ticket.amendments { last = max(last, each.stamp.turn) }
