@@ -49,7 +49,7 @@ pub fn open(take store: Store, take routes: Routes) -> Desk {
   claim if succeeds {
     last Store.open_orders returned saved
       and result.kitchen.holds_unsettled(saved.whole)
-      and result.kitchen.damaged == saved.damaged
+      and result.kitchen.missing_orders == saved.damaged
       and result.kitchen.warned.is_empty()
   }
 
@@ -81,12 +81,12 @@ pub fn Desk.place(edit self, order: Order, time: Str) -> Answer {
         and every _, ticket in added.tickets { ticket.is_new() })
   }
 
-  // If its id was found damaged, each ticket is saved as sent to every printer that its station may
-  // use, and only then is the damage forgotten. Any other new order's tickets are unsent.
-  claim before Kitchen.add(_, _) { Store.was_damaged(_, order.id) returned _ }
-  claim if succeeds and last Store.was_damaged returned was_damaged {
+  // If its id has a tombstone, each ticket is saved as sent to every printer that its station may
+  // use, and only then is the tombstone removed. Any other new order's tickets are unsent.
+  claim before Kitchen.add(_, _) { Store.has_tombstone(_, order.id) returned _ }
+  claim if succeeds and last Store.has_tombstone returned has_tombstone {
     @kitchen.orders.get(order.id) is some(added) and every name, ticket in added.tickets {
-      if was_damaged {
+      if has_tombstone {
         @kitchen.routes.stations.get(name) is some(station)
           and ticket.sent_to.first() == station.printer
           and every neighbor in station.neighbors { ticket.sent_to.has(neighbor) }
@@ -96,10 +96,10 @@ pub fn Desk.place(edit self, order: Order, time: Str) -> Answer {
     }
   }
 
-  claim before Store.forget_damage(_, forgotten) { forgotten == order.id and Store.save returned _ }
+  claim before Store.remove_tombstone(_, removed) { removed == order.id and Store.save returned _ }
 
   // A new order is only refused for a station that the kitchen doesn't have.
-  claim if succeeds and Desk.find(id: order.id) returned none and Store.was_damaged never failed {
+  claim if succeeds and Desk.find(id: order.id) returned none and Store.has_tombstone never failed {
     (result is :done(_)) == order.dishes.all(dish => @kitchen.routes.stations.has(dish.station))
   }
 
@@ -115,12 +115,12 @@ pub fn Desk.place(edit self, order: Order, time: Str) -> Answer {
   if @unknown_station(order) is some(name) { return no_such_station(name) }
 
   // The record of where a damaged order had printed is lost, so it may have printed anywhere.
-  was_damaged = @store.was_damaged(id) catch e { return :refused("{e}") }
-  sent_before = if was_damaged { @kitchen.routes.printers_by_station() } else { Map() }
+  has_tombstone = @store.has_tombstone(id) catch e { return :refused("{e}") }
+  sent_before = if has_tombstone { @kitchen.routes.printers_by_station() } else { Map() }
   @kitchen.add(Tracked.new(order, @next_turn, time, sent_before))
   @next_turn += 1
   @save(id)
-  if was_damaged { @store.forget_damage(id) }
+  if has_tombstone { @store.remove_tombstone(id) }
   :done("order {id} is accepted{allergy_warnings(order)}")
 }
 
@@ -218,8 +218,8 @@ pub fn Desk.cancel(edit self, id: Name) -> Answer {
 
 // Cooks may have a damaged order's tickets, but only the till can say what was on them.
 fn Desk.nothing_to_cancel(self, id: Name) -> Answer {
-  was_damaged = @store.was_damaged(id) catch e { return :refused("{e}") }
-  if not was_damaged { return no_such_order(id) }
+  has_tombstone = @store.has_tombstone(id) catch e { return :refused("{e}") }
+  if not has_tombstone { return no_such_order(id) }
   :refused("order {id} was damaged: send it again, then cancel it")
 }
 
@@ -262,14 +262,14 @@ pub fn Desk.reprint(edit self, id: Name, station: Name) -> Answer {
 }
 
 pub fn Desk.kitchen_status(self) -> Answer {
-  :done(status.of_kitchen(@kitchen, @still_damaged() catch e { return :refused("{e}") }))
+  :done(status.of_kitchen(@kitchen, @damaged_files() catch e { return :refused("{e}") }))
 }
 
-// Once a damaged file is removed, a new order may take its id.
-fn Desk.still_damaged(self) -> List<Name> {
-  if @kitchen.damaged.is_empty() { return [] }
+// The missing orders whose files are still there. Once one is removed, a new order may take its id.
+fn Desk.damaged_files(self) -> List<Name> {
+  if @kitchen.missing_orders.is_empty() { return [] }
   on_disk = Set.of(@store.open_ids())
-  @kitchen.damaged.filter(id => on_disk.has(id) and not @kitchen.orders.has(id))
+  @kitchen.missing_orders.filter(id => on_disk.has(id) and not @kitchen.orders.has(id))
 }
 
 pub fn Desk.status_of(self, id: Name) -> Answer {
@@ -277,23 +277,24 @@ pub fn Desk.status_of(self, id: Name) -> Answer {
   :done(status.of_order(known))
 }
 
+// It changes no order, but the store leaves a tombstone for a damaged file.
 fn Desk.find(self, id: Name) -> Tracked? {
   claim if succeeds and result is some(known) { known.order.id == id }
   claim if @kitchen.orders.has(id) {
     succeeds and identical(result, @kitchen.orders.get(id))
   } else {
-    fails or (last Store.find(_, id) returned found and identical(found, result))
+    fails or (last Store.find_or_leave_tombstone(_, id) returned found and identical(found, result))
   }
 
   if @kitchen.orders.get(id) is some(known) { return known }
 
   // A damaged file may read well by now, or under another spelling on a disk that ignores case. But
   // its order wasn't taken up, so it wouldn't print, and a cancellation would replace the file.
-  if @kitchen.damaged.any(other => other.equals_no_case_ascii(id)) and @store.has_open(id) {
+  if @kitchen.missing_orders.any(other => other.equals_no_case_ascii(id)) and @store.has_open(id) {
     fail Damaged { id }
   }
 
-  @store.find(id)
+  @store.find_or_leave_tombstone(id)
 }
 
 fn no_such_order(id: Name) -> Answer { :refused("there's no order {id}") }

@@ -8,13 +8,14 @@ import ./tracked { Tracked }
 
 pub type Job = missing_orders | notice(Notice) | for_order(id: Name, station: Name, kind: Kind)
 
-// `orders` is oldest first. `printing` has the job of each printer that's busy. `damaged` has the
-// orders that couldn't be read at startup, and `warned` the printers that have named them since.
+// `orders` is oldest first. `printing` has the job of each printer that's busy. `missing_orders`
+// are those whose files were damaged at startup, and `warned` has the printers that have named
+// them.
 pub type Kitchen {
   pub readonly routes: Routes,
   pub readonly orders: Map<Name, Tracked> = Map(),
   pub readonly printing: Map<Name, Job> = Map(),
-  pub readonly damaged: List<Name>,
+  pub readonly missing_orders: List<Name>,
   pub readonly warned: List<Name> = [],
 }
   claim every id, tracked in @orders { tracked.order.id == id }
@@ -39,8 +40,8 @@ pub type Kitchen {
   claim every method except [pass_test] { @routes.trusts_no_more_than(old @routes) }
   claim every method except [finish_job] { @routes.posts_no_more_than(old @routes) }
 
-  // No damaged order is forgotten, and a printer has only named them once it confirms that.
-  claim every method { @damaged == old @damaged }
+  // No missing order is forgotten, and a printer has only named them once it confirms that.
+  claim every method { @missing_orders == old @missing_orders }
   claim every method except [finish_job] { @warned == old @warned }
 
 spec fn Kitchen.has_confirmations_of(self, was: Kitchen) -> Bool {
@@ -92,8 +93,8 @@ pub proof fn work_stays_with_its_notice(kitchen: Kitchen, station: Name, neighbo
   }
 }
 
-pub fn Kitchen.new(take routes: Routes, take damaged: List<Name>) -> Kitchen {
-  Kitchen { routes, damaged }
+pub fn Kitchen.new(take routes: Routes, take missing_orders: List<Name>) -> Kitchen {
+  Kitchen { routes, missing_orders }
 }
 
 pub fn Kitchen.add(edit self, take tracked: Tracked) {
@@ -213,16 +214,16 @@ pub fn Kitchen.start_job(edit self, printer: Name) -> (Job, Slip)? {
     }
   }
 
-  // Until a printer has named the damaged orders, it's given that slip and no other.
+  // Until a printer has named the missing orders, it's given that slip and no other.
   claim if result is some((job, slip)) {
-    (job is :missing_orders) == not (@damaged.is_empty() or @warned.has(printer))
+    (job is :missing_orders) == not (@missing_orders.is_empty() or @warned.has(printer))
       and (job is :missing_orders) == (slip is :missing_orders(_))
-      and if slip is :missing_orders(ids) { ids == @damaged }
+      and if slip is :missing_orders(ids) { ids == @missing_orders }
   }
 
   // A working printer never stands idle while there's something for it to print.
   claim if result is none and @routes.health(printer) is :working and not @printing.has(printer) {
-    (@damaged.is_empty() or @warned.has(printer))
+    (@missing_orders.is_empty() or @warned.has(printer))
       and @owes_no_cancellation(printer)
       and @routes.serves_all_routed_to(printer)
       and @leaves_no_ticket_waiting(printer)
@@ -235,7 +236,7 @@ pub fn Kitchen.start_job(edit self, printer: Name) -> (Job, Slip)? {
   if job is :notice(:moved_here(station)) { @routes.appoint(station, printer) }
   @printing[printer] = job
   slip = match job {
-    :missing_orders => Slip.missing_orders(@damaged)
+    :missing_orders => Slip.missing_orders(@missing_orders)
     :notice(:moved_here(station)) => Slip.moved_here(station, @reason_for_move(station))
     :notice(:moved_away(station, to)) => Slip.moved_away(station, to)
     :for_order(id, station, kind) => @orders[id].send(station, kind, printer)
@@ -309,7 +310,7 @@ fn Kitchen.is_printing(self, job: Job) -> Bool { @printing.any((_, other) => oth
 fn Kitchen.next_job(self, printer: Name) -> Job? {
   claim if result is some(job) { @is_needed(job, printer) }
   claim if result is some(:notice(:moved_here(station))) { @routes.moves_to(station, printer) }
-  claim (result == :missing_orders) == not (@damaged.is_empty() or @warned.has(printer))
+  claim (result == :missing_orders) == not (@missing_orders.is_empty() or @warned.has(printer))
   claim if result is none {
     @owes_no_cancellation(printer)
       and @routes.serves_all_routed_to(printer)
@@ -318,7 +319,7 @@ fn Kitchen.next_job(self, printer: Name) -> Job? {
       and @leaves_no_copy_waiting(printer)
   }
 
-  if not @damaged.is_empty() and not @warned.has(printer) { return :missing_orders }
+  if not @missing_orders.is_empty() and not @warned.has(printer) { return :missing_orders }
   if @routes.notice_due(printer) is some(notice) { return :notice(notice) }
   served = @routes.stations.keys().filter(station => @routes.serves(printer, station))
   @most_urgent(printer, served)

@@ -7,7 +7,7 @@ fn working() -> Kitchen {
       ("grill", Station { printer: "grill", neighbors: ["fry", "expo"] }),
       ("fry", Station { printer: "fry" }),
     ])),
-    damaged: [],
+    missing_orders: [],
   )
 
   for printer in ["grill", "fry", "expo"] { kitchen.pass_test(printer) }

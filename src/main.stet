@@ -30,8 +30,8 @@ claim never uses calls.pass_test except [attendant.attend]
 // Only the call that's proved to wait until an order is settled can put its file away.
 claim never uses Store.close except [Desk.close_if_settled]
 
-// An order's damage is only forgotten by the call that's proved to save it as a possible repeat.
-claim never uses Store.forget_damage except [Desk.place]
+// A tombstone is only removed by the call that's proved to save its order as a possible repeat.
+claim never uses Store.remove_tombstone except [Desk.place]
 
 // Keeps order tickets reaching cooks when kitchen printers fail.
 data Options {

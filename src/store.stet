@@ -1,6 +1,6 @@
 // The orders on the disk, one to a file. Those with something left to print are in open/. The rest
-// are in closed/, where they're only read if a till names one. An empty file in damaged/ stands for
-// an order whose record was found damaged, and outlasts that record.
+// are in closed/, where they're only read if a till names one. A tombstone, which is an empty
+// file in damaged/, stands for an order whose record was found damaged, and outlasts that record.
 import io
 import json
 import ./order { Name }
@@ -60,7 +60,7 @@ pub data OpenOrders { whole: List<Tracked>, damaged: List<Name> }
 
 pub fn Store.open_orders(self) -> OpenOrders {
   claim if succeeds {
-    last Store.remember_damage(_, ids) returned _ and every id in result.damaged { ids.has(id) }
+    last Store.leave_tombstones(_, ids) returned _ and every id in result.damaged { ids.has(id) }
   }
 
   var whole = List<Tracked>(), damaged = List<Name>()
@@ -74,7 +74,7 @@ pub fn Store.open_orders(self) -> OpenOrders {
     whole.push(tracked)
   }
 
-  @remember_damage(damaged)
+  @leave_tombstones(damaged)
   OpenOrders { whole: whole.sorted_by(tracked => tracked.turn), damaged: damaged.sorted() }
 }
 
@@ -86,10 +86,11 @@ pub fn Store.open_ids(self) -> List<Name> {
 // Whether a save under this id would replace a file.
 pub fn Store.has_open(self, id: Name) -> Bool { io.exists("{@folder}/open/{id}.json") }
 
-// Returns none only if a save under this id would replace no file, in either folder.
-pub fn Store.find(self, id: Name) -> Tracked? {
+// Returns none only if a save under this id would replace no file, in either folder. If the
+// order's file is damaged, it writes a tombstone to the disk before it fails.
+pub fn Store.find_or_leave_tombstone(self, id: Name) -> Tracked? {
   (@find_in("open", id) else @find_in("closed", id)) catch Damaged(damaged) {
-    @remember_damage([id])
+    @leave_tombstones([id])
     fail damaged
   }
 }
@@ -107,7 +108,7 @@ fn read(file: Path, id: Name) -> Tracked {
 }
 
 // This comes before anyone is told of the damage, since they'll then remove the record.
-fn Store.remember_damage(self, ids: [Name]) {
+fn Store.leave_tombstones(self, ids: [Name]) {
   if ids.is_empty() { return }
   io.make_folders("{@folder}/damaged")
 
@@ -121,6 +122,6 @@ fn Store.remember_damage(self, ids: [Name]) {
 }
 
 // Whether an order with this id was found damaged, and hasn't been accepted anew since.
-pub fn Store.was_damaged(self, id: Name) -> Bool { io.exists("{@folder}/damaged/{id}") }
+pub fn Store.has_tombstone(self, id: Name) -> Bool { io.exists("{@folder}/damaged/{id}") }
 
-pub fn Store.forget_damage(self, id: Name) { io.remove("{@folder}/damaged/{id}") }
+pub fn Store.remove_tombstone(self, id: Name) { io.remove("{@folder}/damaged/{id}") }

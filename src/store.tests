@@ -19,19 +19,20 @@ test "a closed order can be found, and reopened" {
   store.save(tracked)
   store.close("1")
   expect store.open_orders() == OpenOrders { whole: [], damaged: [] }
-  expect store.find("1") == tracked and store.find("2") is none
+  expect store.find_or_leave_tombstone("1") == tracked
+    and store.find_or_leave_tombstone("2") is none
 
   tracked.cancel()
   store.save(tracked)
   store.close("1")
-  expect store.find("1") == tracked
+  expect store.find_or_leave_tombstone("1") == tracked
 }
 
 test "a damaged order isn't taken for a missing one" {
   store = open("saved")
   for part in ["closed", "open"] {
     io.save("saved/{part}/1.json", `{"number":`)
-    expect store.find("1") fails Damaged { id: "1" }
+    expect store.find_or_leave_tombstone("1") fails Damaged { id: "1" }
   }
 
   expect store.open_orders() == OpenOrders { whole: [], damaged: ["1"] }
@@ -75,7 +76,7 @@ test "a file that's cut or garbled anywhere is damaged, unless the keeper could 
     for ending in [List<u8>(), concat(["x", whole[at + 1..]]), [u8(0xff)] + whole[at + 1..]] {
       contents = whole[..at] + ending
       io.save("saved/open/1.json", contents)
-      found = store.find("1") catch Damaged(_) { continue }
+      found = store.find_or_leave_tombstone("1") catch Damaged(_) { continue }
       expect found is some(record) and json.encode(record).bytes == contents
     }
   }
@@ -86,7 +87,7 @@ test "an order is put away even if the folder goes again as soon as it's made" {
   store.save(burger("1", 0))
   for _ in 0..3 { Fs.rename.answer_next(:failed(:missing)) }
   store.close("1")
-  expect store.open_ids().is_empty() and store.find("1") == burger("1", 0)
+  expect store.open_ids().is_empty() and store.find_or_leave_tombstone("1") == burger("1", 0)
   expect store.close("1") fails io.Error { reason: :missing, .. }
 }
 
@@ -110,7 +111,7 @@ test "an order that was saved before there were changes reads as it did" {
     record_from_before_changes.replace(`canceled":false`, "canceled\":{is_canceled}"),
   )
 
-  expect store.find("42") == tracked
+  expect store.find_or_leave_tombstone("42") == tracked
 }
 
 const record_from_before_reprints = `{"number":1,"time":"Thu 7 Jan 15:45","order":{"id":"42",`
@@ -134,7 +135,7 @@ test "an order that was saved before there were reprints reads as it did" {
 
   store = open("saved")
   io.save("saved/closed/42.json", record_from_before_reprints)
-  expect store.find("42") == tracked and tracked.is_settled()
+  expect store.find_or_leave_tombstone("42") == tracked and tracked.is_settled()
 }
 
 test "a copy that an older keeper left waiting lists the order as it stands" {
@@ -144,7 +145,7 @@ test "a copy that an older keeper left waiting lists the order as it stands" {
     record_from_before_reprints.replace(`"amendments"`, `"copy_turn":2,"amendments"`),
   )
 
-  var tracked = store.find("42") else panic("the order was saved")
+  var tracked = store.find_or_leave_tombstone("42") else panic("the order was saved")
   expect tracked.send("grill", :reprint, "grill") is :ticket(chit)
     and chit.change == 1
     and chit.dishes.map(dish => dish.quantity) == [1]
@@ -174,7 +175,7 @@ test "an order with a waiting copy is saved and read in the form that it always 
   store = open("saved")
   store.save(tracked)
   expect io.read_text("saved/open/42.json") == record_with_waiting_copy
-  expect store.find("42") == tracked
+  expect store.find_or_leave_tombstone("42") == tracked
 }
 
 test "damage is on record through a power cut as soon as it's reported, and isn't reported before" {
@@ -182,16 +183,16 @@ test "damage is on record through a power cut as soon as it's reported, and isn'
   store = open("saved")
   io.save("saved/{part}/1.json", "")
   io.save("saved/damaged", "a file, where the folder should be")
-  expect store.find("1") fails io.Error { .. }
+  expect store.find_or_leave_tombstone("1") fails io.Error { .. }
   if part == "open" { expect store.open_orders() fails io.Error { .. } }
 
   io.remove("saved/damaged")
   if part == "open" {
     expect store.open_orders().damaged == ["1"]
   } else {
-    expect store.find("1") fails Damaged { id: "1" }
+    expect store.find_or_leave_tombstone("1") fails Damaged { id: "1" }
   }
 
   Disk.restart(each(0..9))
-  expect store.was_damaged("1") and not store.was_damaged("2")
+  expect store.has_tombstone("1") and not store.has_tombstone("2")
 }
