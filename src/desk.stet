@@ -22,7 +22,7 @@ pub Answer is Json
 pub type Desk { pub readonly kitchen: Kitchen, store: Store, next_turn: Size = 0 }
   // No call returns with a change to an order that's only in memory. An order that leaves memory
   // was saved with nothing left to print.
-  claim every method except [save, close_if_settled] {
+  claim every method except [update, save, close_if_settled] {
     if succeeds {
       every id, tracked in @kitchen.orders {
         identical((old @kitchen).orders.get(id), some(tracked)) or has_saved(tracked)
@@ -30,7 +30,7 @@ pub type Desk { pub readonly kitchen: Kitchen, store: Store, next_turn: Size = 0
     }
   }
 
-  claim every method except [save, close_if_settled] {
+  claim every method except [update, save, close_if_settled] {
     if succeeds {
       every id, _ in (old @kitchen).orders { @kitchen.orders.has(id) or has_saved_as_settled(id) }
     }
@@ -117,8 +117,8 @@ pub fn Desk.place(edit self, order: Order, time: Str) -> Answer {
   // The record of where a damaged order had printed is lost, so it may have printed anywhere.
   has_tombstone = @store.has_tombstone(id) catch e { return :refused("{e}") }
   sent_before = if has_tombstone { @kitchen.routes.printers_by_station() } else { Map() }
-  @kitchen.add(Tracked.new(order, @next_turn, time, sent_before))
-  @next_turn += 1
+  turn = @take_turn()
+  @kitchen.add(Tracked.new(order, turn, time, sent_before))
   @save(id)
   if has_tombstone { @store.remove_tombstone(id) }
   :done("order {id} is accepted{allergy_warnings(order)}")
@@ -156,7 +156,7 @@ pub fn Desk.change(edit self, change: Change, time: Str) -> Answer {
   }
 
   id = change.id
-  known = (@find(id) catch e { return :refused("{e}") }) else return no_such_order(id)
+  known = @look_up(id) catch e { return e.refusal(id) }
   if known.is_canceled() { return :refused("order {id} has been canceled") }
   subject = "change {change.change} to order {id}"
   wanted = change.order()
@@ -173,10 +173,8 @@ pub fn Desk.change(edit self, change: Change, time: Str) -> Answer {
   }
 
   if @unknown_station(wanted) is some(name) { return no_such_station(name) }
-  if not @kitchen.orders.has(id) { @kitchen.add(known) }
-  @kitchen.change(change, @next_turn, time)
-  @next_turn += 1
-  @save(id)
+  turn = @take_turn()
+  @update(known, (edit kitchen) => kitchen.change(change, turn, time))
   :done("{subject} is accepted{allergy_warnings(wanted)}")
 }
 
@@ -208,18 +206,19 @@ pub fn Desk.cancel(edit self, id: Name) -> Answer {
 
   claim @kitchen.keeps_other_orders(old @kitchen, id)
 
-  known = (@find(id) catch e { return :refused("{e}") }) else return @nothing_to_cancel(id)
+  known = @look_up(id) catch e {
+    return if e is :unknown { @nothing_to_cancel(id) } else { e.refusal(id) }
+  }
+
   if known.is_canceled() { return :done("order {id} was already canceled") }
-  if not @kitchen.orders.has(id) { @kitchen.add(known) }
-  @kitchen.cancel(id)
-  @save(id)
+  @update(known, (edit kitchen) => kitchen.cancel(id))
   :done("order {id} is canceled")
 }
 
 // Cooks may have a damaged order's tickets, but only the till can say what was on them.
 fn Desk.nothing_to_cancel(self, id: Name) -> Answer {
   has_tombstone = @store.has_tombstone(id) catch e { return :refused("{e}") }
-  if not has_tombstone { return no_such_order(id) }
+  if not has_tombstone { return NotFound.unknown.refusal(id) }
   :refused("order {id} was damaged: send it again, then cancel it")
 }
 
@@ -251,13 +250,11 @@ pub fn Desk.reprint(edit self, id: Name, station: Name) -> Answer {
     identical(@kitchen, old @kitchen) and Store.save never called
   }
 
-  known = (@find(id) catch e { return :refused("{e}") }) else return no_such_order(id)
+  known = @look_up(id) catch e { return e.refusal(id) }
   if known.is_canceled() { return :refused("order {id} has been canceled") }
   if not known.has_dishes_for(station) { return :refused("order {id} has no ticket for {station}") }
-  if not @kitchen.orders.has(id) { @kitchen.add(known) }
-  @kitchen.reprint(id, station, @next_turn)
-  @next_turn += 1
-  @save(id)
+  turn = @take_turn()
+  @update(known, (edit kitchen) => kitchen.reprint(id, station, turn))
   :done("reprint of order {id} for {station} is accepted")
 }
 
@@ -273,8 +270,23 @@ fn Desk.damaged_files(self) -> List<Name> {
 }
 
 pub fn Desk.status_of(self, id: Name) -> Answer {
-  known = (@find(id) catch e { return :refused("{e}") }) else return no_such_order(id)
+  known = @look_up(id) catch e { return e.refusal(id) }
   :done(status.of_order(known))
+}
+
+type NotFound = unknown | unreadable(reason: Text)
+
+fn NotFound.refusal(self, id: Name) -> Answer {
+  match self {
+    :unknown => :refused("there's no order {id}")
+    :unreadable(reason) => :refused(reason)
+  }
+}
+
+// Returns the order that a till has named. A record that can't be read only holds up that order, so
+// unlike a failed save, it ends in a refusal.
+fn Desk.look_up(self, id: Name) -> Tracked {
+  (@find(id) catch e { fail NotFound.unreadable("{e}") }) else fail NotFound.unknown
 }
 
 // It changes no order, but the store leaves a tombstone for a damaged file.
@@ -296,8 +308,6 @@ fn Desk.find(self, id: Name) -> Tracked? {
 
   @store.find_or_leave_tombstone(id)
 }
-
-fn no_such_order(id: Name) -> Answer { :refused("there's no order {id}") }
 
 // Returns what a printer should print next, which it then has to confirm or fail.
 pub fn Desk.next_slip(edit self, printer: Name) -> Slip? {
@@ -339,6 +349,19 @@ pub fn Desk.report_fault(edit self, printer: Name, fault: Fault) {
   }
 
   @kitchen.report_fault(printer, fault)
+}
+
+fn Desk.take_turn(edit self) -> Size {
+  @next_turn += 1
+  @next_turn - 1
+}
+
+// Reopens the order if it had finished, applies `alter`, and saves it.
+inline fn Desk.update(edit self, take known: Tracked, alter: fn(edit Kitchen)) {
+  id = copy known.order.id
+  if not @kitchen.orders.has(id) { @kitchen.add(known) }
+  alter(edit @kitchen)
+  @save(id)
 }
 
 fn Desk.save(edit self, id: Name) {
