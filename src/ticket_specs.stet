@@ -63,9 +63,20 @@ pub spec fn Ticket.remembers_sends_of(self, was: Ticket) -> Bool {
 }
 
 // Whether this is `was` with the ticket or one copy still to print, and no other change. A copy
-// that was waiting keeps its turn.
+// that was waiting keeps its turn. It names each field, since a Ticket that was built just to
+// compare might break the type's claims, and a proof would then have to assume that it didn't.
 pub spec fn Ticket.adds_copy(self, was: Ticket, turn: Size) -> Bool {
-  self == Ticket { ..was, copy_turn: @copy_turn }
+  @original == was.original
+    and @sent_to == was.sent_to
+    and @printed_at == was.printed_at
+    and @copy_snapshot == was.copy_snapshot
+    and @copies_sent_to == was.copies_sent_to
+    and @copies_printed_at == was.copies_printed_at
+    and @amendments == was.amendments
+    and @is_canceled == was.is_canceled
+    and @cancellation_sent_to == was.cancellation_sent_to
+    and @cancellation_printed_at == was.cancellation_printed_at
+    and @cook_saw_cancellation == was.cook_saw_cancellation
     and if was.is_waiting() {
       @copy_turn == was.copy_turn
     } else {
