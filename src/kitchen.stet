@@ -20,7 +20,7 @@ pub type Kitchen {
 }
   claim every id, tracked in @orders { tracked.order.id == id }
   claim every printer, job in @printing {
-    if job is :notice(:moved_here(station)) { @routes.stand_ins.get(station) == printer }
+    if job is :notice(:moved_here(station)) { @routes.stand_ins.get(station)?.printer == printer }
   }
 
   // A ticket stays unconfirmed until its printer confirms it.

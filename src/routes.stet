@@ -23,20 +23,19 @@ pub type Health = unchecked | working | failed(Fault)
 // A slip that tells the cooks at a neighbor that a station's work has come or gone.
 pub type Notice = moved_here(station: Name) | moved_away(station: Name, to: Name)
 
+// The neighbor that was sent a station's notice. It `is_posted` once it has confirmed that.
+pub data StandIn { printer: Name, is_posted: Bool = false }
+
 pub type Routes {
   pub readonly stations: Map<Name, Station>,
   reports: Map<Name, Health> = Map(),
-  // The station and printer of each `moved_here` notice that has printed and still stands.
-  posted: List<(Name, Name)> = [],
-  // The neighbor that was sent a station's notice, until it fails or has printed that the work
-  // left.
-  pub readonly stand_ins: Map<Name, Name> = Map(),
+  // A station has its stand-in until that fails, or has printed that the work left.
+  pub readonly stand_ins: Map<Name, StandIn> = Map(),
 }
-  claim every notice in @posted { @stand_ins.get(notice.0) == notice.1 }
-  claim every name, printer in @stand_ins {
-    @reports.get(printer) == :working
+  claim every name, stand_in in @stand_ins {
+    @reports.get(stand_in.printer) == :working
       and @stations.get(name) is some(station)
-      and station.neighbors.has(printer)
+      and station.neighbors.has(stand_in.printer)
   }
 
   claim every method except [pass_test] { @trusts_no_more_than(old self) }
@@ -49,7 +48,9 @@ pub spec fn Routes.trusts_no_more_than(self, was: Routes) -> Bool {
 }
 
 pub spec fn Routes.posts_no_more_than(self, was: Routes) -> Bool {
-  every notice in @posted { was.posted.has(notice) }
+  every station, stand_in in @stand_ins {
+    if stand_in.is_posted { was.stand_ins.get(station) == stand_in }
+  }
 }
 
 // Whether the only change to the notices on record is that `printer` has printed this one.
@@ -58,14 +59,16 @@ pub spec fn Routes.adds_notice(self, was: Routes, notice: Notice, printer: Name)
     :moved_here(name) | :moved_away(name, _) => name
   }
 
-  @is_posted(station, printer) == (notice is :moved_here(_))
-    and every other in @posted + was.posted {
-      other == (station, printer) or @posted.has(other) == was.posted.has(other)
+  @is_posted(station, printer) == (notice is :moved_here(_)) and every other: Name {
+    every neighbor: Name {
+      (other, neighbor) == (station, printer)
+        or @is_posted(other, neighbor) == was.is_posted(other, neighbor)
     }
+  }
 }
 
 pub fn Routes.new(take stations: Map<Name, Station>) -> Routes {
-  claim result.posted.is_empty() and every printer: Name { result.health(printer) is :unchecked }
+  claim result.stand_ins.is_empty() and every printer: Name { result.health(printer) is :unchecked }
 
   Routes { stations }
 }
@@ -84,8 +87,9 @@ pub fn Routes.printers_by_station(self) -> Map<Name, List<Name>> {
 
 pub fn Routes.health(self, printer: Name) -> Health { @reports.get(printer) else :unchecked }
 
+// Whether `printer` has printed the station's `moved_here` notice, and that still stands.
 pub fn Routes.is_posted(self, station: Name, printer: Name) -> Bool {
-  @posted.has((station, printer))
+  @stand_ins.get(station) is some(stand_in) and stand_in.is_posted and stand_in.printer == printer
 }
 
 pub fn Routes.pass_test(edit self, printer: Name) {
@@ -103,8 +107,7 @@ pub fn Routes.report_fault(edit self, printer: Name, fault: Fault) {
   @reports[printer] = :failed(fault)
 
   // The cooks will have stopped watching it, so it needs new notices if it comes back.
-  @posted.retain(notice => notice.1 != printer)
-  @stand_ins.retain((_, neighbor) => neighbor != printer)
+  @stand_ins.retain((_, stand_in) => stand_in.printer != printer)
 }
 
 // Returns where the station's work goes, or none if it has to wait.
@@ -132,7 +135,8 @@ pub fn Routes.printer_for(self, name: Name) -> Name? {
 
 // A neighbor that has the work keeps it, so that the cook isn't sent from one to another.
 fn Routes.stand_in(self, name: Name, station: Station) -> Name? {
-  @stand_ins.get(name) else station.neighbors.first_where(neighbor => not @has_failed(neighbor))
+  @stand_ins.get(name)?.printer
+    else station.neighbors.first_where(neighbor => not @has_failed(neighbor))
 }
 
 fn Routes.has_failed(self, printer: Name) -> Bool { @health(printer) is :failed(_) }
@@ -185,18 +189,17 @@ pub spec fn Routes.moves_to(self, name: Name, neighbor: Name) -> Bool {
 pub fn Routes.appoint(edit self, station: Name, neighbor: Name) {
   proved require @moves_to(station, neighbor)
 
-  @stand_ins[station] = neighbor
+  if not @stand_ins.has(station) { @stand_ins[station] = StandIn { printer: neighbor } }
 }
 
 pub fn Routes.confirm(edit self, notice: Notice, printer: Name) {
-  proved require if notice is :moved_here(station) { @stand_ins.get(station) == printer }
+  proved require if notice is :moved_here(station) { @stand_ins.get(station)?.printer == printer }
   claim @adds_notice(old self, notice, printer)
 
   match notice {
-    :moved_here(station) => @posted.push_unique((station, printer))
-    :moved_away(station, _) => {
-      @posted.retain(each => each != (station, printer))
-      if @stand_ins.get(station) == printer { @stand_ins.swap_remove(station) }
+    :moved_here(station) => @stand_ins[station] = StandIn { printer, is_posted: true }
+    :moved_away(station, _) => if @stand_ins.get(station)?.printer == printer {
+      @stand_ins.swap_remove(station)
     }
   }
 }
