@@ -216,19 +216,14 @@ pub fn Kitchen.start_job(edit self, printer: Name) -> (Job, Slip)? {
 
   // Until a printer has named the missing orders, it's given that slip and no other.
   claim if result is some((job, slip)) {
-    (job is :missing_orders) == not (@missing_orders.is_empty() or @warned.has(printer))
+    (job is :missing_orders) == @owes_missing_orders(printer)
       and (job is :missing_orders) == (slip is :missing_orders(_))
       and if slip is :missing_orders(ids) { ids == @missing_orders }
   }
 
   // A working printer never stands idle while there's something for it to print.
   claim if result is none and @routes.health(printer) is :working and not @printing.has(printer) {
-    (@missing_orders.is_empty() or @warned.has(printer))
-      and @owes_no_cancellation(printer)
-      and @routes.serves_all_routed_to(printer)
-      and @leaves_no_ticket_waiting(printer)
-      and @leaves_no_amendment_waiting(printer)
-      and @leaves_no_copy_waiting(printer)
+    @has_nothing_for(printer)
   }
 
   if @routes.health(printer) is not :working or @printing.has(printer) { return none }
@@ -261,6 +256,21 @@ spec fn Kitchen.is_needed(self, job: Job, printer: Name) -> Bool {
         :cancellation => true
       }
   }
+}
+
+// Whether `printer` has yet to name the missing orders.
+spec fn Kitchen.owes_missing_orders(self, printer: Name) -> Bool {
+  not @missing_orders.is_empty() and not @warned.has(printer)
+}
+
+// Whether `printer` may stand idle.
+spec fn Kitchen.has_nothing_for(self, printer: Name) -> Bool {
+  not @owes_missing_orders(printer)
+    and @owes_no_cancellation(printer)
+    and @routes.serves_all_routed_to(printer)
+    and @leaves_no_ticket_waiting(printer)
+    and @leaves_no_amendment_waiting(printer)
+    and @leaves_no_copy_waiting(printer)
 }
 
 spec fn Kitchen.owes_no_cancellation(self, printer: Name) -> Bool {
@@ -310,14 +320,8 @@ fn Kitchen.is_printing(self, job: Job) -> Bool { @printing.any((_, other) => oth
 fn Kitchen.next_job(self, printer: Name) -> Job? {
   claim if result is some(job) { @is_needed(job, printer) }
   claim if result is some(:notice(:moved_here(station))) { @routes.moves_to(station, printer) }
-  claim (result == :missing_orders) == not (@missing_orders.is_empty() or @warned.has(printer))
-  claim if result is none {
-    @owes_no_cancellation(printer)
-      and @routes.serves_all_routed_to(printer)
-      and @leaves_no_ticket_waiting(printer)
-      and @leaves_no_amendment_waiting(printer)
-      and @leaves_no_copy_waiting(printer)
-  }
+  claim (result == :missing_orders) == @owes_missing_orders(printer)
+  claim if result is none { @has_nothing_for(printer) }
 
   if not @missing_orders.is_empty() and not @warned.has(printer) { return :missing_orders }
   if @routes.notice_due(printer) is some(notice) { return :notice(notice) }
