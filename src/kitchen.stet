@@ -189,14 +189,10 @@ pub fn Kitchen.start_job(edit self, printer: Name) -> (Job, Slip)? {
       and @orders[id].was_sent(station, kind, printer)
   }
 
-  // So does an add.
-  claim if result is some((job, :add(_))) {
-    job is :for_order(_, station, _) and @routes.serves(printer, station)
-  }
-
   // An order's slip has all of its dishes, and only its send is put on record.
   claim if result is some((:for_order(id, station, kind), slip)) {
     (old @orders)[id].is_shown_by(slip, station, kind)
+      and identical(@routes, old @routes)
       and @keeps_other_orders(old self, id)
       and @orders[id].differs_only_at((old @orders)[id], station)
       and @orders[id].tickets[station].adds_send((old @orders)[id].tickets[station], kind, printer)
@@ -241,8 +237,8 @@ pub fn Kitchen.start_job(edit self, printer: Name) -> (Job, Slip)? {
 }
 
 // Nobody is told to stop a dish that's wanted, or to cook one that has printed or is printing. A
-// void, an add or a copy waits for the slips before it, and none is sent once the order is
-// canceled.
+// ticket, an add or a copy only goes where its cook is looking. A void, an add or a copy waits for
+// the slips before it, and none is sent once the order is canceled.
 spec fn Kitchen.is_needed(self, job: Job, printer: Name) -> Bool {
   if job is :for_order(id, station, kind) {
     @orders.get(id) is some(tracked)
