@@ -3,21 +3,10 @@ import json
 import system { Disks, FakeDisk, FakeLog }
 import ./order { Dish, Phrase }
 import ./paper
+import ./rig { Layout, change_to, order_of, start }
 import ./routes { Station }
 
 with Fs, Disk, Disks, FileInfo, FileControl = FakeDisk.new(), Log = FakeLog.new()
-
-// Each call is a new run of the keeper, on the same disk.
-fn start() -> Desk {
-  stations = Map<Name, Station>.of_pairs([("grill", Station { printer: "grill" })])
-  var desk = open(store.open("saved"), Routes.new(stations))
-  desk.pass_test("grill")
-  desk
-}
-
-fn one(name: Str, station: Name = "grill") -> Order {
-  Order { id: "1", dishes: [Dish { name, station }] }
-}
 
 fn Desk.print_next(edit self) -> Slip? {
   slip = try @next_slip("grill")
@@ -27,31 +16,32 @@ fn Desk.print_next(edit self) -> Slip? {
 
 test "an order that's sent twice prints once, even after a restart" {
   var desk = start()
-  expect desk.place(one("Burger"), "12:30") == :done("order 1 is accepted")
-  expect desk.place(one("Burger"), "12:31") == :done("order 1 was already accepted")
+  expect desk.place(order_of("Burger"), "12:30") == :done("order 1 is accepted")
+  expect desk.place(order_of("Burger"), "12:31") == :done("order 1 was already accepted")
   expect desk.print_next() is some(:ticket(_))
 
   desk = start()
-  expect desk.place(one("Burger"), "12:32") == :done("order 1 was already accepted")
+  expect desk.place(order_of("Burger"), "12:32") == :done("order 1 was already accepted")
   expect desk.print_next() is none
 }
 
 test "orders and cancellations that make no sense are refused" {
   var desk = start()
   expect desk.cancel("1") == :refused("there's no order 1")
-  expect desk.place(one("Tart", "pastry"), "12:30")
+  expect desk.place(order_of("Tart", "pastry"), "12:30")
     == :refused("the kitchen has no station named pastry")
 
-  _ = desk.place(one("Burger"), "12:30")
-  expect desk.place(one("Steak"), "12:30") == :refused("a different order already has the id 1")
+  _ = desk.place(order_of("Burger"), "12:30")
+  expect desk.place(order_of("Steak"), "12:30")
+    == :refused("a different order already has the id 1")
   _ = desk.cancel("1")
-  expect desk.place(one("Burger"), "12:30") == :refused("order 1 has been canceled")
+  expect desk.place(order_of("Burger"), "12:30") == :refused("order 1 has been canceled")
   expect desk.print_next() is none
 }
 
 test "a ticket that was printing when the power failed is a possible repeat" {
   var desk = start()
-  _ = desk.place(one("Burger"), "12:30")
+  _ = desk.place(order_of("Burger"), "12:30")
   expect desk.next_slip("grill") is some(:ticket(first)) and first.sent_before.is_empty()
   Disk.restart(each(0..4))
 
@@ -61,7 +51,7 @@ test "a ticket that was printing when the power failed is a possible repeat" {
 
 test "a closed order is reopened to cancel it, once" {
   var desk = start()
-  _ = desk.place(one("Burger"), "12:30")
+  _ = desk.place(order_of("Burger"), "12:30")
   _ = desk.print_next()
   expect desk.cancel("1") == :done("order 1 is canceled")
 
@@ -70,70 +60,88 @@ test "a closed order is reopened to cancel it, once" {
   expect desk.cancel("1") == :done("order 1 was already canceled") and desk.print_next() is none
 }
 
-fn to(number: order.ChangeNumber, name: Str, station: Name = "grill") -> Change {
-  Change { id: "1", change: number, dishes: one(name, station).dishes }
-}
-
 test "a change that makes no sense is refused, and changes nothing" {
   var desk = start()
-  expect desk.change(to(1, "Steak"), "12:40") == :refused("there's no order 1")
-  _ = desk.place(one("Burger"), "12:30")
-  _ = desk.change(to(1, "Steak"), "12:40")
-  expect desk.change(to(2, "Wings"), "12:40") == :done("change 2 to order 1 is accepted")
+  expect desk.change(change_to(1, "Steak"), "12:40") == :refused("there's no order 1")
+  _ = desk.place(order_of("Burger"), "12:30")
+  _ = desk.change(change_to(1, "Steak"), "12:40")
+  expect desk.change(change_to(2, "Wings"), "12:40") == :done("change 2 to order 1 is accepted")
   if each(true, false) { _ = desk.print_next() }
 
   (files, kitchen) = (copy Fs.files, copy desk.kitchen)
   for (change, reason) in [
-    (to(1, "Steak"), "order 1 expects change 3"),
-    (to(2, "Steak"), "order 1 expects change 3"),
-    (Change { ..to(2, "Wings"), table: "8" }, "order 1 expects change 3"),
-    (to(4, "Wings"), "order 1 expects change 3"),
-    (to(Int.max_value(), "Wings"), "order 1 expects change 3"),
-    (Change { ..to(3, "Wings"), table: "8" }, "a change can't alter order 1's table"),
-    (to(3, "Tart", "pastry"), "the kitchen has no station named pastry"),
+    (change_to(1, "Steak"), "order 1 expects change 3"),
+    (change_to(2, "Steak"), "order 1 expects change 3"),
+    (Change { ..change_to(2, "Wings"), table: "8" }, "order 1 expects change 3"),
+    (change_to(4, "Wings"), "order 1 expects change 3"),
+    (change_to(Int.max_value(), "Wings"), "order 1 expects change 3"),
+    (Change { ..change_to(3, "Wings"), table: "8" }, "a change can't alter order 1's table"),
+    (change_to(3, "Tart", "pastry"), "the kitchen has no station named pastry"),
   ] {
     expect desk.change(change, "12:50") == :refused(reason)
     expect Fs.files == files and desk.kitchen.orders == kitchen.orders
   }
 
   _ = desk.cancel("1")
-  expect desk.change(to(each(2, 3), "Wings"), "12:50") == :refused("order 1 has been canceled")
+  expect desk.change(change_to(each(2, 3), "Wings"), "12:50")
+    == :refused("order 1 has been canceled")
 }
 
 test "an order is still compared with the one that was first sent" {
   var desk = start()
-  _ = desk.place(one("Burger"), "12:30")
-  _ = desk.change(to(1, "Steak"), "12:40")
-  expect desk.place(one("Burger"), "12:50") == :done("order 1 was already accepted")
-  expect desk.place(one("Steak"), "12:50") == :refused("a different order already has the id 1")
+  _ = desk.place(order_of("Burger"), "12:30")
+  _ = desk.change(change_to(1, "Steak"), "12:40")
+  expect desk.place(order_of("Burger"), "12:50") == :done("order 1 was already accepted")
+  expect desk.place(order_of("Steak"), "12:50")
+    == :refused("a different order already has the id 1")
 }
 
-test "an add keeps its turn through restarts, though the numbers start again" {
+type Extra = add | reprint
+
+fn Desk.ask_for(edit self, extra: Extra, id: Name) {
+  match extra {
+    :add => {
+      dishes = order_of("Burger").dishes + order_of("Steak").dishes
+      expect @change(Change { id, change: 1, dishes }, "12:40") is :done(_)
+    }
+    :reprint => {
+      expect @reprint(id, "grill") == :done("reprint of order {id} for grill is accepted")
+    }
+  }
+}
+
+test "an add or a copy keeps its turn through restarts, though the turns start again" {
+  extra = each(Extra.all)
   var desk = start()
   for id in ["5", "6", "7", "1"] {
-    _ = desk.place(Order { ..one("Burger"), id }, "12:30")
+    _ = desk.place(Order { ..order_of("Burger"), id }, "12:30")
     _ = desk.print_next()
   }
 
   desk = start()
-  _ = desk.place(Order { ..one("Burger"), id: "2" }, "12:30")
+  _ = desk.place(Order { ..order_of("Burger"), id: "2" }, "12:30")
   for id in ["1", "5"] {
-    more = one("Burger").dishes + one("Steak").dishes
-    _ = desk.change(Change { id, change: 1, dishes: more }, "12:40")
+    desk.ask_for(extra, id)
     if each(true, false) { desk = start() }
-    _ = desk.place(Order { ..one("Burger"), id: "after-{id}" }, "12:50")
+    _ = desk.place(Order { ..order_of("Burger"), id: "after-{id}" }, "12:50")
   }
 
+  if each(true, false) { desk.ask_for(extra, "1") }
   desk = start()
   var ids = List<Name>()
-  while desk.print_next() is some(:ticket(chit) | :add(chit)) { ids.push(chit.order) }
+  while desk.print_next() is some(slip) {
+    :ticket(chit) | :add(chit) = slip else panic("nothing else is due")
+    expect (slip is :add(_)) == (extra is :add and chit.order is "1" | "5")
+    ids.push(chit.order)
+  }
+
   expect ids == ["2", "1", "after-1", "5", "after-5"]
 }
 
 test "a reprint that makes no sense is refused, and changes nothing" {
   var desk = start()
   expect desk.reprint("1", "grill") == :refused("there's no order 1")
-  _ = desk.place(one("Burger"), "12:30")
+  _ = desk.place(order_of("Burger"), "12:30")
   if each(true, false) { _ = desk.print_next() }
   is_canceled = each(true, false)
   if is_canceled { _ = desk.cancel("1") }
@@ -148,42 +156,20 @@ test "a reprint that makes no sense is refused, and changes nothing" {
   expect Fs.files == files and desk.kitchen.orders == kitchen.orders
 }
 
-test "a copy keeps its turn through restarts, though the numbers start again" {
-  var desk = start()
-  for id in ["5", "6", "7", "1"] {
-    _ = desk.place(Order { ..one("Burger"), id }, "12:30")
-    _ = desk.print_next()
-  }
-
-  desk = start()
-  _ = desk.place(Order { ..one("Burger"), id: "2" }, "12:30")
-  for id in ["1", "5"] {
-    expect desk.reprint(id, "grill") == :done("reprint of order {id} for grill is accepted")
-    if each(true, false) { desk = start() }
-    _ = desk.place(Order { ..one("Burger"), id: "after-{id}" }, "12:50")
-  }
-
-  expect desk.reprint("1", "grill") is :done(_)
-  desk = start()
-  var ids = List<Name>()
-  while desk.print_next() is some(:ticket(chit)) { ids.push(chit.order) }
-  expect ids == ["2", "1", "after-1", "5", "after-5"]
-}
-
 test "a damaged record only holds up its own order" {
   var desk = start()
   io.save("saved/closed/1.json", "")
-  expect desk.place(one("Burger"), "12:30") is :refused(_) and desk.cancel("1") is :refused(_)
-  expect desk.change(to(1, "Steak"), "12:40") is :refused(_)
+  expect desk.place(order_of("Burger"), "12:30") is :refused(_) and desk.cancel("1") is :refused(_)
+  expect desk.change(change_to(1, "Steak"), "12:40") is :refused(_)
   expect desk.reprint("1", "grill") == :refused("the saved file of order 1 is damaged")
-  expect desk.place(Order { ..one("Burger"), id: "2" }, "12:30") is :done(_)
+  expect desk.place(Order { ..order_of("Burger"), id: "2" }, "12:30") is :done(_)
 }
 
 test "an order isn't saved over one whose id differs only in case" {
   Fs.ignores_case = true
   var desk = start()
-  expect desk.place(Order { ..one("Burger"), id: "a1" }, "12:30") is :done(_)
-  expect desk.place(Order { ..one("Steak"), id: "A1" }, "12:31")
+  expect desk.place(Order { ..order_of("Burger"), id: "a1" }, "12:30") is :done(_)
+  expect desk.place(Order { ..order_of("Steak"), id: "A1" }, "12:31")
     == :refused("this disk can't tell the id A1 from that of order a1")
 
   desk = start()
@@ -207,7 +193,7 @@ test "on any disk, an accepted order keeps its own record, and prints unless it'
         id = similar_ids[Int(which) % similar_ids.size]
         is_taken =
           ignores_case and accepted.any(other => other != id and other.equals_no_case_ascii(id))
-        is_done = desk.place(Order { ..one("Burger"), id }, "12:30") is :done(_)
+        is_done = desk.place(Order { ..order_of("Burger"), id }, "12:30") is :done(_)
         expect is_done == not (is_taken or canceled.has(id))
         if is_done { accepted.add(id) }
       }
@@ -263,13 +249,17 @@ fn Course.dish(self) -> Dish {
 
 fn Course.is_exact(self) -> Bool { @allergy.all(word => word.is_exact) }
 
+const shared_printer = Layout {
+  printers: ["grill"],
+  stations: [("grill", Station { printer: "grill" }), ("fry", Station { printer: "grill" })],
+}
+
 test "the till and every slip warn of just the allergy notes that are inexact" (
   first: Course,
   rest: List<Course>,
 ) {
   courses = [first] + rest
-  stations = Map<Name, Station>.of(["grill", "fry"], name => (name, Station { printer: "grill" }))
-  var desk = open(store.open("saved"), Routes.new(stations)), warnings = ""
+  var desk = start(shared_printer), warnings = ""
   for at, course in courses {
     if course.is_exact() { continue }
     warnings.add("\ntell the cook: the allergy note of dish {at + 1} won't print exactly")
@@ -280,10 +270,8 @@ test "the till and every slip warn of just the allergy notes that are inexact" (
   expect desk.place(placed, "12:30") == :done("order 1 was already accepted{warnings}")
 
   // A ticket is cut short by a restart, and then comes its repeat, and the cancellations.
-  desk.pass_test("grill")
   var slips: List<Slip> = [desk.next_slip("grill") else panic("a ticket is waiting")]
-  desk = open(store.open("saved"), Routes.new(stations))
-  desk.pass_test("grill")
+  desk = start(shared_printer)
   while desk.print_next() is some(slip) { slips.push(slip) }
   _ = desk.cancel("1")
   while desk.print_next() is some(slip) { slips.push(slip) }
@@ -314,7 +302,7 @@ test "the finished orders can be cleared out at any point, and that only frees t
   for chore in chores {
     match chore {
       :place => {
-        expect desk.place(one("Burger"), "12:30")
+        expect desk.place(order_of("Burger"), "12:30")
           == if is_canceled {
             :refused("order 1 has been canceled")
           } else if is_known {
@@ -353,7 +341,8 @@ fn Harm.apply(self, id: Name, whole: [u8]) -> List<u8> {
     :same_id_in_capitals => id.upper_ascii()
   }
 
-  json.encode(Tracked.new(Order { ..one("Steak"), id: Name(other_id) }, 0, "12:30")).into_bytes()
+  json.encode(Tracked.new(Order { ..order_of("Steak"), id: Name(other_id) }, 0, "12:30"))
+    .into_bytes()
 }
 
 // As ids, the first sorts before the second, and as the names of files it sorts after.
@@ -423,7 +412,7 @@ fn Trial.suffer(edit self, mishap: Mishap) {
   match mishap {
     :place(victim) => {
       is_free = not io.exists(file_of(victim.id)) and not io.exists("saved/closed/{victim.id}.json")
-      answer = @desk.place(Order { ..one("Burger"), id: victim.id }, "12:30")
+      answer = @desk.place(Order { ..order_of("Burger"), id: victim.id }, "12:30")
       expect (answer == :done("order {victim.id} is accepted")) == is_free
       if is_free { @owed.add(victim.id) }
     }
@@ -456,9 +445,9 @@ fn Trial.overwrite(edit self, id: Name, contents: [u8]) {
 fn Trial.check_damaged_orders(edit self) {
   for id, contents in @ruined {
     refusal = Answer.refused("the saved file of order {id} is damaged")
-    expect @desk.place(Order { ..one("Burger"), id }, "12:30") == refusal
+    expect @desk.place(Order { ..order_of("Burger"), id }, "12:30") == refusal
     expect @desk.cancel(id) == refusal and @desk.status_of(id) == refusal
-    expect @desk.change(Change { ..to(1, "Steak"), id }, "12:40") == refusal
+    expect @desk.change(Change { ..change_to(1, "Steak"), id }, "12:40") == refusal
     expect @desk.reprint(id, "grill") == refusal
     expect io.read(file_of(id)) == contents
   }
@@ -516,15 +505,12 @@ type Evening {
   uncanceled: Set<(Name, Machine)> = Set(),  // Where each may have one that's not been canceled.
 }
 
-fn start_with_spare() -> Desk {
-  stations = Map<Name, Station>.of_pairs([
+const with_spare = Layout {
+  printers: ["grill", "spare"],
+  stations: [
     ("grill", Station { printer: "grill", neighbors: ["spare"] }),
     ("fry", Station { printer: "spare" }),
-  ])
-
-  var desk = open(store.open("saved"), Routes.new(stations))
-  for printer in Machine.all { desk.pass_test(Name(printer.name)) }
-  desk
+  ],
 }
 
 // Returns whether the printer was sent anything.
@@ -546,7 +532,7 @@ fn Evening.send(edit self, printer: Machine, is_confirmed: Bool) -> Bool {
 fn Evening.suffer(edit self, setback: Setback) {
   match setback {
     :place => {
-      dishes = one("Steak").dishes + one("Fries", "fry").dishes
+      dishes = order_of("Steak").dishes + order_of("Fries", "fry").dishes
       if @desk.place(Order { id: "1", dishes }, "12:30") is :done(_) { @was_accepted = true }
     }
     :cancel => expect (@desk.cancel("1") == :refused("there's no order 1")) == not @was_accepted
@@ -555,13 +541,13 @@ fn Evening.suffer(edit self, setback: Setback) {
     :jam(printer) => @desk.report_fault(Name(printer.name), :jammed)
     :cut_power(seed) => {
       Disk.restart(Int(seed))
-      @desk = start_with_spare()
+      @desk = start(with_spare)
     }
     :damage => {
       part = ["open", "closed"].first_where(each => io.exists("saved/{each}/1.json")) else return
       io.save("saved/{part}/1.json", "")
       @ruined = part
-      @desk = start_with_spare()
+      @desk = start(with_spare)
 
       // A finished order's file is only read if a till names it.
       if part == "closed" { expect @desk.status_of("1") is :refused(_) }
@@ -573,7 +559,7 @@ fn Evening.suffer(edit self, setback: Setback) {
 test "whatever damage is found, no ticket repeats unmarked, and a cancellation reaches each" (
   setbacks: List<Setback>,
 ) {
-  var evening = Evening { desk: start_with_spare() }
+  var evening = Evening { desk: start(with_spare) }
   for setback in setbacks + [:remove, :cut_power(0), :place] { evening.suffer(setback) }
   expect evening.desk.cancel("1") is :done(_)
   while Machine.all.any(printer => evening.send(printer, is_confirmed: true)) {}
@@ -581,23 +567,23 @@ test "whatever damage is found, no ticket repeats unmarked, and a cancellation r
 }
 
 test "a damaged order that's sent again has its voids reach each printer, and then frees its id" {
-  var evening = Evening { desk: start_with_spare() }
+  var evening = Evening { desk: start(with_spare) }
   for setback in [Setback.place, :damage, :remove] { evening.suffer(setback) }
   edit desk = evening.desk
-  _ = desk.place(one("Steak"), "12:40")
-  _ = desk.change(to(1, "Wings"), "12:50")
+  _ = desk.place(order_of("Steak"), "12:40")
+  _ = desk.change(change_to(1, "Wings"), "12:50")
   while desk.print_next() is not none {}
   expect desk.status_of("1") is :done(text)
     and text.contains("void 1: printed at grill; waiting for spare")
 
   evening.suffer(:print(:spare))
   io.remove_tree("saved/closed")
-  expect evening.desk.place(one("Tart"), "19:00") == :done("order 1 is accepted")
+  expect evening.desk.place(order_of("Tart"), "19:00") == :done("order 1 is accepted")
   expect evening.desk.print_next() is some(:ticket(chit)) and chit.sent_before.is_empty()
 }
 
 test "a damaged order that had finished before comes back from its older record" {
-  var evening = Evening { desk: start_with_spare() }
+  var evening = Evening { desk: start(with_spare) }
   for setback in [Setback.place, :print(:grill), :print(:spare), :cancel, :damage, :remove] {
     evening.suffer(setback)
   }

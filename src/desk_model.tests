@@ -4,8 +4,8 @@ import system { Disks, FakeDisk, FakeLog }
 import ./desk { Desk }
 import ./items
 import ./order { Change, Dish, Name, Order, Phrase }
-import ./routes { Routes, Station }
-import ./store
+import ./rig { Layout, start }
+import ./routes { Station }
 
 with Fs, Disk, Disks, FileInfo, FileControl = FakeDisk.new(), Log = FakeLog.new()
 
@@ -80,14 +80,11 @@ type Model {
   clock: Int = 0,
 }
 
-fn start() -> Desk {
-  stations = Map<Name, Station>.of(Spot.all, spot => {
+const layout = Layout {
+  printers: Spot.all.map(spot => spot.id),
+  stations: Spot.all.map(spot => {
     (spot.id, Station { printer: spot.id, neighbors: spot.neighbors })
-  })
-
-  var started = desk.open(store.open("saved"), Routes.new(stations))
-  for spot in Spot.all { started.pass_test(spot.id) }
-  started
+  }),
 }
 
 fn Model.ask_for(edit self, guest: Guest, wanted: Lines) {
@@ -313,7 +310,7 @@ fn Model.take_step(edit self, step: Step) {
       for other in Spot.all { @confirm(other) }
     }
     :restart => {
-      @desk = start()
+      @desk = start(layout)
       @printing.clear()
     }
     :reprint(guest, spot) => @reprint(guest, spot)
@@ -361,7 +358,7 @@ test "every slip is the one that a plain model expects, and they add up" (
   ending: [Round; 2],
 ) {
   set_time_limit(120s)
-  var model = Model { desk: start() }
+  var model = Model { desk: start(layout) }
   model.play(opening)
   model.play(middle)
   if canceled is some(guest) { model.cancel(guest) }
