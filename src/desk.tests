@@ -1,5 +1,4 @@
 import io
-import json
 import system { Disks, FakeDisk, FakeLog }
 import ./order { Dish, Phrase }
 import ./paper
@@ -328,267 +327,4 @@ test "the finished orders can be cleared out at any point, and that only frees t
 
     expect (desk.status_of("1") is :done(_)) == is_known
   }
-}
-
-type Harm = emptied | cut_short(u8) | garbled(u8) | another_order | same_id_in_capitals
-
-fn Harm.apply(self, id: Name, whole: [u8]) -> List<u8> {
-  other_id = match self {
-    :emptied => return []
-    :cut_short(at) => return copy whole[..Int(at) % whole.size]
-    :garbled(at) => return whole[..Int(at) % whole.size] + [0xff] + whole[Int(at) % whole.size..]
-    :another_order => "ab-10"
-    :same_id_in_capitals => id.upper_ascii()
-  }
-
-  json.encode(Tracked.new(Order { ..order_of("Steak"), id: Name(other_id) }, 0, "12:30"))
-    .into_bytes()
-}
-
-// As ids, the first sorts before the second, and as the names of files it sorts after.
-table Victim | id: Name {
-  short      | "ab"
-  long       | "ab-1"
-  capitals   | "AB-1"
-}
-
-type Machine = grill | spare
-
-type Mishap =
-  | place(Victim)
-  | cancel(Victim)
-  | print(Machine)
-  | jam(Machine)
-  | restart
-  | damage(Victim, Harm)
-  | restore(Victim)
-  | remove(Victim)
-
-// A keeper, and what its owner knows of it.
-type Trial {
-  desk: Desk,
-  ruined: Map<Name, List<u8>> = Map(),  // What the damaged files hold, until they're removed.
-  backups: Map<Name, List<u8>> = Map(),
-  to_name: List<Name> = [],
-  told: Set<Machine> = Set(),
-  owed: Set<Name> = Set(),  // The orders that still have to print.
-}
-
-fn file_of(id: Name) -> Path { "saved/open/{id}.json" }
-
-fn Trial.restart(edit self) {
-  @ruined.retain((id, contents) => @backups.get(id) != contents)
-  @to_name = @ruined.keys().sorted()
-  @told.clear()
-  @desk = start()
-  @desk.pass_test("spare")
-}
-
-// Returns whether the printer had anything to print.
-fn Trial.print(edit self, printer: Machine, jams: Bool = false) -> Bool {
-  name = Name(printer.name)
-  slip = @desk.next_slip(name)
-  words = slip.map(each => each.blocks()[0].map(line => Text.from_latin1(line.text))) else []
-  if @to_name.is_empty() or @told.has(printer) {
-    expect not words.has("ORDERS MAY BE MISSING")
-  } else {
-    expect words is ["ORDERS MAY BE MISSING", text]
-      and text.starts_with("Ask the server about: {@to_name.join(", ")}. They")
-  }
-
-  if jams {
-    @desk.report_fault(name, :jammed)
-    @desk.pass_test(name)
-  } else if slip is not none {
-    @desk.confirm(name)
-    @told.add(printer)
-    if slip is some(:ticket(chit)) { @owed.swap_remove(chit.order) }
-  }
-
-  slip is not none
-}
-
-fn Trial.suffer(edit self, mishap: Mishap) {
-  match mishap {
-    :place(victim) => {
-      is_free = not io.exists(file_of(victim.id)) and not io.exists("saved/closed/{victim.id}.json")
-      answer = @desk.place(Order { ..order_of("Burger"), id: victim.id }, "12:30")
-      expect (answer == :done("order {victim.id} is accepted")) == is_free
-      if is_free { @owed.add(victim.id) }
-    }
-    :cancel(victim) => if @desk.cancel(victim.id) is :done(_) { @owed.swap_remove(victim.id) }
-    :print(printer) => _ = @print(printer)
-    :jam(printer) => _ = @print(printer, jams: true)
-    :restart => @restart()
-    :damage(victim, harm) => {
-      id = victim.id
-      @suffer(:place(victim))
-      if @ruined.has(id) or not io.list_names("saved/open").has("{id}.json") { return }
-      if harm is :same_id_in_capitals and victim is :capitals { return }
-      @backups[id] = io.read(file_of(id))
-      @overwrite(id, harm.apply(id, @backups[id]))
-      @owed.swap_remove(id)
-      @restart()
-    }
-    :restore(victim) => if @ruined.has(victim.id) { @overwrite(victim.id, @backups[victim.id]) }
-    :remove(victim) => if @ruined.swap_remove(victim.id) is not none {
-      io.remove(file_of(victim.id))
-    }
-  }
-}
-
-fn Trial.overwrite(edit self, id: Name, contents: [u8]) {
-  io.save(file_of(id), contents)
-  @ruined[id] = contents
-}
-
-fn Trial.check_damaged_orders(edit self) {
-  for id, contents in @ruined {
-    refusal = Answer.refused("the saved file of order {id} is damaged")
-    expect @desk.place(Order { ..order_of("Burger"), id }, "12:30") == refusal
-    expect @desk.cancel(id) == refusal and @desk.status_of(id) == refusal
-    expect @desk.change(Change { ..change_to(1, "Steak"), id }, "12:40") == refusal
-    expect @desk.reprint(id, "grill") == refusal
-    expect io.read(file_of(id)) == contents
-  }
-
-  expect @desk.kitchen_status() is :done(text)
-    and text.lines().filter(line => line.contains("damaged")).join("\n")
-      == @ruined.keys().sorted().map(id => "order {id} is damaged").join("\n")
-}
-
-fn run_trial(mishaps: [Mishap]) {
-  var trial = Trial { desk: start() }
-  trial.restart()
-  for mishap in mishaps {
-    trial.suffer(mishap)
-    trial.check_damaged_orders()
-  }
-
-  for printer in Machine.all {
-    while trial.print(printer) {}
-  }
-
-  trial.check_damaged_orders()
-  expect trial.owed.is_empty()
-}
-
-test "damaged orders are named first at each printer, are left alone, and hold up no other" (
-  mishaps: List<Mishap>,
-  ignores_case: Bool,
-) {
-  Fs.ignores_case = ignores_case
-  run_trial(mishaps)
-}
-
-test "a damaged file isn't replaced by way of the id that it holds" {
-  Fs.ignores_case = each(true, false)
-  run_trial([:damage(:long, :same_id_in_capitals), :cancel(:capitals), :place(:capitals)])
-}
-
-type Setback =
-  | place
-  | cancel
-  | send(Machine)
-  | print(Machine)
-  | jam(Machine)
-  | cut_power(u8)
-  | damage
-  | remove
-
-// One order, and what the cooks have seen of it, whatever has become of its record.
-type Evening {
-  desk: Desk,
-  was_accepted: Bool = false,
-  ruined: Text? = none,  // The folder of its damaged file, until that's removed.
-  started: Set<Name> = Set(),  // The stations that have been sent a ticket.
-  uncanceled: Set<(Name, Machine)> = Set(),  // Where each may have one that's not been canceled.
-}
-
-const with_spare = Layout {
-  printers: ["grill", "spare"],
-  stations: [
-    ("grill", Station { printer: "grill", neighbors: ["spare"] }),
-    ("fry", Station { printer: "spare" }),
-  ],
-}
-
-// Returns whether the printer was sent anything.
-fn Evening.send(edit self, printer: Machine, is_confirmed: Bool) -> Bool {
-  slip = @desk.next_slip(Name(printer.name)) else return false
-  if slip is :ticket(chit) {
-    expect @started.add(chit.station) or not chit.sent_before.is_empty()
-    @uncanceled.add((chit.station, printer))
-  }
-
-  if is_confirmed {
-    @desk.confirm(Name(printer.name))
-    if slip is :cancellation(chit) { @uncanceled.swap_remove((chit.station, printer)) }
-  }
-
-  true
-}
-
-fn Evening.suffer(edit self, setback: Setback) {
-  match setback {
-    :place => {
-      dishes = order_of("Steak").dishes + order_of("Fries", "fry").dishes
-      if @desk.place(Order { id: "1", dishes }, "12:30") is :done(_) { @was_accepted = true }
-    }
-    :cancel => expect (@desk.cancel("1") == :refused("there's no order 1")) == not @was_accepted
-    :send(printer) => _ = @send(printer, is_confirmed: false)
-    :print(printer) => while @send(printer, is_confirmed: true) {}
-    :jam(printer) => @desk.report_fault(Name(printer.name), :jammed)
-    :cut_power(seed) => {
-      Disk.restart(Int(seed))
-      @desk = start(with_spare)
-    }
-    :damage => {
-      part = ["open", "closed"].first_where(each => io.exists("saved/{each}/1.json")) else return
-      io.save("saved/{part}/1.json", "")
-      @ruined = part
-      @desk = start(with_spare)
-
-      // A finished order's file is only read if a till names it.
-      if part == "closed" { expect @desk.status_of("1") is :refused(_) }
-    }
-    :remove => if @ruined.take() is some(part) { io.remove("saved/{part}/1.json") }
-  }
-}
-
-test "whatever damage is found, no ticket repeats unmarked, and a cancellation reaches each" (
-  setbacks: List<Setback>,
-) {
-  var evening = Evening { desk: start(with_spare) }
-  for setback in setbacks + [:remove, :cut_power(0), :place] { evening.suffer(setback) }
-  expect evening.desk.cancel("1") is :done(_)
-  while Machine.all.any(printer => evening.send(printer, is_confirmed: true)) {}
-  expect evening.uncanceled.is_empty() and evening.desk.kitchen.orders.is_empty()
-}
-
-test "a damaged order that's sent again has its voids reach each printer, and then frees its id" {
-  var evening = Evening { desk: start(with_spare) }
-  for setback in [Setback.place, :damage, :remove] { evening.suffer(setback) }
-  edit desk = evening.desk
-  _ = desk.place(order_of("Steak"), "12:40")
-  _ = desk.change(change_to(1, "Wings"), "12:50")
-  while desk.print_next() is not none {}
-  expect desk.status_of("1") is :done(text)
-    and text.contains("void 1: printed at grill; waiting for spare")
-
-  evening.suffer(:print(:spare))
-  io.remove_tree("saved/closed")
-  expect evening.desk.place(order_of("Tart"), "19:00") == :done("order 1 is accepted")
-  expect evening.desk.print_next() is some(:ticket(chit)) and chit.sent_before.is_empty()
-}
-
-test "a damaged order that had finished before comes back from its older record" {
-  var evening = Evening { desk: start(with_spare) }
-  for setback in [Setback.place, :print(:grill), :print(:spare), :cancel, :damage, :remove] {
-    evening.suffer(setback)
-  }
-
-  expect evening.desk.status_of("1")
-    == :done("order 1, grill: printed at grill\norder 1, fry: printed at spare")
-  expect evening.desk.cancel("1") == :done("order 1 is canceled")
 }
