@@ -1,8 +1,8 @@
 import io
 import system { Disks, FakeDisk, FakeLog }
+import ./desk_helpers { Layout, change_to, order_of, start }
 import ./order { Dish, Phrase }
 import ./paper
-import ./rig { Layout, change_to, order_of, start }
 import ./routes { Station }
 
 with Fs, Disk, Disks, FileInfo, FileControl = FakeDisk.new(), Log = FakeLog.new()

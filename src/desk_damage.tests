@@ -3,8 +3,8 @@ import io
 import json
 import system { Disks, FakeDisk, FakeLog }
 import ./desk { Answer, Desk }
+import ./desk_helpers { Layout, change_to, order_of, start }
 import ./order { Change, Name, Order }
-import ./rig { Layout, change_to, order_of, start }
 import ./routes { Station }
 import ./slip { Slip }
 import ./tracked { Tracked }
@@ -56,8 +56,9 @@ type Rig {
   layout: Layout,
   desk: Desk,
   ruins: Map<Name, Ruin> = Map(),
-  to_name: List<Name> = [],    // The unfinished orders that were damaged at the last start.
-  told: Set<Machine> = Set(),  // The printers that have named them.
+  to_name: List<Name> = [],       // The unfinished orders that were damaged at the last start.
+  told: Set<Machine> = Set(),     // The printers that have named them.
+  held_up: Set<Machine> = Set(),  // Those that are jammed, or have a slip to confirm.
 }
 
 fn Rig.new(take layout: Layout) -> Rig { Rig { desk: start(layout), layout } }
@@ -66,6 +67,7 @@ fn Rig.restart(edit self) {
   @ruins.retain((_, ruin) => ruin.contents != ruin.backup)
   @to_name = @ruins.keys().filter(id => @ruins[id].folder is :open).sorted()
   @told.clear()
+  @held_up.clear()
   @desk = start(@layout)
 }
 
@@ -91,17 +93,16 @@ fn Rig.remove(edit self, id: Name) {
 
 // Gives a printer its next slip, which has to name the damaged orders unless it has done that.
 fn Rig.send(edit self, printer: Machine) -> Slip? {
-  is_busy = @desk.kitchen.printing.has(printer.id)
-  is_ready = @desk.kitchen.routes.health(printer.id) is :working and not is_busy
   slip = @desk.next_slip(printer.id)
   words = slip.map(each => each.blocks()[0].map(line => Text.from_latin1(line.text))) else []
-  if @to_name.is_empty() or @told.has(printer) or not is_ready {
+  if @to_name.is_empty() or @told.has(printer) or @held_up.has(printer) {
     expect not words.has("ORDERS MAY BE MISSING")
   } else {
     expect words is ["ORDERS MAY BE MISSING", text]
       and text.starts_with("Ask the server about: {@to_name.join(", ")}. They")
   }
 
+  if slip is not none { @held_up.add(printer) }
   slip
 }
 
@@ -110,7 +111,18 @@ fn Rig.print(edit self, printer: Machine) -> Slip? {
   slip = try @send(printer)
   @desk.confirm(printer.id)
   @told.add(printer)
+  @held_up.swap_remove(printer)
   slip
+}
+
+fn Rig.jam(edit self, printer: Machine) {
+  @desk.report_fault(printer.id, :jammed)
+  @held_up.add(printer)
+}
+
+fn Rig.mend(edit self, printer: Machine) {
+  @desk.pass_test(printer.id)
+  @held_up.swap_remove(printer)
 }
 
 // ---- Damaged orders are left alone, and hold up no other ----
@@ -154,8 +166,8 @@ fn Trial.suffer(edit self, mishap: Mishap) {
     :print(printer) => _ = @print(printer)
     :jam(printer) => {
       _ = @rig.send(printer)
-      @rig.desk.report_fault(printer.id, :jammed)
-      @rig.desk.pass_test(printer.id)
+      @rig.jam(printer)
+      @rig.mend(printer)
     }
     :restart => @rig.restart()
     :damage(victim, harm) => {
@@ -262,7 +274,7 @@ fn Evening.suffer(edit self, setback: Setback) {
     }
     :send(printer) => _ = @send(printer, is_confirmed: false)
     :print(printer) => while @send(printer, is_confirmed: true) {}
-    :jam(printer) => @rig.desk.report_fault(printer.id, :jammed)
+    :jam(printer) => @rig.jam(printer)
     :cut_power(seed) => {
       Disk.restart(Int(seed))
       @rig.restart()

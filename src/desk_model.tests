@@ -2,9 +2,9 @@
 // in any order.
 import system { Disks, FakeDisk, FakeLog }
 import ./desk { Desk }
+import ./desk_helpers { Layout, start }
 import ./items
 import ./order { Change, Dish, Name, Order, Phrase }
-import ./rig { Layout, start }
 import ./routes { Station }
 
 with Fs, Disk, Disks, FileInfo, FileControl = FakeDisk.new(), Log = FakeLog.new()
