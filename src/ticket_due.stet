@@ -44,7 +44,7 @@ fn Ticket.cook_awaits_cancellation(self) -> Bool {
 }
 
 // Returns the first void that the printer is owed, or else the first void or add that the cook
-// hasn't seen, if the cook is looking there. Nothing goes ahead of that one.
+// hasn't seen, if the cook is looking there. If that's an add behind a copy, it returns the copy.
 fn Ticket.amendment_due(self, printer: Name, has_station: Bool) -> Kind? {
   held_since = @held_since(printer)
   for at, each in @amendments {
